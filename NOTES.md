@@ -1,0 +1,18 @@
+# Notes
+
+## Open questions about the spec
+- **May a route visit a node twice?** The spec doesn't say. It may, even the goal, since a detour to
+  a charger and back can be the only way through. A node refills on every visit.
+- **What does arriving before a window opens do?** The route waits. If it were refused, being
+  earlier could be worse, and the spec's rule for dropping a beaten route would lose good routes.
+- **Is a refill optional, and does it cost anything?** It's automatic and free. One that takes time
+  or money is a node of its own, with the price on the edge that leads to it.
+- **What is a unit of work?** Trying one edge from one partial route.
+
+## Rules that must always hold
+1. No route that I'm given breaks a limit or a window at any point along it.
+2. A partial route is dropped as beaten only when another at that node is at least as good in every
+   resource. So a complete search never costs me a worthwhile choice.
+3. No route that I'm given is beaten by another that I'm given.
+4. Every ledger adds up exactly, from my starting amounts to the route's totals, along real edges.
+5. A search does no more work than I allow, and one that was cut short is marked incomplete.

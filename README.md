@@ -1,0 +1,3 @@
+# routes
+Finds the best trade-offs among routes that spend and refill several resources, such as time, money
+and charge, while staying within limits at every step.
