@@ -57,6 +57,10 @@ fn Better.is_past(self, amount: i128, bound: Int?) -> Bool {
   bound is some(worst) and @beats(worst, amount)
 }
 
+internal fn Resource.is_past_cap(self, amount: Int) -> Bool {
+  @cap is some(cap) and @better.beats(amount, cap)
+}
+
 // Travels an edge, waits for the window at its end, and then takes the refill there.
 internal inline fn Resource.step(self, before: Int, change: Int, stop: Stop) -> Verdict {
   claim (result is :breaks_limit) == not @allows(before, change, stop)

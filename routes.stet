@@ -3,8 +3,38 @@
 
 pub module
 
-import ./resources
+part network
+
+import ./resources { Refill, Stop, Window }
 
 pub type Better = resources.Better
 pub type Resource = resources.Resource
 pub type Entry = resources.Entry
+
+// A call that fails with one of these has changed nothing. Each Text is a resource's name.
+pub type Problem =
+  | repeated_resource(Text)
+  | cap_past_limit(Text)
+  | unknown_resource(Text)
+  | unknown_node(Int)
+  | wrong_count(Miscount)
+  | empty_window
+  | negative_refill
+
+// A list of changes or of starting amounts needs one number for each resource.
+pub data Miscount { expected: Size, given: Size }
+
+Problem is Shown {
+  fn text(self) -> Text {
+    match self {
+      :repeated_resource(name) => "two resources are named {name}"
+      :cap_past_limit(name) => "the cap on {name} is worse than its limit"
+      :unknown_resource(name) => "no resource is named {name}"
+      :unknown_node(node) => "there's no node {node}"
+      :wrong_count(count) =>
+        "expected a number for each of {count.expected} resources, but got {count.given}"
+      :empty_window => "a window's low end is above its high end"
+      :negative_refill => "a refill's amount is negative"
+    }
+  }
+}
