@@ -3,7 +3,7 @@
 
 pub module
 
-part network
+part network, ledger
 
 import ./resources { Refill, Stop, Window }
 
@@ -20,6 +20,9 @@ pub type Problem =
   | wrong_count(Miscount)
   | empty_window
   | negative_refill
+  | start_past_cap(Text)
+  | not_a_path
+  | too_large(Text)
 
 // A list of changes or of starting amounts needs one number for each resource.
 pub data Miscount { expected: Size, given: Size }
@@ -35,6 +38,9 @@ Problem is Shown {
         "expected a number for each of {count.expected} resources, but got {count.given}"
       :empty_window => "a window's low end is above its high end"
       :negative_refill => "a refill's amount is negative"
+      :start_past_cap(name) => "the starting amount of {name} is beyond its cap"
+      :not_a_path => "an edge doesn't exist, or doesn't begin where the one before it ends"
+      :too_large(name) => "an amount of {name} doesn't fit in an Int"
     }
   }
 }
