@@ -3,7 +3,7 @@
 
 pub module
 
-part network, ledger
+part network, ledger, search
 
 import ./resources { Refill, Stop, Window }
 

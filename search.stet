@@ -1,0 +1,113 @@
+part of routes
+
+// A partial route. It's a kept label and one more edge, unless it's the one at the start.
+type Label { node: Size, amounts: List<Int>, via: Via? }
+
+type Via { parent: Size, edge: Size }
+
+// A label waits in the queue, and on its turn it's either dropped as beaten, or kept and extended.
+type Search {
+  queue: Heap<Label> = Heap(),
+  kept: List<Label> = [],
+  // For each node, the positions in `kept` of its labels.
+  kept_at: List<List<Size>>,
+}
+
+// Returns the routes that no other beats, given the starting amount of each resource. They're in
+// order of their totals, best first, and just one stands for all that have the same totals.
+pub fn Network.search(self, from: Int, to: Int, start: [Int]) -> List<Route> fails Problem {
+  @check_start(from, start)
+  @check_node(to)
+
+  var search = Search { kept_at: List.filled(@nodes.size, List<Size>()) }
+  search.offer(self, from, start, @no_changes(), none)
+  while search.keep_next(self) is some(parent) {
+    amounts = copy search.kept[parent].amounts
+    for id in @nodes[search.kept[parent].node].exits {
+      edge = @edges[id]
+      search.offer(self, edge.to, amounts, edge.changes, Via { parent, edge: id })
+    }
+  }
+
+  var routes = List<Route>()
+  for id in @best_at(to, search.kept) {
+    route = @follow(from, start, path_to(id, search.kept))
+    routes.push(route else panic("a label is only made for a path within the limits"))
+  }
+
+  routes
+}
+
+// Queues the label that a step leads to, unless it breaks a limit or is already beaten.
+fn Search.offer(edit self, network: Network, node: Size, before: [Int], changes: [Int], via: Via?) {
+  entries = network.enter(node, before, changes) else return
+  label = Label { node, amounts: amounts_after(entries), via }
+  if not @is_beaten(network, label) {
+    @queue.push(label, (a, b) => network.sorts_before(a.amounts, b.amounts))
+  }
+}
+
+// Keeps the next label that isn't beaten, and returns its position in `kept`.
+fn Search.keep_next(edit self, network: Network) -> Size? {
+  while @queue.pop((a, b) => network.sorts_before(a.amounts, b.amounts)) is some(label) {
+    if @is_beaten(network, label) { continue }
+    @kept_at[label.node].push(@kept.size)
+    @kept.push(label)
+    return @kept.size - 1
+  }
+
+  none
+}
+
+fn Search.is_beaten(self, network: Network, label: Label) -> Bool {
+  @kept_at[label.node].any(id => network.is_as_good(@kept[id].amounts, label.amounts))
+}
+
+// Returns the labels at a node that no other beats, in order. A label can be beaten by one that was
+// kept after it, so being kept isn't enough.
+fn Network.best_at(self, node: Size, labels: [Label]) -> List<Size> {
+  var ids = List<Size>()
+  for id, label in labels {
+    if label.node == node { ids.push(id) }
+  }
+
+  // In this order, a label can only be beaten by an earlier one.
+  ids.sort_with((a, b) => @sorts_before(labels[a].amounts, labels[b].amounts))
+  var best = List<Size>()
+  for id in ids {
+    if not best.any(rival => @is_as_good(labels[rival].amounts, labels[id].amounts)) {
+      best.push(id)
+    }
+  }
+
+  best
+}
+
+fn path_to(id: Size, labels: [Label]) -> List<Size> {
+  var path = List<Size>(), at = id
+  while labels[at].via is some(via) {
+    path.push(via.edge)
+    at = via.parent
+  }
+
+  path.reverse()
+  path
+}
+
+// Whether `a` is at least as good as `b` in every resource.
+fn Network.is_as_good(self, a: [Int], b: [Int]) -> Bool {
+  for at, resource in @resources {
+    if resource.better.beats(b[at], a[at]) { return false }
+  }
+
+  true
+}
+
+// Whether `a` is better in the first resource in which they differ.
+fn Network.sorts_before(self, a: [Int], b: [Int]) -> Bool {
+  for at, resource in @resources {
+    if a[at] != b[at] { return resource.better.beats(a[at], b[at]) }
+  }
+
+  false
+}

@@ -1,0 +1,83 @@
+import routes { Network, Resource, Route }
+
+const minutes = Resource { name: "minutes", better: :lower }
+const euros = Resource { name: "euros", better: :lower }
+const charge = Resource { name: "charge", better: :higher, limit: 0, cap: 10 }
+
+fn network_of(resources: [Resource], node_count: Size, edges: [(Int, Int, List<Int>)]) -> Network {
+  var network = Network.new(resources, node_count)
+  for (from, to, changes) in edges { network.add_edge(from, to, changes) }
+  network
+}
+
+fn best_routes(network: Network, from: Int, to: Int, start: [Int]) -> List<Route> {
+  network.search(from, to, start)
+}
+
+fn totals(found: [Route]) -> List<List<Int>> { found.map(route => route.totals) }
+
+test "every trade-off is returned once, best first, and nothing that's beaten" {
+  network = network_of([minutes, euros], 2, [
+    (0, 1, [30, 1]),
+    (0, 1, [10, 9]),
+    (0, 1, [25, 8]),
+    (0, 1, [10, 9]),
+    (0, 1, [30, 2]),
+  ])
+  expect totals(best_routes(network, 0, 1, [0, 0])) == [[10, 9], [25, 8], [30, 1]]
+}
+
+test "a slower partial route is kept when only it has the charge to finish" {
+  network = network_of([minutes, charge], 3, [(0, 1, [1, -8]), (0, 1, [9, -2]), (1, 2, [1, -5])])
+  expect best_routes(network, 0, 2, [0, 10]).map(route => route.edges()) == [[1, 2]]
+}
+
+test "a route goes to a charger and back when it has to" {
+  var network =
+    network_of([minutes, charge], 3, [(0, 1, [5, -1]), (1, 0, [5, -1]), (0, 2, [1, -9])])
+  network.set_refill(1, "charge", cap: 10)
+  expect best_routes(network, 0, 2, [0, 2]).map(route => route.nodes()) == [[0, 1, 0, 2]]
+}
+
+test "a route may pass the goal and come back with more" {
+  var network = network_of([minutes, charge], 2, [(0, 1, [1, 0]), (1, 0, [1, -1])])
+  network.set_refill(1, "charge", cap: 10, amount: 4)
+  expect totals(best_routes(network, 0, 0, [0, 2])) == [[0, 2], [2, 5], [4, 8], [6, 9]]
+}
+
+test "a wait wipes out the lead of a faster, dearer route" {
+  var network = network_of([minutes, euros], 2, [(0, 1, [10, 9]), (0, 1, [30, 1]), (0, 1, [41, 0])])
+  network.set_window(1, "minutes", low: 35, high: 40)
+  expect totals(best_routes(network, 0, 1, [0, 0])) == [[35, 1]]
+}
+
+test "a route is dropped even if the one that beats it is found later" {
+  network = network_of([euros], 3, [(0, 2, [1]), (0, 1, [5]), (1, 2, [-9])])
+  expect totals(best_routes(network, 0, 2, [0])) == [[-4]]
+}
+
+test "a loop that changes nothing is never taken" {
+  network = network_of([minutes], 2, [(0, 0, [0]), (0, 1, [0]), (1, 0, [0])])
+  expect best_routes(network, 0, 1, [0]).map(route => route.edges()) == [[1]]
+}
+
+test "there are no routes to a goal that's out of reach, or from a start past a limit" {
+  network = network_of([charge], 3, [(0, 1, [-6]), (2, 0, [0])])
+  expect best_routes(network, 0, 2, [10]).is_empty()
+  expect best_routes(network, 0, 1, [5]).is_empty()
+  expect best_routes(network, 0, 0, [-1]).is_empty()
+}
+
+test "with no resources, any one route will do" {
+  network = network_of([], 2, [(0, 1, []), (0, 1, []), (1, 0, [])])
+  expect best_routes(network, 0, 1, []).size == 1
+}
+
+test "a bad request is refused" {
+  network = network_of([minutes, charge], 2, [(0, 1, [Int.max_value(), 0])])
+  expect network.search(-1, 1, [0, 0]) fails :unknown_node(-1)
+  expect network.search(0, 2, [0, 0]) fails :unknown_node(2)
+  expect network.search(0, 1, [0]) fails :wrong_count(_)
+  expect network.search(0, 1, [0, 11]) fails :start_past_cap("charge")
+  expect network.search(0, 1, [1, 0]) fails :too_large("minutes")
+}
