@@ -1,5 +1,9 @@
 part of routes
 
+// Either way the routes keep to every limit, and none of them beats another. If the work limit cut
+// the search short, they're the best that it had found, and it may have missed better ones.
+pub type Outcome = complete(List<Route>) | incomplete(List<Route>)
+
 // A partial route. It's a kept label and one more edge, unless it's the one at the start.
 type Label { node: Size, amounts: List<Int>, via: Via? }
 
@@ -15,15 +19,27 @@ type Search {
 
 // Returns the routes that no other beats, given the starting amount of each resource. They're in
 // order of their totals, best first, and just one stands for all that have the same totals.
-pub fn Network.search(self, from: Int, to: Int, start: [Int]) -> List<Route> fails Problem {
+//
+// `work_limit` is the most times that the search may try an edge from a partial route.
+pub fn Network.search(self, from: Int, to: Int, start: [Int], work_limit: Size? = none) -> Outcome
+    fails Problem {
   @check_start(from, start)
   @check_node(to)
 
   var search = Search { kept_at: List.filled(@nodes.size, List<Size>()) }
   search.offer(self, from, start, @no_changes(), none)
+
+  // Once the work has run out, the queue is still emptied, since it may hold routes to the goal.
+  var work = 0, is_complete = true
   while search.keep_next(self) is some(parent) {
     amounts = copy search.kept[parent].amounts
     for id in @nodes[search.kept[parent].node].exits {
+      if work == work_limit {
+        is_complete = false
+        break
+      }
+
+      work += 1
       edge = @edges[id]
       search.offer(self, edge.to, amounts, edge.changes, Via { parent, edge: id })
     }
@@ -35,7 +51,7 @@ pub fn Network.search(self, from: Int, to: Int, start: [Int]) -> List<Route> fai
     routes.push(route else panic("a label is only made for a path within the limits"))
   }
 
-  routes
+  if is_complete { :complete(routes) } else { :incomplete(routes) }
 }
 
 // Queues the label that a step leads to, unless it breaks a limit or is already beaten.

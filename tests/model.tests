@@ -199,7 +199,7 @@ fn random_world(edit rng: random.Rng) -> World {
 
 // Returns how many routes there were.
 fn World.expect_same_routes(self) -> Size {
-  found = @network().search(@from, @to, @start)
+  :complete(found) = @network().search(@from, @to, @start) else panic("there's no work limit")
   expect found.map(route => route.totals) == @unbeaten(@reachable_totals())
   for route in found { @expect_true_ledger(route) }
   found.size
@@ -217,4 +217,20 @@ test "many of the random worlds have several routes to choose from" {
   }
 
   expect with_choices >= 150
+}
+
+test "a search with a work limit gives true routes, and all of them if it's complete" (seed: u64) {
+  var rng = random.new(seed)
+  world = random_world(edit rng)
+  network = world.network()
+  full = network.search(world.from, world.to, world.start)
+  var work_limit = 0
+  while network.search(world.from, world.to, world.start, work_limit) is :incomplete(found) {
+    totals = found.map(route => route.totals)
+    expect totals == world.unbeaten(totals)
+    for route in found { world.expect_true_ledger(route) }
+    work_limit += 1 + work_limit / 16
+  }
+
+  expect network.search(world.from, world.to, world.start, work_limit) == full
 }

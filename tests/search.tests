@@ -11,7 +11,8 @@ fn network_of(resources: [Resource], node_count: Size, edges: [(Int, Int, List<I
 }
 
 fn best_routes(network: Network, from: Int, to: Int, start: [Int]) -> List<Route> {
-  network.search(from, to, start)
+  :complete(found) = network.search(from, to, start) else panic("there's no work limit")
+  found
 }
 
 fn totals(found: [Route]) -> List<List<Int>> { found.map(route => route.totals) }
@@ -80,4 +81,19 @@ test "a bad request is refused" {
   expect network.search(0, 1, [0]) fails :wrong_count(_)
   expect network.search(0, 1, [0, 11]) fails :start_past_cap("charge")
   expect network.search(0, 1, [1, 0]) fails :too_large("minutes")
+}
+
+test "a search is incomplete exactly when an edge was left untried" {
+  network = network_of([minutes, euros], 2, [(0, 1, [30, 1]), (0, 1, [10, 9]), (0, 1, [20, 5])])
+  expect network.search(0, 1, [0, 0], work_limit: 0) == :incomplete([])
+  expect network.search(0, 1, [0, 0], work_limit: 2) is :incomplete(found)
+    and totals(found) == [[10, 9], [30, 1]]
+  expect network.search(0, 1, [0, 0], work_limit: 3) is :complete(all) and all.size == 3
+  expect network.search(1, 1, [0, 0], work_limit: 0) is :complete([_])
+}
+
+test "a work limit stops a loop that gains forever" {
+  network = network_of([euros], 1, [(0, 0, [-1])])
+  expect network.search(0, 0, [0], work_limit: 50) is :incomplete(found)
+    and totals(found) == [[-50]]
 }
