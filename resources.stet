@@ -48,6 +48,11 @@ internal fn Better.beats(self, a: i128, b: i128) -> Bool {
   if self is :lower { a < b } else { a > b }
 }
 
+// Turns an amount into a number that's better when it's lower. Unlike `-amount`, it can't overflow.
+internal fn Better.cost(self, amount: Int) -> Int {
+  if self is :lower { amount } else { -1 - amount }
+}
+
 // Returns the amount, or the bound if the amount is better than that.
 fn Better.held_back(self, amount: i128, bound: Int?) -> i128 {
   if bound is some(best) and @beats(amount, best) { best } else { amount }

@@ -3,8 +3,9 @@
 
 pub module
 
-part network, ledger, search
+part network, ledger, search, order
 
+import ./front { Front }
 import ./resources { Refill, Stop, Window }
 
 pub type Better = resources.Better

@@ -5,16 +5,17 @@ part of routes
 pub type Outcome = complete(List<Route>) | incomplete(List<Route>)
 
 // A partial route. It's a kept label and one more edge, unless it's the one at the start.
-type Label { node: Size, amounts: List<Int>, via: Via? }
+type Label { node: Size, amounts: List<Int>, via: Via?, rank: i128 }
 
 type Via { parent: Size, edge: Size }
 
 // A label waits in the queue, and on its turn it's either dropped as beaten, or kept and extended.
 type Search {
+  order: Order,
   queue: Heap<Label> = Heap(),
   kept: List<Label> = [],
-  // For each node, the positions in `kept` of its labels.
-  kept_at: List<List<Size>>,
+  // For each node, an index of the labels in `kept` that are there.
+  fronts: List<Front>,
 }
 
 // Returns the routes that no other beats, given the starting amount of each resource. They're in
@@ -26,7 +27,7 @@ pub fn Network.search(self, from: Int, to: Int, start: [Int], work_limit: Size? 
   @check_start(from, start)
   @check_node(to)
 
-  var search = Search { kept_at: List.filled(@nodes.size, List<Size>()) }
+  var search = Search { order: Order.new(self), fronts: List.filled(@nodes.size, Front.new()) }
   search.offer(self, from, start, @no_changes(), none)
 
   // Once the work has run out, the queue is still emptied, since it may hold routes to the goal.
@@ -57,17 +58,21 @@ pub fn Network.search(self, from: Int, to: Int, start: [Int], work_limit: Size? 
 // Queues the label that a step leads to, unless it breaks a limit or is already beaten.
 fn Search.offer(edit self, network: Network, node: Size, before: [Int], changes: [Int], via: Via?) {
   entries = network.enter(node, before, changes) else return
-  label = Label { node, amounts: amounts_after(entries), via }
-  if not @is_beaten(network, label) {
-    @queue.push(label, (a, b) => network.sorts_before(a.amounts, b.amounts))
+  amounts = amounts_after(entries)
+  if network.is_beaten(node, amounts, @kept, @fronts[node], network.row(amounts, @order.lead)) {
+    return
   }
+
+  rank = @order.rank(network, amounts, if via is some(last) { @kept[last.parent].rank } else { 0 })
+  @queue.push(Label { node, amounts, via, rank }, (a, b) => network.goes_first(a, b))
 }
 
 // Keeps the next label that isn't beaten, and returns its position in `kept`.
 fn Search.keep_next(edit self, network: Network) -> Size? {
-  while @queue.pop((a, b) => network.sorts_before(a.amounts, b.amounts)) is some(label) {
-    if @is_beaten(network, label) { continue }
-    @kept_at[label.node].push(@kept.size)
+  while @queue.pop((a, b) => network.goes_first(a, b)) is some(label) {
+    row = network.row(label.amounts, @order.lead)
+    if network.is_beaten(label.node, label.amounts, @kept, @fronts[label.node], row) { continue }
+    @fronts[label.node].add(@kept.size, row)
     @kept.push(label)
     return @kept.size - 1
   }
@@ -75,8 +80,28 @@ fn Search.keep_next(edit self, network: Network) -> Size? {
   none
 }
 
-fn Search.is_beaten(self, network: Network, label: Label) -> Bool {
-  @kept_at[label.node].any(id => network.is_as_good(@kept[id].amounts, label.amounts))
+// The front only suggests a rival, since its rows may leave a resource out.
+fn Network.is_beaten(
+  self,
+  node: Size,
+  amounts: [Int],
+  labels: [Label],
+  front: Front,
+  row: [Int],
+) -> Bool {
+  front.find_rival(row) is some(id)
+    and labels[id].node == node
+    and @is_as_good(labels[id].amounts, amounts)
+}
+
+// Returns a label's row in a Front.
+fn Network.row(self, amounts: [Int], left_out: Size?) -> List<Int> {
+  var row = List<Int>()
+  for at, resource in @resources {
+    if at != left_out { row.push(resource.better.cost(amounts[at])) }
+  }
+
+  row
 }
 
 // Returns the labels at a node that no other beats, in order. A label can be beaten by one that was
@@ -87,13 +112,14 @@ fn Network.best_at(self, node: Size, labels: [Label]) -> List<Size> {
     if label.node == node { ids.push(id) }
   }
 
-  // In this order, a label can only be beaten by an earlier one.
+  // In this order, a label can only be beaten by an earlier one, and the first resource is settled.
   ids.sort_with((a, b) => @sorts_before(labels[a].amounts, labels[b].amounts))
-  var best = List<Size>()
+  var best = List<Size>(), front = Front.new()
   for id in ids {
-    if not best.any(rival => @is_as_good(labels[rival].amounts, labels[id].amounts)) {
-      best.push(id)
-    }
+    row = @row(labels[id].amounts, 0)
+    if @is_beaten(node, labels[id].amounts, labels, front, row) { continue }
+    front.add(id, row)
+    best.push(id)
   }
 
   best
@@ -117,13 +143,4 @@ fn Network.is_as_good(self, a: [Int], b: [Int]) -> Bool {
   }
 
   true
-}
-
-// Whether `a` is better in the first resource in which they differ.
-fn Network.sorts_before(self, a: [Int], b: [Int]) -> Bool {
-  for at, resource in @resources {
-    if a[at] != b[at] { return resource.better.beats(a[at], b[at]) }
-  }
-
-  false
 }

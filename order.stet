@@ -1,0 +1,47 @@
+// The order in which a search takes up its labels. That decides how fast it is, and which routes a
+// shortened search has found, but not the totals that a complete one returns.
+part of routes
+
+// Labels go in order of the `lead`, a resource that nothing can improve. So a label that's already
+// kept at a node is always at least as good in that one, and the node's Front can leave it out.
+// With two resources, that shrinks each Front to a single row.
+//
+// If every resource can improve, labels go in order of their number of edges instead, since taking
+// the best first can then redo the same work exponentially often.
+type Order { lead: Size? }
+
+fn Order.new(network: Network) -> Order {
+  for at in 0..network.resources.size {
+    if not network.edge_improves(at) and not network.node_refills(at) { return Order { lead: at } }
+  }
+
+  Order { lead: none }
+}
+
+// Lower ranks go first, and a label's rank is never less than its parent's.
+fn Order.rank(self, network: Network, amounts: [Int], parent_rank: i128) -> i128 {
+  lead = @lead else return parent_rank + 1
+  network.resources[lead].better.cost(amounts[lead])
+}
+
+fn Network.goes_first(self, a: Label, b: Label) -> Bool {
+  if a.rank != b.rank { a.rank < b.rank } else { @sorts_before(a.amounts, b.amounts) }
+}
+
+// Whether `a` is better in the first resource in which they differ.
+fn Network.sorts_before(self, a: [Int], b: [Int]) -> Bool {
+  for at, resource in @resources {
+    if a[at] != b[at] { return resource.better.beats(a[at], b[at]) }
+  }
+
+  false
+}
+
+fn Network.edge_improves(self, resource: Size) -> Bool {
+  better = @resources[resource].better
+  @edges.any(edge => better.beats(edge.changes[resource], 0))
+}
+
+fn Network.node_refills(self, resource: Size) -> Bool {
+  any node in 0..@nodes.size { @stop(node, resource).refill is not none }
+}
