@@ -19,7 +19,7 @@ pub type Network {
 pub data Edge { from: Size, to: Size, changes: List<Int> }
 
 // `stops` is indexed by resource. Most nodes do nothing, so it only goes as far as it has to.
-type Node { exits: List<Size> = [], stops: List<Stop> = [] }
+type Node { exits: List<Size> = [], entrances: List<Size> = [], stops: List<Stop> = [] }
 
 pub fn Network.new(resources: [Resource], node_count: Size) -> Network fails Problem {
   claim if succeeds {
@@ -55,6 +55,7 @@ pub fn Network.add_edge(edit self, from: Int, to: Int, changes: [Int]) -> ignora
   id = @edges.size
   @edges.push(Edge { from, to, changes })
   @nodes[from].exits.push(id)
+  @nodes[to].entrances.push(id)
   id
 }
 

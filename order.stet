@@ -6,22 +6,31 @@ part of routes
 // kept at a node is always at least as good in that one, and the node's Front can leave it out.
 // With two resources, that shrinks each Front to a single row.
 //
+// Each label's lead is counted together with the least that's left to the goal, as in A*, so that a
+// search reaches the goal early, and has something to show if it's cut short.
+//
 // If every resource can improve, labels go in order of their number of edges instead, since taking
 // the best first can then redo the same work exponentially often.
-type Order { lead: Size? }
+type Order { lead: Size?, left_to_goal: List<i128> = [] }
 
-fn Order.new(network: Network) -> Order {
+// What's left from a node that has no way to the goal. It's more than any path's Ints can add up
+// to.
+const out_of_reach: i128 = 1 << 126
+
+fn Order.new(network: Network, goal: Size) -> Order {
   for at in 0..network.resources.size {
-    if not network.edge_improves(at) and not network.node_refills(at) { return Order { lead: at } }
+    if not network.edge_improves(at) and not network.node_refills(at) {
+      return Order { lead: at, left_to_goal: network.least_costs_to(goal, at) }
+    }
   }
 
   Order { lead: none }
 }
 
 // Lower ranks go first, and a label's rank is never less than its parent's.
-fn Order.rank(self, network: Network, amounts: [Int], parent_rank: i128) -> i128 {
+fn Order.rank(self, network: Network, node: Size, amounts: [Int], parent_rank: i128) -> i128 {
   lead = @lead else return parent_rank + 1
-  network.resources[lead].better.cost(amounts[lead])
+  @left_to_goal[node] + network.resources[lead].better.cost(amounts[lead])
 }
 
 fn Network.goes_first(self, a: Label, b: Label) -> Bool {
@@ -35,6 +44,27 @@ fn Network.sorts_before(self, a: [Int], b: [Int]) -> Bool {
   }
 
   false
+}
+
+// Dijkstra's algorithm, backward from the goal, for a resource that no edge improves. The one in
+// the package `graph` only takes costs of 32 bits.
+fn Network.least_costs_to(self, goal: Size, resource: Size) -> List<i128> {
+  var costs = List.filled(@nodes.size, out_of_reach), queue = Heap<(i128, Size)>()
+  costs[goal] = 0
+  queue.push((0, goal), (a, b) => a.0 < b.0)
+  while queue.pop((a, b) => a.0 < b.0) is some((cost, node)) {
+    if cost > costs[node] { continue }
+    for id in @nodes[node].entrances {
+      edge = @edges[id]
+      total = cost + i128(edge.changes[resource]).abs()
+      if total < costs[edge.from] {
+        costs[edge.from] = total
+        queue.push((total, edge.from), (a, b) => a.0 < b.0)
+      }
+    }
+  }
+
+  costs
 }
 
 fn Network.edge_improves(self, resource: Size) -> Bool {

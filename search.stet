@@ -27,7 +27,7 @@ pub fn Network.search(self, from: Int, to: Int, start: [Int], work_limit: Size? 
   @check_start(from, start)
   @check_node(to)
 
-  var search = Search { order: Order.new(self), fronts: List.filled(@nodes.size, Front.new()) }
+  var search = Search { order: Order.new(self, to), fronts: List.filled(@nodes.size, Front.new()) }
   search.offer(self, from, start, @no_changes(), none)
 
   // Once the work has run out, the queue is still emptied, since it may hold routes to the goal.
@@ -63,7 +63,8 @@ fn Search.offer(edit self, network: Network, node: Size, before: [Int], changes:
     return
   }
 
-  rank = @order.rank(network, amounts, if via is some(last) { @kept[last.parent].rank } else { 0 })
+  rank =
+    @order.rank(network, node, amounts, if via is some(last) { @kept[last.parent].rank } else { 0 })
   @queue.push(Label { node, amounts, via, rank }, (a, b) => network.goes_first(a, b))
 }
 

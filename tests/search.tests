@@ -97,3 +97,15 @@ test "a work limit stops a loop that gains forever" {
   expect network.search(0, 0, [0], work_limit: 50) is :incomplete(found)
     and totals(found) == [[-50]]
 }
+
+test "a shortened search heads for the goal, past side roads that are nearer" {
+  var network = network_of([charge, minutes], 100, [(0, 1, [1, 50]), (1, 2, [-1, 50])])
+  for node in 3..100 {
+    before = if node == 3 { 0 } else { node - 1 }
+    network.add_edge(before, node, [0, 1])
+    network.add_edge(node, before, [0, 1])
+  }
+
+  expect network.search(0, 2, [5, 0], work_limit: 3) is :incomplete(found)
+    and totals(found) == [[5, 100]]
+}
