@@ -50,6 +50,7 @@ fn main() {
   measure("1,000,000 nodes, 1 resource", grid(1000, [minutes]))
   measure("10,000 nodes, 2 resources", grid(100, [minutes, cents]))
   measure("3,600 nodes, 3 resources", grid(60, [charge, minutes, cents]))
-  measure("90,000 nodes, 3 resources, limited", grid(300, [charge, minutes, cents]), 10_000_000)
+  measure("90,000 nodes, 2 resources, limited", grid(300, [minutes, cents]), 1_000_000)
+  measure("90,000 nodes, 3 resources, limited", grid(300, [charge, minutes, cents]), 1_000_000)
   measure("a ladder of 16 rungs", ladder(16))
 }
