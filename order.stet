@@ -19,7 +19,7 @@ const out_of_reach: i128 = 1 << 126
 
 fn Order.new(network: Network, goal: Size) -> Order {
   for at in 0..network.resources.size {
-    if not network.edge_improves(at) and not network.node_refills(at) {
+    if network.never_improves(at) {
       return Order { lead: at, left_to_goal: network.least_costs_to(goal, at) }
     }
   }
@@ -72,6 +72,7 @@ fn Network.edge_improves(self, resource: Size) -> Bool {
   @edges.any(edge => better.beats(edge.changes[resource], 0))
 }
 
-fn Network.node_refills(self, resource: Size) -> Bool {
-  any node in 0..@nodes.size { @stop(node, resource).refill is not none }
+fn Network.never_improves(self, resource: Size) -> Bool {
+  not @edge_improves(resource)
+    and every node in 0..@nodes.size { @stop(node, resource).refill is none }
 }

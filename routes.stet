@@ -3,7 +3,7 @@
 
 pub module
 
-part network, ledger, search, order
+part network, ledger, search, order, loops
 
 import ./front { Front }
 import ./resources { Refill, Stop, Window }
@@ -24,6 +24,7 @@ pub type Problem =
   | start_past_cap(Text)
   | not_a_path
   | too_large(Text)
+  | needs_work_limit(Text)
 
 // A list of changes or of starting amounts needs one number for each resource.
 pub data Miscount { expected: Size, given: Size }
@@ -42,6 +43,8 @@ Problem is Shown {
       :start_past_cap(name) => "the starting amount of {name} is beyond its cap"
       :not_a_path => "an edge doesn't exist, or doesn't begin where the one before it ends"
       :too_large(name) => "an amount of {name} doesn't fit in an Int"
+      :needs_work_limit(name) =>
+        "a loop may improve {name} forever, so give it a cap or give the search a work_limit"
     }
   }
 }

@@ -21,11 +21,13 @@ type Search {
 // Returns the routes that no other beats, given the starting amount of each resource. They're in
 // order of their totals, best first, and just one stands for all that have the same totals.
 //
-// `work_limit` is the most times that the search may try an edge from a partial route.
+// `work_limit` is the most times that the search may try an edge from a partial route. It's
+// needed if a loop could improve a resource forever.
 pub fn Network.search(self, from: Int, to: Int, start: [Int], work_limit: Size? = none) -> Outcome
     fails Problem {
   @check_start(from, start)
   @check_node(to)
+  if work_limit is none { @check_gains_are_bounded(from) }
 
   var search = Search { order: Order.new(self, to), fronts: List.filled(@nodes.size, Front.new()) }
   search.offer(self, from, start, @no_changes(), none)

@@ -109,3 +109,58 @@ test "a shortened search heads for the goal, past side roads that are nearer" {
   expect network.search(0, 2, [5, 0], work_limit: 3) is :incomplete(found)
     and totals(found) == [[5, 100]]
 }
+
+test "a loop that could gain forever needs a work limit" {
+  network = network_of([minutes, euros], 4, [(0, 1, [1, 0]), (1, 2, [1, 4]), (2, 1, [1, -5])])
+  expect network.search(0, 2, [0, 0]) fails :needs_work_limit("euros")
+  expect best_routes(network, 3, 3, [0, 0]).size == 1
+
+  points = Resource { name: "points", better: :higher }
+  expect network_of([points], 1, [(0, 0, [1])]).search(0, 0, [0]) fails :needs_work_limit("points")
+}
+
+test "a gaining loop needs no work limit if a cap or another resource's limit ends it" {
+  capped = network_of([Resource { ..euros, cap: -7 }], 1, [(0, 0, [-2])])
+  expect totals(best_routes(capped, 0, 0, [0])) == [[-7]]
+
+  timed = network_of([Resource { ..minutes, limit: 2 }, euros], 1, [(0, 0, [1, -5])])
+  expect totals(best_routes(timed, 0, 0, [0, 0])) == [[0, 0], [1, -5], [2, -10]]
+}
+
+test "a limit doesn't end a loop that never spends its resource, or that refills it" {
+  timed =
+    network_of([Resource { ..minutes, limit: 2 }, euros], 2, [(0, 1, [1, 0]), (1, 1, [0, -1])])
+  expect timed.search(0, 1, [0, 0]) fails :needs_work_limit("euros")
+
+  var charged = network_of([charge, euros], 1, [(0, 0, [-1, -1])])
+  charged.set_refill(0, "charge", cap: 10)
+  expect charged.search(0, 0, [10, 0]) fails :needs_work_limit("euros")
+}
+
+type Node = Int where 0 <= it < 5
+type Change = Int where -2 <= it <= 6
+
+test "a work limit is needed exactly when the start leads to a gaining loop" (
+  edges: List<(Node, Node, Change)>,
+) {
+  network =
+    network_of([euros], 5, edges.map(((from, to, change)) => (Int(from), Int(to), [Int(change)])))
+
+  // A best path that still gets cheaper after as many rounds as there are nodes has such a loop.
+  var costs: List<Int?> = [0, none, none, none, none], is_falling = false
+  for _ in 0..5 {
+    is_falling = false
+    for (from, to, change) in edges {
+      if costs[from] is some(cost) and cost + change < (costs[to] else Int.max_value()) {
+        costs[to] = cost + change
+        is_falling = true
+      }
+    }
+  }
+
+  if is_falling {
+    expect network.search(0, 4, [0]) fails :needs_work_limit("euros")
+  } else {
+    expect best_routes(network, 0, 4, [0]).first().map(route => route.totals[0]) == costs[4]
+  }
+}
