@@ -3,7 +3,7 @@
 
 pub module
 
-part network, ledger, search, order, loops
+part network, ledger, search, order, loops, meaning
 
 import ./front { Front }
 import ./resources { Refill, Stop, Window }

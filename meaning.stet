@@ -1,0 +1,91 @@
+// What a path and a ledger mean. The claims on `follow` and `search` are written in these terms,
+// which are never compiled, and whose arithmetic is exact. resources.stet has those for one step.
+part of routes
+
+spec fn Network.is_step(self, node: Size, before: [Int], changes: [Int]) -> Bool {
+  node < @nodes.size and before.size == @resources.size and changes.size == @resources.size
+}
+
+// Whether a step into a node keeps to every limit and window.
+spec fn Network.can_enter(self, node: Size, before: [Int], changes: [Int]) -> Bool {
+  @is_step(node, before, changes) and every r in 0..@resources.size {
+    @resources[r].allows(before[r], changes[r], @stop(node, r))
+  }
+}
+
+spec fn Network.after_entering(self, node: Size, before: [Int], changes: [Int]) -> [Int] {
+  require @is_step(node, before, changes)
+  claim result.size == @resources.size
+  claim every r in 0..@resources.size {
+    result[r] == @resources[r].after(before[r], changes[r], @stop(node, r))
+  }
+
+  range_list(0, @resources.size)
+    .map(r => @resources[r].after(before[r], changes[r], @stop(node, r)))
+}
+
+spec fn Network.zeros(self) -> [Int] {
+  claim result.size == @resources.size and every zero in result { zero == 0 }
+
+  @resources.map(_ => 0)
+}
+
+// Where a path has got to, and what it has there.
+spec data Position { node: Size, amounts: List<Int> }
+
+// Where a path of edges ends. It's none if they don't join up, or if any step breaks a limit.
+spec fn Network.end_of(self, from: Size, start: [Int], path: [Size]) -> Position? {
+  id = path.last() else return @entered(from, start, @zeros())
+  before = try @end_of(from, start, path[..path.size - 1])
+  if id >= @edges.size or @edges[id].from != before.node { return none }
+  @entered(@edges[id].to, before.amounts, @edges[id].changes)
+}
+
+spec fn Network.entered(self, node: Size, before: [Int], changes: [Int]) -> Position? {
+  if not @can_enter(node, before, changes) { return none }
+  Position { node, amounts: @after_entering(node, before, changes) }
+}
+
+// Whether these are the true entries for a step, and each of them adds up and keeps to its limits.
+spec fn Network.are_entries(
+  self,
+  entries: [Entry],
+  node: Size,
+  before: [Int],
+  changes: [Int],
+) -> Bool {
+  @is_step(node, before, changes)
+    and entries.size == @resources.size
+    and every r in 0..@resources.size {
+      @resources[r].records(entries[r], before[r], changes[r], @stop(node, r))
+        and entries[r].adds_up()
+        and @resources[r].is_safe(entries[r], @stop(node, r))
+    }
+}
+
+spec fn Step.amounts(self) -> [Int] { @entries.map(entry => entry.after) }
+
+// Whether a step goes along a real edge, from where the last one ended and with what it left.
+spec fn Network.is_next_step(self, last: Step, step: Step) -> Bool {
+  step.edge is some(id)
+    and id < @edges.size
+    and @edges[id].from == last.node
+    and @edges[id].to == step.node
+    and @are_entries(step.entries, step.node, last.amounts(), @edges[id].changes)
+}
+
+spec fn Network.is_ledger(self, steps: [Step], from: Size, start: [Int]) -> Bool {
+  steps.size > 0
+    and steps[0].edge is none
+    and steps[0].node == from
+    and @are_entries(steps[0].entries, from, start, @zeros())
+    and every i in 1..steps.size { @is_next_step(steps[i - 1], steps[i]) }
+}
+
+// Whether a route goes from `from` to `to` within the limits, with a true ledger and true totals.
+spec fn Network.is_route(self, route: Route, from: Size, to: Size, start: [Int]) -> Bool {
+  @is_ledger(route.steps, from, start)
+    and route.steps.last() is some(last)
+    and last.node == to
+    and route.totals == last.amounts()
+}
