@@ -89,3 +89,10 @@ spec fn Network.is_route(self, route: Route, from: Size, to: Size, start: [Int])
     and last.node == to
     and route.totals == last.amounts()
 }
+
+// Whether `a` is at least as good as `b` in every resource.
+spec fn Network.is_no_worse(self, a: [Int], b: [Int]) -> Bool {
+  every r in 0..@resources.size {
+    r < a.size and r < b.size and @resources[r].is_no_worse(a[r], b[r])
+  }
+}

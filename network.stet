@@ -109,6 +109,9 @@ fn Network.position_of(self, name: Str) -> Size fails Problem {
 }
 
 fn Network.stop(self, node: Size, resource: Int) -> Stop {
+  require node < @nodes.size
+  claim never panics
+
   @nodes[node].stops.get(resource) else Stop {}
 }
 

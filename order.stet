@@ -27,7 +27,8 @@ fn Order.new(network: Network, goal: Size) -> Order {
   Order { lead: none }
 }
 
-// Lower ranks go first, and a label's rank is never less than its parent's.
+// Lower ranks go first. No step lowers the rank, apart from the start's, which is alone in the
+// queue.
 fn Order.rank(self, network: Network, node: Size, amounts: [Int], parent_rank: i128) -> i128 {
   lead = @lead else return parent_rank + 1
   @left_to_goal[node] + network.resources[lead].better.cost(amounts[lead])

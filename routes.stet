@@ -3,10 +3,10 @@
 
 pub module
 
-part network, ledger, search, order, loops, meaning
+part network, ledger, search, order, loops, meaning, proofs/search
 
 import ./front { Front }
-import ./resources { Refill, Stop, Window }
+import ./resources { Refill, Stop, Window, better_stays_better }
 
 pub type Better = resources.Better
 pub type Resource = resources.Resource

@@ -5,18 +5,27 @@ part of routes
 pub type Outcome = complete(List<Route>) | incomplete(List<Route>)
 
 // A partial route. It's a kept label and one more edge, unless it's the one at the start.
-type Label { node: Size, amounts: List<Int>, via: Via?, rank: i128 }
+type Label { node: Size, amounts: List<Int>, via: Via?, rank: i128, path: ProofOnly<List<Size>> }
 
 type Via { parent: Size, edge: Size }
 
 // A label waits in the queue, and on its turn it's either dropped as beaten, or kept and extended.
 type Search {
+  network: read Network,
+  from: Size,
+  start: [Int],
   order: Order,
   queue: Heap<Label> = Heap(),
   kept: List<Label> = [],
   // For each node, an index of the labels in `kept` that are there.
   fronts: List<Front>,
 }
+  claim every label in @kept {
+    @network.leads_to(label, @from, @start) and is_linked(label, @kept)
+  }
+  claim every label in @queue.items() {
+    @network.leads_to(label, @from, @start) and is_linked(label, @kept)
+  }
 
 // Returns the routes that no other beats, given the starting amount of each resource. They're in
 // order of their totals, best first, and just one stands for all that have the same totals.
@@ -25,56 +34,173 @@ type Search {
 // needed if a loop could improve a resource forever.
 pub fn Network.search(self, from: Int, to: Int, start: [Int], work_limit: Size? = none) -> Outcome
     fails Problem {
+  // Every route keeps to the limits, and has a true ledger.
+  claim if succeeds and result is :complete(found) | :incomplete(found) {
+    @has_node(from) and @has_node(to) and every route in found { @is_route(route, from, to, start) }
+  }
+
+  // A complete search has a route that's at least as good as any path within the limits.
+  claim if succeeds and result is :complete(found) {
+    every path: List<Size> {
+      if @end_of(from, start, path) is some(end) and end.node == to {
+        any route in found { @is_no_worse(route.totals, end.amounts) }
+      }
+    }
+  }
+
+  // The work limit is never passed, and a search is only cut short once it has been reached.
+  claim if work_limit is some(limit) { Search.extend.calls.size <= limit }
+  claim if succeeds and result is :incomplete(_) {
+    work_limit is some(limit) and Search.extend.calls.size == limit
+  }
+
   @check_start(from, start)
   @check_node(to)
   if work_limit is none { @check_gains_are_bounded(from) }
 
-  var search = Search { order: Order.new(self, to), fronts: List.filled(@nodes.size, Front.new()) }
-  search.offer(self, from, start, @no_changes(), none)
+  fronts = List.filled(@nodes.size, Front.new())
+  var search = Search { network: self, from, start, order: Order.new(self, to), fronts }
+  is_complete = search.run(work_limit)
 
-  // Once the work has run out, the queue is still emptied, since it may hold routes to the goal.
+  var routes = List<Route>()
+  best = @best_at(to, search.kept)
+  for at, id in best {
+    invariant routes.size == at
+    invariant every i in 0..at {
+      @is_route(routes[i], from, to, start) and routes[i].totals == search.kept[best[i]].amounts
+    }
+
+    route = @follow(from, start, path_to(id, search.kept))
+    routes.push(route else panic("a label is only made for a path within the limits"))
+  }
+
+  prove every path: List<Size> {
+    if is_complete and @end_of(from, start, path) is some(end) { @covers(search.kept, end) }
+  } by {
+    closed_covers_all(self, search.kept, from, start, path)
+  }
+
+  if is_complete { :complete(routes) } else { :incomplete(routes) }
+}
+
+// Returns false if the work limit left an edge untried. Even then it empties the queue, which may
+// hold routes to the goal.
+fn Search.run(edit self, work_limit: Size?) -> Bool {
+  proved require @kept.is_empty()
+    and @from < @network.nodes.size
+    and @start.size == @network.resources.size
+  claim @is_same_search(old self)
+  claim if succeeds and result { @network.is_closed(@kept, @from, @start) }
+  claim if work_limit is some(limit) { Search.extend.calls.size <= limit }
+  claim if succeeds and not result {
+    work_limit is some(limit) and Search.extend.calls.size == limit
+  }
+
+  @begin()
   var work = 0, is_complete = true
-  while search.keep_next(self) is some(parent) {
-    amounts = copy search.kept[parent].amounts
-    for id in @nodes[search.kept[parent].node].exits {
+  loop {
+    invariant @is_same_search(old self) and work == Search.extend.calls.size
+    invariant (if work_limit is some(limit) { work <= limit })
+      and (is_complete or work == work_limit)
+    invariant @covers(@network.entered(@from, @start, @network.zeros()))
+    invariant if is_complete { @has_extended(@kept.size) }
+
+    parent = @keep_next() else break
+    exits = @network.nodes[@kept[parent].node].exits
+    spec kept = @kept
+    for at, id in exits {
+      invariant @is_same_search(old self)
+        and work == Search.extend.calls.size
+        and identical(@kept, kept)
+      invariant (if work_limit is some(limit) { work <= limit })
+        and (is_complete or work == work_limit)
+      invariant @covers(@network.entered(@from, @start, @network.zeros()))
+      invariant if is_complete { @has_extended(parent) }
+      invariant if is_complete {
+        every i in 0..at { @covers(@network.extended(@kept[parent], exits[i])) }
+      }
+
       if work == work_limit {
         is_complete = false
         break
       }
 
       work += 1
-      edge = @edges[id]
-      search.offer(self, edge.to, amounts, edge.changes, Via { parent, edge: id })
+      @extend(parent, id)
     }
   }
 
-  var routes = List<Route>()
-  for id in @best_at(to, search.kept) {
-    route = @follow(from, start, path_to(id, search.kept))
-    routes.push(route else panic("a label is only made for a path within the limits"))
-  }
-
-  if is_complete { :complete(routes) } else { :incomplete(routes) }
+  is_complete
 }
 
-// Queues the label that a step leads to, unless it breaks a limit or is already beaten.
-fn Search.offer(edit self, network: Network, node: Size, before: [Int], changes: [Int], via: Via?) {
-  entries = network.enter(node, before, changes) else return
+fn Search.begin(edit self) {
+  proved require @from < @network.nodes.size and @start.size == @network.resources.size
+  claim @is_same_search(old self) and identical(@kept, old @kept)
+  claim if succeeds { @covers(@network.entered(@from, @start, @network.zeros())) }
+
+  entries = @network.enter(@from, @start, @network.no_changes()) else return
+  @offer(Label {
+    node: @from,
+    amounts: amounts_after(entries),
+    via: none,
+    rank: 0,
+    path: proof_only([]),
+  })
+}
+
+// Tries one edge from a kept label. This is the unit of work.
+fn Search.extend(edit self, parent: Size, id: Size) {
+  proved require parent < @kept.size
+    and id < @network.edges.size
+    and @network.edges[id].from == @kept[parent].node
+  claim @is_same_search(old self) and identical(@kept, old @kept) and @covers_all_of(old self)
+  claim if succeeds { @covers(@network.extended(@kept[parent], id)) }
+
+  edge = @network.edges[id]
+  entries = @network.enter(edge.to, @kept[parent].amounts, edge.changes) else return
   amounts = amounts_after(entries)
-  if network.is_beaten(node, amounts, @kept, @fronts[node], network.row(amounts, @order.lead)) {
+  rank = @order.rank(@network, edge.to, amounts, @kept[parent].rank)
+  spec path = @kept[parent].path + [id]
+  @offer(Label {
+    node: edge.to,
+    amounts,
+    via: Via { parent, edge: id },
+    rank,
+    path: proof_only(path),
+  })
+}
+
+// Queues a label, unless it's already beaten.
+fn Search.offer(edit self, take label: Label) {
+  proved require @network.leads_to(label, @from, @start) and is_linked(label, @kept)
+  claim @is_same_search(old self) and identical(@kept, old @kept) and @covers_all_of(old self)
+  claim @covers((old label).position())
+
+  row = @network.row(label.amounts, @order.lead)
+  if @fronts[label.node].find_rival(row) is some(id) and @network.is_beaten(label, @kept[id]) {
     return
   }
 
-  rank =
-    @order.rank(network, node, amounts, if via is some(last) { @kept[last.parent].rank } else { 0 })
-  @queue.push(Label { node, amounts, via, rank }, (a, b) => network.goes_first(a, b))
+  @queue.push(label, (a, b) => @network.goes_first(a, b))
 }
 
 // Keeps the next label that isn't beaten, and returns its position in `kept`.
-fn Search.keep_next(edit self, network: Network) -> Size? {
-  while @queue.pop((a, b) => network.goes_first(a, b)) is some(label) {
-    row = network.row(label.amounts, @order.lead)
-    if network.is_beaten(label.node, label.amounts, @kept, @fronts[label.node], row) { continue }
+fn Search.keep_next(edit self) -> Size? {
+  claim @is_same_search(old self) and @covers_all_of(old self)
+  claim if result is some(id) {
+    id == old @kept.size and @kept.size == id + 1 and identical(@kept[..id], old @kept)
+  } else {
+    identical(@kept, old @kept) and @queue.size == 0
+  }
+
+  while @queue.pop((a, b) => @network.goes_first(a, b)) is some(label) {
+    invariant @is_same_search(old self) and identical(@kept, old @kept) and @covers_all_of(old self)
+
+    row = @network.row(label.amounts, @order.lead)
+    if @fronts[label.node].find_rival(row) is some(id) and @network.is_beaten(label, @kept[id]) {
+      continue
+    }
+
     @fronts[label.node].add(@kept.size, row)
     @kept.push(label)
     return @kept.size - 1
@@ -83,18 +209,17 @@ fn Search.keep_next(edit self, network: Network) -> Size? {
   none
 }
 
-// The front only suggests a rival, since its rows may leave a resource out.
-fn Network.is_beaten(
-  self,
-  node: Size,
-  amounts: [Int],
-  labels: [Label],
-  front: Front,
-  row: [Int],
-) -> Bool {
-  front.find_rival(row) is some(id)
-    and labels[id].node == node
-    and @is_as_good(labels[id].amounts, amounts)
+// This is the only test by which a label is dropped. A Front just suggests the rival, since its
+// rows may leave a resource out.
+fn Network.is_beaten(self, label: Label, rival: Label) -> Bool {
+  claim if result { @stands_for(rival, label.position()) }
+
+  if rival.node != label.node { return false }
+  for at, resource in @resources {
+    if resource.better.beats(label.amounts[at], rival.amounts[at]) { return false }
+  }
+
+  true
 }
 
 // Returns a label's row in a Front.
@@ -110,18 +235,39 @@ fn Network.row(self, amounts: [Int], left_out: Size?) -> List<Int> {
 // Returns the labels at a node that no other beats, in order. A label can be beaten by one that was
 // kept after it, so being kept isn't enough.
 fn Network.best_at(self, node: Size, labels: [Label]) -> List<Size> {
+  proved require every label in labels { label.amounts.size == @resources.size }
+  claim every id in result { id < labels.size and labels[id].node == node }
+  claim every label in labels {
+    if label.node == node {
+      any id in result { @stands_for(labels[id], label.position()) }
+    }
+  }
+
   var ids = List<Size>()
   for id, label in labels {
+    invariant every i in ids { i < labels.size and labels[i].node == node }
+    invariant every i in 0..id {
+      if labels[i].node == node { ids.has(i) }
+    }
+
     if label.node == node { ids.push(id) }
   }
 
   // In this order, a label can only be beaten by an earlier one, and the first resource is settled.
   ids.sort_with((a, b) => @sorts_before(labels[a].amounts, labels[b].amounts))
   var best = List<Size>(), front = Front.new()
-  for id in ids {
+  for at, id in ids {
+    invariant every i in best { i < labels.size and labels[i].node == node }
+    invariant every i in 0..at {
+      any b in best { @stands_for(labels[b], labels[ids[i]].position()) }
+    }
+
     row = @row(labels[id].amounts, 0)
-    if @is_beaten(node, labels[id].amounts, labels, front, row) { continue }
-    front.add(id, row)
+    if front.find_rival(row) is some(place) and @is_beaten(labels[id], labels[best[place]]) {
+      continue
+    }
+
+    front.add(best.size, row)
     best.push(id)
   }
 
@@ -129,21 +275,17 @@ fn Network.best_at(self, node: Size, labels: [Label]) -> List<Size> {
 }
 
 fn path_to(id: Size, labels: [Label]) -> List<Size> {
+  proved require id < labels.size and every label in labels { is_linked(label, labels) }
+  claim result == labels[id].path
+
   var path = List<Size>(), at = id
   while labels[at].via is some(via) {
+    invariant at < labels.size and labels[at].path + path.reversed() == labels[id].path
+
     path.push(via.edge)
     at = via.parent
   }
 
   path.reverse()
   path
-}
-
-// Whether `a` is at least as good as `b` in every resource.
-fn Network.is_as_good(self, a: [Int], b: [Int]) -> Bool {
-  for at, resource in @resources {
-    if resource.better.beats(b[at], a[at]) { return false }
-  }
-
-  true
 }

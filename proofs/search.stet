@@ -1,0 +1,98 @@
+// Why a complete search misses nothing.
+//
+// A label stands for a position if it's at the same node and at least as good in every resource.
+// The search ends with a label that stands for the start, and one for every step from a label.
+// Since better stays better, it then has one for the end of every path, by induction on the path.
+part of routes
+
+spec fn Label.position(self) -> Position { Position { node: @node, amounts: @amounts } }
+
+// Whether a label's path keeps to the limits, and ends just as the label says.
+spec fn Network.leads_to(self, label: Label, from: Size, start: [Int]) -> Bool {
+  @end_of(from, start, label.path) is some(end)
+    and end.node == label.node
+    and end.amounts == label.amounts
+    and label.node < @nodes.size
+    and label.amounts.size == @resources.size
+}
+
+// Whether `via` agrees with a label's path.
+spec fn is_linked(label: Label, kept: [Label]) -> Bool {
+  via = label.via else return label.path.size == 0
+  via.parent < kept.size and label.path == kept[via.parent].path + [via.edge]
+}
+
+spec fn Network.extended(self, label: Label, id: Int) -> Position? {
+  if not 0 <= id < @edges.size or @edges[id].from != label.node { return none }
+  @entered(@edges[id].to, label.amounts, @edges[id].changes)
+}
+
+spec fn Network.stands_for(self, label: Label, position: Position) -> Bool {
+  label.node == position.node and @is_no_worse(label.amounts, position.amounts)
+}
+
+// A step that breaks a limit has no position, and needs no label.
+spec fn Network.covers(self, labels: [Label], position: Position?) -> Bool {
+  if position is some(reached) {
+    any label in labels { @stands_for(label, reached) }
+  }
+}
+
+spec fn Search.covers(self, position: Position?) -> Bool {
+  @network.covers(@kept, position) or @network.covers(@queue.items(), position)
+}
+
+// Whether nothing has been lost since an earlier state of the search.
+spec fn Search.covers_all_of(self, earlier: Search) -> Bool {
+  every position: Position {
+    if earlier.covers(position) { @covers(position) }
+  }
+}
+
+spec fn Search.is_same_search(self, earlier: Search) -> Bool {
+  identical(@network, earlier.network) and @from == earlier.from and @start == earlier.start
+}
+
+// Whether every edge has been tried from the first `count` labels that were kept.
+spec fn Search.has_extended(self, count: Int) -> Bool {
+  every at in 0..min(count, @kept.size) {
+    every id in 0..@network.edges.size { @covers(@network.extended(@kept[at], id)) }
+  }
+}
+
+spec fn Network.is_closed(self, labels: [Label], from: Size, start: [Int]) -> Bool {
+  @covers(labels, @entered(from, start, @zeros())) and every label in labels {
+    label.amounts.size == @resources.size
+      and every id in 0..@edges.size { @covers(labels, @extended(label, id)) }
+  }
+}
+
+proof fn closed_covers_all(
+  network: Network,
+  labels: [Label],
+  from: Size,
+  start: [Int],
+  path: [Size],
+) {
+  require network.is_closed(labels, from, start)
+  claim network.covers(labels, network.end_of(from, start, path))
+
+  if path.last() is some(id) and network.end_of(from, start, path) is some(end) {
+    closed_covers_all(network, labels, from, start, path[..path.size - 1])
+    if network.end_of(from, start, path[..path.size - 1]) is some(before)
+        and labels.first_where(label => network.stands_for(label, before)) is some(label) {
+      edge = network.edges[id]
+      better_steps_better(network, edge.to, label.amounts, before.amounts, edge.changes)
+      prove network.covers(labels, network.extended(label, id))
+    }
+  }
+}
+
+proof fn better_steps_better(network: Network, node: Size, a: [Int], b: [Int], changes: [Int]) {
+  require a.size == b.size, network.is_no_worse(a, b), network.can_enter(node, b, changes)
+  claim network.can_enter(node, a, changes)
+  claim network.is_no_worse(
+    network.after_entering(node, a, changes),
+    network.after_entering(node, b, changes),
+  )
+}
