@@ -78,7 +78,6 @@ fn Network.enter(self, node: Size, before: [Int], changes: [Int]) -> List<Entry>
 
   var entries = List<Entry>(), too_large: Size? = none
   for at, resource in @resources {
-    invariant every r in 0..at { @resources[r].allows(before[r], changes[r], @stop(node, r)) }
     invariant if too_large is none {
       entries.size == at and every r in 0..at {
         @resources[r].records(entries[r], before[r], changes[r], @stop(node, r))

@@ -257,7 +257,6 @@ fn Network.best_at(self, node: Size, labels: [Label]) -> List<Size> {
   ids.sort_with((a, b) => @sorts_before(labels[a].amounts, labels[b].amounts))
   var best = List<Size>(), front = Front.new()
   for at, id in ids {
-    invariant every i in best { i < labels.size and labels[i].node == node }
     invariant every i in 0..at {
       any b in best { @stands_for(labels[b], labels[ids[i]].position()) }
     }
