@@ -1,62 +1,119 @@
 part of routes
 
-// `steps` is the ledger, and `totals` has the amount of each resource at its end.
-pub data Route { steps: List<Step>, totals: List<Int> }
+// `totals` has the amount of each resource at the route's end. The routes of one search share the
+// steps that they have in common, since n routes around a loop would otherwise take n² steps.
+pub type Route { pub readonly totals: List<Int>, visits: Frozen<List<Visit>>, last: Size }
+  claim @last < @visits.size and links_go_back(@visits)
 
 // One visit to a node, with an entry for each resource. A route's first step is at its starting
 // node, so it has no edge, and its changes are 0.
 pub data Step { edge: Size?, node: Size, entries: List<Entry> }
 
-pub fn Route.nodes(self) -> List<Size> { @steps.map(step => step.node) }
+type Visit { step: Step, previous: Size? }
 
-pub fn Route.edges(self) -> List<Size> { @steps.filter_map(step => step.edge) }
+// Returns the route's steps, from its start to its end.
+pub fn Route.ledger(self) -> List<Step> {
+  claim result == ledger_to(@last, @visits)
 
-// Returns the route that takes these edges, or none if it would break a limit or a window.
-pub fn Network.follow(self, from: Int, start: [Int], path: [Size]) -> Route? fails Problem {
+  var steps = List<Step>(), at = @last
+  loop {
+    invariant at < @visits.size
+      and ledger_to(at, @visits) + steps.reversed() == ledger_to(@last, @visits)
+
+    steps.push(@visits[at].step)
+    at = @visits[at].previous else break
+  }
+
+  steps.reverse()
+  steps
+}
+
+pub fn Route.nodes(self) -> List<Size> { @ledger().map(step => step.node) }
+
+pub fn Route.edges(self) -> List<Size> { @ledger().filter_map(step => step.edge) }
+
+// Returns a route for each of these kept labels.
+fn Search.routes(self, ends: [Size]) -> List<Route> {
+  proved require every id in ends { id < @kept.size }
   claim if succeeds {
-    @has_node(from) and (result is none) == (@end_of(from, start, path) is none)
+    result.size == ends.size and every i, id in ends {
+      @network.is_route(result[i], @from, @kept[id].node, @start)
+        and result[i].totals == @kept[id].amounts
+    }
   }
 
-  claim if succeeds and result is some(route) {
-    @end_of(from, start, path) is some(end)
-      and @is_route(route, from, end.node, start)
-      and route.totals == end.amounts
-  }
+  is_used = @labels_leading_to(ends)
+  var visits = List<Visit>(), visit_of = List<Size?>.filled(@kept.size, none)
+  for id, label in @kept {
+    invariant @network.are_visits(visits, @from, @start) and @has_visits(visits, visit_of)
 
-  @check_start(from, start)
-  var end = from
-  for at, id in path {
-    invariant end == if at == 0 { from } else { @edges[path[at - 1]].to }
-    invariant every i in 0..at {
-      path[i] < @edges.size
-        and @edges[path[i]].from == if i == 0 { from } else { @edges[path[i - 1]].to }
+    if not is_used[id] { continue }
+    var visit = Visit { step: @last_step(label), previous: none }
+    if label.via is some(via) {
+      visit.previous = visit_of[via.parent] else panic("a parent is kept before its children")
     }
 
-    if id >= @edges.size or @edges[id].from != end { fail :not_a_path }
-    end = @edges[id].to
+    visit_of[id] = visits.size
+    visits.push(visit)
   }
 
-  proof ends_early(self, from, start, path, 0)
-  first = try @enter(from, start, @no_changes())
-  var totals = amounts_after(first)
-  var steps: List<Step> = [Step { edge: none, node: from, entries: first }]
-  for at, id in path {
-    invariant @is_ledger(steps, from, start)
-      and steps.size == at + 1
-      and totals == steps[at].amounts()
-    invariant steps[at].node == if at == 0 { from } else { @edges[path[at - 1]].to }
-    invariant @end_of(from, start, path[..at]) is some(reached)
-      and reached.node == steps[at].node
-      and reached.amounts == totals
+  shared_visits = Frozen.of(visits)
+  var routes = List<Route>()
+  for at, id in ends {
+    invariant routes.size == at and every i in 0..at {
+      @network.is_route(routes[i], @from, @kept[ends[i]].node, @start)
+        and routes[i].totals == @kept[ends[i]].amounts
+    }
 
-    proof ends_early(self, from, start, path, at + 1)
-    edge = @edges[id]
-    entries = try @enter(edge.to, totals, edge.changes)
-    totals = amounts_after(entries)
-    steps.push(Step { edge: id, node: edge.to, entries })
+    last = visit_of[id] else panic("every end is used")
+    proof visits_make_ledgers(@network, shared_visits, @from, @start, last)
+    routes.push(Route { totals: @kept[id].amounts, visits: shared_visits, last })
   }
 
-  Route { steps, totals }
+  routes
+}
+
+// Says of each kept label whether it's on the way to one of `ends`, or is one of them.
+fn Search.labels_leading_to(self, ends: [Size]) -> List<Bool> {
+  var is_used = List.filled(@kept.size, false)
+  for id in ends { is_used[id] = true }
+  for id, label in reverse @kept {
+    if is_used[id] and label.via is some(via) { is_used[via.parent] = true }
+  }
+
+  is_used
+}
+
+// Takes a label's last step again. Few labels end up in a route, so they don't store their entries.
+fn Search.last_step(self, label: Label) -> Step {
+  proved require @network.is_true(label, @kept, @from, @start)
+  claim if succeeds {
+    result.node == label.node and result.amounts() == label.amounts
+  }
+
+  claim if succeeds and label.via is some(via) {
+    result.edge == via.edge
+      and @network.are_entries(
+        result.entries,
+        label.node,
+        @kept[via.parent].amounts,
+        @network.edges[via.edge].changes,
+      )
+  }
+
+  claim if succeeds and label.via is none { @network.is_first_step(result, @from, @start) }
+
+  entries = if label.via is some(via) {
+    @network.enter(label.node, @kept[via.parent].amounts, @network.edges[via.edge].changes)
+  } else {
+    @network.enter(label.node, @start, @network.no_changes())
+  }
+
+  Step {
+    edge: label.via?.edge,
+    node: label.node,
+    entries: entries else panic("a label is only made for a step within the limits"),
+  }
 }
 
 fn Network.check_start(self, from: Int, start: [Int]) fails Problem {
@@ -105,15 +162,3 @@ fn Network.no_changes(self) -> List<Int> {
 }
 
 fn amounts_after(entries: [Entry]) -> List<Int> { entries.map(entry => entry.after) }
-
-// Once a path has broken a limit, no more edges can mend it.
-proof fn ends_early(network: Network, from: Size, start: [Int], path: [Size], count: Int) {
-  require 0 <= count <= path.size
-  claim if network.end_of(from, start, path[..count]) is none {
-    network.end_of(from, start, path) is none
-  }
-
-  if count < path.size {
-    ends_early(network, from, start, path[..path.size - 1], count)
-  }
-}

@@ -1,4 +1,4 @@
-// What a path and a ledger mean. The claims on `follow` and `search` are written in these terms,
+// What a path and a ledger mean. The claims on `search` are written in these terms,
 // which are never compiled, and whose arithmetic is exact. resources.stet has those for one step.
 part of routes
 
@@ -65,6 +65,10 @@ spec fn Network.are_entries(
 
 spec fn Step.amounts(self) -> [Int] { @entries.map(entry => entry.after) }
 
+spec fn Network.is_first_step(self, step: Step, from: Size, start: [Int]) -> Bool {
+  step.edge is none and step.node == from and @are_entries(step.entries, from, start, @zeros())
+}
+
 // Whether a step goes along a real edge, from where the last one ended and with what it left.
 spec fn Network.is_next_step(self, last: Step, step: Step) -> Bool {
   step.edge is some(id)
@@ -76,16 +80,26 @@ spec fn Network.is_next_step(self, last: Step, step: Step) -> Bool {
 
 spec fn Network.is_ledger(self, steps: [Step], from: Size, start: [Int]) -> Bool {
   steps.size > 0
-    and steps[0].edge is none
-    and steps[0].node == from
-    and @are_entries(steps[0].entries, from, start, @zeros())
+    and @is_first_step(steps[0], from, start)
     and every i in 1..steps.size { @is_next_step(steps[i - 1], steps[i]) }
+}
+
+spec fn ledger_to(at: Int, visits: [Visit]) -> [Step] {
+  decreases max(at, 0)
+
+  visit = visits.get(at) else return []
+  if visit.previous is some(previous) and previous < at {
+    ledger_to(previous, visits) + [visit.step]
+  } else {
+    [visit.step]
+  }
 }
 
 // Whether a route goes from `from` to `to` within the limits, with a true ledger and true totals.
 spec fn Network.is_route(self, route: Route, from: Size, to: Size, start: [Int]) -> Bool {
-  @is_ledger(route.steps, from, start)
-    and route.steps.last() is some(last)
+  steps = ledger_to(route.last, route.visits)  // This is what `route.ledger()` returns.
+  @is_ledger(steps, from, start)
+    and steps.last() is some(last)
     and last.node == to
     and route.totals == last.amounts()
 }

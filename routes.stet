@@ -3,7 +3,7 @@
 
 pub module
 
-part network, ledger, search, order, loops, meaning, proofs/search
+part network, ledger, search, order, loops, meaning, proofs/ledger, proofs/search
 
 import ./front { Front }
 import ./resources { Refill, Stop, Window, better_stays_better }
@@ -22,7 +22,6 @@ pub type Problem =
   | empty_window
   | negative_refill
   | start_past_cap(Text)
-  | not_a_path
   | too_large(Text)
   | needs_work_limit(Text)
 
@@ -41,7 +40,6 @@ Problem is Shown {
       :empty_window => "a window's low end is above its high end"
       :negative_refill => "a refill's amount is negative"
       :start_past_cap(name) => "the starting amount of {name} is beyond its cap"
-      :not_a_path => "an edge doesn't exist, or doesn't begin where the one before it ends"
       :too_large(name) => "an amount of {name} doesn't fit in an Int"
       :needs_work_limit(name) =>
         "a loop may improve {name} forever, so give it a cap or give the search a work_limit"

@@ -49,42 +49,54 @@ fn road_past_a_charger() -> Network {
   network
 }
 
+fn Network.only_route(self, from: Int, to: Int, start: [Int]) -> Route? {
+  :complete(found) = @search(from, to, start) else panic("there's no work limit")
+  expect found.size <= 1
+  found.first()
+}
+
 test "a ledger shows each edge, wait and refill" {
-  route = road_past_a_charger().follow(0, [0, 40], [0, 1]) else panic("it's within the limits")
+  route = road_past_a_charger().only_route(0, 2, [0, 40]) else panic("it's within the limits")
   expect route.nodes() == [0, 1, 2] and route.edges() == [0, 1] and route.totals == [70, 10]
-  expect route.steps[1].entries == [
+  expect route.ledger()[1].entries == [
     Entry { before: 0, change: 30, spilled: 0, arrival: 30, waited: 20, refilled: 0, after: 50 },
     Entry { before: 40, change: -25, spilled: 0, arrival: 15, waited: 0, refilled: 35, after: 50 },
   ]
 }
 
-test "a route that breaks a limit or a window anywhere can't be followed" {
+test "a route that breaks a limit or a window anywhere isn't returned" {
   network = road_past_a_charger()
-  expect network.follow(0, [0, 24], [0, 1]) is none
-  expect network.follow(0, [0, 29], [0, 1]) is none
-  expect network.follow(0, [61, 60], [0, 1]) is none
-  expect network.follow(0, [0, -1], []) is none
+  expect network.only_route(0, 2, [0, 24]) is none
+  expect network.only_route(0, 2, [0, 29]) is none
+  expect network.only_route(0, 2, [61, 60]) is none
+  expect network.only_route(0, 0, [0, -1]) is none
 }
 
 test "the starting node's window and refill apply" {
   network = road_past_a_charger()
-  expect network.follow(1, [0, 10], [])?.totals == [50, 45]
-  expect network.follow(1, [91, 10], []) is none
+  expect network.only_route(1, 1, [0, 10])?.totals == [50, 45]
+  expect network.only_route(1, 1, [91, 10]) is none
 }
 
-test "a bad start or path is refused" {
+test "a bad start is refused" {
   network = road_past_a_charger()
-  expect network.follow(3, [0, 40], []) fails :unknown_node(3)
-  expect network.follow(0, [0], []) fails :wrong_count(_)
-  expect network.follow(0, [0, 61], []) fails :start_past_cap("charge")
-  expect network.follow(0, [0, 40], [1]) fails :not_a_path
-  expect network.follow(0, [0, 0], [0, 2]) fails :not_a_path
+  expect network.only_route(3, 3, [0, 40]) fails :unknown_node(3)
+  expect network.only_route(0, 0, [0]) fails :wrong_count(_)
+  expect network.only_route(0, 0, [0, 61]) fails :start_past_cap("charge")
 }
 
 test "an amount that's too large is an error, unless the step breaks a limit anyway" {
   var network = Network.new([minutes, charge], 2)
   network.add_edge(0, 1, [Int.max_value(), -10])
-  expect network.follow(0, [1, 10], [0]) fails :too_large("minutes")
-  expect network.follow(0, [1, 9], [0]) is none
-  expect network.follow(0, [0, 10], [0])?.totals == [Int.max_value(), 0]
+  expect network.only_route(0, 1, [1, 10]) fails :too_large("minutes")
+  expect network.only_route(0, 1, [1, 9]) is none
+  expect network.only_route(0, 1, [0, 10])?.totals == [Int.max_value(), 0]
+}
+
+test "routes share their steps, so the work limit bounds their memory" {
+  var network = Network.new([minutes, Resource { name: "euros", better: :lower }], 1)
+  network.add_edge(0, 0, [1, -1])
+  :incomplete(found) = network.search(0, 0, [0, 0], work_limit: 4000) else panic("it never ends")
+  expect found.size == 4001 and found[4000].visits.size == 4001
+  expect found[0].ledger().size == 1 and found[4000].ledger().size == 4001
 }

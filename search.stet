@@ -5,7 +5,7 @@ part of routes
 pub type Outcome = complete(List<Route>) | incomplete(List<Route>)
 
 // A partial route. It's a kept label and one more edge, unless it's the one at the start.
-type Label { node: Size, amounts: List<Int>, via: Via?, rank: i128, path: ProofOnly<List<Size>> }
+type Label { node: Size, amounts: List<Int>, via: Via?, rank: i128 }
 
 type Via { parent: Size, edge: Size }
 
@@ -20,12 +20,8 @@ type Search {
   // For each node, an index of the labels in `kept` that are there.
   fronts: List<Front>,
 }
-  claim every label in @kept {
-    @network.leads_to(label, @from, @start) and is_linked(label, @kept)
-  }
-  claim every label in @queue.items() {
-    @network.leads_to(label, @from, @start) and is_linked(label, @kept)
-  }
+  claim every label in @kept { @network.is_true(label, @kept, @from, @start) }
+  claim every label in @queue.items() { @network.is_true(label, @kept, @from, @start) }
 
 // Returns the routes that no other beats, given the starting amount of each resource. They're in
 // order of their totals, best first, and just one stands for all that have the same totals.
@@ -61,18 +57,7 @@ pub fn Network.search(self, from: Int, to: Int, start: [Int], work_limit: Size? 
   fronts = List.filled(@nodes.size, Front.new())
   var search = Search { network: self, from, start, order: Order.new(self, to), fronts }
   is_complete = search.run(work_limit)
-
-  var routes = List<Route>()
-  best = @best_at(to, search.kept)
-  for at, id in best {
-    invariant routes.size == at
-    invariant every i in 0..at {
-      @is_route(routes[i], from, to, start) and routes[i].totals == search.kept[best[i]].amounts
-    }
-
-    route = @follow(from, start, path_to(id, search.kept))
-    routes.push(route else panic("a label is only made for a path within the limits"))
-  }
+  routes = search.routes(@best_at(to, search.kept))
 
   prove every path: List<Size> {
     if is_complete and @end_of(from, start, path) is some(end) { @covers(search.kept, end) }
@@ -139,13 +124,7 @@ fn Search.begin(edit self) {
   claim if succeeds { @covers(@network.entered(@from, @start, @network.zeros())) }
 
   entries = @network.enter(@from, @start, @network.no_changes()) else return
-  @offer(Label {
-    node: @from,
-    amounts: amounts_after(entries),
-    via: none,
-    rank: 0,
-    path: proof_only([]),
-  })
+  @offer(Label { node: @from, amounts: amounts_after(entries), via: none, rank: 0 })
 }
 
 // Tries one edge from a kept label. This is the unit of work.
@@ -160,19 +139,12 @@ fn Search.extend(edit self, parent: Size, id: Size) {
   entries = @network.enter(edge.to, @kept[parent].amounts, edge.changes) else return
   amounts = amounts_after(entries)
   rank = @order.rank(@network, edge.to, amounts, @kept[parent].rank)
-  spec path = @kept[parent].path + [id]
-  @offer(Label {
-    node: edge.to,
-    amounts,
-    via: Via { parent, edge: id },
-    rank,
-    path: proof_only(path),
-  })
+  @offer(Label { node: edge.to, amounts, via: Via { parent, edge: id }, rank })
 }
 
 // Queues a label, unless it's already beaten.
 fn Search.offer(edit self, take label: Label) {
-  proved require @network.leads_to(label, @from, @start) and is_linked(label, @kept)
+  proved require @network.is_true(label, @kept, @from, @start)
   claim @is_same_search(old self) and identical(@kept, old @kept) and @covers_all_of(old self)
   claim @covers((old label).position())
 
@@ -271,20 +243,4 @@ fn Network.best_at(self, node: Size, labels: [Label]) -> List<Size> {
   }
 
   best
-}
-
-fn path_to(id: Size, labels: [Label]) -> List<Size> {
-  proved require id < labels.size and every label in labels { is_linked(label, labels) }
-  claim result == labels[id].path
-
-  var path = List<Size>(), at = id
-  while labels[at].via is some(via) {
-    invariant at < labels.size and labels[at].path + path.reversed() == labels[id].path
-
-    path.push(via.edge)
-    at = via.parent
-  }
-
-  path.reverse()
-  path
 }

@@ -35,6 +35,13 @@ fn ladder(rungs: Size) -> Network {
   network
 }
 
+// Each lap earns a cent, so every number of laps is a trade-off, and the ledgers get very long.
+fn paying_loop() -> Network {
+  var network = Network.new([minutes, cents], 1)
+  network.add_edge(0, 0, [1, -1])
+  network
+}
+
 fn measure(title: Str, network: Network, work_limit: Size? = none) {
   start = network.resources.map(resource => resource.cap else 0)
   began = Clock.monotonic()
@@ -53,4 +60,5 @@ fn main() {
   measure("90,000 nodes, 2 resources, limited", grid(300, [minutes, cents]), 1_000_000)
   measure("90,000 nodes, 3 resources, limited", grid(300, [charge, minutes, cents]), 1_000_000)
   measure("a ladder of 16 rungs", ladder(16))
+  measure("a loop that pays, limited", paying_loop(), 1_000_000)
 }

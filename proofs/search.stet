@@ -7,19 +7,15 @@ part of routes
 
 spec fn Label.position(self) -> Position { Position { node: @node, amounts: @amounts } }
 
-// Whether a label's path keeps to the limits, and ends just as the label says.
-spec fn Network.leads_to(self, label: Label, from: Size, start: [Int]) -> Bool {
-  @end_of(from, start, label.path) is some(end)
-    and end.node == label.node
-    and end.amounts == label.amounts
-    and label.node < @nodes.size
-    and label.amounts.size == @resources.size
-}
+// Whether a label is just what its last step leads to.
+spec fn Network.is_true(self, label: Label, kept: [Label], from: Size, start: [Int]) -> Bool {
+  reached = if label.via is some(via) {
+    if via.parent < kept.size { @extended(kept[via.parent], via.edge) } else { none }
+  } else {
+    @entered(from, start, @zeros())
+  }
 
-// Whether `via` agrees with a label's path.
-spec fn is_linked(label: Label, kept: [Label]) -> Bool {
-  via = label.via else return label.path.size == 0
-  via.parent < kept.size and label.path == kept[via.parent].path + [via.edge]
+  reached == label.position() and label.node < @nodes.size and label.amounts.size == @resources.size
 }
 
 spec fn Network.extended(self, label: Label, id: Int) -> Position? {

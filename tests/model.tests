@@ -113,7 +113,7 @@ fn World.unbeaten(self, all: [List<Int>]) -> List<List<Int>> {
 
 fn World.expect_true_ledger(self, route: Route) {
   var node = @from, amounts = copy @start
-  for at, step in route.steps {
+  for at, step in route.ledger() {
     expect (step.edge is none) == (at == 0)
     road = if step.edge is some(id) {
       @roads[id]
@@ -126,7 +126,7 @@ fn World.expect_true_ledger(self, route: Route) {
     (node, amounts) = (step.node, step.entries.map(entry => entry.after))
   }
 
-  expect not route.steps.is_empty() and node == @to and amounts == route.totals
+  expect not route.ledger().is_empty() and node == @to and amounts == route.totals
 }
 
 fn World.network(self) -> Network {
@@ -223,7 +223,8 @@ test "a search with a work limit gives true routes, and all of them if it's comp
   var rng = random.new(seed)
   world = random_world(edit rng)
   network = world.network()
-  full = network.search(world.from, world.to, world.start)
+  :complete(all) =
+    network.search(world.from, world.to, world.start) else panic("there's no work limit")
   var work_limit = 0
   while network.search(world.from, world.to, world.start, work_limit) is :incomplete(found) {
     totals = found.map(route => route.totals)
@@ -232,5 +233,6 @@ test "a search with a work limit gives true routes, and all of them if it's comp
     work_limit += 1 + work_limit / 16
   }
 
-  expect network.search(world.from, world.to, world.start, work_limit) == full
+  expect network.search(world.from, world.to, world.start, work_limit) is :complete(same)
+    and same.map(route => route.ledger()) == all.map(route => route.ledger())
 }

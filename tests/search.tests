@@ -85,7 +85,7 @@ test "a bad request is refused" {
 
 test "a search is incomplete exactly when an edge was left untried" {
   network = network_of([minutes, euros], 2, [(0, 1, [30, 1]), (0, 1, [10, 9]), (0, 1, [20, 5])])
-  expect network.search(0, 1, [0, 0], work_limit: 0) == :incomplete([])
+  expect network.search(0, 1, [0, 0], work_limit: 0) is :incomplete([])
   expect network.search(0, 1, [0, 0], work_limit: 2) is :incomplete(found)
     and totals(found) == [[10, 9], [30, 1]]
   expect network.search(0, 1, [0, 0], work_limit: 3) is :complete(all) and all.size == 3
