@@ -1,0 +1,53 @@
+// Runs the built package at sizes where recursion or quadratic work would show.
+import routes { Network, Resource }
+
+const resources = [
+  Resource { name: "minutes", better: :lower },
+  Resource { name: "cents", better: :lower },
+]
+
+const million = 1_000_000
+
+fn check(is_right: Bool, what: Str) {
+  if not is_right { panic("wrong: {what}") }
+}
+
+fn check_long_road() {
+  var network = Network.new(resources, million + 1)
+  for node in 0..million { network.add_edge(node, node + 1, [2, -1]) }
+  :complete([route]) = network.search(0, million, [0, 0]) else panic("a road has one route")
+  check(route.totals == [2 * million, -million], "the long road's totals")
+  check(route.ledger().size == million + 1, "the long road's ledger")
+
+  network.add_edge(1, 0, [2, 0])
+  _ = network.search(0, million, [0, 0]) catch :needs_work_limit(_) { return }
+  panic("a loop that pays went unnoticed")
+}
+
+// No route beats any other, so all 2^18 of them have to be returned.
+fn check_ladder() {
+  var network = Network.new(resources, 19)
+  for rung in 0..18 {
+    network.add_edge(rung, rung + 1, [1 << rung, 0])
+    network.add_edge(rung, rung + 1, [0, 1 << rung])
+  }
+
+  :complete(found) = network.search(0, 18, [0, 0]) else panic("there's no work limit")
+  check(found.size == 1 << 18, "the number of the ladder's routes")
+  for at, route in found {
+    check(route.totals == [at, found.size - 1 - at], "a ladder route")
+  }
+}
+
+fn check_paying_loop() {
+  var network = Network.new(resources, 1)
+  network.add_edge(0, 0, [1, -1])
+  :incomplete(found) = network.search(0, 0, [0, 0], work_limit: million) else panic("it never ends")
+  check(found.size == million + 1 and found[million].totals == [million, -million], "the laps")
+}
+
+fn main() {
+  check_long_road()
+  check_ladder()
+  check_paying_loop()
+}
