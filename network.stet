@@ -26,6 +26,12 @@ pub fn Network.new(resources: [Resource], node_count: Size) -> Network fails Pro
     result.resources == resources and result.node_count() == node_count and result.edges.is_empty()
   }
 
+  claim if succeeds {
+    every n in 0..node_count {
+      every r in 0..resources.size { result.stop(n, r) == Stop {} }
+    }
+  }
+
   var names = Set<Text>()
   for resource in resources {
     if not names.add(resource.name) { fail :repeated_resource(resource.name) }
@@ -47,6 +53,11 @@ pub fn Network.add_edge(edit self, from: Int, to: Int, changes: [Int]) -> ignora
     result == old @edges.size and @edges == old @edges + [Edge { from, to, changes }]
   } else {
     identical(self, old self)
+  }
+
+  claim @resources == old @resources and @nodes.size == old @nodes.size
+  claim every n in 0..@nodes.size {
+    every r in 0..@resources.size { @stop(n, r) == (old self).stop(n, r) }
   }
 
   @check_node(from)
@@ -105,6 +116,8 @@ fn Network.check_count(self, numbers: [Int]) fails Problem {
 }
 
 fn Network.position_of(self, name: Str) -> Size fails Problem {
+  claim if succeeds { result < @resources.size and @resources[result].name == name }
+
   @resources.find_where(resource => resource.name == name) else fail :unknown_resource(name)
 }
 
