@@ -16,3 +16,19 @@
 3. No route that I'm given is beaten by another that I'm given.
 4. Every ledger adds up exactly, from my starting amounts to the route's totals, along real edges.
 5. A search does no more work than I allow, and one that was cut short is marked incomplete.
+
+## Other rules that a user would notice
+- The starting node counts as an arrival, so its window and its refill apply.
+- A start that's past a limit has no routes. One that's past a cap is refused as a mistake.
+- Limits and both ends of a window are inclusive.
+- A refill never takes anything away, never passes the resource's own cap, and comes too late for a
+  route that broke a limit on the way to it.
+- A node has at most one window and one refill for each resource. Setting another replaces it.
+- Every resource counts at the goal, so a route that only arrives with more charge is a trade-off.
+- Routes come best first by the first resource, then by the second, and so on. Of several with the
+  same totals just one is returned, and which one isn't promised.
+- If any step that the search tries keeps to the limits but has a number that doesn't fit in an Int,
+  the whole search fails with `:too_large`.
+- `:needs_work_limit` is decided from the edges, before searching. The start must lead to a loop that
+  improves a resource with no cap, and that spends no limited resource which never improves. A
+  window that would end the loop isn't noticed.
