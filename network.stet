@@ -22,6 +22,20 @@ pub data Edge { from: Size, to: Size, changes: List<Int> }
 type Node { exits: List<Size> = [], entrances: List<Size> = [], stops: List<Stop> = [] }
 
 pub fn Network.new(resources: [Resource], node_count: Size) -> Network fails Problem {
+  claim succeeds
+    == (have_own_names(resources) and every resource in resources { resource.has_room() })
+  claim if fails problem {
+    match problem {
+      :repeated_resource(name) => any j in 0..resources.size {
+        resources[j].name == name and any i in 0..j { resources[i].name == name }
+      }
+      :cap_past_limit(name) => any resource in resources {
+        resource.name == name and not resource.has_room()
+      }
+      else => false
+    }
+  }
+
   claim if succeeds {
     result.resources == resources and result.node_count() == node_count and result.edges.is_empty()
   }
@@ -33,7 +47,11 @@ pub fn Network.new(resources: [Resource], node_count: Size) -> Network fails Pro
   }
 
   var names = Set<Text>()
-  for resource in resources {
+  for at, resource in resources {
+    invariant every name: Text {
+      names.has(name) == any i in 0..at { resources[i].name == name }
+    }
+
     if not names.add(resource.name) { fail :repeated_resource(resource.name) }
     if resource.limit is some(limit) and resource.is_past_cap(limit) {
       fail :cap_past_limit(resource.name)
@@ -49,6 +67,10 @@ pub fn Network.node_count(self) -> Size { @nodes.size }
 pub fn Network.add_edge(edit self, from: Int, to: Int, changes: [Int]) -> ignorable Size
     fails Problem {
   claim succeeds == (@has_node(from) and @has_node(to) and changes.size == @resources.size)
+  claim if fails problem {
+    @is_bad_node(problem, from) or @is_bad_node(problem, to) or @is_bad_count(problem, changes)
+  }
+
   claim if succeeds {
     result == old @edges.size and @edges == old @edges + [Edge { from, to, changes }]
   } else {
@@ -75,6 +97,15 @@ pub fn Network.add_edge(edit self, from: Int, to: Int, changes: [Int]) -> ignora
 // replaces any window that the node had for that resource.
 pub fn Network.set_window(edit self, node: Int, resource: Str, low: Int? = none, high: Int? = none)
     fails Problem {
+  spec is_empty = low is some(least) and high is some(most) and least > most
+
+  claim succeeds == (@has_node(node) and @has_resource(resource) and not is_empty)
+  claim if fails problem {
+    @is_bad_node(problem, node)
+      or @is_bad_name(problem, resource)
+      or (problem is :empty_window and is_empty)
+  }
+
   claim if fails { identical(self, old self) }
   claim if succeeds and @position_of(resource) returns at {
     @stop(node, at) == Stop { ..(old self).stop(node, at), window: Window { low, high } }
@@ -91,6 +122,15 @@ pub fn Network.set_window(edit self, node: Int, resource: Str, low: Int? = none,
 // This replaces any refill that the node had for that resource.
 pub fn Network.set_refill(edit self, node: Int, resource: Str, cap: Int, amount: Int? = none)
     fails Problem {
+  spec is_negative = amount is some(number) and number < 0
+
+  claim succeeds == (@has_node(node) and @has_resource(resource) and not is_negative)
+  claim if fails problem {
+    @is_bad_node(problem, node)
+      or @is_bad_name(problem, resource)
+      or (problem is :negative_refill and is_negative)
+  }
+
   claim if fails { identical(self, old self) }
   claim if succeeds and @position_of(resource) returns at {
     @stop(node, at) == Stop { ..(old self).stop(node, at), refill: Refill { cap, amount } }

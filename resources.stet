@@ -130,6 +130,11 @@ spec fn Resource.is_within_limit(self, amount: Int) -> Bool {
   if @limit is some(limit) { @is_no_worse(amount, limit) }
 }
 
+// Whether some amount is within both the limit and the cap.
+internal spec fn Resource.has_room(self) -> Bool {
+  if @cap is some(cap) { @is_within_limit(cap) }
+}
+
 spec fn Window.holds(self, amount: Int) -> Bool {
   (if @low is some(low) { low <= amount }) and (if @high is some(high) { amount <= high })
 }

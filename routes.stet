@@ -3,7 +3,7 @@
 
 pub module
 
-part network, ledger, search, order, loops, meaning, proofs/ledger, proofs/search
+part network, ledger, search, order, loops, meaning, refusals, proofs/ledger, proofs/search
 
 import ./front { Front }
 import ./resources { Refill, Stop, Window, better_stays_better }
