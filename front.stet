@@ -1,15 +1,35 @@
 // A set of rows of costs, in which lower is better and no row is as good as another in every
 // column.
 
+part proofs/front
+
 // Every row that's passed to one Front must have the same size. The rows are stored end to end,
-// since scanning them is most of a search's work.
-internal type Front { ids: List<Size> = [], costs: List<Int> = [] }
+// since scanning them is most of a search's work. Claims read them from `rows` instead.
+internal type Front {
+  ids: List<Size> = [],
+  costs: List<Int> = [],
+  internal readonly rows: ProofOnly<List<Row>> = proof_only([]),
+}
+  claim @ids.size == @rows.size and @costs.size == @rows.size * width_of(@rows)
+  claim every at, row in @rows { is_stored(row, at, width_of(@rows), @ids, @costs) }
+
+internal data Row { id: Size, costs: List<Int> }
 
 internal fn Front.new() -> Front { Front {} }
 
 // Returns the id of a row that's at least as good as this one in every column, if there is one.
 internal fn Front.find_rival(self, row: [Int]) -> Size? {
+  proved require @has_width(row.size)
+  claim if result is some(id) {
+    any rival in @rows { rival.id == id and is_as_good(rival.costs, row) }
+  } else {
+    not @has_rival(row)
+  }
+
   for at in reverse 0..@ids.size {
+    invariant every i in at..@rows.size { not is_as_good(@rows[i].costs, row) }
+
+    prove @costs[at * row.size..(at + 1) * row.size] == @rows[at].costs
     if is_at_most(@costs[at * row.size..(at + 1) * row.size], row) { return @ids[at] }
   }
 
@@ -18,13 +38,25 @@ internal fn Front.find_rival(self, row: [Int]) -> Size? {
 
 // Adds a row that has no rival, and removes the rows that it makes redundant.
 internal fn Front.add(edit self, id: Size, row: [Int]) {
+  proved require @has_width(row.size)
+  claim @rows == survivors(old @rows, row) + [Row { id, costs: row }]
+  claim @has_rival(row)
+
   width = row.size
   var count = 0
   for at in 0..@ids.size {
+    invariant count <= at and count == survivors(@rows[..at], row).size
+    invariant every i, kept in survivors(@rows[..at], row) {
+      is_stored(kept, i, width, @ids, @costs)
+    }
+
+    invariant every i in at..@rows.size { is_stored(@rows[i], i, width, @ids, @costs) }
+
+    prove @costs[at * width..(at + 1) * width] == @rows[at].costs
     if is_at_most(row, @costs[at * width..(at + 1) * width]) { continue }
     if count < at {
       @ids[count] = @ids[at]
-      for column in 0..width { @costs[count * width + column] = @costs[at * width + column] }
+      copy_row(edit @costs, width, at, count)
     }
 
     count += 1
@@ -34,10 +66,39 @@ internal fn Front.add(edit self, id: Size, row: [Int]) {
   @ids.push(id)
   @costs.truncate(count * width)
   @costs.extend(row)
+  @rows = proof_only(survivors(@rows, row) + [Row { id, costs: row }])
+}
+
+inline fn copy_row(edit costs: [Int], width: Size, from: Int, to: Int) {
+  proved require 0 <= to < from and (from + 1) * width <= costs.size
+  claim costs
+    == (old costs)[..to * width]
+      + (old costs)[from * width..(from + 1) * width]
+      + (old costs)[(to + 1) * width..]
+
+  for column in 0..width { costs[to * width + column] = costs[from * width + column] }
 }
 
 inline fn is_at_most(a: [Int], b: [Int]) -> Bool {
+  claim if a.size == b.size { result == is_as_good(a, b) }
+
   var is_so = true
   for column, cost in a { is_so = is_so & (cost <= b[column]) }
   is_so
+}
+
+internal spec fn is_as_good(a: [Int], b: [Int]) -> Bool {
+  a.size == b.size and every column in 0..a.size { a[column] <= b[column] }
+}
+
+internal spec fn Front.has_width(self, width: Int) -> Bool {
+  every row in @rows { row.costs.size == width }
+}
+
+internal spec fn Front.has_rival(self, row: [Int]) -> Bool {
+  any rival in @rows { is_as_good(rival.costs, row) }
+}
+
+spec fn survivors(rows: [Row], added: [Int]) -> [Row] {
+  rows.filter(row => not is_as_good(added, row.costs))
 }

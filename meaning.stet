@@ -110,3 +110,18 @@ spec fn Network.is_no_worse(self, a: [Int], b: [Int]) -> Bool {
     r < a.size and r < b.size and @resources[r].is_no_worse(a[r], b[r])
   }
 }
+
+// Whether each of `a` and `b` is better than the other in some resource.
+spec fn Network.is_trade_off(self, a: [Int], b: [Int]) -> Bool {
+  not @is_no_worse(a, b) and not @is_no_worse(b, a)
+}
+
+// Whether `a` is better than `b` in some resource, and the same in all the earlier ones.
+spec fn Network.comes_before(self, a: [Int], b: [Int]) -> Bool {
+  any r in 0..@resources.size {
+    r < a.size
+      and r < b.size
+      and not @resources[r].is_no_worse(b[r], a[r])
+      and every i in 0..r { a[i] == b[i] }
+  }
+}

@@ -40,6 +40,10 @@ fn Network.goes_first(self, a: Label, b: Label) -> Bool {
 
 // Whether `a` is better in the first resource in which they differ.
 fn Network.sorts_before(self, a: [Int], b: [Int]) -> Bool {
+  require a.size == @resources.size, b.size == @resources.size
+  claim never panics
+  claim result == @comes_before(a, b)
+
   for at, resource in @resources {
     if a[at] != b[at] { return resource.better.beats(a[at], b[at]) }
   }

@@ -3,9 +3,18 @@
 
 pub module
 
-part network, ledger, search, order, loops, meaning, refusals, proofs/ledger, proofs/search
+part network
+part ledger
+part search
+part order
+part loops
+part meaning
+part refusals
+part proofs/ledger
+part proofs/best
+part proofs/search
 
-import ./front { Front }
+import ./front { Front, is_as_good, rivals_remain }
 import ./resources { Refill, Stop, Window, better_stays_better }
 
 pub type Better = resources.Better

@@ -22,6 +22,7 @@ type Search {
 }
   claim every label in @kept { @network.is_true(label, @kept, @from, @start) }
   claim every label in @queue.items() { @network.is_true(label, @kept, @from, @start) }
+  claim every front in @fronts { front.has_width(@network.row_width(@order.lead)) }
 
 // Returns the routes that no other beats, given the starting amount of each resource. They're in
 // order of their totals, best first, and just one stands for all that have the same totals.
@@ -33,6 +34,16 @@ pub fn Network.search(self, from: Int, to: Int, start: [Int], work_limit: Size? 
   // Every route keeps to the limits, and has a true ledger.
   claim if succeeds and result is :complete(found) | :incomplete(found) {
     @has_node(from) and @has_node(to) and every route in found { @is_route(route, from, to, start) }
+  }
+
+  // No route beats or ties another, and they come best first.
+  claim if succeeds and result is :complete(found) | :incomplete(found) {
+    every j in 0..found.size {
+      every i in 0..j {
+        @is_trade_off(found[i].totals, found[j].totals)
+          and @comes_before(found[i].totals, found[j].totals)
+      }
+    }
   }
 
   // A complete search has a route that's at least as good as any path within the limits.
@@ -184,7 +195,7 @@ fn Search.keep_next(edit self) -> Size? {
 // This is the only test by which a label is dropped. A Front just suggests the rival, since its
 // rows may leave a resource out.
 fn Network.is_beaten(self, label: Label, rival: Label) -> Bool {
-  claim if result { @stands_for(rival, label.position()) }
+  claim result == @stands_for(rival, label.position())
 
   if rival.node != label.node { return false }
   for at, resource in @resources {
@@ -196,8 +207,12 @@ fn Network.is_beaten(self, label: Label, rival: Label) -> Bool {
 
 // Returns a label's row in a Front.
 fn Network.row(self, amounts: [Int], left_out: Size?) -> List<Int> {
+  claim result == @row_of(amounts, left_out)
+
   var row = List<Int>()
   for at, resource in @resources {
+    invariant row == @row_of(amounts, left_out)[..columns_before(at, left_out)]
+
     if at != left_out { row.push(resource.better.cost(amounts[at])) }
   }
 
@@ -215,6 +230,8 @@ fn Network.best_at(self, node: Size, labels: [Label]) -> List<Size> {
     }
   }
 
+  claim @are_in_order(labels, result)
+
   var ids = List<Size>()
   for id, label in labels {
     invariant every i in ids { i < labels.size and labels[i].node == node }
@@ -225,12 +242,31 @@ fn Network.best_at(self, node: Size, labels: [Label]) -> List<Size> {
     if label.node == node { ids.push(id) }
   }
 
+  prove is_strict_weak_order(ids, (a, b) => @comes_before(labels[a].amounts, labels[b].amounts))
+
   // In this order, a label can only be beaten by an earlier one, and the first resource is settled.
   ids.sort_with((a, b) => @sorts_before(labels[a].amounts, labels[b].amounts))
+  prove every j in 0..ids.size {
+    every i in 0..j {
+      not @comes_before(labels[ids[j]].amounts, labels[ids[i]].amounts)
+    }
+  }
+
   var best = List<Size>(), front = Front.new()
   for at, id in ids {
     invariant every i in 0..at {
       any b in best { @stands_for(labels[b], labels[ids[i]].position()) }
+    }
+
+    invariant every b in best { ids[..at].has(b) }
+    invariant @is_index_of(front, labels, best) and @are_in_order(labels, best)
+
+    prove every b in best { not @comes_before(labels[id].amounts, labels[b].amounts) }
+    prove every b in best {
+      is_as_good(@row_of(labels[b].amounts, 0), @row_of(labels[id].amounts, 0))
+        == @is_no_worse(labels[b].amounts, labels[id].amounts)
+    } by {
+      rows_compare_as_amounts(self, labels[b].amounts, labels[id].amounts, 0)
     }
 
     row = @row(labels[id].amounts, 0)
@@ -238,7 +274,20 @@ fn Network.best_at(self, node: Size, labels: [Label]) -> List<Size> {
       continue
     }
 
+    prove every b in best { not @is_no_worse(labels[b].amounts, labels[id].amounts) }
+    prove every b in best {
+      @is_trade_off(labels[b].amounts, labels[id].amounts)
+        and @comes_before(labels[b].amounts, labels[id].amounts)
+    } by {
+      unbeaten_is_trade_off(self, labels[b].amounts, labels[id].amounts)
+    }
+
+    spec earlier = front
     front.add(best.size, row)
+    prove every b in best { front.has_rival(@row_of(labels[b].amounts, 0)) } by {
+      rivals_remain(earlier, front, row, @row_of(labels[b].amounts, 0))
+    }
+
     best.push(id)
   }
 

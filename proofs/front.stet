@@ -1,0 +1,20 @@
+// How a Front's rows lie in its two lists.
+part of front
+
+spec fn width_of(rows: [Row]) -> Int {
+  if rows.size == 0 { 0 } else { rows[0].costs.size }
+}
+
+spec fn is_stored(row: Row, at: Int, width: Int, ids: [Size], costs: [Int]) -> Bool {
+  ids.get(at) == row.id
+    and row.costs.size == width
+    and 0 <= at * width <= (at + 1) * width <= costs.size
+    and costs[at * width..(at + 1) * width] == row.costs
+}
+
+// Adding a row leaves a rival for whatever had one.
+internal proof fn rivals_remain(earlier: Front, later: Front, added: [Int], other: [Int]) {
+  require earlier.has_rival(other), later.has_rival(added)
+  require survivors(earlier.rows, added).is_prefix_of(later.rows)
+  claim later.has_rival(other)
+}
