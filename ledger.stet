@@ -35,6 +35,7 @@ pub fn Route.edges(self) -> List<Size> { @ledger().filter_map(step => step.edge)
 // Returns a route for each of these kept labels.
 fn Search.routes(self, ends: [Size]) -> List<Route> {
   proved require every id in ends { id < @kept.size }
+  claim succeeds
   claim if succeeds {
     result.size == ends.size and every i, id in ends {
       @network.is_route(result[i], @from, @kept[id].node, @start)
@@ -87,6 +88,7 @@ fn Search.labels_leading_to(self, ends: [Size]) -> List<Bool> {
 // Takes a label's last step again. Few labels end up in a route, so they don't store their entries.
 fn Search.last_step(self, label: Label) -> Step {
   proved require @network.is_true(label, @kept, @from, @start)
+  claim succeeds
   claim if succeeds {
     result.node == label.node and result.amounts() == label.amounts
   }
@@ -127,6 +129,11 @@ fn Network.check_start(self, from: Int, start: [Int]) fails Problem {
 // Takes one step in every resource. Returns none if that breaks a limit or a window.
 fn Network.enter(self, node: Size, before: [Int], changes: [Int]) -> List<Entry>? fails Problem {
   require node < @nodes.size, before.size == @resources.size, changes.size == @resources.size
+  claim fails == (@can_enter(node, before, changes) and not @fits(node, before, changes))
+  claim if fails problem {
+    problem is :too_large(name) and @overflows(name, node, before, changes)
+  }
+
   claim if succeeds { (result is not none) == @can_enter(node, before, changes) }
   claim if succeeds and result is some(found) {
     @are_entries(found, node, before, changes)
@@ -135,6 +142,14 @@ fn Network.enter(self, node: Size, before: [Int], changes: [Int]) -> List<Entry>
 
   var entries = List<Entry>(), too_large: Size? = none
   for at, resource in @resources {
+    invariant if too_large is some(r) {
+      r < at and @resources[r].overflows(before[r], changes[r], @stop(node, r))
+    } else {
+      every r in 0..at {
+        not @resources[r].overflows(before[r], changes[r], @stop(node, r))
+      }
+    }
+
     invariant if too_large is none {
       entries.size == at and every r in 0..at {
         @resources[r].records(entries[r], before[r], changes[r], @stop(node, r))

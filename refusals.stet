@@ -28,3 +28,32 @@ spec fn Network.is_bad_count(self, problem: Problem, numbers: [Int]) -> Bool {
     and count.given == numbers.size
     and count.given != count.expected
 }
+
+spec fn Network.is_bad_start(self, problem: Problem, start: [Int]) -> Bool {
+  problem is :start_past_cap(name) and any r, resource in @resources {
+    resource.name == name and r < start.size and not resource.is_within_cap(start[r])
+  }
+}
+
+spec fn Network.is_request(self, from: Int, to: Int, start: [Int]) -> Bool {
+  0 <= from < @nodes.size
+    and 0 <= to < @nodes.size
+    and start.size == @resources.size
+    and every r, resource in @resources { resource.is_within_cap(start[r]) }
+}
+
+// Whether a step keeps to every limit, but the named resource's entry wouldn't fit in Ints.
+spec fn Network.overflows(self, name: Str, node: Size, before: [Int], changes: [Int]) -> Bool {
+  @can_enter(node, before, changes) and any r in 0..@resources.size {
+    @resources[r].name == name and @resources[r].overflows(before[r], changes[r], @stop(node, r))
+  }
+}
+
+// Whether some path from the start keeps to every limit, and ends with such a step.
+spec fn Network.can_overflow(self, name: Str, from: Size, start: [Int]) -> Bool {
+  @overflows(name, from, start, @zeros()) or any path: List<Size> {
+    @end_of(from, start, path) is some(end) and any edge in @edges {
+      edge.from == end.node and @overflows(name, edge.to, end.amounts, edge.changes)
+    }
+  }
+}

@@ -69,6 +69,8 @@ internal fn Resource.is_past_cap(self, amount: Int) -> Bool {
 // Travels an edge, waits for the window at its end, and then takes the refill there.
 internal inline fn Resource.step(self, before: Int, change: Int, stop: Stop) -> Verdict {
   claim (result is :breaks_limit) == not @allows(before, change, stop)
+  claim (result is :too_large)
+    == (@allows(before, change, stop) and @overflows(before, change, stop))
   claim if result is :allowed(entry) { @records(entry, before, change, stop) }
   claim if result is :allowed(entry) { entry.adds_up() and @is_safe(entry, stop) }
 
@@ -130,6 +132,10 @@ spec fn Resource.is_within_limit(self, amount: Int) -> Bool {
   if @limit is some(limit) { @is_no_worse(amount, limit) }
 }
 
+internal spec fn Resource.is_within_cap(self, amount: Int) -> Bool {
+  if @cap is some(cap) { @is_no_worse(cap, amount) }
+}
+
 // Whether some amount is within both the limit and the cap.
 internal spec fn Resource.has_room(self) -> Bool {
   if @cap is some(cap) { @is_within_limit(cap) }
@@ -157,6 +163,20 @@ internal spec fn Resource.after(self, before: Int, change: Int, stop: Stop) -> I
     ready + min(room, refill.amount else room)
   }
 }
+
+// Whether a step's entry would need a number that doesn't fit in an Int.
+internal spec fn Resource.overflows(self, before: Int, change: Int, stop: Stop) -> Bool {
+  arrival = @on_arrival(before, change)
+  ready = @after_waiting(before, change, stop.window)
+  after = @after(before, change, stop)
+  not (is_int(before + change - arrival)
+    and is_int(arrival)
+    and is_int(ready - arrival)
+    and is_int(after - ready)
+    and is_int(after))
+}
+
+spec fn is_int(number: Int) -> Bool { -(1 << 63) <= number < 1 << 63 }
 
 // Whether an entry is the true record of a step.
 internal spec fn Resource.records(
@@ -187,7 +207,7 @@ internal spec fn Resource.is_safe(self, entry: Entry, stop: Stop) -> Bool {
 }
 
 spec fn Resource.is_in_range(self, amount: Int) -> Bool {
-  @is_within_limit(amount) and if @cap is some(cap) { @is_no_worse(cap, amount) }
+  @is_within_limit(amount) and @is_within_cap(amount)
 }
 
 // Having more in hand never rules a step out, and never leaves less after it.

@@ -22,6 +22,9 @@ type Search {
 }
   claim every label in @kept { @network.is_true(label, @kept, @from, @start) }
   claim every label in @queue.items() { @network.is_true(label, @kept, @from, @start) }
+  claim every id, label in @kept {
+    if label.via is some(via) { via.parent < id }
+  }
   claim every front in @fronts { front.has_width(@network.row_width(@order.lead)) }
 
 // Returns the routes that no other beats, given the starting amount of each resource. They're in
@@ -61,6 +64,19 @@ pub fn Network.search(self, from: Int, to: Int, start: [Int], work_limit: Size? 
     work_limit is some(limit) and Search.extend.calls.size == limit
   }
 
+  // A bad request is refused, and so is a step that's too large. Every Problem is true.
+  claim if succeeds { @is_request(from, to, start) and Network.enter never failed }
+  claim if fails problem {
+    match problem {
+      :too_large(name) => @is_request(from, to, start) and @can_overflow(name, from, start)
+      :needs_work_limit(_) => @is_request(from, to, start) and work_limit is none
+      else => @is_bad_node(problem, from)
+        or @is_bad_node(problem, to)
+        or @is_bad_count(problem, start)
+        or @is_bad_start(problem, start)
+    }
+  }
+
   @check_start(from, start)
   @check_node(to)
   if work_limit is none { @check_gains_are_bounded(from) }
@@ -86,6 +102,10 @@ fn Search.run(edit self, work_limit: Size?) -> Bool {
     and @from < @network.nodes.size
     and @start.size == @network.resources.size
   claim @is_same_search(old self)
+  claim if fails problem {
+    problem is :too_large(name) and @network.can_overflow(name, @from, @start)
+  }
+
   claim if succeeds and result { @network.is_closed(@kept, @from, @start) }
   claim if work_limit is some(limit) { Search.extend.calls.size <= limit }
   claim if succeeds and not result {
@@ -132,6 +152,10 @@ fn Search.run(edit self, work_limit: Size?) -> Bool {
 fn Search.begin(edit self) {
   proved require @from < @network.nodes.size and @start.size == @network.resources.size
   claim @is_same_search(old self) and identical(@kept, old @kept)
+  claim if fails problem {
+    problem is :too_large(name) and @network.can_overflow(name, @from, @start)
+  }
+
   claim if succeeds { @covers(@network.entered(@from, @start, @network.zeros())) }
 
   entries = @network.enter(@from, @start, @network.no_changes()) else return
@@ -144,8 +168,13 @@ fn Search.extend(edit self, parent: Size, id: Size) {
     and id < @network.edges.size
     and @network.edges[id].from == @kept[parent].node
   claim @is_same_search(old self) and identical(@kept, old @kept) and @covers_all_of(old self)
+  claim if fails problem {
+    problem is :too_large(name) and @network.can_overflow(name, @from, @start)
+  }
+
   claim if succeeds { @covers(@network.extended(@kept[parent], id)) }
 
+  proof kept_is_reached(self, parent)
   edge = @network.edges[id]
   entries = @network.enter(edge.to, @kept[parent].amounts, edge.changes) else return
   amounts = amounts_after(entries)

@@ -7,7 +7,7 @@ part of routes
 
 spec fn Label.position(self) -> Position { Position { node: @node, amounts: @amounts } }
 
-// Whether a label is just what its last step leads to.
+// Whether a label is just what its last step leads to, and that step's numbers fit.
 spec fn Network.is_true(self, label: Label, kept: [Label], from: Size, start: [Int]) -> Bool {
   reached = if label.via is some(via) {
     if via.parent < kept.size { @extended(kept[via.parent], via.edge) } else { none }
@@ -15,7 +15,41 @@ spec fn Network.is_true(self, label: Label, kept: [Label], from: Size, start: [I
     @entered(from, start, @zeros())
   }
 
-  reached == label.position() and label.node < @nodes.size and label.amounts.size == @resources.size
+  reached == label.position()
+    and label.node < @nodes.size
+    and label.amounts.size == @resources.size
+    and if label.via is some(via) {
+      @fits(label.node, kept[via.parent].amounts, @edges[via.edge].changes)
+    } else {
+      @fits(from, start, @zeros())
+    }
+}
+
+spec fn Network.fits(self, node: Size, before: [Int], changes: [Int]) -> Bool {
+  @is_step(node, before, changes) and every r in 0..@resources.size {
+    not @resources[r].overflows(before[r], changes[r], @stop(node, r))
+  }
+}
+
+spec fn path_to(at: Int, labels: [Label]) -> [Size] {
+  decreases max(at, 0)
+  claim result.size <= max(at, 0)
+
+  label = labels.get(at) else return []
+  if label.via is some(via) and via.parent < at {
+    path_to(via.parent, labels) + [via.edge]
+  } else {
+    []
+  }
+}
+
+proof fn kept_is_reached(search: Search, at: Int) {
+  require 0 <= at < search.kept.size
+  decreases at
+  claim search.network.end_of(search.from, search.start, path_to(at, search.kept))
+    == search.kept[at].position()
+
+  if search.kept[at].via is some(via) { kept_is_reached(search, via.parent) }
 }
 
 spec fn Network.extended(self, label: Label, id: Int) -> Position? {
