@@ -125,3 +125,24 @@ spec fn Network.comes_before(self, a: [Int], b: [Int]) -> Bool {
       and every i in 0..r { a[i] == b[i] }
   }
 }
+
+spec fn Network.are_trade_offs_in_order(self, found: [Route]) -> Bool {
+  every j in 0..found.size {
+    every i in 0..j {
+      @is_trade_off(found[i].totals, found[j].totals)
+        and @comes_before(found[i].totals, found[j].totals)
+    }
+  }
+}
+
+// Where trying an edge from one of a search's partial routes leads.
+spec fn Search.tried(self, parent: Size, id: Size) -> Position? {
+  @network.extended(try @kept.get(parent), id)
+}
+
+// Whether one of the routes is at least as good as a position, if that's at the goal.
+spec fn Network.accounts_for(self, found: [Route], to: Int, position: Position?) -> Bool {
+  if position is some(end) and end.node == to {
+    any route in found { @is_no_worse(route.totals, end.amounts) }
+  }
+}

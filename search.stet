@@ -41,12 +41,7 @@ pub fn Network.search(self, from: Int, to: Int, start: [Int], work_limit: Size? 
 
   // No route beats or ties another, and they come best first.
   claim if succeeds and result is :complete(found) | :incomplete(found) {
-    every j in 0..found.size {
-      every i in 0..j {
-        @is_trade_off(found[i].totals, found[j].totals)
-          and @comes_before(found[i].totals, found[j].totals)
-      }
-    }
+    @are_trade_offs_in_order(found)
   }
 
   // A complete search has a route that's at least as good as any path within the limits.
@@ -56,6 +51,15 @@ pub fn Network.search(self, from: Int, to: Int, start: [Int], work_limit: Size? 
         any route in found { @is_no_worse(route.totals, end.amounts) }
       }
     }
+  }
+
+  // Even a shortened search has a route that's at least as good as each way to the goal that it
+  // tried, and as staying put if it starts there.
+  claim if succeeds and result is :complete(found) | :incomplete(found) {
+    @accounts_for(found, to, @end_of(from, start, []))
+      and every Search.extend(earlier, parent, id) returned _ {
+        @accounts_for(found, to, earlier.tried(parent, id))
+      }
   }
 
   // The work limit is never passed, and a search is only cut short once it has been reached.
@@ -84,7 +88,7 @@ pub fn Network.search(self, from: Int, to: Int, start: [Int], work_limit: Size? 
   fronts = List.filled(@nodes.size, Front.new())
   var search = Search { network: self, from, start, order: Order.new(self, to), fronts }
   is_complete = search.run(work_limit)
-  routes = search.routes(@best_at(to, search.kept))
+  routes = search.best_routes(to)
 
   prove every path: List<Size> {
     if is_complete and @end_of(from, start, path) is some(end) { @covers(search.kept, end) }
@@ -106,6 +110,13 @@ fn Search.run(edit self, work_limit: Size?) -> Bool {
     problem is :too_large(name) and @network.can_overflow(name, @from, @start)
   }
 
+  claim if succeeds {
+    @network.covers(@kept, @network.entered(@from, @start, @network.zeros()))
+      and every Search.extend(earlier, parent, id) returned _ {
+        @network.covers(@kept, earlier.tried(parent, id))
+      }
+  }
+
   claim if succeeds and result { @network.is_closed(@kept, @from, @start) }
   claim if work_limit is some(limit) { Search.extend.calls.size <= limit }
   claim if succeeds and not result {
@@ -118,7 +129,7 @@ fn Search.run(edit self, work_limit: Size?) -> Bool {
     invariant @is_same_search(old self) and work == Search.extend.calls.size
     invariant (if work_limit is some(limit) { work <= limit })
       and (is_complete or work == work_limit)
-    invariant @covers(@network.entered(@from, @start, @network.zeros()))
+    invariant @covers(@network.entered(@from, @start, @network.zeros())) and @covers_all_tries()
     invariant if is_complete { @has_extended(@kept.size) }
 
     parent = @keep_next() else break
@@ -130,7 +141,7 @@ fn Search.run(edit self, work_limit: Size?) -> Bool {
         and identical(@kept, kept)
       invariant (if work_limit is some(limit) { work <= limit })
         and (is_complete or work == work_limit)
-      invariant @covers(@network.entered(@from, @start, @network.zeros()))
+      invariant @covers(@network.entered(@from, @start, @network.zeros())) and @covers_all_tries()
       invariant if is_complete { @has_extended(parent) }
       invariant if is_complete {
         every i in 0..at { @covers(@network.extended(@kept[parent], exits[i])) }
@@ -246,6 +257,22 @@ fn Network.row(self, amounts: [Int], left_out: Size?) -> List<Int> {
   }
 
   row
+}
+
+fn Search.best_routes(self, to: Size) -> List<Route> {
+  claim succeeds
+  claim if succeeds {
+    every route in result { @network.is_route(route, @from, to, @start) }
+  }
+
+  claim if succeeds { @network.are_trade_offs_in_order(result) }
+  claim if succeeds {
+    every position: Position {
+      if @network.covers(@kept, position) { @network.accounts_for(result, to, position) }
+    }
+  }
+
+  @routes(@network.best_at(to, @kept))
 }
 
 // Returns the labels at a node that no other beats, in order. A label can be beaten by one that was

@@ -79,6 +79,10 @@ spec fn Search.covers_all_of(self, earlier: Search) -> Bool {
   }
 }
 
+spec fn Search.covers_all_tries(self) -> Bool {
+  every Search.extend(earlier, parent, id) returned _ { @covers(earlier.tried(parent, id)) }
+}
+
 spec fn Search.is_same_search(self, earlier: Search) -> Bool {
   identical(@network, earlier.network) and @from == earlier.from and @start == earlier.start
 }

@@ -236,3 +236,47 @@ test "a search with a work limit gives true routes, and all of them if it's comp
   expect network.search(world.from, world.to, world.start, work_limit) is :complete(same)
     and same.map(route => route.ledger()) == all.map(route => route.ledger())
 }
+
+fn World.totals_within(self, network: Network, work_limit: Size) -> (List<List<Int>>, Bool) {
+  match network.search(@from, @to, @start, work_limit) {
+    :complete(found) => (found.map(route => route.totals), true)
+    :incomplete(found) => (found.map(route => route.totals), false)
+  }
+}
+
+// One try finds one route at most. So a search that held its routes back would have to return
+// several new ones at once, by the time that it was complete.
+test "one more unit of work loses no route, and adds at most one" (seed: u64) {
+  var rng = random.new(seed)
+  for _ in 0..4 {
+    world = random_world(edit rng)
+    network = world.network()
+    var known = World { ..world, roads: [] }.reachable_totals()
+    expect world.totals_within(network, 0).0 == known
+    for work_limit in 1..=100 {
+      (totals, is_complete) = world.totals_within(network, work_limit)
+      added = totals.filter(each => not known.has(each))
+      expect added.size <= 1 and totals == world.unbeaten(known + added)
+      if is_complete { break }
+      known = totals
+    }
+  }
+}
+
+test "a search that can only try the edges from its start returns the best of those" (seed: u64) {
+  var rng = random.new(seed)
+  for _ in 0..10 {
+    world = random_world(edit rng)
+    first = world.entries(world.from, world.start, world.start.map(_ => 0)) else continue
+    amounts = first.map(entry => entry.after)
+    exits = world.roads.filter(road => road.from == world.from)
+    var reached: List<List<Int>> = if world.from == world.to { [amounts] } else { [] }
+    for road in exits {
+      if road.to == world.to and world.entries(road.to, amounts, road.changes) is some(entries) {
+        reached.push(entries.map(entry => entry.after))
+      }
+    }
+
+    expect world.totals_within(world.network(), exits.size).0 == world.unbeaten(reached)
+  }
+}
