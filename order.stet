@@ -73,11 +73,15 @@ fn Network.least_costs_to(self, goal: Size, resource: Size) -> List<i128> {
 }
 
 fn Network.edge_improves(self, resource: Size) -> Bool {
+  claim result == any id in 0..@edges.size { @loss(id, resource) < 0 }
+
   better = @resources[resource].better
   @edges.any(edge => better.beats(edge.changes[resource], 0))
 }
 
 fn Network.never_improves(self, resource: Size) -> Bool {
+  claim result == @only_worsens(resource)
+
   not @edge_improves(resource)
     and every node in 0..@nodes.size { @stop(node, resource).refill is none }
 }

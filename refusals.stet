@@ -57,3 +57,57 @@ spec fn Network.can_overflow(self, name: Str, from: Size, start: [Int]) -> Bool 
     }
   }
 }
+
+// Whether no edge improves a resource, and no node has a refill for it.
+spec fn Network.only_worsens(self, r: Int) -> Bool {
+  0 <= r < @resources.size
+    and (every edge in @edges { @resources[r].is_no_worse(0, edge.changes[r]) })
+    and every node in 0..@nodes.size { @stop(node, r).refill is none }
+}
+
+// Whether an edge spends a resource that has a limit and only worsens.
+spec fn Network.is_rationed(self, id: Int) -> Bool {
+  any r in 0..@resources.size { @rations(r, id) }
+}
+
+spec fn Network.rations(self, r: Int, id: Int) -> Bool {
+  @only_worsens(r) and @resources[r].limit is not none and @loss(id, r) > 0
+}
+
+// Any number of edges, taken without regard to limits or windows.
+spec data Walk { edges: List<Size> }
+
+// Whether these edges join up, and go from one node to the other.
+spec fn Network.joins(self, edges: [Size], from: Int, to: Int) -> Bool {
+  id = edges.last() else return from == to
+  id < @edges.size
+    and @edges[id].to == to
+    and @joins(edges[..edges.size - 1], from, @edges[id].from)
+}
+
+spec fn Network.leads_to(self, from: Int, to: Int) -> Bool {
+  any walk: Walk { @joins(walk.edges, from, to) }
+}
+
+// How much worse an edge makes a resource. It's negative for a gain.
+spec fn Network.loss(self, id: Int, r: Int) -> Int {
+  if not (0 <= id < @edges.size and 0 <= r < @resources.size) { return 0 }
+  if @resources[r].better is :lower { @edges[id].changes[r] } else { -@edges[id].changes[r] }
+}
+
+spec fn Network.is_gaining_loop(self, edges: [Size], node: Int, r: Int) -> Bool {
+  @joins(edges, node, node)
+    and edges.sum(id => @loss(id, r)) < 0
+    and every id in edges { not @is_rationed(id) }
+}
+
+spec fn Network.leads_to_gain(self, from: Int, r: Int) -> Bool {
+  any node in 0..@nodes.size {
+    @leads_to(from, node) and any lap: Walk { @is_gaining_loop(lap.edges, node, r) }
+  }
+}
+
+// Whether the start leads to a loop that improves a resource with no cap, and has no rationed edge.
+spec fn Network.may_gain_forever(self, from: Int, r: Int) -> Bool {
+  0 <= r < @resources.size and @resources[r].cap is none and @leads_to_gain(from, r)
+}

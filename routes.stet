@@ -12,6 +12,7 @@ part meaning
 part refusals
 part proofs/ledger
 part proofs/best
+part proofs/loops
 part proofs/search
 
 import ./front { Front, is_as_good, rivals_remain }

@@ -68,12 +68,19 @@ pub fn Network.search(self, from: Int, to: Int, start: [Int], work_limit: Size? 
     work_limit is some(limit) and Search.extend.calls.size == limit
   }
 
-  // A bad request is refused, and so is a step that's too large. Every Problem is true.
+  // It refuses a bad request, a step that's too large, and a gaining loop with no work limit.
   claim if succeeds { @is_request(from, to, start) and Network.enter never failed }
+  claim if succeeds and work_limit is none {
+    every r in 0..@resources.size { not @may_gain_forever(from, r) }
+  }
+
+  // It fails for nothing else, and what its Problem says is true.
   claim if fails problem {
     match problem {
       :too_large(name) => @is_request(from, to, start) and @can_overflow(name, from, start)
-      :needs_work_limit(_) => @is_request(from, to, start) and work_limit is none
+      :needs_work_limit(name) => @is_request(from, to, start)
+        and work_limit is none
+        and any r, resource in @resources { resource.name == name and @may_gain_forever(from, r) }
       else => @is_bad_node(problem, from)
         or @is_bad_node(problem, to)
         or @is_bad_count(problem, start)
