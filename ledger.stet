@@ -28,9 +28,17 @@ pub fn Route.ledger(self) -> List<Step> {
   steps
 }
 
-pub fn Route.nodes(self) -> List<Size> { @ledger().map(step => step.node) }
+pub fn Route.nodes(self) -> List<Size> {
+  claim result == ledger_to(@last, @visits).map(step => step.node)
 
-pub fn Route.edges(self) -> List<Size> { @ledger().filter_map(step => step.edge) }
+  @ledger().map(step => step.node)
+}
+
+pub fn Route.edges(self) -> List<Size> {
+  claim result == ledger_to(@last, @visits).filter_map(step => step.edge)
+
+  @ledger().filter_map(step => step.edge)
+}
 
 // Returns a route for each of these kept labels.
 fn Search.routes(self, ends: [Size]) -> List<Route> {

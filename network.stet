@@ -14,6 +14,11 @@ pub type Network {
     every id in node.exits { id < @edges.size and @edges[id].from == at }
   }
   claim every id, edge in @edges { @nodes[edge.from].exits.has(id) }
+  // Its entrances are exactly the edges that reach it.
+  claim every at, node in @nodes {
+    every id in node.entrances { id < @edges.size and @edges[id].to == at }
+  }
+  claim every id, edge in @edges { @nodes[edge.to].entrances.has(id) }
 
 // `changes` is what the edge adds to each resource, in the network's order.
 pub data Edge { from: Size, to: Size, changes: List<Int> }
