@@ -1,156 +1,8 @@
 // Compares the search with a model that visits every state that a route can be in, and drops
-// nothing. The model calls none of the package's code.
+// nothing.
 import random
-import routes { Entry, Network, Resource, Route }
-
-data Road { from: Size, to: Size, changes: List<Int> }
-
-// What a node does to one resource.
-data Rule { low: Int? = none, high: Int? = none, cap: Int? = none, amount: Int? = none }
-
-data World {
-  resources: List<Resource>,
-  // Indexed by node, and then by resource.
-  rules: List<List<Rule>>,
-  roads: List<Road>,
-  from: Size,
-  to: Size,
-  start: List<Int>,
-}
-
-// Moves an amount one unit at a time, so that it shares no arithmetic with the package.
-fn model_entry(resource: Resource, rule: Rule, before: Int, change: Int) -> Entry? {
-  good = if resource.better is :higher { 1 } else { -1 }
-
-  var amount = before, spilled = 0
-  for _ in 0..change.abs() {
-    if change.sign() == good and amount == resource.cap {
-      spilled += good
-    } else {
-      amount += change.sign()
-    }
-  }
-
-  arrival = amount
-  while (good < 0 and amount < (rule.low else amount))
-      or (good > 0 and amount > (rule.high else amount)) {
-    amount -= good
-  }
-
-  ready = amount
-  if ready < (rule.low else ready) or ready > (rule.high else ready) { return none }
-  if rule.cap is some(cap) {
-    while amount * good < cap * good
-        and amount != resource.cap
-        and (amount - ready).abs() != rule.amount {
-      amount += good
-    }
-  }
-
-  if resource.limit is some(limit) and [arrival, ready, amount].any(n => n * good < limit * good) {
-    return none
-  }
-
-  Entry {
-    before,
-    change,
-    spilled,
-    arrival,
-    waited: ready - arrival,
-    refilled: amount - ready,
-    after: amount,
-  }
-}
-
-fn World.entries(self, node: Size, before: [Int], changes: [Int]) -> List<Entry>? {
-  var entries = List<Entry>()
-  for at, resource in @resources {
-    entries.push(try model_entry(resource, @rules[node][at], before[at], changes[at]))
-  }
-
-  entries
-}
-
-// Returns all the totals that a route can reach the goal with.
-fn World.reachable_totals(self) -> List<List<Int>> {
-  var seen = Set<(Size, List<Int>)>(), pending = List<(Size, List<Int>)>()
-  if @entries(@from, @start, @start.map(_ => 0)) is some(entries) {
-    pending.push((@from, entries.map(entry => entry.after)))
-  }
-
-  while pending.pop() is some((node, amounts)) {
-    if not seen.add((node, amounts)) { continue }
-    for road in @roads {
-      if road.from == node and @entries(road.to, amounts, road.changes) is some(entries) {
-        pending.push((road.to, entries.map(entry => entry.after)))
-      }
-    }
-  }
-
-  seen.keys().filter(state => state.0 == @to).map(state => state.1)
-}
-
-// Turns totals into numbers that are all better when they're lower.
-fn World.costs(self, totals: [Int]) -> List<Int> {
-  List.filled_by(totals.size, at => if @resources[at].better is :lower {
-    totals[at]
-  } else {
-    -totals[at]
-  })
-}
-
-fn World.unbeaten(self, all: [List<Int>]) -> List<List<Int>> {
-  var best = List<List<Int>>()
-  costs = all.map(totals => @costs(totals))
-  for at, own in costs {
-    if not costs.any(other => other != own and every i in 0..own.size { other[i] <= own[i] }) {
-      best.push_unique(all[at])
-    }
-  }
-
-  best.sorted_by(totals => @costs(totals))
-}
-
-fn World.expect_true_ledger(self, route: Route) {
-  var node = @from, amounts = copy @start
-  for at, step in route.ledger() {
-    expect (step.edge is none) == (at == 0)
-    road = if step.edge is some(id) {
-      @roads[id]
-    } else {
-      Road { from: node, to: node, changes: @start.map(_ => 0) }
-    }
-
-    expect road.from == node and road.to == step.node
-    expect @entries(step.node, amounts, road.changes) == step.entries
-    (node, amounts) = (step.node, step.entries.map(entry => entry.after))
-  }
-
-  expect not route.ledger().is_empty() and node == @to and amounts == route.totals
-}
-
-fn World.network(self) -> Network {
-  var network = Network.new(@resources, @rules.size)
-  for road in @roads { network.add_edge(road.from, road.to, road.changes) }
-  for node, rules in @rules {
-    for at, rule in rules {
-      name = @resources[at].name
-      if rule.low is not none or rule.high is not none {
-        network.set_window(node, name, rule.low, rule.high)
-      }
-
-      if rule.cap is some(cap) { network.set_refill(node, name, cap, rule.amount) }
-    }
-  }
-
-  network
-}
-
-fn between(edit rng: random.Rng, low: Int, high: Int) -> Int { low + rng.below(high - low + 1) }
-
-fn sometimes(edit rng: random.Rng, one_in: Int, low: Int, high: Int) -> Int? {
-  if rng.below(one_in) == 0 { between(edit rng, low, high) } else { none }
-}
+import routes { Network, Resource }
+import ./worlds { Road, Rule, World, between, sometimes }
 
 // The model needs finitely many states. So either the edges form no loops, or each resource has a
 // limit, and a cap if an edge can improve it.
