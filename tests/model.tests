@@ -62,6 +62,14 @@ test "the search finds exactly the model's unbeaten totals, with true ledgers" (
   for _ in 0..10 { _ = random_world(edit rng).expect_same_routes() }
 }
 
+test "the model that drops beaten states agrees with the one that drops nothing" (seed: u64) {
+  var rng = random.new(seed)
+  for _ in 0..10 {
+    world = random_world(edit rng)
+    expect world.trade_offs()[world.to] == world.unbeaten(world.reachable_totals())
+  }
+}
+
 test "many of the random worlds have several routes to choose from" {
   var rng = random.new(1), with_choices = 0
   for _ in 0..1000 {

@@ -151,3 +151,80 @@ pub fn between(edit rng: random.Rng, low: Int, high: Int) -> Int { low + rng.bel
 pub fn sometimes(edit rng: random.Rng, one_in: Int, low: Int, high: Int) -> Int? {
   if rng.below(one_in) == 0 { between(edit rng, low, high) } else { none }
 }
+
+fn World.is_as_good(self, a: [Int], b: [Int]) -> Bool {
+  every at, resource in @resources {
+    if resource.better is :lower { a[at] <= b[at] } else { a[at] >= b[at] }
+  }
+}
+
+// Returns the unbeaten amounts at each node. This is for worlds with too many states to visit. It
+// drops a beaten state as the spec allows, but has no index and no steering.
+pub fn World.trade_offs(self) -> List<List<List<Int>>> {
+  var best = List.filled(@rules.size, List<List<Int>>()), pending = Deque<(Size, List<Int>)>()
+  if @entries(@from, @start, @start.map(_ => 0)) is some(entries) {
+    pending.push_back((@from, entries.map(entry => entry.after)))
+  }
+
+  while pending.pop_front() is some((node, amounts)) {
+    if best[node].any(rival => @is_as_good(rival, amounts)) { continue }
+    best[node].retain(rival => not @is_as_good(amounts, rival))
+    best[node].push(amounts)
+    for road in @roads {
+      if road.from == node and @entries(road.to, amounts, road.changes) is some(entries) {
+        pending.push_back((road.to, entries.map(entry => entry.after)))
+      }
+    }
+  }
+
+  best.map(all => all.sorted_by(totals => @costs(totals)))
+}
+
+// Names each resource for which NOTES.md says that a search needs a work limit.
+pub fn World.endless_gains(self) -> List<Text> {
+  var names = List<Text>()
+  for at, resource in @resources {
+    if resource.cap is not none { continue }
+    from_start = @least_losses(@roads, at)[@from]
+    laps = @least_losses(@roads.filter(road => not @is_rationed(road)), at)
+    if any node in 0..@rules.size {
+      (node == @from or from_start[node] is not none) and (laps[node][node] else 0) < 0
+    } {
+      names.push(resource.name)
+    }
+  }
+
+  names
+}
+
+fn World.is_rationed(self, road: Road) -> Bool {
+  any at, resource in @resources {
+    resource.limit is not none
+      and @loss(road, at) > 0
+      and @roads.all(other => @loss(other, at) >= 0)
+      and @rules.all(rules => rules[at].cap is none)
+  }
+}
+
+fn World.loss(self, road: Road, at: Size) -> i128 {
+  i128(road.changes[at]) * if @resources[at].better is :lower { 1 } else { -1 }
+}
+
+// Floyd-Warshall. A node's loss on the way back to itself is negative if it's on a gaining loop.
+fn World.least_losses(self, roads: [Road], at: Size) -> List<List<i128?>> {
+  nodes = @rules.size
+  var least = List.filled(nodes, List<i128?>.filled(nodes, none))
+  for road in roads { lower_to(edit least[road.from][road.to], @loss(road, at)) }
+  for via in 0..nodes {
+    for from in 0..nodes {
+      for to in 0..nodes {
+        total = (least[from][via] else continue) + (least[via][to] else continue)
+        lower_to(edit least[from][to], total)
+      }
+    }
+  }
+
+  least
+}
+
+fn lower_to(edit least: i128?, loss: i128) { least = min(least else loss, loss) }
