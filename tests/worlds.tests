@@ -91,11 +91,11 @@ pub fn World.reachable_totals(self) -> List<List<Int>> {
 }
 
 // Turns totals into numbers that are all better when they're lower.
-pub fn World.costs(self, totals: [Int]) -> List<Int> {
+pub fn World.costs(self, totals: [Int]) -> List<i128> {
   List.filled_by(totals.size, at => if @resources[at].better is :lower {
-    totals[at]
+    i128(totals[at])
   } else {
-    -totals[at]
+    -i128(totals[at])
   })
 }
 
