@@ -43,7 +43,7 @@ pub fn Route.edges(self) -> List<Size> {
 // Returns a route for each of these kept labels.
 fn Search.routes(self, ends: [Size]) -> List<Route> {
   proved require every id in ends { id < @kept.size }
-  claim succeeds
+  claim succeeds and Network.enter never failed
   claim if succeeds {
     result.size == ends.size and every i, id in ends {
       @network.is_route(result[i], @from, @kept[id].node, @start)
@@ -127,6 +127,8 @@ fn Search.last_step(self, label: Label) -> Step {
 }
 
 fn Network.check_start(self, from: Int, start: [Int]) fails Problem {
+  claim succeeds == @is_request(from, from, start)
+
   @check_node(from)
   @check_count(start)
   for at, resource in @resources {

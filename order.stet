@@ -18,6 +18,8 @@ type Order { lead: Size?, left_to_goal: List<i128> = [] }
 const out_of_reach: i128 = 1 << 126
 
 fn Order.new(network: Network, goal: Size) -> Order {
+  claim result.suits(network)
+
   for at in 0..network.resources.size {
     if network.never_improves(at) {
       return Order { lead: at, left_to_goal: network.least_costs_to(goal, at) }
@@ -27,14 +29,19 @@ fn Order.new(network: Network, goal: Size) -> Order {
   Order { lead: none }
 }
 
-// Lower ranks go first. No step lowers the rank, apart from the start's, which is alone in the
-// queue.
+// Lower ranks go first. No step lowers the rank.
 fn Order.rank(self, network: Network, node: Size, amounts: [Int], parent_rank: i128) -> i128 {
+  claim if @lead is not none { result == @estimate(network, node, amounts) }
+
   lead = @lead else return parent_rank + 1
   @left_to_goal[node] + network.resources[lead].better.cost(amounts[lead])
 }
 
 fn Network.goes_first(self, a: Label, b: Label) -> Bool {
+  require a.amounts.size == @resources.size, b.amounts.size == @resources.size
+  claim never panics
+  claim result == @is_ahead(a, b)
+
   if a.rank != b.rank { a.rank < b.rank } else { @sorts_before(a.amounts, b.amounts) }
 }
 
@@ -54,12 +61,34 @@ fn Network.sorts_before(self, a: [Int], b: [Int]) -> Bool {
 // Dijkstra's algorithm, backward from the goal, for a resource that no edge improves. The one in
 // the package `graph` only takes costs of 32 bits.
 fn Network.least_costs_to(self, goal: Size, resource: Size) -> List<i128> {
+  proved require @only_worsens(resource)
+  claim result.size == @nodes.size
+    and every id in 0..@edges.size { @is_no_shortcut(id, result, resource) }
+
   var costs = List.filled(@nodes.size, out_of_reach), queue = Heap<(i128, Size)>()
   costs[goal] = 0
   queue.push((0, goal), (a, b) => a.0 < b.0)
   while queue.pop((a, b) => a.0 < b.0) is some((cost, node)) {
+    invariant costs.size == @nodes.size
+      and every item in queue.items() { item.1 < costs.size and costs[item.1] <= item.0 }
+    invariant every e, each in @edges {
+      queue.items().has((costs[each.to], each.to)) or @is_no_shortcut(e, costs, resource)
+    }
+
     if cost > costs[node] { continue }
-    for id in @nodes[node].entrances {
+    entrances = @nodes[node].entrances
+    for at, id in entrances {
+      invariant costs.size == @nodes.size
+        and every item in queue.items() { item.1 < costs.size and costs[item.1] <= item.0 }
+      invariant every e, each in @edges {
+        queue.items().has((costs[each.to], each.to))
+          or each.to == node
+          or @is_no_shortcut(e, costs, resource)
+      }
+
+      invariant costs[node] == cost
+        and every i in 0..at { @is_no_shortcut(entrances[i], costs, resource) }
+
       edge = @edges[id]
       total = cost + i128(edge.changes[resource]).abs()
       if total < costs[edge.from] {

@@ -13,6 +13,7 @@ part refusals
 part proofs/ledger
 part proofs/best
 part proofs/loops
+part proofs/order
 part proofs/search
 
 import ./front { Front, is_as_good, rivals_remain }

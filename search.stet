@@ -26,6 +26,14 @@ type Search {
     if label.via is some(via) { via.parent < id }
   }
   claim every front in @fronts { front.has_width(@network.row_width(@order.lead)) }
+  // No label is kept if an earlier one stands for it. loops.stet says why that makes a search end.
+  claim every j in 0..@kept.size {
+    every i in 0..j { not @network.stands_for(@kept[i], @kept[j].position()) }
+  }
+  // That's because labels come up in order, and so the fronts find every rival.
+  claim @order.suits(@network) and @order.is_followed(@network, @kept, @queue.items())
+  claim is_heap(@queue.items(), (a, b) => @network.is_ahead(a, b))
+  claim @network.are_fronts_of(@fronts, @kept, @order.lead)
 
 // Returns the routes that no other beats, given the starting amount of each resource. They're in
 // order of their totals, best first, and just one stands for all that have the same totals.
@@ -124,6 +132,7 @@ fn Search.run(edit self, work_limit: Size?) -> Bool {
       }
   }
 
+  claim if succeeds { Network.enter never failed }
   claim if succeeds and result { @network.is_closed(@kept, @from, @start) }
   claim if work_limit is some(limit) { Search.extend.calls.size <= limit }
   claim if succeeds and not result {
@@ -168,21 +177,25 @@ fn Search.run(edit self, work_limit: Size?) -> Bool {
 }
 
 fn Search.begin(edit self) {
-  proved require @from < @network.nodes.size and @start.size == @network.resources.size
+  proved require @kept.is_empty()
+    and @from < @network.nodes.size
+    and @start.size == @network.resources.size
   claim @is_same_search(old self) and identical(@kept, old @kept)
   claim if fails problem {
     problem is :too_large(name) and @network.can_overflow(name, @from, @start)
   }
 
+  claim if succeeds { Network.enter never failed }
   claim if succeeds { @covers(@network.entered(@from, @start, @network.zeros())) }
 
   entries = @network.enter(@from, @start, @network.no_changes()) else return
-  @offer(Label { node: @from, amounts: amounts_after(entries), via: none, rank: 0 })
+  amounts = amounts_after(entries)
+  @offer(Label { node: @from, amounts, via: none, rank: @order.rank(@network, @from, amounts, 0) })
 }
 
-// Tries one edge from a kept label. This is the unit of work.
+// Tries one edge from the label that was kept last. This is the unit of work.
 fn Search.extend(edit self, parent: Size, id: Size) {
-  proved require parent < @kept.size
+  proved require parent == @kept.size - 1
     and id < @network.edges.size
     and @network.edges[id].from == @kept[parent].node
   claim @is_same_search(old self) and identical(@kept, old @kept) and @covers_all_of(old self)
@@ -190,6 +203,7 @@ fn Search.extend(edit self, parent: Size, id: Size) {
     problem is :too_large(name) and @network.can_overflow(name, @from, @start)
   }
 
+  claim if succeeds { Network.enter never failed }
   claim if succeeds { @covers(@network.extended(@kept[parent], id)) }
 
   proof kept_is_reached(self, parent)
@@ -197,12 +211,14 @@ fn Search.extend(edit self, parent: Size, id: Size) {
   entries = @network.enter(edge.to, @kept[parent].amounts, edge.changes) else return
   amounts = amounts_after(entries)
   rank = @order.rank(@network, edge.to, amounts, @kept[parent].rank)
+  proof estimate_never_falls(@network, @order, @kept[parent], id)
   @offer(Label { node: edge.to, amounts, via: Via { parent, edge: id }, rank })
 }
 
 // Queues a label, unless it's already beaten.
 fn Search.offer(edit self, take label: Label) {
   proved require @network.is_true(label, @kept, @from, @start)
+  proved require @order.may_follow(@network, @kept, label)
   claim @is_same_search(old self) and identical(@kept, old @kept) and @covers_all_of(old self)
   claim @covers((old label).position())
 
@@ -211,6 +227,7 @@ fn Search.offer(edit self, take label: Label) {
     return
   }
 
+  proof ahead_is_an_order(@network, @queue.items() + [label])
   @queue.push(label, (a, b) => @network.goes_first(a, b))
 }
 
@@ -223,20 +240,33 @@ fn Search.keep_next(edit self) -> Size? {
     identical(@kept, old @kept) and @queue.size == 0
   }
 
-  while @queue.pop((a, b) => @network.goes_first(a, b)) is some(label) {
+  loop {
     invariant @is_same_search(old self) and identical(@kept, old @kept) and @covers_all_of(old self)
 
+    proof ahead_is_an_order(@network, @queue.items())
+    label = try @queue.pop((a, b) => @network.goes_first(a, b))
+    prove @order.may_follow(@network, @kept, label)
+    prove every other in @queue.items() { label.rank <= other.rank }
+    proof rows_decide(@network, @order, @kept, label)
     row = @network.row(label.amounts, @order.lead)
     if @fronts[label.node].find_rival(row) is some(id) and @network.is_beaten(label, @kept[id]) {
       continue
     }
 
+    prove every other in @kept { not @network.stands_for(other, label.position()) }
+    spec earlier = @fronts[label.node]
     @fronts[label.node].add(@kept.size, row)
+    prove every other in @kept {
+      if other.node == label.node {
+        @fronts[label.node].has_rival(@network.row_of(other.amounts, @order.lead))
+      }
+    } by {
+      rivals_remain(earlier, @fronts[label.node], row, @network.row_of(other.amounts, @order.lead))
+    }
+
     @kept.push(label)
     return @kept.size - 1
   }
-
-  none
 }
 
 // This is the only test by which a label is dropped. A Front just suggests the rival, since its
@@ -267,7 +297,7 @@ fn Network.row(self, amounts: [Int], left_out: Size?) -> List<Int> {
 }
 
 fn Search.best_routes(self, to: Size) -> List<Route> {
-  claim succeeds
+  claim succeeds and Network.enter never failed
   claim if succeeds {
     every route in result { @network.is_route(route, @from, to, @start) }
   }

@@ -1,0 +1,92 @@
+// Why a search drops every label that one which it has kept is as good as.
+//
+// No step lowers a label's estimate, and the queue gives up the lowest first. So each label that's
+// kept at a node is at least as good in the lead as the next one there, and their rows decide the
+// rest.
+part of routes
+
+// The least cost in the lead that a label could reach the goal with.
+spec fn Order.estimate(self, network: Network, node: Size, amounts: [Int]) -> Int {
+  lead = @lead else return 0
+  (@left_to_goal.get(node) else 0) + network.cost_of(amounts, lead)
+}
+
+spec fn Network.is_no_shortcut(self, id: Int, left: [i128], r: Int) -> Bool {
+  @edges.get(id) is some(edge)
+    and left.size == @nodes.size
+    and left[edge.from] <= left[edge.to] + @loss(id, r)
+}
+
+spec fn Order.suits(self, network: Network) -> Bool {
+  opaque
+  if @lead is some(lead) {
+    network.only_worsens(lead)
+      and every id in 0..network.edges.size { network.is_no_shortcut(id, @left_to_goal, lead) }
+  }
+}
+
+// Whether a label has its true rank, and its estimate is no lower than any of the earlier ones'.
+spec fn Order.may_follow(self, network: Network, earlier: [Label], label: Label) -> Bool {
+  estimate = @estimate(network, label.node, label.amounts)
+  (@lead is none or label.rank == estimate)
+    and every other in earlier { @estimate(network, other.node, other.amounts) <= estimate }
+}
+
+spec fn Order.is_followed(self, network: Network, kept: [Label], queued: [Label]) -> Bool {
+  (if kept.last() is some(last) { @may_follow(network, kept, last) })
+    and every label in queued { @may_follow(network, kept, label) }
+}
+
+spec fn Network.is_ahead(self, a: Label, b: Label) -> Bool {
+  a.rank < b.rank or (a.rank == b.rank and @comes_before(a.amounts, b.amounts))
+}
+
+// Whether each front's rows are those of labels at its node, and it has a rival for each of those.
+spec fn Network.are_fronts_of(self, fronts: [Front], kept: [Label], lead: Size?) -> Bool {
+  opaque
+  (every label in kept {
+    label.node < fronts.size and fronts[label.node].has_rival(@row_of(label.amounts, lead))
+  })
+    and every node, front in fronts {
+      every row in front.rows {
+        row.id < kept.size
+          and kept[row.id].node == node
+          and row.costs == @row_of(kept[row.id].amounts, lead)
+      }
+    }
+}
+
+proof fn ahead_is_an_order(network: Network, labels: [Label]) {
+  require every label in labels { label.amounts.size == network.resources.size }
+  claim is_strict_weak_order(labels, (a, b) => network.is_ahead(a, b))
+}
+
+proof fn estimate_never_falls(network: Network, order: Order, label: Label, id: Int) {
+  require order.suits(network), label.amounts.size == network.resources.size
+  require every r, resource in network.resources { resource.is_within_cap(label.amounts[r]) }
+  claim if network.extended(label, id) is some(next) {
+    order.estimate(network, label.node, label.amounts)
+      <= order.estimate(network, next.node, next.amounts)
+  }
+
+  if order.lead is some(lead) and network.extended(label, id) is some(next) {
+    prove network.is_no_shortcut(id, order.left_to_goal, lead)
+    prove network.cost_of(next.amounts, lead)
+      >= network.cost_of(label.amounts, lead) + network.loss(id, lead)
+  }
+}
+
+proof fn rows_decide(network: Network, order: Order, kept: [Label], label: Label) {
+  require order.may_follow(network, kept, label), label.amounts.size == network.resources.size
+  require every other in kept { other.amounts.size == network.resources.size }
+  claim every other in kept {
+    if other.node == label.node {
+      is_as_good(
+        network.row_of(other.amounts, order.lead),
+        network.row_of(label.amounts, order.lead),
+      ) == network.is_no_worse(other.amounts, label.amounts)
+    }
+  } by {
+    rows_compare_as_amounts(network, other.amounts, label.amounts, order.lead)
+  }
+}
