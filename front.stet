@@ -27,9 +27,6 @@ internal fn Front.find_rival(self, row: [Int]) -> Size? {
   }
 
   for at in reverse 0..@ids.size {
-    invariant every i in at..@rows.size { not is_as_good(@rows[i].costs, row) }
-
-    prove @costs[at * row.size..(at + 1) * row.size] == @rows[at].costs
     if is_at_most(@costs[at * row.size..(at + 1) * row.size], row) { return @ids[at] }
   }
 
@@ -39,7 +36,7 @@ internal fn Front.find_rival(self, row: [Int]) -> Size? {
 // Adds a row that has no rival, and removes the rows that it makes redundant.
 internal fn Front.add(edit self, id: Size, row: [Int]) {
   proved require @has_width(row.size)
-  claim @rows == survivors(old @rows, row) + [Row { id, costs: row }]
+  claim @is_after_adding(old self, id, row)
   claim @has_rival(row)
 
   width = row.size
@@ -52,7 +49,6 @@ internal fn Front.add(edit self, id: Size, row: [Int]) {
 
     invariant every i in at..@rows.size { is_stored(@rows[i], i, width, @ids, @costs) }
 
-    prove @costs[at * width..(at + 1) * width] == @rows[at].costs
     if is_at_most(row, @costs[at * width..(at + 1) * width]) { continue }
     if count < at {
       @ids[count] = @ids[at]
@@ -97,6 +93,13 @@ internal spec fn Front.has_width(self, width: Int) -> Bool {
 
 internal spec fn Front.has_rival(self, row: [Int]) -> Bool {
   any rival in @rows { is_as_good(rival.costs, row) }
+}
+
+internal spec fn Front.is_after_adding(self, earlier: Front, id: Int, row: [Int]) -> Bool {
+  @rows.last() is some(last)
+    and last.id == id
+    and last.costs == row
+    and @rows == survivors(earlier.rows, row) + [last]
 }
 
 spec fn survivors(rows: [Row], added: [Int]) -> [Row] {

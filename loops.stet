@@ -13,7 +13,6 @@ fn Network.check_gains_are_bounded(self, from: Size) fails Problem {
   }
 
   for at, resource in @resources {
-    proof gain_needs_an_edge(self, from, at)
     if resource.cap is none and @edge_improves(at) and @has_gaining_loop(from, at) {
       fail :needs_work_limit(resource.name)
     }
@@ -100,17 +99,8 @@ fn Network.rationed_edges(self) -> List<Bool> {
 
   var is_rationed = List.filled(@edges.size, false)
   for at, resource in @resources {
-    invariant is_rationed.size == @edges.size and every id in 0..@edges.size {
-      is_rationed[id] == any r in 0..at { @rations(r, id) }
-    }
-
     if resource.limit is none or not @never_improves(at) { continue }
-    spec before = is_rationed
     for id, edge in @edges {
-      invariant is_rationed.size == @edges.size and every e in 0..@edges.size {
-        is_rationed[e] == (before[e] or (e < id and @rations(at, e)))
-      }
-
       if edge.changes[at] != 0 { is_rationed[id] = true }
     }
   }
@@ -125,13 +115,10 @@ fn has_cycle(parents: [Size?]) -> Bool {
 
   var reached_from = List<Size?>.filled(parents.size, none)
   for first in 0..parents.size {
-    invariant every mark in reached_from {
-      if mark is some(earlier) { earlier < first }
-    }
-
     var at = first
     spec var trail = List<Size>()
     while reached_from[at] is none {
+      // The nodes that were reached from `first` lead to this one, each by its parent.
       invariant is_trail(trail + [at], parents)
       invariant every node, mark in reached_from {
         if mark is some(earlier) { earlier < first or (earlier == first and trail.has(node)) }

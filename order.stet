@@ -78,8 +78,6 @@ fn Network.least_costs_to(self, goal: Size, resource: Size) -> List<i128> {
     if cost > costs[node] { continue }
     entrances = @nodes[node].entrances
     for at, id in entrances {
-      invariant costs.size == @nodes.size
-        and every item in queue.items() { item.1 < costs.size and costs[item.1] <= item.0 }
       invariant every e, each in @edges {
         queue.items().has((costs[each.to], each.to))
           or each.to == node

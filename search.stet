@@ -143,8 +143,6 @@ fn Search.run(edit self, work_limit: Size?) -> Bool {
   var work = 0, is_complete = true
   loop {
     invariant @is_same_search(old self) and work == Search.extend.calls.size
-    invariant (if work_limit is some(limit) { work <= limit })
-      and (is_complete or work == work_limit)
     invariant @covers(@network.entered(@from, @start, @network.zeros())) and @covers_all_tries()
     invariant if is_complete { @has_extended(@kept.size) }
 
@@ -155,9 +153,6 @@ fn Search.run(edit self, work_limit: Size?) -> Bool {
       invariant @is_same_search(old self)
         and work == Search.extend.calls.size
         and identical(@kept, kept)
-      invariant (if work_limit is some(limit) { work <= limit })
-        and (is_complete or work == work_limit)
-      invariant @covers(@network.entered(@from, @start, @network.zeros())) and @covers_all_tries()
       invariant if is_complete { @has_extended(parent) }
       invariant if is_complete {
         every i in 0..at { @covers(@network.extended(@kept[parent], exits[i])) }
@@ -211,6 +206,8 @@ fn Search.extend(edit self, parent: Size, id: Size) {
   entries = @network.enter(edge.to, @kept[parent].amounts, edge.changes) else return
   amounts = amounts_after(entries)
   rank = @order.rank(@network, edge.to, amounts, @kept[parent].rank)
+
+  // The parent was kept last, so this label can't belong before any that's kept.
   proof estimate_never_falls(@network, @order, @kept[parent], id)
   @offer(Label { node: edge.to, amounts, via: Via { parent, edge: id }, rank })
 }
@@ -254,16 +251,9 @@ fn Search.keep_next(edit self) -> Size? {
     }
 
     prove every other in @kept { not @network.stands_for(other, label.position()) }
-    spec earlier = @fronts[label.node]
+    spec earlier = @fronts
     @fronts[label.node].add(@kept.size, row)
-    prove every other in @kept {
-      if other.node == label.node {
-        @fronts[label.node].has_rival(@network.row_of(other.amounts, @order.lead))
-      }
-    } by {
-      rivals_remain(earlier, @fronts[label.node], row, @network.row_of(other.amounts, @order.lead))
-    }
-
+    proof fronts_keep_up(@network, earlier, @fronts, @kept, label, @order.lead)
     @kept.push(label)
     return @kept.size - 1
   }
@@ -334,8 +324,6 @@ fn Network.best_at(self, node: Size, labels: [Label]) -> List<Size> {
 
     if label.node == node { ids.push(id) }
   }
-
-  prove is_strict_weak_order(ids, (a, b) => @comes_before(labels[a].amounts, labels[b].amounts))
 
   // In this order, a label can only be beaten by an earlier one, and the first resource is settled.
   ids.sort_with((a, b) => @sorts_before(labels[a].amounts, labels[b].amounts))

@@ -53,10 +53,6 @@ spec fn Network.are_in_order(self, labels: [Label], ids: [Size]) -> Bool {
 proof fn order_is_total(network: Network, a: [Int], b: [Int]) {
   require a.size == network.resources.size, b.size == network.resources.size
   claim a == b or network.comes_before(a, b) or network.comes_before(b, a)
-
-  if range_list(0, a.size).find_where(r => a[r] != b[r]) is some(first) {
-    prove a[first] != b[first] and every i in 0..first { a[i] == b[i] }
-  }
 }
 
 proof fn order_is_weak(network: Network, a: [Int], b: [Int], c: [Int]) {

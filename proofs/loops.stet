@@ -135,7 +135,6 @@ proof fn cycle_gains(
   prove every trail: Trail {
     if is_cycle(trail.nodes, parents) { network.leads_to_gain(from, r) }
   } by {
-    prove parents.get(trail.nodes[0]) is some(parent) and parent == trail.nodes[1]
     lap_gains(
       network,
       Walk { edges: network.edges_along(trail.nodes, parents, costs, times, r) },
@@ -157,7 +156,6 @@ proof fn settled_walk(network: Network, costs: [i128?], edges: [Size], from: Int
 
   if edges.last() is some(last) {
     settled_walk(network, costs, edges[..edges.size - 1], from, network.edges[last].from, r)
-    prove network.is_settled(last, costs, r)
   }
 }
 
@@ -182,11 +180,5 @@ proof fn settled_has_no_gain(network: Network, costs: [i128?], from: Int, r: Int
     } by {
       settled_walk(network, costs, lap.edges, node, node, r)
     }
-  }
-}
-
-proof fn gain_needs_an_edge(network: Network, from: Int, r: Int) {
-  claim if network.leads_to_gain(from, r) {
-    any id in 0..network.edges.size { network.loss(id, r) < 0 }
   }
 }

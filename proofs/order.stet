@@ -90,3 +90,36 @@ proof fn rows_decide(network: Network, order: Order, kept: [Label], label: Label
     rows_compare_as_amounts(network, other.amounts, label.amounts, order.lead)
   }
 }
+
+proof fn fronts_keep_up(
+  network: Network,
+  earlier: [Front],
+  later: [Front],
+  kept: [Label],
+  label: Label,
+  lead: Size?,
+) {
+  require network.are_fronts_of(earlier, kept, lead),
+    label.node < later.size,
+    later.size == earlier.size
+  require every node in 0..later.size {
+    node == label.node or identical(later[node], earlier[node])
+  }
+
+  require later[label.node].is_after_adding(
+    earlier[label.node],
+    kept.size,
+    network.row_of(label.amounts, lead),
+  )
+  claim network.are_fronts_of(later, kept + [label], lead)
+
+  row = network.row_of(label.amounts, lead)
+  prove later[label.node].has_rival(row)
+  prove every other in kept {
+    if other.node == label.node {
+      later[label.node].has_rival(network.row_of(other.amounts, lead))
+    }
+  } by {
+    rivals_remain(earlier[label.node], later[label.node], row, network.row_of(other.amounts, lead))
+  }
+}
