@@ -148,10 +148,8 @@ pub fn Network.set_refill(edit self, node: Int, resource: Str, cap: Int, amount:
   @nodes[node].stop_to_edit(at).refill = Refill { cap, amount }
 }
 
-fn Network.has_node(self, node: Int) -> Bool { 0 <= node < @nodes.size }
-
 fn Network.check_node(self, node: Int) fails Problem {
-  if not @has_node(node) { fail :unknown_node(node) }
+  if node < 0 or node >= @nodes.size { fail :unknown_node(node) }
 }
 
 fn Network.check_count(self, numbers: [Int]) fails Problem {

@@ -8,6 +8,8 @@ spec fn have_own_names(resources: [Resource]) -> Bool {
   }
 }
 
+spec fn Network.has_node(self, node: Int) -> Bool { 0 <= node < @nodes.size }
+
 spec fn Network.has_resource(self, name: Str) -> Bool {
   any resource in @resources { resource.name == name }
 }
@@ -15,7 +17,7 @@ spec fn Network.has_resource(self, name: Str) -> Bool {
 // Each of these says that an argument is wrong, and that the problem is the true report of that.
 
 spec fn Network.is_bad_node(self, problem: Problem, node: Int) -> Bool {
-  problem is :unknown_node(named) and named == node and not 0 <= node < @nodes.size
+  problem is :unknown_node(named) and named == node and not @has_node(node)
 }
 
 spec fn Network.is_bad_name(self, problem: Problem, name: Str) -> Bool {
@@ -36,8 +38,8 @@ spec fn Network.is_bad_start(self, problem: Problem, start: [Int]) -> Bool {
 }
 
 spec fn Network.is_request(self, from: Int, to: Int, start: [Int]) -> Bool {
-  0 <= from < @nodes.size
-    and 0 <= to < @nodes.size
+  @has_node(from)
+    and @has_node(to)
     and start.size == @resources.size
     and every r, resource in @resources { resource.is_within_cap(start[r]) }
 }
