@@ -28,7 +28,8 @@
 - Routes come best first by the first resource, then by the second, and so on. Of several with the
   same totals just one is returned, and which one isn't promised.
 - If any step that the search tries keeps to the limits but has a number that doesn't fit in an Int,
-  the whole search fails with `:too_large`.
+  the whole search fails with `:too_large`. Whether it tries a step from a partial route that turns
+  out to be beaten isn't promised.
 - `:needs_work_limit` is decided from the edges, before searching. The start must lead to a loop that
   improves a resource with no cap, and that spends no limited resource which never improves. A
-  window that would end the loop isn't noticed.
+  window that would end the loop isn't noticed, and nor is a limit that keeps routes from reaching it.

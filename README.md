@@ -82,18 +82,44 @@ These times are from bench/main.stet, on one core:
 These hold for every network, with any number of resources, whenever `search` returns an answer.
 - No returned route breaks a limit, a cap or a window at any point along it.
 - Every ledger goes from the start to the goal along real edges, records each step as described
-  above, and adds up exactly, from the starting amounts to the route's totals.
+  above, and adds up exactly, from the starting amounts to the route's totals. `Route.nodes` and
+  `Route.edges` agree with it.
+- No returned route beats or ties another. They come best first by the first resource, then by the
+  second, and so on.
 - A partial route is dropped as beaten only when another at that node is at least as good in every
-  resource.
+  resource. It's always dropped if one that's already been kept there is.
 - A complete search misses nothing. For any path to the goal that keeps to the limits, loops
   included, it returns a route that's at least as good in every resource.
+- A shortened search holds nothing back. For each try that reached the goal within the limits, it
+  returns a route that's at least as good.
 - A search tries no more edges than its work limit, and is incomplete only if it reached that limit.
 
-## What's only tested
-- No returned route beats or ties another, and they come in order.
-- A search ends, and fails only for bad input, for an amount that doesn't fit in an Int, or for want
-  of a work limit.
-- `Route.nodes` and `Route.edges` agree with the ledger.
+So do these, about when a call fails. In each case, what the `Problem` says is true.
+- `Network.new`, `add_edge`, `set_window` and `set_refill` fail exactly when their input is bad, and
+  then change nothing. Otherwise they change just what they were asked to.
+- `search` refuses an unknown node, a wrong number of starting amounts, and a start past a cap.
+- With no work limit, it also refuses a start that leads to a gaining loop, as NOTES.md defines one.
+  It never fails with `:needs_work_limit` otherwise.
+- It fails with `:too_large` if a step that it tries keeps to the limits and doesn't fit in an Int,
+  and only if some path within the limits has such a step. It fails for nothing else.
 
-The tests compare the search with a model that visits every reachable state of small random
-networks, and run the built package on a million nodes.
+The proofs take the claims of Stet's standard library as given, such as those of its sort and heap.
+
+## What's only tested
+- **A search ends.** The two facts behind that are proved: no gaining loop gets past the check, and
+  no partial route is kept if an earlier one is as good. The argument from those to an end is only
+  written out, in loops.stet. Nor is it proved that the passes which prepare a search end.
+- **No call panics.** Indexes, counters and a few facts that the code relies on are checked at run
+  time, so a slip there would be a panic, and not a wrong answer.
+- **Which edges a shortened search tries.** Tests check that it begins with those from the start,
+  that it heads for the goal, and that a higher limit never gives a worse answer.
+- **Speed and memory.** Nothing bounds the work of a search with no limit. A loop that gains 1 on
+  each lap is followed all the way to its cap, however far off that is.
+
+| Tests | What they try |
+|-|-|
+| tests/model.tests | Small random networks, against a model that visits every reachable state, with and without a work limit |
+| tests/loops.tests | Random loops in 2 to 4 resources, which a cap or another resource's limit may or may not end |
+| tests/extremes.tests | Random amounts near the ends of an Int, against a model in 128 bits |
+| tests/crowded.tests | Hundreds of trade-offs at a node, in 3 to 5 resources, against a plain search |
+| test/large.stet | The built package, on a million nodes and on a million routes |

@@ -3,6 +3,8 @@
 // If no resource can improve without end, then any endless series of labels at a node has one that
 // an earlier one is as good as (Dickson's lemma). Such a label is dropped, so the search ends. A
 // refill always has a cap, which leaves only loops of edges that improve a resource with no cap.
+//
+// That argument isn't proved, but its two premises are: this file's check, and the claim on Search.
 part of routes
 
 fn Network.check_gains_are_bounded(self, from: Size) fails Problem {
