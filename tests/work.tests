@@ -1,5 +1,7 @@
 // Checks that a search spends no work on partial routes that it could have known were beaten.
+import random
 import routes { Network, Resource }
+import ./worlds { Road, Rule, World, between, sometimes }
 
 // Each stage has a free road, and one that's as fast, with a deposit that's paid back twice over.
 test "refunds on equally fast roads take one try for each edge, whichever resource is first" {
@@ -16,4 +18,94 @@ test "refunds on equally fast roads take one try for each edge, whichever resour
 
   expect network.search(0, 2 * stages, [0, 0], work_limit: network.edges.size) is :complete([route])
     and route.nodes().size == network.node_count()
+}
+
+// What the roads do to a resource.
+type Use = never_spent | seldom_spent | always_spent | spent_and_gained
+
+// The roads only go forward, and many routes tie. There are no windows, since a wait can turn a
+// trade-off into a beaten route in a way that no order foresees.
+fn tied_world(edit rng: random.Rng, kinds: [Use]) -> World {
+  node_count = between(edit rng, 2, 12)
+  good = kinds.map(_ => if rng.below(2) == 0 { 1 } else { -1 })
+  resources = List.filled_by(kinds.size, at => Resource {
+    name: "r{at}",
+    better: if good[at] > 0 { :higher } else { :lower },
+  })
+
+  roads = List.filled_by(3 * node_count, _ => {
+    from = rng.below(node_count - 1)
+    to = min(from + between(edit rng, 1, 3), node_count - 1)
+    changes = List.filled_by(
+      kinds.size,
+      at => -good[at] * match kinds[at] {
+        :never_spent => 0
+        :seldom_spent => sometimes(edit rng, 4, 1, 2) else 0
+        :always_spent => to - from + rng.below(2)
+        :spent_and_gained => between(edit rng, -9, 9)
+      },
+    )
+
+    Road { from, to, changes }
+  })
+
+  rules = List.filled_by(node_count, _ => kinds.map(kind => Rule {
+    cap: if kind is :spent_and_gained { sometimes(edit rng, 6, -9, 9) } else { none },
+  }))
+
+  World { resources, rules, roads, from: 0, to: node_count - 1, start: kinds.map(_ => 0) }
+}
+
+fn random_kinds(edit rng: random.Rng) -> List<Use> {
+  List.filled_by(between(edit rng, 1, 3), _ => Use.all[rng.below(Use.all.size)])
+}
+
+// Counts the tries of a plain search that goes in rounds, as Bellman-Ford does. Each round adds one
+// edge to the partial routes that the last round made and didn't beat.
+fn work_in_rounds(world: World) -> Size {
+  var best = List.filled(world.rules.size, List<List<Int>>()), work = 0
+  first = Road { from: world.from, to: world.from, changes: world.start.map(_ => 0) }
+  var tries: List<(Road, List<Int>)> = [(first, world.start)]
+  while not tries.is_empty() {
+    var reached = copy best
+    for (road, before) in tries {
+      entries = world.entries(road.to, before, road.changes) else continue
+      reached[road.to].push(entries.map(entry => entry.after))
+    }
+
+    earlier = replace(edit best, reached.map(all => world.unbeaten(all)))
+    tries.clear()
+    for road in world.roads {
+      for amounts in best[road.from] {
+        if not earlier[road.from].has(amounts) { tries.push((road, amounts)) }
+      }
+    }
+
+    work += tries.size
+  }
+
+  work
+}
+
+test "a search needs no more work than a plain one that goes in rounds" (seed: u64) {
+  var rng = random.new(seed)
+  for _ in 0..5 {
+    kinds = random_kinds(edit rng)
+    world = tied_world(edit rng, kinds)
+    expect world.network().search(0, world.to, world.start, work_in_rounds(world)) is :complete(_)
+  }
+}
+
+test "if every road spends some one resource, only unbeaten partial routes are extended" (
+  seed: u64,
+) {
+  var rng = random.new(seed)
+  for _ in 0..5 {
+    var kinds = random_kinds(edit rng) + [Use.always_spent]
+    rng.shuffle(edit kinds)
+    world = tied_world(edit rng, kinds)
+    best = world.trade_offs()
+    work = world.roads.sum(road => best[road.from].size)
+    expect world.network().search(0, world.to, world.start, work) is :complete(_)
+  }
 }
