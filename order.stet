@@ -9,9 +9,10 @@ part of routes
 // Each label's lead is counted together with the least that's left to the goal, as in A*, so that a
 // search reaches the goal early, and has something to show if it's cut short.
 //
-// If every resource can improve, labels go in order of their number of edges instead, since taking
-// the best first can then redo the same work exponentially often.
-type Order { lead: Size?, left_to_goal: List<i128> = [] }
+// Ties go by each of `never_improved` in turn, and then by how many steps in a row have spent none
+// of those. A resource that can improve only settles what's left, since taking its best first can
+// redo the same work exponentially often.
+type Order { lead: Size?, left_to_goal: List<i128> = [], never_improved: List<Size> = [] }
 
 // What's left from a node that has no way to the goal. It's more than any path's Ints can add up
 // to.
@@ -20,29 +21,51 @@ const out_of_reach: i128 = 1 << 126
 fn Order.new(network: Network, goal: Size) -> Order {
   claim result.suits(network)
 
+  var never_improved = List<Size>()
   for at in 0..network.resources.size {
-    if network.never_improves(at) {
-      return Order { lead: at, left_to_goal: network.least_costs_to(goal, at) }
-    }
+    if network.never_improves(at) { never_improved.push(at) }
   }
 
-  Order { lead: none }
+  lead = never_improved.first() else return Order { lead: none }
+  Order { lead, left_to_goal: network.least_costs_to(goal, lead), never_improved }
 }
 
 // Lower ranks go first. No step lowers the rank.
-fn Order.rank(self, network: Network, node: Size, amounts: [Int], parent_rank: i128) -> i128 {
-  claim if @lead is not none { result == @estimate(network, node, amounts) }
+fn Order.rank(self, network: Network, node: Size, amounts: [Int]) -> i128 {
+  claim result == @estimate(network, node, amounts)
 
-  lead = @lead else return parent_rank + 1
+  lead = @lead else return 0
   @left_to_goal[node] + network.resources[lead].better.cost(amounts[lead])
 }
 
-fn Network.goes_first(self, a: Label, b: Label) -> Bool {
-  require a.amounts.size == @resources.size, b.amounts.size == @resources.size
+fn Order.goes_first(self, network: Network, a: Label, b: Label) -> Bool {
+  require a.amounts.size == network.resources.size, b.amounts.size == network.resources.size
   claim never panics
-  claim result == @is_ahead(a, b)
+  claim result == @is_ahead(network, a, b)
 
-  if a.rank != b.rank { a.rank < b.rank } else { @sorts_before(a.amounts, b.amounts) }
+  if a.rank != b.rank { return a.rank < b.rank }
+  if @first_difference(a.amounts, b.amounts) is some(at) {
+    return network.resources[at].better.beats(a.amounts[at], b.amounts[at])
+  }
+
+  if a.free_steps != b.free_steps { return a.free_steps < b.free_steps }
+  network.sorts_before(a.amounts, b.amounts)
+}
+
+// Returns the first resource that never improves, and in which these amounts differ.
+fn Order.first_difference(self, a: [Int], b: [Int]) -> Size? {
+  require a.size == b.size
+  claim never panics
+  claim if result is some(at) { at < a.size and @never_improved.has(at) and a[at] != b[at] }
+  claim every r in 0..(result else a.size) {
+    if @never_improved.has(r) { a[r] == b[r] }
+  }
+
+  for at, amount in a {
+    if amount != b[at] and @never_improved.has(at) { return at }
+  }
+
+  none
 }
 
 // Whether `a` is better in the first resource in which they differ.

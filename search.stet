@@ -4,8 +4,9 @@ part of routes
 // the search short, they're the best that it had found, and it may have missed better ones.
 pub type Outcome = complete(List<Route>) | incomplete(List<Route>)
 
-// A partial route. It's a kept label and one more edge, unless it's the one at the start.
-type Label { node: Size, amounts: List<Int>, via: Via?, rank: i128 }
+// A partial route. It's a kept label and one more edge, unless it's the one at the start. Its last
+// `free_steps` steps only changed resources that can improve.
+type Label { node: Size, amounts: List<Int>, via: Via?, free_steps: Size, rank: i128 }
 
 type Via { parent: Size, edge: Size }
 
@@ -32,7 +33,7 @@ type Search {
   }
   // That's because labels come up in order, and so the fronts find every rival.
   claim @order.suits(@network) and @order.is_followed(@network, @kept, @queue.items())
-  claim is_heap(@queue.items(), (a, b) => @network.is_ahead(a, b))
+  claim is_heap(@queue.items(), (a, b) => @order.is_ahead(@network, a, b))
   claim @network.are_fronts_of(@fronts, @kept, @order.lead)
 
 // Returns the routes that no other beats, given the starting amount of each resource. They're in
@@ -185,7 +186,8 @@ fn Search.begin(edit self) {
 
   entries = @network.enter(@from, @start, @network.no_changes()) else return
   amounts = amounts_after(entries)
-  @offer(Label { node: @from, amounts, via: none, rank: @order.rank(@network, @from, amounts, 0) })
+  rank = @order.rank(@network, @from, amounts)
+  @offer(Label { node: @from, amounts, via: none, free_steps: 0, rank })
 }
 
 // Tries one edge from the label that was kept last. This is the unit of work.
@@ -205,11 +207,13 @@ fn Search.extend(edit self, parent: Size, id: Size) {
   edge = @network.edges[id]
   entries = @network.enter(edge.to, @kept[parent].amounts, edge.changes) else return
   amounts = amounts_after(entries)
-  rank = @order.rank(@network, edge.to, amounts, @kept[parent].rank)
+  rank = @order.rank(@network, edge.to, amounts)
+  is_free = @order.first_difference(@kept[parent].amounts, amounts) is none
+  free_steps = if is_free { @kept[parent].free_steps + 1 } else { 0 }
 
   // The parent was kept last, so this label can't belong before any that's kept.
   proof estimate_never_falls(@network, @order, @kept[parent], id)
-  @offer(Label { node: edge.to, amounts, via: Via { parent, edge: id }, rank })
+  @offer(Label { node: edge.to, amounts, via: Via { parent, edge: id }, free_steps, rank })
 }
 
 // Queues a label, unless it's already beaten.
@@ -224,8 +228,18 @@ fn Search.offer(edit self, take label: Label) {
     return
   }
 
-  proof ahead_is_an_order(@network, @queue.items() + [label])
-  @queue.push(label, (a, b) => @network.goes_first(a, b))
+  proof ahead_is_an_order(@network, @order, @queue.items() + [label])
+  spec queued = @queue.items() + [label]
+  prove every a in queued { a.amounts.size == @network.resources.size }
+  prove every a in queued {
+    every b in queued {
+      @order.goes_first(@network, a, b) == @order.is_ahead(@network, a, b)
+    }
+  }
+
+  prove is_heap(@queue.items(), (a, b) => @order.goes_first(@network, a, b))
+  prove is_strict_weak_order(queued, (a, b) => @order.goes_first(@network, a, b))
+  @queue.push(label, (a, b) => @order.goes_first(@network, a, b))
 }
 
 // Keeps the next label that isn't beaten, and returns its position in `kept`.
@@ -240,8 +254,17 @@ fn Search.keep_next(edit self) -> Size? {
   loop {
     invariant @is_same_search(old self) and identical(@kept, old @kept) and @covers_all_of(old self)
 
-    proof ahead_is_an_order(@network, @queue.items())
-    label = try @queue.pop((a, b) => @network.goes_first(a, b))
+    proof ahead_is_an_order(@network, @order, @queue.items())
+    prove every a in @queue.items() { a.amounts.size == @network.resources.size }
+    prove every a in @queue.items() {
+      every b in @queue.items() {
+        @order.goes_first(@network, a, b) == @order.is_ahead(@network, a, b)
+      }
+    }
+
+    prove is_heap(@queue.items(), (a, b) => @order.goes_first(@network, a, b))
+    prove is_strict_weak_order(@queue.items(), (a, b) => @order.goes_first(@network, a, b))
+    label = try @queue.pop((a, b) => @order.goes_first(@network, a, b))
     prove @order.may_follow(@network, @kept, label)
     prove every other in @queue.items() { label.rank <= other.rank }
     proof rows_decide(@network, @order, @kept, label)

@@ -37,8 +37,25 @@ spec fn Order.is_followed(self, network: Network, kept: [Label], queued: [Label]
     and every label in queued { @may_follow(network, kept, label) }
 }
 
-spec fn Network.is_ahead(self, a: Label, b: Label) -> Bool {
-  a.rank < b.rank or (a.rank == b.rank and @comes_before(a.amounts, b.amounts))
+spec fn Order.is_ahead(self, network: Network, a: Label, b: Label) -> Bool {
+  a.rank < b.rank or (a.rank == b.rank and @wins_tie(network, a, b))
+}
+
+spec fn Order.wins_tie(self, network: Network, a: Label, b: Label) -> Bool {
+  opaque
+  if network.spends_less(a.amounts, b.amounts, @never_improved) { return true }
+  if network.spends_less(b.amounts, a.amounts, @never_improved) { return false }
+  if a.free_steps != b.free_steps { return a.free_steps < b.free_steps }
+  network.comes_before(a.amounts, b.amounts)
+}
+
+// Whether `a` is better in the first of these resources in which they differ.
+spec fn Network.spends_less(self, a: [Int], b: [Int], among: [Size]) -> Bool {
+  any r in 0..@resources.size {
+    among.has(r) and @cost_of(a, r) < @cost_of(b, r) and every i in 0..r {
+      if among.has(i) { @cost_of(a, i) == @cost_of(b, i) }
+    }
+  }
 }
 
 // Whether each front's rows are those of labels at its node, and it has a rival for each of those.
@@ -56,9 +73,28 @@ spec fn Network.are_fronts_of(self, fronts: [Front], kept: [Label], lead: Size?)
     }
 }
 
-proof fn ahead_is_an_order(network: Network, labels: [Label]) {
+proof fn spending_is_ordered(network: Network, a: [Int], b: [Int], among: [Size]) {
+  about network.spends_less(a, b, among)
+
+  claim not (network.spends_less(a, b, among) and network.spends_less(b, a, among))
+  claim network.spends_less(a, b, among)
+    or network.spends_less(b, a, among)
+    or every r in 0..network.resources.size {
+      if among.has(r) { network.cost_of(a, r) == network.cost_of(b, r) }
+    }
+}
+
+proof fn spending_is_weak(network: Network, a: [Int], b: [Int], c: [Int], among: [Size]) {
+  about network.spends_less(a, c, among), network.spends_less(a, b, among)
+
+  claim if network.spends_less(a, c, among) {
+    network.spends_less(a, b, among) or network.spends_less(b, c, among)
+  }
+}
+
+proof fn ahead_is_an_order(network: Network, order: Order, labels: [Label]) {
   require every label in labels { label.amounts.size == network.resources.size }
-  claim is_strict_weak_order(labels, (a, b) => network.is_ahead(a, b))
+  claim is_strict_weak_order(labels, (a, b) => order.is_ahead(network, a, b))
 }
 
 proof fn estimate_never_falls(network: Network, order: Order, label: Label, id: Int) {

@@ -3,21 +3,39 @@ import random
 import routes { Network, Resource }
 import ./worlds { Road, Rule, World, between, sometimes }
 
-// Each stage has a free road, and one that's as fast, with a deposit that's paid back twice over.
-test "refunds on equally fast roads take one try for each edge, whichever resource is first" {
-  names = each(["minutes", "cents"], ["cents", "minutes"])
+// Each of 40 stages has a plain road, and one that's as fast, with a deposit that's paid back twice
+// over.
+fn deposits(names: [Str], pace: fn(Int) -> Int) -> Network {
   stages = 40
   var network = Network.new(names.map(name => Resource { name, better: :lower }), 2 * stages + 1)
   for stage in 0..stages {
     (node, deposit) = (2 * stage, 1 << (stages - stage))
     for (from, to, cents) in [(0, 2, 0), (0, 1, deposit), (1, 2, -2 * deposit)] {
-      changes = names.map(name => if name == "cents" { cents } else { to - from })
+      changes = names.map(name => if name == "cents" { cents } else { pace(stage) * (to - from) })
       network.add_edge(node + from, node + to, changes)
     }
   }
 
-  expect network.search(0, 2 * stages, [0, 0], work_limit: network.edges.size) is :complete([route])
+  network
+}
+
+fn expect_every_deposit(network: Network, work_limit: Size) {
+  expect network.search(0, network.node_count() - 1, [0, 0], work_limit) is :complete([route])
     and route.nodes().size == network.node_count()
+}
+
+test "refunds on equally fast roads take one try for each edge, whichever resource is first" {
+  network = deposits(each(["minutes", "cents"], ["cents", "minutes"]), _ => 1)
+  expect_every_deposit(network, work_limit: network.edges.size)
+}
+
+test "refunds on roads that take no time need at most one try of each edge for each node" {
+  timed_stages = each(0, 5)
+  network = deposits(
+    each(["minutes", "cents"], ["cents", "minutes"]),
+    stage => if stage < timed_stages { 1 } else { 0 },
+  )
+  expect_every_deposit(network, work_limit: network.edges.size * network.node_count())
 }
 
 // What the roads do to a resource.
@@ -87,12 +105,17 @@ fn work_in_rounds(world: World) -> Size {
   work
 }
 
+// Where only some roads are free, a route with fewer edges can come up later. Then a node may be
+// visited again for each free step in a row.
 test "a search needs no more work than a plain one that goes in rounds" (seed: u64) {
   var rng = random.new(seed)
   for _ in 0..5 {
     kinds = random_kinds(edit rng)
     world = tied_world(edit rng, kinds)
-    expect world.network().search(0, world.to, world.start, work_in_rounds(world)) is :complete(_)
+    is_mixed =
+      kinds.has(:seldom_spent) and kinds.has(:spent_and_gained) and not kinds.has(:always_spent)
+    work = work_in_rounds(world) * if is_mixed { world.rules.size } else { 1 }
+    expect world.network().search(0, world.to, world.start, work) is :complete(_)
   }
 }
 
