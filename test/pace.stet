@@ -1,5 +1,6 @@
 // Times the parts of a search that its work limit doesn't count. Each search is compared with one
 // of the same size that has little of that part to do, so the machine's speed doesn't matter.
+import random
 import routes { Network, Resource }
 
 const minutes = Resource { name: "minutes", better: :lower }
@@ -17,20 +18,49 @@ fn keeps_pace(what: Str, time: Duration, usual: Duration) -> Bool {
   time < usual * 20 + 2s
 }
 
-// A depot has a road to each stop on a one-way street that pays a cent a block.
-fn paying_street(stops: Size) -> Network {
+type Street = one_way | two_way | ring | with_bypasses
+type EdgeOrder = forward | backward | shuffled
+
+// A depot has a road to every few stops on a street that pays for each block. No loop pays.
+fn paying_street(stops: Size, street: Street, order: EdgeOrder, spacing: Size) -> Network {
+  var edges = List<(Int, Int, [Int; 2])>(), rng = random.new(1)
+  for stop in 1..=stops {
+    if stop % spacing == 0 { edges.push((0, stop, [2 * (stops - stop) + 1, 0])) }
+  }
+
+  for stop in 1..stops {
+    edges.push((stop + 1, stop, [1, -1]))
+    if street is :two_way { edges.push((stop, stop + 1, [1, 1 + rng.below(2)])) }
+    if street is :with_bypasses {
+      blocks = min(1 + rng.below(50), stops - stop)
+      edges.push((stop + blocks, stop, [blocks, -rng.below(blocks)]))
+    }
+  }
+
+  if street is :ring { edges.push((1, 0, [1, stops])) }
+  if order is :backward { edges.reverse() }
+  if order is :shuffled { rng.shuffle(edit edges) }
   var network = Network.new([minutes, cents], stops + 1)
-  for stop in 1..=stops { network.add_edge(0, stop, [2 * (stops - stop) + 1, 0]) }
-  for stop in 1..stops { network.add_edge(stop + 1, stop, [1, -1]) }
+  for (from, to, changes) in edges { network.add_edge(from, to, changes) }
   network
 }
 
 // A search only checks for gaining loops if it has no work limit.
-fn loop_check_keeps_pace() -> Bool {
-  network = paying_street(50_000)
-  keeps_pace("a paying street", time_of(network, 1, none), usual: time_of(network, 1, 1 << 40))
+fn count_slow_loop_checks() -> Size {
+  var slow = 0
+  for street in Street.all {
+    for order in EdgeOrder.all {
+      for spacing in [1, 4] {
+        network = paying_street(50_000, street, order, spacing)
+        (time, usual) = (time_of(network, 1, none), time_of(network, 1, 1 << 40))
+        if not keeps_pace("{street}, {order}, every {spacing}", time, usual) { slow += 1 }
+      }
+    }
+  }
+
+  slow
 }
 
 fn main() -> u8 {
-  if loop_check_keeps_pace() { 0 } else { 1 }
+  if count_slow_loop_checks() == 0 { 0 } else { 1 }
 }
