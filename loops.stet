@@ -21,56 +21,68 @@ fn Network.check_gains_are_bounded(self, from: Size) fails Problem {
   }
 }
 
-// Bellman-Ford, which stops as soon as the best paths so far run in a circle.
+// Bellman-Ford, which stops as soon as the best paths so far run in a circle. A node is due if its
+// cost has changed since its exits were last tried.
 fn Network.has_gaining_loop(self, from: Size, resource: Size) -> Bool {
   claim result == @leads_to_gain(from, resource)
 
   is_rationed = @rationed_edges()
   sign = if @resources[resource].better is :lower { 1 } else { -1 }
+  losses = @edges.map(edge => i128(edge.changes[resource]) * sign)
   var costs = List<i128?>.filled(@nodes.size, none), parents = List<Size?>.filled(@nodes.size, none)
-  var queue = Deque<Size>(), is_queued = List.filled(@nodes.size, false), updates = 0
+  var queue = Deque<Size>(), is_due = List.filled(@nodes.size, false), updates = 0
+  var is_seen = List.filled(@nodes.size, false), left_in_round = 0
   costs[from] = 0
+  is_due[from] = true
   queue.push_back(from)
   proof walk_leads(self, Walk { edges: [] }, from, from)
   spec var times = costs.map(_ => 0)
-  while queue.pop_front() is some(node) {
-    invariant costs.size == @nodes.size
-      and costs[from] is not none
-      and is_queued.size == @nodes.size
+  loop {
+    invariant costs.size == @nodes.size and costs[from] is not none and is_due.size == @nodes.size
     invariant every n in 0..@nodes.size {
-      if is_queued[n] { queue.items().has(n) }
+      if is_due[n] { queue.items().has(n) }
     }
 
     invariant @are_reached(costs, from)
     invariant @are_parents(parents, costs, times, resource)
       and every time in times { time <= updates }
-    invariant every e, each in @edges {
-      queue.items().has(each.from) or @is_settled(e, costs, resource)
+    invariant every e, each in @edges { is_due[each.from] or @is_settled(e, costs, resource) }
+
+    // Each round first follows the edges that would pass a gain on, as Goldberg and Radzik's does.
+    // Otherwise a gain would only move one edge in a round. The answer doesn't depend on this.
+    if left_in_round == 0 {
+      due = queue.filter_map(node => if is_due[node] { node } else { none })
+      downstream = @postorder(due, edit is_seen, id => {
+        known = costs[@edges[id].to] else return true
+        not is_rationed[id] and costs[@edges[id].from] is some(cost) and cost + losses[id] <= known
+      })
+
+      for node in downstream { queue.push_front(node) }
+      left_in_round = queue.size
     }
 
-    is_queued[node] = false
+    node = queue.pop_front() else break
+    left_in_round -= 1
+    if not replace(edit is_due[node], false) { continue }
     exits = @nodes[node].exits
     for at, id in exits {
-      invariant costs.size == @nodes.size
-        and costs[from] is not none
-        and is_queued.size == @nodes.size
+      invariant costs.size == @nodes.size and costs[from] is not none and is_due.size == @nodes.size
       invariant every n in 0..@nodes.size {
-        if is_queued[n] { queue.items().has(n) }
+        if is_due[n] { queue.items().has(n) }
       }
 
       invariant @are_reached(costs, from)
       invariant @are_parents(parents, costs, times, resource)
         and every time in times { time <= updates }
       invariant every e, each in @edges {
-        queue.items().has(each.from) or each.from == node or @is_settled(e, costs, resource)
+        is_due[each.from] or each.from == node or @is_settled(e, costs, resource)
       }
 
-      invariant queue.items().has(node)
-        or every i in 0..at { @is_settled(exits[i], costs, resource) }
+      invariant is_due[node] or every i in 0..at { @is_settled(exits[i], costs, resource) }
 
       edge = @edges[id]
-      cost = costs[node] else panic("a node is only queued once it has a cost")
-      total = cost + i128(edge.changes[resource]) * sign
+      cost = costs[node] else panic("a node is only due once it has a cost")
+      total = cost + losses[id]
 
       // A rationed edge can lead to an endless loop, but can't be part of one.
       if costs[edge.to] is some(known) and (known <= total or is_rationed[id]) { continue }
@@ -79,7 +91,7 @@ fn Network.has_gaining_loop(self, from: Size, resource: Size) -> Bool {
       spec times = times.with_item_at(edge.to, updates + 1)
       costs[edge.to] = total
       parents[edge.to] = if is_rationed[id] { none } else { node }
-      if not replace(edit is_queued[edge.to], true) { queue.push_back(edge.to) }
+      if not replace(edit is_due[edge.to], true) { queue.push_back(edge.to) }
 
       // Looking this seldom costs constant time for each update.
       updates += 1
@@ -92,6 +104,33 @@ fn Network.has_gaining_loop(self, from: Size, resource: Size) -> Bool {
 
   proof settled_has_no_gain(self, costs, from, resource)
   false
+}
+
+// Returns the nodes that the chosen edges lead to from `starts`, each after those that it leads to,
+// unless they form a loop. `is_seen` is all false before and after. The package `graph` would make
+// that list on each call, which is too slow for many small rounds.
+fn Network.postorder(
+  self,
+  starts: [Size],
+  edit is_seen: [Bool],
+  is_chosen: fn(Size) -> Bool,
+) -> List<Size> {
+  var order = List<Size>(), path = List<(Size, Size)>()
+  for start in starts {
+    if not replace(edit is_seen[start], true) { path.push((start, 0)) }
+    while path.pop() is some((node, exit)) {
+      if @nodes[node].exits.get(exit) is some(id) {
+        path.push((node, exit + 1))
+        to = @edges[id].to
+        if is_chosen(id) and not replace(edit is_seen[to], true) { path.push((to, 0)) }
+      } else {
+        order.push(node)
+      }
+    }
+  }
+
+  for node in order { is_seen[node] = false }
+  order
 }
 
 // Says of each edge whether a route can only take it so many times, because it spends a resource
