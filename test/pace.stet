@@ -5,6 +5,7 @@ import routes { Network, Resource }
 
 const minutes = Resource { name: "minutes", better: :lower }
 const cents = Resource { name: "cents", better: :lower }
+const charge = Resource { name: "charge", better: :higher }
 
 fn time_of(network: Network, to: Int, work_limit: Size?) -> Duration {
   began = Clock.monotonic()
@@ -61,6 +62,20 @@ fn count_slow_loop_checks() -> Size {
   slow
 }
 
+// Every number of laps is a trade-off.
+fn laps(resources: [Resource], changes: [Int]) -> Network {
+  var network = Network.new(resources, 2)
+  network.add_edge(0, 0, changes)
+  network
+}
+
+fn count_slow_comparisons() -> Size {
+  tries = 50_000
+  usual = time_of(laps([minutes, cents], [1, -1]), 0, tries)
+  time = time_of(laps([minutes, cents, charge], [1, 1, 1]), 0, tries)
+  if keeps_pace("laps of a paid charger", time, usual) { 0 } else { 1 }
+}
+
 fn main() -> u8 {
-  if count_slow_loop_checks() == 0 { 0 } else { 1 }
+  if count_slow_loop_checks() + count_slow_comparisons() == 0 { 0 } else { 1 }
 }
