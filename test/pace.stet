@@ -62,18 +62,51 @@ fn count_slow_loop_checks() -> Size {
   slow
 }
 
-// Every number of laps is a trade-off.
-fn laps(resources: [Resource], changes: [Int]) -> Network {
-  var network = Network.new(resources, 2)
-  network.add_edge(0, 0, changes)
-  network
+// Either way, each try makes a new trade-off.
+type Choices = laps | shuffled_roads
+
+const tries = 50_000
+
+// Returns how long the search took. With a refill, even out of reach, every resource can improve.
+fn time_trade_offs(choices: Choices, changes: [Int], has_refill: Bool = false) -> Duration {
+  var network = Network.new([minutes, cents, charge][..changes.size], 3), rng = random.new(1)
+  if has_refill {
+    for name in ["minutes", "cents"] { network.set_refill(2, name, cap: 0) }
+  }
+
+  if choices is :laps {
+    network.add_edge(0, 0, changes)
+    return time_of(network, 0, tries)
+  }
+
+  var multiples = List.filled_by(tries, at => at)
+  rng.shuffle(edit multiples)
+  for at, multiple in multiples {
+    var road = changes.map(change => change * multiple)
+    if road.size == 3 { road[0] = at }  // So the other two come up in no order.
+    network.add_edge(0, 1, road)
+  }
+
+  time_of(network, 1, tries)
 }
 
 fn count_slow_comparisons() -> Size {
-  tries = 50_000
-  usual = time_of(laps([minutes, cents], [1, -1]), 0, tries)
-  time = time_of(laps([minutes, cents, charge], [1, 1, 1]), 0, tries)
-  if keeps_pace("laps of a paid charger", time, usual) { 0 } else { 1 }
+  mixes: List<(List<Int>, Bool)> = [
+    ([1, -1], true),
+    ([-1, 1], true),
+    ([1, 1, 1], false),
+    ([1, -1, -1], false),
+  ]
+  var slow = 0
+  for choices in Choices.all {
+    for (changes, has_refill) in mixes {
+      (time, usual) =
+        (time_trade_offs(choices, changes, has_refill), time_trade_offs(choices, [1, -1]))
+      if not keeps_pace("{choices} of {changes}", time, usual) { slow += 1 }
+    }
+  }
+
+  slow
 }
 
 fn main() -> u8 {
