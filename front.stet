@@ -3,15 +3,24 @@
 
 part proofs/front
 
-// Every row that's passed to one Front must have the same size. The rows are stored end to end,
-// since scanning them is most of a search's work. Claims read them from `rows` instead.
+import ./staircase { Staircase }
+
+// Every row that's passed to one Front must have the same size. Rows of two costs go in `pairs`.
+// Others have to be scanned, so they're stored end to end. Claims read both kinds from `rows`.
 internal type Front {
+  pairs: Staircase = Staircase.new(),
   ids: List<Size> = [],
   costs: List<Int> = [],
   internal readonly rows: ProofOnly<List<Row>> = proof_only([]),
 }
-  claim @ids.size == @rows.size and @costs.size == @rows.size * width_of(@rows)
-  claim every at, row in @rows { is_stored(row, at, width_of(@rows), @ids, @costs) }
+  claim every row in @rows { row.costs.size == width_of(@rows) }
+  claim are_pairs_of(@pairs, @rows)
+  claim if width_of(@rows) != 2 {
+    @ids.size == @rows.size and @costs.size == @rows.size * width_of(@rows)
+  }
+  claim if width_of(@rows) != 2 {
+    every at, row in @rows { is_stored(row, at, width_of(@rows), @ids, @costs) }
+  }
 
 internal data Row { id: Size, costs: List<Int> }
 
@@ -26,6 +35,7 @@ internal fn Front.find_rival(self, row: [Int]) -> Size? {
     not @has_rival(row)
   }
 
+  if row.size == 2 { return @pairs.find_rival(row[0], row[1]) }
   for at in reverse 0..@ids.size {
     if is_at_most(@costs[at * row.size..(at + 1) * row.size], row) { return @ids[at] }
   }
@@ -35,11 +45,17 @@ internal fn Front.find_rival(self, row: [Int]) -> Size? {
 
 // Adds a row that has no rival, and removes the rows that it makes redundant.
 internal fn Front.add(edit self, id: Size, row: [Int]) {
-  proved require @has_width(row.size)
+  proved require @has_width(row.size) and not @has_rival(row)
   claim @is_after_adding(old self, id, row)
   claim @has_rival(row)
 
   width = row.size
+  if width == 2 {
+    @pairs.add(id, row[0], row[1])
+    @rows = proof_only(survivors(@rows, row) + [Row { id, costs: row }])
+    return
+  }
+
   var count = 0
   for at in 0..@ids.size {
     invariant count <= at and count == survivors(@rows[..at], row).size

@@ -17,7 +17,13 @@ test "a front finds a rival whenever any row that it was given is one" (rows: Li
 }
 
 test "a row replaces the ones that it beats" {
-  var front = Front.new()
-  for id, row in [[1, 9], [5, 5], [9, 1], [6, 4], [4, 4]] { front.add(id, row) }
-  expect front.ids == [0, 2, 4] and front.costs == [1, 9, 9, 1, 4, 4]
+  var narrow = Front.new(), wide = Front.new()
+  for id, row in [[1, 9], [5, 5], [9, 1], [6, 4], [4, 4]] {
+    narrow.add(id, row)
+    wide.add(id, [row[0], row[1], 0])
+  }
+
+  expect narrow.pairs.treads.iter().map((first, tread) => (tread.id, first, tread.second))
+    == [(0, 1, 9), (4, 4, 4), (2, 9, 1)]
+  expect wide.ids == [0, 2, 4] and wide.costs == [1, 9, 0, 9, 1, 0, 4, 4, 0]
 }

@@ -1,4 +1,4 @@
-// How a Front's rows lie in its two lists.
+// How a Front's rows lie in its lists, or in its staircase.
 part of front
 
 spec fn width_of(rows: [Row]) -> Int {
@@ -10,6 +10,21 @@ spec fn is_stored(row: Row, at: Int, width: Int, ids: [Size], costs: [Int]) -> B
     and row.costs.size == width
     and 0 <= at * width <= (at + 1) * width <= costs.size
     and costs[at * width..(at + 1) * width] == row.costs
+}
+
+// Whether each of the pairs is one of the rows, and each row of two costs has a rival among them.
+spec fn are_pairs_of(pairs: Staircase, rows: [Row]) -> Bool {
+  (every entry in pairs.treads.entries() {
+    any row in rows {
+      row.id == entry.value.id
+        and row.costs.size == 2
+        and row.costs[0] == entry.key
+        and row.costs[1] == entry.value.second
+    }
+  })
+    and every row in rows {
+      if row.costs.size == 2 { pairs.has_rival(row.costs[0], row.costs[1]) }
+    }
 }
 
 // Adding a row leaves a rival for whatever had one.
