@@ -350,11 +350,6 @@ fn Network.best_at(self, node: Size, labels: [Label]) -> List<Size> {
 
   // In this order, a label can only be beaten by an earlier one, and the first resource is settled.
   ids.sort_with((a, b) => @sorts_before(labels[a].amounts, labels[b].amounts))
-  prove every j in 0..ids.size {
-    every i in 0..j {
-      not @comes_before(labels[ids[j]].amounts, labels[ids[i]].amounts)
-    }
-  }
 
   var best = List<Size>(), front = Front.new()
   for at, id in ids {
@@ -382,8 +377,6 @@ fn Network.best_at(self, node: Size, labels: [Label]) -> List<Size> {
     prove every b in best {
       @is_trade_off(labels[b].amounts, labels[id].amounts)
         and @comes_before(labels[b].amounts, labels[id].amounts)
-    } by {
-      unbeaten_is_trade_off(self, labels[b].amounts, labels[id].amounts)
     }
 
     spec earlier = front

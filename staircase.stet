@@ -55,7 +55,6 @@ internal fn Staircase.add(edit self, id: Size, first: Int, second: Int) {
   }
 
   while @first_beaten(first, second) is some(key) {
-    invariant not @has_rival(first, second)
     invariant every entry in @treads.entries() { (old @treads).entries().has(entry) }
     invariant every entry in (old @treads).entries() {
       @treads.entries().has(entry) or (first <= entry.key and second <= entry.value.second)

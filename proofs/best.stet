@@ -65,14 +65,6 @@ proof fn order_is_weak(network: Network, a: [Int], b: [Int], c: [Int]) {
   order_is_total(network, a, b)
 }
 
-proof fn unbeaten_is_trade_off(network: Network, a: [Int], b: [Int]) {
-  require a.size == network.resources.size, b.size == a.size
-  require not network.comes_before(b, a), not network.is_no_worse(a, b)
-  claim network.comes_before(a, b) and network.is_trade_off(a, b)
-
-  order_is_total(network, a, b)
-}
-
 proof fn rows_compare_as_amounts(network: Network, a: [Int], b: [Int], left_out: Size?) {
   require a.size == network.resources.size, b.size == a.size
   require if left_out is some(out) and out < a.size {

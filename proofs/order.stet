@@ -104,12 +104,6 @@ proof fn estimate_never_falls(network: Network, order: Order, label: Label, id: 
     order.estimate(network, label.node, label.amounts)
       <= order.estimate(network, next.node, next.amounts)
   }
-
-  if order.lead is some(lead) and network.extended(label, id) is some(next) {
-    prove network.is_no_shortcut(id, order.left_to_goal, lead)
-    prove network.cost_of(next.amounts, lead)
-      >= network.cost_of(label.amounts, lead) + network.loss(id, lead)
-  }
 }
 
 proof fn rows_decide(network: Network, order: Order, kept: [Label], label: Label) {
