@@ -14,6 +14,12 @@ pub type Network {
     every id in node.exits { id < @edges.size and @edges[id].from == at }
   }
   claim every id, edge in @edges { @nodes[edge.from].exits.has(id) }
+  // None is listed twice, which would spend a search's work limit twice on one try.
+  claim every node in @nodes {
+    every j in 0..node.exits.size {
+      every i in 0..j { node.exits[i] != node.exits[j] }
+    }
+  }
   // Its entrances are exactly the edges that reach it.
   claim every at, node in @nodes {
     every id in node.entrances { id < @edges.size and @edges[id].to == at }
@@ -66,7 +72,11 @@ pub fn Network.new(resources: [Resource], node_count: Size) -> Network fails Pro
   Network { resources, edges: [], nodes: List.filled(node_count, Node {}) }
 }
 
-pub fn Network.node_count(self) -> Size { @nodes.size }
+pub fn Network.node_count(self) -> Size {
+  claim not @has_node(result) and every node in 0..result { @has_node(node) }
+
+  @nodes.size
+}
 
 // Adds a one-way edge, and returns its position in `edges`. Edges may be parallel, or form loops.
 pub fn Network.add_edge(edit self, from: Int, to: Int, changes: [Int]) -> ignorable Size
