@@ -8,6 +8,14 @@
 - **Is a refill optional, and does it cost anything?** It's automatic and free. One that takes time
   or money is a node of its own, with the price on the edge that leads to it.
 - **What is a unit of work?** Trying one edge from one partial route.
+- **May a search drop a partial route that can't help at the goal?** The spec keeps each one that's
+  unbeaten at its node, so a search does, even in a dead end or beyond the goal. That can cost far
+  more than the answer needs. Dropping those would leave a complete search's totals the same.
+- **Should an overflow fail the search even if no best route has it?** It does, so a change of
+  `Int.max_value()` can't stand for a closed road. Skipping such steps would avoid that, but could
+  silently lose a route.
+- **Should a search with no work limit run if it only might be endless?** It's refused, as the last
+  rule below says, and a large work limit gets its answer. Running it would risk a hang.
 
 ## Rules that must always hold
 1. No route that I'm given breaks a limit or a window at any point along it.

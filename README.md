@@ -57,13 +57,19 @@ A ledger has a `Step` for each node visited, with an `Entry` for each resource, 
 `before + change - spilled == arrival` and `arrival + waited + refilled == after`.
 
 To keep a reserve at the goal, write `set_window(goal, "charge", low: 10)`. To put a price on a
-refill, give it a node of its own, as the demo does. Bad input fails with a `Problem`.
+refill, give it a node of its own, as the demo does. Bad input fails with a `Problem`, except that
+`node_count` and `work_limit` are Sizes, so passing a negative one is a panic in the caller.
 
 ## The work limit
 The number of trade-offs can grow exponentially. `work_limit` is the most times that a search may
 try an edge from a partial route. If that cuts it short, it returns `:incomplete` with the best
-routes that it had found, which may be none. The limit doesn't count the passes over the network
-that prepare a search, and with three or more resources a try gets slower as trade-offs pile up.
+routes that it had found, which may be none.
+
+A complete search covers all that the start can reach within the limits, however near the goal is.
+So on a large network, give a resource a `limit`.
+
+The work limit doesn't count the passes over the network that prepare a search. And with four or
+more resources, or three that can all improve, each try gets slower as trade-offs pile up at a node.
 
 The limit is optional, unless a loop of edges might improve a resource forever. A search without one
 then fails with `:needs_work_limit`.
@@ -103,7 +109,8 @@ So do these, about when a call fails. In each case, what the `Problem` says is t
 - It fails with `:too_large` if a step that it tries keeps to the limits and doesn't fit in an Int,
   and only if some path within the limits has such a step. It fails for nothing else.
 
-The proofs take the claims of Stet's standard library as given, such as those of its sort and heap.
+The proofs take the claims of Stet's standard library as given, such as those of its sort, heap and
+sorted map.
 
 ## What's only tested
 - **A search ends.** The two facts behind that are proved: no gaining loop gets past the check, and
@@ -112,9 +119,13 @@ The proofs take the claims of Stet's standard library as given, such as those of
 - **No call panics.** Indexes, counters and a few facts that the code relies on are checked at run
   time, so a slip there would be a panic, and not a wrong answer.
 - **Which edges a shortened search tries.** Tests check that it begins with those from the start,
-  that it heads for the goal, and that a higher limit never gives a worse answer.
+  that it heads for the goal if some resource never improves, and that a higher limit never gives a
+  worse answer.
+- **A search that needs exactly its work limit is complete.**
 - **Speed and memory.** Nothing bounds the work of a search with no limit. A loop that gains 1 on
-  each lap is followed all the way to its cap, however far off that is.
+  each lap is followed all the way to its cap, however far off that is. Where edges spend only
+  resources that can improve, a node may be searched again for each such edge on the way to it. The
+  check for gaining loops can also take a pass for each node, at worst.
 
 | Tests | What they try |
 |-|-|
@@ -122,4 +133,6 @@ The proofs take the claims of Stet's standard library as given, such as those of
 | tests/loops.tests | Random loops in 2 to 4 resources, which a cap or another resource's limit may or may not end |
 | tests/extremes.tests | Random amounts near the ends of an Int, against a model in 128 bits |
 | tests/crowded.tests | Hundreds of trade-offs at a node, in 3 to 5 resources, against a plain search |
+| tests/work.tests | How many tries a search needs among refunds and ties, against a plain search in rounds |
+| test/pace.stet | The time that checking for loops and comparing trade-offs take, with 50,000 nodes or tries |
 | test/large.stet | The built package, on a million nodes and on a million routes |
