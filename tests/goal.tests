@@ -1,0 +1,61 @@
+// Checks that a search spends its work on reaching the goal.
+import routes { Network, Resource }
+
+const minutes = Resource { name: "minutes", better: :lower }
+const cents = Resource { name: "cents", better: :lower }
+
+type Answer = complete(List<List<Int>>) | incomplete(List<List<Int>>)
+
+fn answer(network: Network, work_limit: Size? = none, to: Int = 1) -> Answer {
+  match network.search(0, to, network.resources.map(resource => resource.cap else 0), work_limit) {
+    :complete(found) => :complete(found.map(route => route.totals))
+    :incomplete(found) => :incomplete(found.map(route => route.totals))
+  }
+}
+
+fn network_of(edges: [(Int, Int, List<Int>)], second: Resource = cents) -> Network {
+  var network = Network.new([minutes, second], 43)
+  for (from, to, changes) in edges { network.add_edge(from, to, changes) }
+  network
+}
+
+// Adds 2^40 ways from node 2 to node 42, none of which beats another.
+fn with_ladder(edges: [(Int, Int, List<Int>)]) -> Network {
+  var network = network_of(edges)
+  for rung in 0..40 {
+    network.add_edge(2 + rung, 3 + rung, [1 << rung, 0])
+    network.add_edge(2 + rung, 3 + rung, [0, 1 << rung])
+  }
+
+  network
+}
+
+test "a dead end doesn't keep a search incomplete, even if it has a loop that pays" {
+  var network = with_ladder([(0, 1, [1 << 50, 1 << 50]), (0, 2, [1, 1])])
+  expect answer(network, 1000) == :complete([[1 << 50, 1 << 50]])
+  network.add_edge(2, 2, [1, -1])
+  expect answer(network, 1000) == :complete([[1 << 50, 1 << 50]])
+  expect answer(network) fails :needs_work_limit("cents")
+}
+
+test "a step in a dead end isn't tried, so it can't be too large" {
+  network = network_of([(0, 1, [5, 5]), (0, 2, [1, 1]), (2, 3, [Int.max_value(), 0])])
+  expect answer(network) == :complete([[5, 5]])
+}
+
+test "a partial route that's already worse than a route to the goal is set aside" {
+  network = with_ladder([(0, 1, [5, 5]), (0, 2, [6, 6]), (42, 1, [0, 0])])
+  expect answer(network, 1000) == :complete([[5, 5]])
+}
+
+test "a partial route that's worse for now goes on if a refund may follow" {
+  network = network_of([(0, 1, [5, 5]), (0, 2, [6, 6]), (2, 3, [1, 1]), (3, 1, [1, -7])])
+  expect answer(network) == :complete([[5, 5], [8, 0]])
+}
+
+test "a route goes on past the goal if a refill may follow" {
+  charge = Resource { name: "charge", better: :higher, limit: 0, cap: 100 }
+  var network = network_of([(0, 1, [5, -60]), (1, 2, [2, -10]), (2, 1, [2, -10])], charge)
+  network.set_refill(2, "charge", cap: 100)
+  expect answer(network) == :complete([[5, 40], [9, 90]])
+}
