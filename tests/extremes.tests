@@ -115,7 +115,10 @@ fn expect_routes_or_too_large(world: World) -> Size? {
   }
 
   outcome = network.search(world.from, world.to, world.start, work_limit) catch :too_large(name) {
-    expect survey.overflows.any(step => step.names.has(name))
+    expect survey.overflows.any(
+      step => step.names.has(name)
+        and (survey.states[step.node].is_empty() or world.leads_to_goal(step.node))
+    )
     return none
   }
 

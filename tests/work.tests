@@ -1,4 +1,5 @@
-// Checks that a search spends no work on partial routes that it could have known were beaten.
+// Checks that a search spends no work on partial routes that it could have known were beaten, or
+// couldn't help at the goal.
 import random
 import routes { Network, Resource }
 import ./worlds { Road, Rule, World, between, sometimes }
@@ -130,5 +131,31 @@ test "if every road spends some one resource, only unbeaten partial routes are e
     best = world.trade_offs()
     work = world.roads.sum(road => best[road.from].size)
     expect world.network().search(0, world.to, world.start, work) is :complete(_)
+  }
+}
+
+test "wherever the goal is, only partial routes that may help there are extended" (seed: u64) {
+  var rng = random.new(seed)
+  for _ in 0..5 {
+    var kinds = random_kinds(edit rng) + [Use.always_spent]
+    rng.shuffle(edit kinds)
+    var world = tied_world(edit rng, kinds)
+    world.to = rng.below(world.rules.size)
+    expect world.network().search(0, world.to, world.start, world.useful_work()) is :complete(found)
+      and found.map(route => route.totals) == world.trade_offs()[world.to]
+  }
+}
+
+// Such a route is as good as every partial route, though it only ties with many of them.
+test "if nothing improves, a search is complete as soon as it finds a free route" (seed: u64) {
+  var rng = random.new(seed)
+  for _ in 0..5 {
+    world = tied_world(edit rng, List.filled(rng.below(3), Use.seldom_spent))
+    network = world.network()
+    var work_limit = 0
+    while network.search(0, world.to, world.start, work_limit) is :incomplete(found) {
+      expect not found.any(route => route.totals == world.start)
+      work_limit += 1
+    }
   }
 }

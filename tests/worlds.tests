@@ -180,6 +180,33 @@ pub fn World.trade_offs(self) -> List<List<List<Int>>> {
   best.map(all => all.sorted_by(totals => @costs(totals)))
 }
 
+// Whether NOTES.md lets a search go on from a partial route, once it has found these totals.
+pub fn World.may_help(self, node: Size, amounts: [Int], found: [List<Int>]) -> Bool {
+  can_improve = any at in 0..@resources.size { not @never_improves(at) }
+  @leads_to_goal(node) and (can_improve or not found.any(totals => @is_as_good(totals, amounts)))
+}
+
+pub fn World.leads_to_goal(self, node: Size) -> Bool {
+  var reached: List<Size> = [node]
+  for _ in @rules {
+    for road in @roads {
+      if reached.has(road.from) { reached.push_unique(road.to) }
+    }
+  }
+
+  reached.has(@to)
+}
+
+// Counts one try of each edge from each partial route that's unbeaten, and may help at the goal.
+pub fn World.useful_work(self) -> Size {
+  best = @trade_offs()
+  useful = List.filled_by(
+    best.size,
+    node => best[node].count(amounts => @may_help(node, amounts, best[@to])),
+  )
+  @roads.sum(road => useful[road.from])
+}
+
 // Names each resource for which NOTES.md says that a search needs a work limit.
 pub fn World.endless_gains(self) -> List<Text> {
   var names = List<Text>()
@@ -199,11 +226,12 @@ pub fn World.endless_gains(self) -> List<Text> {
 
 fn World.is_rationed(self, road: Road) -> Bool {
   any at, resource in @resources {
-    resource.limit is not none
-      and @loss(road, at) > 0
-      and @roads.all(other => @loss(other, at) >= 0)
-      and @rules.all(rules => rules[at].cap is none)
+    resource.limit is not none and @loss(road, at) > 0 and @never_improves(at)
   }
+}
+
+fn World.never_improves(self, at: Size) -> Bool {
+  @roads.all(road => @loss(road, at) >= 0) and @rules.all(rules => rules[at].cap is none)
 }
 
 fn World.loss(self, road: Road, at: Size) -> i128 {
