@@ -12,13 +12,21 @@ part of routes
 // Ties go by each of `never_improved` in turn, and then by how many steps in a row have spent none
 // of those. A resource that can improve only settles what's left, since taking its best first can
 // redo the same work exponentially often.
-type Order { lead: Size?, left_to_goal: List<i128> = [], never_improved: List<Size> = [] }
+//
+// If nothing improves, the goal is the `finish`. A label there goes ahead of others with the same
+// amounts, so that they can be set aside.
+type Order {
+  lead: Size?,
+  finish: Size?,
+  left_to_goal: List<i128> = [],
+  never_improved: List<Size> = [],
+}
 
 // What's left from a node that has no way to the goal. It's more than any path's Ints can add up
 // to.
 const out_of_reach: i128 = 1 << 126
 
-fn Order.new(network: Network, goal: Size) -> Order {
+fn Order.new(network: Network, goal: Goal) -> Order {
   claim result.suits(network)
 
   var never_improved = List<Size>()
@@ -26,8 +34,9 @@ fn Order.new(network: Network, goal: Size) -> Order {
     if network.never_improves(at) { never_improved.push(at) }
   }
 
-  lead = never_improved.first() else return Order { lead: none }
-  Order { lead, left_to_goal: network.least_costs_to(goal, lead), never_improved }
+  finish: Size? = if goal.nothing_improves { goal.node } else { none }
+  lead = never_improved.first() else return Order { lead: none, finish }
+  Order { lead, finish, left_to_goal: network.least_costs_to(goal.node, lead), never_improved }
 }
 
 // Lower ranks go first. No step lowers the rank.
@@ -48,6 +57,7 @@ fn Order.goes_first(self, network: Network, a: Label, b: Label) -> Bool {
     return network.resources[at].better.beats(a.amounts[at], b.amounts[at])
   }
 
+  if (a.node == @finish) != (b.node == @finish) { return a.node == @finish }
   if a.free_steps != b.free_steps { return a.free_steps < b.free_steps }
   network.sorts_before(a.amounts, b.amounts)
 }

@@ -6,12 +6,14 @@ pub module
 part network
 part ledger
 part search
+part goal
 part order
 part loops
 part meaning
 part refusals
 part proofs/ledger
 part proofs/best
+part proofs/goal
 part proofs/loops
 part proofs/order
 part proofs/search

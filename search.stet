@@ -15,6 +15,7 @@ type Search {
   network: read Network,
   from: Size,
   start: [Int],
+  goal: read Goal,
   order: Order,
   queue: Heap<Label> = Heap(),
   kept: List<Label> = [],
@@ -35,6 +36,7 @@ type Search {
   claim @order.suits(@network) and @order.is_followed(@network, @kept, @queue.items())
   claim is_heap(@queue.items(), (a, b) => @order.is_ahead(@network, a, b))
   claim @network.are_fronts_of(@fronts, @kept, @order.lead)
+  claim @goal.suits(@network)
 
 // Returns the routes that no other beats, given the starting amount of each resource. They're in
 // order of their totals, best first, and just one stands for all that have the same totals.
@@ -101,15 +103,18 @@ pub fn Network.search(self, from: Int, to: Int, start: [Int], work_limit: Size? 
   @check_node(to)
   if work_limit is none { @check_gains_are_bounded(from) }
 
+  goal = Goal.new(self, to)
   fronts = List.filled(@nodes.size, Front.new())
-  var search = Search { network: self, from, start, order: Order.new(self, to), fronts }
+  var search = Search { network: self, from, start, goal, order: Order.new(self, goal), fronts }
   is_complete = search.run(work_limit)
   routes = search.best_routes(to)
 
   prove every path: List<Size> {
-    if is_complete and @end_of(from, start, path) is some(end) { @covers(search.kept, end) }
+    if is_complete and @end_of(from, start, path) is some(end) and end.node == to {
+      @covers(search.kept, end)
+    }
   } by {
-    closed_covers_all(self, search.kept, from, start, path)
+    closed_covers_all(search, path)
   }
 
   if is_complete { :complete(routes) } else { :incomplete(routes) }
@@ -134,7 +139,7 @@ fn Search.run(edit self, work_limit: Size?) -> Bool {
   }
 
   claim if succeeds { Network.enter never failed }
-  claim if succeeds and result { @network.is_closed(@kept, @from, @start) }
+  claim if succeeds and result { @is_closed() }
   claim if work_limit is some(limit) { Search.extend.calls.size <= limit }
   claim if succeeds and not result {
     work_limit is some(limit) and Search.extend.calls.size == limit
@@ -148,6 +153,7 @@ fn Search.run(edit self, work_limit: Size?) -> Bool {
     invariant if is_complete { @has_extended(@kept.size) }
 
     parent = @keep_next() else break
+    if @can_set_aside(@kept[parent]) { continue }
     exits = @network.nodes[@kept[parent].node].exits
     spec kept = @kept
     for at, id in exits {
@@ -159,6 +165,8 @@ fn Search.run(edit self, work_limit: Size?) -> Bool {
         every i in 0..at { @covers(@network.extended(@kept[parent], exits[i])) }
       }
 
+      // An earlier exit may have reached the goal at no cost.
+      if @is_outdone(@kept[parent], @queue.peek()) { break }
       if work == work_limit {
         is_complete = false
         break
@@ -287,9 +295,14 @@ fn Search.keep_next(edit self) -> Size? {
 fn Network.is_beaten(self, label: Label, rival: Label) -> Bool {
   claim result == @stands_for(rival, label.position())
 
-  if rival.node != label.node { return false }
+  rival.node == label.node and @is_as_good(rival.amounts, label.amounts)
+}
+
+fn Network.is_as_good(self, a: [Int], b: [Int]) -> Bool {
+  claim result == @is_no_worse(a, b)
+
   for at, resource in @resources {
-    if resource.better.beats(label.amounts[at], rival.amounts[at]) { return false }
+    if resource.better.beats(b[at], a[at]) { return false }
   }
 
   true

@@ -1,8 +1,9 @@
 // Why a complete search misses nothing.
 //
 // A label stands for a position if it's at the same node and at least as good in every resource.
-// The search ends with a label that stands for the start, and one for every step from a label.
-// Since better stays better, it then has one for the end of every path, by induction on the path.
+// The search ends with a label that stands for the start, and one for every step from a label that
+// isn't futile. Since better stays better, the end of every path then has one or is futile, by
+// induction on the path.
 part of routes
 
 spec fn Label.position(self) -> Position { Position { node: @node, amounts: @amounts } }
@@ -84,40 +85,52 @@ spec fn Search.covers_all_tries(self) -> Bool {
 }
 
 spec fn Search.is_same_search(self, earlier: Search) -> Bool {
-  identical(@network, earlier.network) and @from == earlier.from and @start == earlier.start
+  identical(@network, earlier.network)
+    and @from == earlier.from
+    and @start == earlier.start
+    and identical(@goal, earlier.goal)
+    and identical(@order, earlier.order)
 }
 
-// Whether every edge has been tried from the first `count` labels that were kept.
+// Whether each of the first `count` labels that were kept is futile, or has had every edge tried.
 spec fn Search.has_extended(self, count: Int) -> Bool {
   every at in 0..min(count, @kept.size) {
-    every id in 0..@network.edges.size { @covers(@network.extended(@kept[at], id)) }
+    @is_futile(@kept[at].position())
+      or every id in 0..@network.edges.size { @covers(@network.extended(@kept[at], id)) }
   }
 }
 
-spec fn Network.is_closed(self, labels: [Label], from: Size, start: [Int]) -> Bool {
-  @covers(labels, @entered(from, start, @zeros())) and every label in labels {
-    label.amounts.size == @resources.size
-      and every id in 0..@edges.size { @covers(labels, @extended(label, id)) }
-  }
+spec fn Search.is_closed(self) -> Bool {
+  @queue.size == 0
+    and @covers(@network.entered(@from, @start, @network.zeros()))
+    and @has_extended(@kept.size)
 }
 
-proof fn closed_covers_all(
-  network: Network,
-  labels: [Label],
-  from: Size,
-  start: [Int],
-  path: [Size],
-) {
-  require network.is_closed(labels, from, start)
-  claim network.covers(labels, network.end_of(from, start, path))
+proof fn closed_covers_all(search: Search, path: [Size]) {
+  require search.is_closed()
+  claim if search.network.end_of(search.from, search.start, path) is some(end) {
+    search.network.covers(search.kept, end) or search.is_futile(end)
+  }
 
+  Search { network, from, start, kept, .. } = search
   if path.last() is some(id) and network.end_of(from, start, path) is some(end) {
-    closed_covers_all(network, labels, from, start, path[..path.size - 1])
-    if network.end_of(from, start, path[..path.size - 1]) is some(before)
-        and labels.first_where(label => network.stands_for(label, before)) is some(label) {
-      edge = network.edges[id]
-      better_steps_better(network, edge.to, label.amounts, before.amounts, edge.changes)
-      prove network.covers(labels, network.extended(label, id))
+    closed_covers_all(search, path[..path.size - 1])
+    if network.end_of(from, start, path[..path.size - 1]) is some(before) {
+      prove every found: Position {
+        if search.outdoes(found, before) { search.outdoes(found, end) }
+      } by {
+        outdone_stays_outdone(search, found, before, id)
+      }
+
+      if kept.first_where(label => network.stands_for(label, before)) is some(label) {
+        edge = network.edges[id]
+        better_steps_better(network, edge.to, label.amounts, before.amounts, edge.changes)
+        prove every found: Position {
+          if search.outdoes(found, label.position()) { search.outdoes(found, before) }
+        }
+
+        prove search.is_futile(before) or network.covers(kept, network.extended(label, id))
+      }
     }
   }
 }

@@ -47,11 +47,10 @@ fn expect_all_trade_offs(world: World, gains: Gains) -> Size {
   expect found.map(route => route.totals) == best[world.to]
   for route in found { world.expect_true_ledger(route) }
 
-  // If nothing improves, then each edge is tried just once from each unbeaten partial route.
+  // If nothing improves, then edges are only tried from unbeaten partial routes that may help.
   if gains is :in_none {
-    work = world.roads.sum(road => best[road.from].size)
+    work = world.useful_work(best)
     expect network.search(0, world.to, world.start, work) is :complete(_)
-    expect network.search(0, world.to, world.start, work - 1) is :incomplete(_)
   }
 
   found.size

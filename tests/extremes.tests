@@ -83,11 +83,13 @@ fn first_road(world: World) -> Road {
   Road { from: world.from, to: world.from, changes: world.start.map(_ => 0) }
 }
 
-// A search has to try its first step, and each one from a state that nothing beats. Whether it
-// tries one from a beaten state depends on its order, which isn't promised.
+// A search has to try its first step, and each one from a state that nothing beats and that may
+// help at the goal. Whether it tries any other isn't promised.
 fn Survey.has_to_fail(self, world: World) -> Bool {
   @overflows.any(
-    step => @states[step.node].is_empty() or world.unbeaten(@states[step.node]).has(step.before)
+    step => @states[step.node].is_empty()
+      or (world.unbeaten(@states[step.node]).has(step.before)
+        and world.may_help(step.node, step.before, @states[world.to]))
   )
 }
 

@@ -141,8 +141,10 @@ test "wherever the goal is, only partial routes that may help there are extended
     rng.shuffle(edit kinds)
     var world = tied_world(edit rng, kinds)
     world.to = rng.below(world.rules.size)
-    expect world.network().search(0, world.to, world.start, world.useful_work()) is :complete(found)
-      and found.map(route => route.totals) == world.trade_offs()[world.to]
+    best = world.trade_offs()
+    work = world.useful_work(best)
+    expect world.network().search(0, world.to, world.start, work) is :complete(found)
+      and found.map(route => route.totals) == best[world.to]
   }
 }
 

@@ -197,9 +197,8 @@ pub fn World.leads_to_goal(self, node: Size) -> Bool {
   reached.has(@to)
 }
 
-// Counts one try of each edge from each partial route that's unbeaten, and may help at the goal.
-pub fn World.useful_work(self) -> Size {
-  best = @trade_offs()
+// Counts one try of each edge from each of the `trade_offs` that may help at the goal.
+pub fn World.useful_work(self, best: [List<List<Int>>]) -> Size {
   useful = List.filled_by(
     best.size,
     node => best[node].count(amounts => @may_help(node, amounts, best[@to])),

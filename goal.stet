@@ -1,0 +1,75 @@
+// Which partial routes a search sets aside, because no way of going on from them could add a
+// worthwhile choice at the goal. They're still kept, so they beat others as usual.
+part of routes
+
+// `edges_left` has the fewest edges that lead from each node to the goal, or none for a dead end.
+type Goal { node: Size, edges_left: List<Size?>, nothing_improves: Bool }
+
+fn Goal.new(network: Network, node: Size) -> Goal {
+  claim result.node == node and result.suits(network)
+
+  nothing_improves = every at in 0..network.resources.size { network.never_improves(at) }
+  Goal { node, edges_left: network.fewest_edges_to(node), nothing_improves }
+}
+
+// A breadth-first search, backward from the goal.
+fn Network.fewest_edges_to(self, goal: Size) -> List<Size?> {
+  claim @marks_every_way_to(goal, result)
+
+  var counts = List<Size?>.filled(@nodes.size, none), queue = Deque<Size>()
+  counts[goal] = 0
+  queue.push_back(goal)
+  while queue.pop_front() is some(node) {
+    invariant counts.size == @nodes.size and counts[goal] is not none
+    invariant every edge in @edges { queue.items().has(edge.to) or is_marked(edge, counts) }
+
+    count = counts[node] else panic("a node is only queued once it has a count")
+    entrances = @nodes[node].entrances
+    for at, id in entrances {
+      invariant counts.size == @nodes.size and counts[goal] is not none
+      invariant every edge in @edges {
+        queue.items().has(edge.to) or edge.to == node or is_marked(edge, counts)
+      }
+
+      invariant every i in 0..at { counts[@edges[entrances[i]].from] is not none }
+
+      from = @edges[id].from
+      if counts[from] is none {
+        counts[from] = count + 1
+        queue.push_back(from)
+      }
+    }
+  }
+
+  counts
+}
+
+// Whether the label that was kept last is in a dead end, or is outdone by one kept at the goal. The
+// order makes that one as good in the lead as this could be by then, so their rows decide.
+fn Search.can_set_aside(self, label: Label) -> Bool {
+  proved require @order.may_follow(@network, @kept, label)
+    and label.amounts.size == @network.resources.size
+  claim if result { @is_futile(label.position()) }
+
+  if @goal.edges_left[label.node] is none { return true }
+  if not @goal.nothing_improves { return false }
+  row = @network.row(label.amounts, @order.lead)
+  id = @fronts[@goal.node].find_rival(row) else return false
+  proof rival_outdoes(self, @kept[id], label)
+  prove @covers(@kept[id].position())
+  true
+}
+
+// The same test against one label that isn't kept yet, and so isn't in the goal's Front.
+fn Search.is_outdone(self, label: Label, other: read Label?) -> Bool {
+  proved require label.amounts.size == @network.resources.size
+  proved require if other is some(found) { found.amounts.size == @network.resources.size }
+  claim if result {
+    other is some(found) and @outdoes(found.position(), label.position())
+  }
+
+  @goal.nothing_improves
+    and other is some(found)
+    and found.node == @goal.node
+    and @network.is_as_good(found.amounts, label.amounts)
+}
