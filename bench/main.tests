@@ -3,3 +3,16 @@ test "a goal one edge away takes little work, however large the grid is" {
   expect network.search(0, 1, [0, 0], work_limit: 10_000) is :complete(found)
     and found.map(route => route.totals) == [[15, 11]]
 }
+
+fn count_early_routes(side: Size, resources: [Resource], work_limit: Size) -> Size {
+  start = resources.map(resource => resource.cap else 0)
+  outcome = grid(side, resources).search(0, side * side - 1, start, work_limit)
+  :incomplete(found) = outcome else panic("the limit is far too low to finish")
+  found.size
+}
+
+test "a shortened search has a route across 90,000 nodes with chargers" {
+  set_time_limit(120s)
+  resources = each([charge, minutes, cents], [minutes, cents, charge])
+  expect count_early_routes(300, resources, work_limit: 1_000_000) > 0
+}

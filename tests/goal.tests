@@ -59,3 +59,9 @@ test "a route goes on past the goal if a refill may follow" {
   network.set_refill(2, "charge", cap: 100)
   expect answer(network) == :complete([[5, 40], [9, 90]])
 }
+
+test "a paying loop that takes no time doesn't leave a shortened search with nothing" {
+  network = network_of([(0, 0, [0, -1]), (0, 1, [1, 0]), (1, 2, [1, 0]), (2, 3, [1, 0])])
+  expect answer(network, 1000, to: 3) is :incomplete([[3, paid]]) and paid <= 0
+  expect answer(network, 2, to: 3) == :incomplete([])
+}
