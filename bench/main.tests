@@ -16,3 +16,15 @@ test "a shortened search has a route across 90,000 nodes with chargers" {
   resources = each([charge, minutes, cents], [minutes, cents, charge])
   expect count_early_routes(300, resources, work_limit: 1_000_000) > 0
 }
+
+test "on any grid, the work for a first route goes by its side and not its area" {
+  side = each(30, 45, 60, 100)
+  resources: List<Resource> = each(
+    [charge],
+    [minutes, charge],
+    [minutes, cents],
+    [charge, minutes, cents],
+    [minutes, cents, charge],
+  )
+  expect count_early_routes(side, resources, work_limit: 60 * side) > 0
+}

@@ -1,5 +1,4 @@
-// Searches with no work limit, among loops that a cap or another resource's limit may or may not
-// end.
+// Searches among loops that a cap or another resource's limit may or may not end.
 import random
 import routes { Resource }
 import ./worlds { Road, Rule, World, between, sometimes }
@@ -74,4 +73,33 @@ test "the looping worlds have gains that are endless, ended by a limit and ended
   }
 
   expect endless >= 100 and limited >= 50 and capped >= 50
+}
+
+test "with no limit or window in the way, three tries for each edge find a route" (seed: u64) {
+  var rng = random.new(seed)
+  for _ in 0..20 {
+    var world = looping_world(edit rng)
+    for edit resource in world.resources { resource.limit = none }
+    world.rules =
+      world.rules.map(rules => rules.map(rule => Rule { ..rule, low: none, high: none }))
+    outcome = world.network().search(world.from, world.to, world.start, 3 * world.roads.size)
+    expect outcome is :complete(found) | :incomplete(found)
+      and found.is_empty() != world.leads_to_goal(world.from)
+  }
+}
+
+test "among endless loops too, more work gives true routes and never a worse answer" (seed: u64) {
+  var rng = random.new(seed)
+  for _ in 0..4 {
+    world = looping_world(edit rng)
+    network = world.network()
+    var known = List<List<Int>>()
+    for work_limit in 0..40 {
+      :incomplete(found) = network.search(world.from, world.to, world.start, work_limit) else break
+      totals = found.map(route => route.totals)
+      expect totals == world.unbeaten(known + totals)
+      for route in found { world.expect_true_ledger(route) }
+      known = totals
+    }
+  }
 }
