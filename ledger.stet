@@ -11,6 +11,10 @@ pub data Step { edge: Size?, node: Size, entries: List<Entry> }
 
 type Visit { step: Step, previous: Size? }
 
+// Labels that all lead back to one start, which is what it takes to write their ledgers.
+type Tree { network: read Network, from: Size, start: [Int], kept: [Label] }
+  claim @network.are_true(@kept, @from, @start)
+
 // Returns the route's steps, from its start to its end.
 pub fn Route.ledger(self) -> List<Step> {
   claim result == ledger_to(@last, @visits)
@@ -41,7 +45,7 @@ pub fn Route.edges(self) -> List<Size> {
 }
 
 // Returns a route for each of these kept labels.
-fn Search.routes(self, ends: [Size]) -> List<Route> {
+fn Tree.routes(self, ends: [Size]) -> List<Route> {
   proved require every id in ends { id < @kept.size }
   claim succeeds and Network.enter never failed
   claim if succeeds {
@@ -83,7 +87,7 @@ fn Search.routes(self, ends: [Size]) -> List<Route> {
 }
 
 // Says of each kept label whether it's on the way to one of `ends`, or is one of them.
-fn Search.labels_leading_to(self, ends: [Size]) -> List<Bool> {
+fn Tree.labels_leading_to(self, ends: [Size]) -> List<Bool> {
   var is_used = List.filled(@kept.size, false)
   for id in ends { is_used[id] = true }
   for id, label in reverse @kept {
@@ -94,7 +98,7 @@ fn Search.labels_leading_to(self, ends: [Size]) -> List<Bool> {
 }
 
 // Takes a label's last step again. Few labels end up in a route, so they don't store their entries.
-fn Search.last_step(self, label: Label) -> Step {
+fn Tree.last_step(self, label: Label) -> Step {
   proved require @network.is_true(label, @kept, @from, @start)
   claim succeeds
   claim if succeeds {

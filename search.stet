@@ -22,11 +22,8 @@ type Search {
   // For each node, an index of the labels in `kept` that are there.
   fronts: List<Front>,
 }
-  claim every label in @kept { @network.is_true(label, @kept, @from, @start) }
+  claim @network.are_true(@kept, @from, @start)
   claim every label in @queue.items() { @network.is_true(label, @kept, @from, @start) }
-  claim every id, label in @kept {
-    if label.via is some(via) { via.parent < id }
-  }
   claim every front in @fronts { front.has_width(@network.row_width(@order.lead)) }
   // No label is kept if an earlier one stands for it. loops.stet says why that makes a search end.
   claim every j in 0..@kept.size {
@@ -335,7 +332,8 @@ fn Search.best_routes(self, to: Size) -> List<Route> {
     }
   }
 
-  @routes(@network.best_at(to, @kept))
+  tree = Tree { network: @network, from: @from, start: @start, kept: @kept }
+  tree.routes(@network.best_at(to, @kept))
 }
 
 // Returns the labels at a node that no other beats, in order. A label can be beaten by one that was

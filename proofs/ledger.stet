@@ -19,7 +19,7 @@ spec fn Network.are_visits(self, visits: [Visit], from: Size, start: [Int]) -> B
 }
 
 // Whether each kept label that has been given a visit ends just as that visit does.
-spec fn Search.has_visits(self, visits: [Visit], visit_of: [Size?]) -> Bool {
+spec fn Tree.has_visits(self, visits: [Visit], visit_of: [Size?]) -> Bool {
   visit_of.size == @kept.size and every id, label in @kept {
     if visit_of[id] is some(at) {
       at < visits.size

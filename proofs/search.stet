@@ -26,6 +26,13 @@ spec fn Network.is_true(self, label: Label, kept: [Label], from: Size, start: [I
     }
 }
 
+// Whether each label is true, and comes after its parent.
+spec fn Network.are_true(self, kept: [Label], from: Size, start: [Int]) -> Bool {
+  (every label in kept { @is_true(label, kept, from, start) }) and every id, label in kept {
+    if label.via is some(via) { via.parent < id }
+  }
+}
+
 spec fn Network.fits(self, node: Size, before: [Int], changes: [Int]) -> Bool {
   @is_step(node, before, changes) and every r in 0..@resources.size {
     not @resources[r].overflows(before[r], changes[r], @stop(node, r))
