@@ -17,7 +17,9 @@ None.
 - A route that arrives before a window opens waits.
 - A refill is automatic and free. One that takes time or money is a node of its own, with the price
   on the edge that leads to it.
-- A unit of work is trying one edge from one partial route.
+- A unit of work is trying one edge from one partial route. Tries that are spent on finding a first
+  route count too, and only a search with a work limit makes those.
+- A higher work limit never gives a worse answer, though its further tries may meet an overflow.
 - A search sets a partial route aside if no edges lead from its node to the goal, or if no resource
   can improve and a route already found is at least as good in every resource. It may set others
   aside, within rule 2. A search that has only such routes left is complete.
@@ -33,8 +35,8 @@ None.
   same totals just one is returned, and which one isn't promised.
 - If any step that the search tries keeps to the limits but has a number that doesn't fit in an Int,
   the whole search fails with `:too_large`. A step that's never tried can't fail it. Whether it
-  tries a step from a partial route that turns out to be beaten, or of no help, isn't promised. The
-  edge into a dead end is tried like any other.
+  tries a step from a partial route that turns out to be beaten, or of no help, isn't promised, and
+  may depend on whether it has a work limit. The edge into a dead end is tried like any other.
 - `:needs_work_limit` is decided from the edges, before searching. The start must lead to a loop that
   improves a resource with no cap, and that spends no limited resource which never improves. A
   window that would end the loop isn't noticed, and nor is a limit that keeps routes from reaching it.

@@ -44,14 +44,13 @@ fn Network.fewest_edges_to(self, goal: Size) -> List<Size?> {
   counts
 }
 
-// Whether the label that was kept last is in a dead end, or is outdone by one kept at the goal. The
-// order makes that one as good in the lead as this could be by then, so their rows decide.
-fn Search.can_set_aside(self, label: Label) -> Bool {
+// Whether the label that was kept last is outdone by one that's kept at the goal. The order makes
+// that one as good in the lead as this one could be on getting there, so their rows decide.
+fn Search.is_outdone(self, label: Label) -> Bool {
   proved require @order.may_follow(@network, @kept, label)
     and label.amounts.size == @network.resources.size
-  claim if result { @is_futile(label.position()) }
+  claim if result { @is_futile(label.position(), none) }
 
-  if @goal.edges_left[label.node] is none { return true }
   if not @goal.nothing_improves { return false }
   row = @network.row(label.amounts, @order.lead)
   id = @fronts[@goal.node].find_rival(row) else return false
@@ -60,8 +59,8 @@ fn Search.can_set_aside(self, label: Label) -> Bool {
   true
 }
 
-// The same test against one label that isn't kept yet, and so isn't in the goal's Front.
-fn Search.is_outdone(self, label: Label, other: read Label?) -> Bool {
+// Whether a label is outdone by one other, which needn't be in the goal's Front.
+fn Search.is_outdone_by(self, label: Label, other: read Label?) -> Bool {
   proved require label.amounts.size == @network.resources.size
   proved require if other is some(found) { found.amounts.size == @network.resources.size }
   claim if result {

@@ -140,6 +140,13 @@ spec fn Search.tried(self, parent: Size, id: Size) -> Position? {
   @network.extended(try @kept.get(parent), id)
 }
 
+spec fn Scout.tried(self, via: Via) -> Position? {
+  @network.extended(try @kept.get(via.parent), via.edge)
+}
+
+// How many edges have been tried, by a search and its scout together.
+spec fn tries() -> Int { Search.extend.calls.size + Scout.extend.calls.size }
+
 // Whether one of the routes is at least as good as a position, if that's at the goal.
 spec fn Network.accounts_for(self, found: [Route], to: Int, position: Position?) -> Bool {
   if position is some(end) and end.node == to {

@@ -7,6 +7,7 @@ part network
 part ledger
 part search
 part goal
+part scout
 part order
 part loops
 part meaning
@@ -16,6 +17,7 @@ part proofs/best
 part proofs/goal
 part proofs/loops
 part proofs/order
+part proofs/scout
 part proofs/search
 
 import ./front { Front, is_as_good, rivals_remain }

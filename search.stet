@@ -21,6 +21,7 @@ type Search {
   kept: List<Label> = [],
   // For each node, an index of the labels in `kept` that are there.
   fronts: List<Front>,
+  has_reached_goal: Bool = false,
 }
   claim @network.are_true(@kept, @from, @start)
   claim every label in @queue.items() { @network.is_true(label, @kept, @from, @start) }
@@ -68,13 +69,14 @@ pub fn Network.search(self, from: Int, to: Int, start: [Int], work_limit: Size? 
       and every Search.extend(earlier, parent, id) returned _ {
         @accounts_for(found, to, earlier.tried(parent, id))
       }
+      and every Scout.extend(earlier, via) returned _ {
+        @accounts_for(found, to, earlier.tried(via))
+      }
   }
 
   // The work limit is never passed, and a search is only cut short once it has been reached.
-  claim if work_limit is some(limit) { Search.extend.calls.size <= limit }
-  claim if succeeds and result is :incomplete(_) {
-    work_limit is some(limit) and Search.extend.calls.size == limit
-  }
+  claim if work_limit is some(limit) { tries() <= limit }
+  claim if succeeds and result is :incomplete(_) { work_limit is some(limit) and tries() == limit }
 
   // It refuses a bad request, a step that's too large, and a gaining loop with no work limit.
   claim if succeeds { @is_request(from, to, start) and Network.enter never failed }
@@ -103,15 +105,18 @@ pub fn Network.search(self, from: Int, to: Int, start: [Int], work_limit: Size? 
   goal = Goal.new(self, to)
   fronts = List.filled(@nodes.size, Front.new())
   var search = Search { network: self, from, start, goal, order: Order.new(self, goal), fronts }
-  is_complete = search.run(work_limit)
-  routes = search.best_routes(to)
+  var scout = Scout { network: self, from, start, goal }
+  is_complete = search.run(edit scout, work_limit)
+  var routes = search.best_routes(to)
+  scout.add_route_to(edit routes)
 
   prove every path: List<Size> {
     if is_complete and @end_of(from, start, path) is some(end) and end.node == to {
       @covers(search.kept, end)
+        or (scout.reached() is some(scouted) and @is_no_worse(scouted.amounts, end.amounts))
     }
   } by {
-    closed_covers_all(search, path)
+    closed_covers_all(search, scout.reached(), path)
   }
 
   if is_complete { :complete(routes) } else { :incomplete(routes) }
@@ -119,11 +124,15 @@ pub fn Network.search(self, from: Int, to: Int, start: [Int], work_limit: Size? 
 
 // Returns false if the work limit left an edge untried. Even then it empties the queue, which may
 // hold routes to the goal.
-fn Search.run(edit self, work_limit: Size?) -> Bool {
+//
+// A search that may be cut short takes turns with its scout, until either reaches the goal. The
+// scout misses its turn while the search is getting nearer to the goal by itself.
+fn Search.run(edit self, edit scout: Scout, work_limit: Size?) -> Bool {
   proved require @kept.is_empty()
     and @from < @network.nodes.size
     and @start.size == @network.resources.size
-  claim @is_same_search(old self)
+  proved require scout.serves(self) and scout.found is none
+  claim @is_same_search(old self) and scout.serves(self)
   claim if fails problem {
     problem is :too_large(name) and @network.can_overflow(name, @from, @start)
   }
@@ -136,34 +145,48 @@ fn Search.run(edit self, work_limit: Size?) -> Bool {
   }
 
   claim if succeeds { Network.enter never failed }
-  claim if succeeds and result { @is_closed() }
-  claim if work_limit is some(limit) { Search.extend.calls.size <= limit }
-  claim if succeeds and not result {
-    work_limit is some(limit) and Search.extend.calls.size == limit
-  }
+  claim if succeeds { scout.accounts_for_all_tries() }
+  claim if succeeds and result { @is_closed(scout.reached()) }
+  claim if work_limit is some(limit) { tries() <= limit }
+  claim if succeeds and not result { work_limit is some(limit) and tries() == limit }
 
   @begin()
-  var work = 0, is_complete = true
+  if work_limit is not none and @queue.peek() is some(first) { scout.offer(first) }
+  var work = 0, is_complete = true, nearest = @network.nodes.size
   loop {
-    invariant @is_same_search(old self) and work == Search.extend.calls.size
+    invariant @is_same_search(old self) and work == tries()
+    invariant scout.serves(self) and scout.accounts_for_all_tries()
     invariant @covers(@network.entered(@from, @start, @network.zeros())) and @covers_all_tries()
-    invariant if is_complete { @has_extended(@kept.size) }
+    invariant if is_complete { @has_extended(@kept.size, scout.reached()) }
 
     parent = @keep_next() else break
-    if @can_set_aside(@kept[parent]) { continue }
-    exits = @network.nodes[@kept[parent].node].exits
+    node = @kept[parent].node
+    edges_left = @goal.edges_left[node] else continue
+    if @is_outdone(@kept[parent]) { continue }
+    is_stalled = edges_left >= nearest
+    nearest = min(nearest, edges_left)
+
+    exits = @network.nodes[node].exits
     spec kept = @kept
     for at, id in exits {
-      invariant @is_same_search(old self)
-        and work == Search.extend.calls.size
-        and identical(@kept, kept)
-      invariant if is_complete { @has_extended(parent) }
+      invariant @is_same_search(old self) and work == tries() and identical(@kept, kept)
+      invariant scout.serves(self) and scout.accounts_for_all_tries()
+      invariant if is_complete { @has_extended(parent, scout.reached()) }
       invariant if is_complete {
         every i in 0..at { @covers(@network.extended(@kept[parent], exits[i])) }
       }
 
-      // An earlier exit may have reached the goal at no cost.
-      if @is_outdone(@kept[parent], @queue.peek()) { break }
+      if is_stalled
+          and not @has_reached_goal
+          and work != work_limit
+          and scout.next_try() is some(via) {
+        work += 1
+        scout.extend(via)
+      }
+
+      // An earlier exit may have reached the goal at no cost, which puts it first in the queue.
+      if @is_outdone_by(@kept[parent], @queue.peek()) { break }
+      if @is_outdone_by(@kept[parent], scout.found) { break }
       if work == work_limit {
         is_complete = false
         break
@@ -208,7 +231,7 @@ fn Search.extend(edit self, parent: Size, id: Size) {
   claim if succeeds { Network.enter never failed }
   claim if succeeds { @covers(@network.extended(@kept[parent], id)) }
 
-  proof kept_is_reached(self, parent)
+  proof kept_is_reached(@network, @kept, @from, @start, parent)
   edge = @network.edges[id]
   entries = @network.enter(edge.to, @kept[parent].amounts, edge.changes) else return
   amounts = amounts_after(entries)
@@ -228,6 +251,7 @@ fn Search.offer(edit self, take label: Label) {
   claim @is_same_search(old self) and identical(@kept, old @kept) and @covers_all_of(old self)
   claim @covers((old label).position())
 
+  if label.node == @goal.node { @has_reached_goal = true }
   row = @network.row(label.amounts, @order.lead)
   if @fronts[label.node].find_rival(row) is some(id) and @network.is_beaten(label, @kept[id]) {
     return

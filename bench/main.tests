@@ -26,5 +26,5 @@ test "on any grid, the work for a first route goes by its side and not its area"
     [charge, minutes, cents],
     [minutes, cents, charge],
   )
-  expect count_early_routes(side, resources, work_limit: 60 * side) > 0
+  expect count_early_routes(side, resources, work_limit: 100 * side) > 0
 }

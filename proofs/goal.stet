@@ -46,9 +46,11 @@ spec fn Order.promises_as_much(self, network: Network, a: Position, b: Position)
     }
 }
 
-spec fn Search.is_futile(self, position: Position) -> Bool {
-  @goal.is_dead_end(position.node)
-    or any found: Position { @covers(found) and @outdoes(found, position) }
+// `scouted` is where the scout's route ends, if it has one.
+spec fn Search.is_futile(self, position: Position, scouted: Position?) -> Bool {
+  @goal.is_dead_end(position.node) or any found: Position {
+    (@covers(found) or scouted == found) and @outdoes(found, position)
+  }
 }
 
 proof fn rival_outdoes(search: Search, rival: Label, label: Label) {

@@ -51,13 +51,12 @@ spec fn path_to(at: Int, labels: [Label]) -> [Size] {
   }
 }
 
-proof fn kept_is_reached(search: Search, at: Int) {
-  require 0 <= at < search.kept.size
+proof fn kept_is_reached(network: Network, kept: [Label], from: Size, start: [Int], at: Int) {
+  require network.are_true(kept, from, start), 0 <= at < kept.size
   decreases at
-  claim search.network.end_of(search.from, search.start, path_to(at, search.kept))
-    == search.kept[at].position()
+  claim network.end_of(from, start, path_to(at, kept)) == kept[at].position()
 
-  if search.kept[at].via is some(via) { kept_is_reached(search, via.parent) }
+  if kept[at].via is some(via) { kept_is_reached(network, kept, from, start, via.parent) }
 }
 
 spec fn Network.extended(self, label: Label, id: Int) -> Position? {
@@ -100,28 +99,28 @@ spec fn Search.is_same_search(self, earlier: Search) -> Bool {
 }
 
 // Whether each of the first `count` labels that were kept is futile, or has had every edge tried.
-spec fn Search.has_extended(self, count: Int) -> Bool {
+spec fn Search.has_extended(self, count: Int, scouted: Position?) -> Bool {
   every at in 0..min(count, @kept.size) {
-    @is_futile(@kept[at].position())
+    @is_futile(@kept[at].position(), scouted)
       or every id in 0..@network.edges.size { @covers(@network.extended(@kept[at], id)) }
   }
 }
 
-spec fn Search.is_closed(self) -> Bool {
+spec fn Search.is_closed(self, scouted: Position?) -> Bool {
   @queue.size == 0
     and @covers(@network.entered(@from, @start, @network.zeros()))
-    and @has_extended(@kept.size)
+    and @has_extended(@kept.size, scouted)
 }
 
-proof fn closed_covers_all(search: Search, path: [Size]) {
-  require search.is_closed()
+proof fn closed_covers_all(search: Search, scouted: Position?, path: [Size]) {
+  require search.is_closed(scouted)
   claim if search.network.end_of(search.from, search.start, path) is some(end) {
-    search.network.covers(search.kept, end) or search.is_futile(end)
+    search.network.covers(search.kept, end) or search.is_futile(end, scouted)
   }
 
   Search { network, from, start, kept, .. } = search
   if path.last() is some(id) and network.end_of(from, start, path) is some(end) {
-    closed_covers_all(search, path[..path.size - 1])
+    closed_covers_all(search, scouted, path[..path.size - 1])
     if network.end_of(from, start, path[..path.size - 1]) is some(before) {
       prove every found: Position {
         if search.outdoes(found, before) { search.outdoes(found, end) }
@@ -136,7 +135,7 @@ proof fn closed_covers_all(search: Search, path: [Size]) {
           if search.outdoes(found, label.position()) { search.outdoes(found, before) }
         }
 
-        prove search.is_futile(before) or network.covers(kept, network.extended(label, id))
+        prove search.is_futile(before, scouted) or network.covers(kept, network.extended(label, id))
       }
     }
   }

@@ -1,7 +1,7 @@
 // Searches that have hundreds of trade-offs at a node, in three to five resources.
 import random
 import routes { Resource }
-import ./worlds { Road, Rule, World, between, sometimes }
+import ./worlds { Road, Rule, World, between, search_within, sometimes }
 
 // Which resources can improve. That decides the search's order, and what its fronts leave out.
 type Gains = in_none | in_the_first | in_all
@@ -50,7 +50,7 @@ fn expect_all_trade_offs(world: World, gains: Gains) -> Size {
   // If nothing improves, then edges are only tried from unbeaten partial routes that may help.
   if gains is :in_none {
     work = world.useful_work(best)
-    expect network.search(0, world.to, world.start, work) is :complete(_)
+    expect search_within(network, world.to, world.start, work) is :complete(_)
   }
 
   found.size

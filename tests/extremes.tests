@@ -89,7 +89,7 @@ fn Survey.has_to_fail(self, world: World) -> Bool {
   @overflows.any(
     step => @states[step.node].is_empty()
       or (world.unbeaten(@states[step.node]).has(step.before)
-        and world.may_help(step.node, step.before, @states[world.to]))
+        and world.may_help_on_arrival(step.node, step.before, @states[world.to]))
   )
 }
 

@@ -3,6 +3,7 @@ import routes { Network, Resource }
 
 const minutes = Resource { name: "minutes", better: :lower }
 const cents = Resource { name: "cents", better: :lower }
+const charge = Resource { name: "charge", better: :higher, limit: 0, cap: 100 }
 
 type Answer = complete(List<List<Int>>) | incomplete(List<List<Int>>)
 
@@ -54,7 +55,6 @@ test "a partial route that's worse for now goes on if a refund may follow" {
 }
 
 test "a route goes on past the goal if a refill may follow" {
-  charge = Resource { name: "charge", better: :higher, limit: 0, cap: 100 }
   var network = network_of([(0, 1, [5, -60]), (1, 2, [2, -10]), (2, 1, [2, -10])], charge)
   network.set_refill(2, "charge", cap: 100)
   expect answer(network) == :complete([[5, 40], [9, 90]])
@@ -64,4 +64,25 @@ test "a paying loop that takes no time doesn't leave a shortened search with not
   network = network_of([(0, 0, [0, -1]), (0, 1, [1, 0]), (1, 2, [1, 0]), (2, 3, [1, 0])])
   expect answer(network, 1000, to: 3) is :incomplete([[3, paid]]) and paid <= 0
   expect answer(network, 2, to: 3) == :incomplete([])
+}
+
+test "a paying loop beside a blocked shortcut doesn't hide the long way round" {
+  var network =
+    network_of([(0, 2, [0, 0]), (2, 2, [0, -1]), (2, 1, [99, 0]), (0, 3, [1, 0]), (9, 1, [1, 0])])
+  for node in 3..9 { network.add_edge(node, node + 1, [1, 0]) }
+  network.set_window(1, "minutes", high: 50)
+  expect answer(network, 100) == :incomplete([[8, 0]])
+}
+
+// Only the dearest way up the ladder is in time, and each rung has a shortcut that's too slow.
+test "looking for a first route in vain leaves half of the work for the best ones" {
+  var network = with_ladder([(0, 2, [0, 0]), (42, 1, [0, 0])])
+  for node in 2..42 { network.add_edge(node, 1, [1, 0]) }
+  network.set_window(1, "minutes", high: 0)
+  expect answer(network, 2 * network.edges.size) == :incomplete([[0, (1 << 40) - 1]])
+}
+
+test "a search that goes straight to the goal spends nothing more on a first route" {
+  network = network_of([(0, 2, [1, 1]), (2, 3, [1, 1]), (3, 1, [1, 1])])
+  expect answer(network, 3) == :complete([[3, 3]])
 }

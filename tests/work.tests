@@ -2,7 +2,7 @@
 // couldn't help at the goal.
 import random
 import routes { Network, Resource }
-import ./worlds { Road, Rule, World, between, sometimes }
+import ./worlds { Road, Rule, World, between, search_within, sometimes }
 
 // Each of 40 stages has a plain road, and one that's as fast, with a deposit that's paid back twice
 // over.
@@ -21,7 +21,7 @@ fn deposits(names: [Str], pace: fn(Int) -> Int) -> Network {
 }
 
 fn expect_every_deposit(network: Network, work_limit: Size) {
-  expect network.search(0, network.node_count() - 1, [0, 0], work_limit) is :complete([route])
+  expect search_within(network, network.node_count() - 1, [0, 0], work_limit) is :complete([route])
     and route.nodes().size == network.node_count()
 }
 
@@ -116,7 +116,7 @@ test "a search needs no more work than a plain one that goes in rounds" (seed: u
     is_mixed =
       kinds.has(:seldom_spent) and kinds.has(:spent_and_gained) and not kinds.has(:always_spent)
     work = work_in_rounds(world) * if is_mixed { world.rules.size } else { 1 }
-    expect world.network().search(0, world.to, world.start, work) is :complete(_)
+    expect search_within(world.network(), world.to, world.start, work) is :complete(_)
   }
 }
 
@@ -130,7 +130,7 @@ test "if every road spends some one resource, only unbeaten partial routes are e
     world = tied_world(edit rng, kinds)
     best = world.trade_offs()
     work = world.roads.sum(road => best[road.from].size)
-    expect world.network().search(0, world.to, world.start, work) is :complete(_)
+    expect search_within(world.network(), world.to, world.start, work) is :complete(_)
   }
 }
 
@@ -143,7 +143,7 @@ test "wherever the goal is, only partial routes that may help there are extended
     world.to = rng.below(world.rules.size)
     best = world.trade_offs()
     work = world.useful_work(best)
-    expect world.network().search(0, world.to, world.start, work) is :complete(found)
+    expect search_within(world.network(), world.to, world.start, work) is :complete(found)
       and found.map(route => route.totals) == best[world.to]
   }
 }

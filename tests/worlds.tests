@@ -1,7 +1,7 @@
 // A plain model of a network and a request, which the tests share. It calls none of the package's
 // code, apart from `World.network`, which builds the real thing.
 import random
-import routes { Entry, Network, Resource, Route }
+import routes { Entry, Network, Outcome, Resource, Route }
 
 pub data Road { from: Size, to: Size, changes: List<Int> }
 
@@ -146,6 +146,14 @@ pub fn World.network(self) -> Network {
   network
 }
 
+// Searches from node 0 with `work` tries, and those that finding a first route may add. Those are
+// at most half of the tries until there is one.
+pub fn search_within(network: Network, to: Int, start: [Int], work: Size) -> Outcome {
+  var extra = 0
+  while extra < work and network.search(0, to, start, 2 * extra) is :incomplete([]) { extra += 1 }
+  network.search(0, to, start, work + extra)
+}
+
 pub fn between(edit rng: random.Rng, low: Int, high: Int) -> Int { low + rng.below(high - low + 1) }
 
 pub fn sometimes(edit rng: random.Rng, one_in: Int, low: Int, high: Int) -> Int? {
@@ -182,8 +190,23 @@ pub fn World.trade_offs(self) -> List<List<List<Int>>> {
 
 // Whether NOTES.md lets a search go on from a partial route, once it has found these totals.
 pub fn World.may_help(self, node: Size, amounts: [Int], found: [List<Int>]) -> Bool {
-  can_improve = any at in 0..@resources.size { not @never_improves(at) }
-  @leads_to_goal(node) and (can_improve or not found.any(totals => @is_as_good(totals, amounts)))
+  @leads_to_goal(node) and (@can_improve() or not found.any(totals => @is_as_good(totals, amounts)))
+}
+
+// Whether it still may help after losing the least of each resource that any way to the goal does.
+pub fn World.may_help_on_arrival(self, node: Size, amounts: [Int], found: [List<Int>]) -> Bool {
+  if not @may_help(node, amounts, found) { return false }
+  if @can_improve() or node == @to { return true }
+  var hope = @costs(amounts)
+  for at in 0..hope.size {
+    hope[at] += @least_losses(@roads, at)[node][@to] else panic("it leads to the goal")
+  }
+
+  not found.any(totals => every at, cost in @costs(totals) { cost <= hope[at] })
+}
+
+fn World.can_improve(self) -> Bool {
+  any at in 0..@resources.size { not @never_improves(at) }
 }
 
 pub fn World.leads_to_goal(self, node: Size) -> Bool {

@@ -1,0 +1,34 @@
+// The terms for what a scout keeps true. Nothing is claimed of which edges it chooses.
+part of routes
+
+spec fn Scout.is_same_scout(self, earlier: Scout) -> Bool {
+  identical(@network, earlier.network)
+    and @from == earlier.from
+    and @start == earlier.start
+    and @goal.node == earlier.goal.node
+}
+
+spec fn Scout.serves(self, search: Search) -> Bool {
+  identical(@network, search.network)
+    and @from == search.from
+    and @start == search.start
+    and @goal.node == search.goal.node
+}
+
+spec fn Scout.can_try(self, via: Via) -> Bool {
+  @found is none
+    and via.parent < @kept.size
+    and via.edge < @network.edges.size
+    and @network.edges[via.edge].from == @kept[via.parent].node
+}
+
+spec fn Scout.reached(self) -> Position? { (try @found).position() }
+
+// Whether a position is where the scout's route ends, if it's at the goal.
+spec fn Scout.accounts_for(self, position: Position?) -> Bool {
+  if position is some(end) and end.node == @goal.node { @reached() == end }
+}
+
+spec fn Scout.accounts_for_all_tries(self) -> Bool {
+  every Scout.extend(earlier, via) returned _ { @accounts_for(earlier.tried(via)) }
+}

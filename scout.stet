@@ -1,0 +1,134 @@
+// Looks for any one route, so that a search that's cut short has something to show.
+//
+// A search goes best first, which can put off reaching the goal for a long time, or forever. A
+// scout goes nearest first, and passes over most trade-offs. That can make it miss every route, so
+// it takes turns with the search, and never decides what the search may drop as beaten.
+part of routes
+
+// A label's rank here is its count of edges to the goal, plus its node's count of visits. So no
+// loop holds the scout forever.
+type Scout {
+  network: read Network,
+  from: Size,
+  start: [Int],
+  goal: read Goal,
+  queue: Heap<Label> = Heap(),
+  kept: List<Label> = [],
+  // How many exits have been tried from the label that was kept last.
+  exits_tried: Size = 0,
+  records: Map<Size, Record> = Map(),
+  found: Label? = none,
+}
+  claim @network.are_true(@kept, @from, @start)
+  claim every label in @queue.items() { @network.is_true(label, @kept, @from, @start) }
+  claim if @found is some(label) {
+    @network.is_true(label, @kept, @from, @start) and label.node == @goal.node
+  }
+
+// How many labels a scout has kept at a node, and the best that any of them had of each resource.
+type Record { visits: Size = 0, best: List<Int> }
+
+// Counts a visit, if it's the first or it sets a record in some resource.
+fn Record.admit(edit self, resources: [Resource], amounts: [Int]) -> Bool {
+  var is_new = @visits == 0
+  for at, resource in resources {
+    if resource.better.beats(amounts[at], @best[at]) {
+      @best[at] = amounts[at]
+      is_new = true
+    }
+  }
+
+  if is_new { @visits += 1 }
+  is_new
+}
+
+fn Scout.offer(edit self, take label: Label) {
+  proved require @network.is_true(label, @kept, @from, @start) and @found is none
+  claim @is_same_scout(old self)
+  claim if (old label).node == @goal.node { @reached() == (old label).position() }
+
+  if label.node == @goal.node {
+    @found = label
+  } else if @goal.edges_left[label.node] is some(edges_left) {
+    label.rank = edges_left + (@records.get(label.node)?.visits else 0)
+    @queue.push(label, (a, b) => a.rank < b.rank)
+  }
+}
+
+// Chooses the next edge to try, unless the scout has found its route or has nowhere left to go.
+fn Scout.next_try(edit self) -> Via? {
+  claim @is_same_scout(old self) and identical(@found, old @found)
+  claim if result is some(via) { @can_try(via) }
+
+  if @found is not none { return none }
+  loop {
+    invariant @is_same_scout(old self) and identical(@found, old @found)
+
+    if @kept.last() is some(last)
+        and @network.nodes[last.node].exits.get(@exits_tried) is some(edge) {
+      @exits_tried += 1
+      return Via { parent: @kept.size - 1, edge }
+    }
+
+    label = try @queue.pop((a, b) => a.rank < b.rank)
+    edit record = @records.get_or_insert(label.node, Record { best: label.amounts })
+    if record.admit(@network.resources, label.amounts) {
+      @kept.push(label)
+      @exits_tried = 0
+    }
+  }
+}
+
+// Tries one edge. Like `Search.extend`, this is a unit of work.
+fn Scout.extend(edit self, via: Via) {
+  proved require @can_try(via)
+  claim @is_same_scout(old self)
+  claim if fails problem {
+    problem is :too_large(name) and @network.can_overflow(name, @from, @start)
+  }
+
+  claim if succeeds { Network.enter never failed }
+  claim if succeeds { @accounts_for(@tried(via)) }
+
+  proof kept_is_reached(@network, @kept, @from, @start, via.parent)
+  edge = @network.edges[via.edge]
+  entries = @network.enter(edge.to, @kept[via.parent].amounts, edge.changes) else return
+  @offer(Label { node: edge.to, amounts: amounts_after(entries), via, free_steps: 0, rank: 0 })
+}
+
+// Puts the scout's route among a search's, unless one of those is as good.
+fn Scout.add_route_to(self, edit routes: List<Route>) {
+  proved require @network.are_trade_offs_in_order(routes)
+    and every route in routes { @network.is_route(route, @from, @goal.node, @start) }
+  claim succeeds and Network.enter never failed
+  claim @network.are_trade_offs_in_order(routes)
+  claim every route in routes { @network.is_route(route, @from, @goal.node, @start) }
+  claim @network.accounts_for(routes, @goal.node, @reached())
+  claim every earlier in old routes {
+    any route in routes { @network.is_no_worse(route.totals, earlier.totals) }
+  }
+
+  found = @found else return
+  kept = @kept + [found]
+  tree = Tree { network: @network, from: @from, start: @start, kept }
+  @network.add_trade_off(edit routes, tree.routes([@kept.size])[0])
+}
+
+fn Network.add_trade_off(self, edit routes: List<Route>, take added: Route) {
+  proved require @are_trade_offs_in_order(routes)
+    and added.totals.size == @resources.size
+    and every route in routes { route.totals.size == @resources.size }
+  claim @are_trade_offs_in_order(routes)
+  claim every route in routes {
+    identical(route, old added) or any earlier in old routes { identical(route, earlier) }
+  }
+
+  claim every earlier in old routes + [old added] {
+    any route in routes { @is_no_worse(route.totals, earlier.totals) }
+  }
+
+  if routes.any(route => @is_as_good(route.totals, added.totals)) { return }
+  routes.retain(route => not @is_as_good(added.totals, route.totals))
+  at = routes.find_where(route => @sorts_before(added.totals, route.totals)) else routes.size
+  routes.insert(at, added)
+}
