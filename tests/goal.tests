@@ -67,10 +67,10 @@ test "a paying loop that takes no time doesn't leave a shortened search with not
 }
 
 test "a paying loop beside a blocked shortcut doesn't hide the long way round" {
-  var network =
-    network_of([(0, 2, [0, 0]), (2, 2, [0, -1]), (2, 1, [99, 0]), (0, 3, [1, 0]), (9, 1, [1, 0])])
-  for node in 3..9 { network.add_edge(node, node + 1, [1, 0]) }
-  network.set_window(1, "minutes", high: 50)
+  var network = network_of([(0, 2, [0, 0]), (2, 2, [0, -1]), (2, 10, [1, 0]), (10, 1, [0, 0])])
+  network.set_window(10, "minutes", high: 0)
+  way = [0, 3, 4, 5, 6, 7, 8, 9, 1]
+  for at in 1..way.size { network.add_edge(way[at - 1], way[at], [1, 0]) }
   expect answer(network, 100) == :incomplete([[8, 0]])
 }
 
