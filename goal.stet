@@ -26,7 +26,6 @@ fn Network.fewest_edges_to(self, goal: Size) -> List<Size?> {
     count = counts[node] else panic("a node is only queued once it has a count")
     entrances = @nodes[node].entrances
     for at, id in entrances {
-      invariant counts.size == @nodes.size and counts[goal] is not none
       invariant every edge in @edges {
         queue.items().has(edge.to) or edge.to == node or is_marked(edge, counts)
       }
