@@ -46,8 +46,23 @@ fn check_paying_loop() {
   check(found.size == million + 1 and found[million].totals == [million, -million], "the laps")
 }
 
+// A loop that pays and takes no time holds the search at its start, so only the scout gets
+// anywhere.
+fn check_first_route() {
+  var network = Network.new(resources, million + 1)
+  network.add_edge(0, 0, [0, -1])
+  for node in 0..million { network.add_edge(node, node + 1, [1, 0]) }
+  :incomplete([route]) =
+    network.search(0, million, [0, 0], 3 * million) else panic("it's easy to find")
+  check(route.totals[0] == million and route.ledger().size > million, "the first route")
+
+  network.set_window(2, "minutes", high: 0)
+  check(network.search(0, million, [0, 0], million) is :incomplete([]), "a road that's closed")
+}
+
 fn main() {
   check_long_road()
   check_ladder()
   check_paying_loop()
+  check_first_route()
 }
