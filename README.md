@@ -63,26 +63,51 @@ refill, give it a node of its own, as the demo does. Bad input fails with a `Pro
 ## The work limit
 The number of trade-offs can grow exponentially. `work_limit` is the most times that a search may
 try an edge from a partial route. If that cuts it short, it returns `:incomplete` with the best
-routes that it had found, which may be none.
+routes that it had found. A higher limit never gives a worse answer.
 
-A complete search covers all that the start can reach within the limits, however near the goal is.
-So on a large network, give a resource a `limit`.
+So that it has something to show early, a search with a work limit also scouts for any one route.
+That takes up to half of its tries until a route is found, and none after. The scout goes by the
+fewest edges to the goal, so its route may be far from the best. It crosses the benchmark's 90,000
+nodes with chargers within a limit of 12,000.
 
-The work limit doesn't count the passes over the network that prepare a search. And with four or
-more resources, or three that can all improve, each try gets slower as trade-offs pile up at a node.
+There may still be no route:
+- If the limit is too low. With no limit or window in the way, three tries for each edge of the
+  network are always enough, and far fewer usually are.
+- If limits or windows block most ways to the goal. The scout may spend long near a blocked shortcut.
+  And it only goes on from a node again with a new best there in some resource, so it can miss a
+  route that needs a compromise, such as between a tight deadline and a tight budget.
 
 The limit is optional, unless a loop of edges might improve a resource forever. A search without one
 then fails with `:needs_work_limit`.
+
+## What's fast and what's slow
+A search sets aside a partial route that can't help: one from whose node no edges lead to the goal,
+or, if no resource can improve, one that a route already found is as good as. When only those are
+left, it's complete. So a near goal is usually quick, however large the network. It can still be slow:
+- If any resource can improve, by an edge or a refill anywhere. A detour might then pay, so the
+  search covers all that the start can reach within the limits, apart from dead ends.
+- If many partial routes stay better in some resource than every route to the goal, as when the only
+  way in has a toll and the roads around the start are free.
+
+In both cases it helps to put a `limit` on a resource that every edge spends. These are slow too:
+- A few passes over the whole network prepare each search, and the work limit doesn't count them.
+  With no limit, the check for gaining loops can take a pass for each node, at worst.
+- With four or more resources, or three that can all improve, each try gets slower as trade-offs
+  pile up at a node. With four, 50,000 tries have taken over 20 s.
+- A loop that gains 1 on each lap is followed all the way to its cap. A cap of 10,000,000 takes 2 GB.
+- Where edges spend only resources that can improve, a node may be searched again for each such edge
+  on the way to it. With one resource and refunds, 4,000 nodes have taken 800 MB, and a hilly grid
+  of 250,000 nodes whose other resource is never spent has taken 8 s.
 
 These times are from bench/main.stet, on one core:
 
 | Network | Result | Time |
 |-|-|-|
-| A grid of 1,000,000 nodes, 1 resource | 1 route | 4 s |
-| A grid of 10,000 nodes, 2 resources | 474 routes | 7 s |
-| A grid of 3,600 nodes, 3 resources with chargers | 267 routes | 3 s |
-| A grid of 90,000 nodes, 2 resources, a work limit of 1,000,000 | 48 routes, incomplete | 1.3 s |
-| The same with 3 resources and chargers | No routes, incomplete | 1.4 s |
+| A grid of 1,000,000 nodes, 1 resource | 1 route | 0.7 s |
+| A grid of 10,000 nodes, 2 resources | 474 routes | 2.6 s |
+| A grid of 3,600 nodes, 3 resources with chargers | 267 routes | 1.1 s |
+| A grid of 90,000 nodes, 2 resources, a work limit of 1,000,000 | 48 routes, incomplete | 0.5 s |
+| The same with 3 resources and chargers | 1 route, incomplete | 0.5 s |
 
 ## What's proved
 These hold for every network, with any number of resources, whenever `search` returns an answer.
@@ -93,12 +118,14 @@ These hold for every network, with any number of resources, whenever `search` re
 - No returned route beats or ties another. They come best first by the first resource, then by the
   second, and so on.
 - A partial route is dropped as beaten only when another at that node is at least as good in every
-  resource. It's always dropped if one that's already been kept there is.
-- A complete search misses nothing. For any path to the goal that keeps to the limits, loops
-  included, it returns a route that's at least as good in every resource.
-- A shortened search holds nothing back. For each try that reached the goal within the limits, it
-  returns a route that's at least as good.
-- A search tries no more edges than its work limit, and is incomplete only if it reached that limit.
+  resource. It's always dropped if one that's already been kept there is. The scout has its own
+  copies of partial routes, and what it passes over is still searched.
+- A complete search misses nothing, whatever it set aside. For any path to the goal that keeps to the
+  limits, loops included, it returns a route that's at least as good in every resource.
+- A shortened search holds nothing back. For each try that reached the goal within the limits, the
+  scout's included, it returns a route that's at least as good.
+- A search tries no more edges than its work limit, counting the scout's, and is incomplete only if
+  it reached that limit.
 
 So do these, about when a call fails. In each case, what the `Problem` says is true.
 - `Network.new`, `add_edge`, `set_window` and `set_refill` fail exactly when their input is bad, and
@@ -119,20 +146,21 @@ sorted map.
 - **No call panics.** Indexes, counters and a few facts that the code relies on are checked at run
   time, so a slip there would be a panic, and not a wrong answer.
 - **Which edges a shortened search tries.** Tests check that it begins with those from the start,
-  that it heads for the goal if some resource never improves, and that a higher limit never gives a
+  that it has a route early, how many tries the scout takes, and that a higher limit never gives a
   worse answer.
+- **What can't help is set aside.** It's proved that doing so loses nothing, but only tested that
+  it's always done.
 - **A search that needs exactly its work limit is complete.**
-- **Speed and memory.** Nothing bounds the work of a search with no limit. A loop that gains 1 on
-  each lap is followed all the way to its cap, however far off that is. Where edges spend only
-  resources that can improve, a node may be searched again for each such edge on the way to it. The
-  check for gaining loops can also take a pass for each node, at worst.
+- **Speed and memory.** Nothing bounds the work of a search with no limit.
 
 | Tests | What they try |
 |-|-|
 | tests/model.tests | Small random networks, against a model that visits every reachable state, with and without a work limit |
+| tests/goal.tests | Dead ends, routes that are outdone, and first routes past paying loops |
+| bench/main.tests | A near goal and an early route, on the benchmark's grids |
 | tests/loops.tests | Random loops in 2 to 4 resources, which a cap or another resource's limit may or may not end |
 | tests/extremes.tests | Random amounts near the ends of an Int, against a model in 128 bits |
 | tests/crowded.tests | Hundreds of trade-offs at a node, in 3 to 5 resources, against a plain search |
-| tests/work.tests | How many tries a search needs among refunds and ties, against a plain search in rounds |
+| tests/work.tests | How many tries a search needs among refunds, ties and dead ends, against a plain search in rounds |
 | test/pace.stet | The time that checking for loops and comparing trade-offs take, with 50,000 nodes or tries |
 | test/large.stet | The built package, on a million nodes and on a million routes |
