@@ -37,7 +37,7 @@ None.
   the whole search fails with `:too_large`. A step that's never tried can't fail it. Whether it
   tries a step from a partial route that turns out to be beaten, or of no help, isn't promised, and
   may depend on whether it has a work limit. The edge into a dead end is tried like any other.
-- `:needs_work_limit` is decided from the edges, before searching. The start must lead to a loop that
-  improves a resource with no cap, and that spends no limited resource which never improves. A
-  window that would end the loop isn't noticed, and nor is a limit that keeps routes from reaching it.
-  A loop in a dead end counts too.
+- `:needs_work_limit` is decided from the edges, before searching. The start must lead to a loop
+  that improves a resource with no cap, and that spends no limited resource which never improves. A
+  window that would end the loop isn't noticed, and nor is a limit that keeps routes from reaching
+  it. A loop in a dead end counts too.

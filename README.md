@@ -71,13 +71,13 @@ fewest edges to the goal, so its route may be far from the best. It crosses the 
 nodes with chargers within a limit of 12,000.
 
 There may still be no route:
-- If the limit is too low. With no limit or window in the way, three tries for each edge of the
-  network are always enough, and far fewer usually are.
-- If limits or windows block most ways to the goal. The scout may spend long near a blocked shortcut.
-  And it only goes on from a node again with a new best there in some resource, so it can miss a
-  route that needs a compromise, such as between a tight deadline and a tight budget.
+- If the work limit is too low. Where no window or resource's limit is in the way, three tries for
+  each edge of the network are always enough, and far fewer usually are.
+- If limits or windows block most ways to the goal. The scout may spend long near a blocked
+  shortcut. And it only goes on from a node again with a new best there in some resource, so it can
+  miss a route that needs a compromise, such as between a tight deadline and a tight budget.
 
-The limit is optional, unless a loop of edges might improve a resource forever. A search without one
+The work limit is optional, unless a loop of edges might improve a resource forever. A search without one
 then fails with `:needs_work_limit`.
 
 ## What's fast and what's slow
@@ -91,10 +91,11 @@ left, it's complete. So a near goal is usually quick, however large the network.
 
 In both cases it helps to put a `limit` on a resource that every edge spends. These are slow too:
 - A few passes over the whole network prepare each search, and the work limit doesn't count them.
-  With no limit, the check for gaining loops can take a pass for each node, at worst.
+  With no work limit, the check for gaining loops can take a pass for each node, at worst.
 - With four or more resources, or three that can all improve, each try gets slower as trade-offs
   pile up at a node. With four, 50,000 tries have taken over 20 s.
-- A loop that gains 1 on each lap is followed all the way to its cap. A cap of 10,000,000 takes 2 GB.
+- A loop that gains 1 on each lap is followed all the way to its cap. A cap of 10,000,000 takes 2
+  GB.
 - Where edges spend only resources that can improve, a node may be searched again for each such edge
   on the way to it. With one resource and refunds, 4,000 nodes have taken 800 MB, and a hilly grid
   of 250,000 nodes whose other resource is never spent has taken 8 s.
@@ -120,8 +121,8 @@ These hold for every network, with any number of resources, whenever `search` re
 - A partial route is dropped as beaten only when another at that node is at least as good in every
   resource. It's always dropped if one that's already been kept there is. The scout has its own
   copies of partial routes, and what it passes over is still searched.
-- A complete search misses nothing, whatever it set aside. For any path to the goal that keeps to the
-  limits, loops included, it returns a route that's at least as good in every resource.
+- A complete search misses nothing, whatever it set aside. For any path to the goal that keeps to
+  the limits, loops included, it returns a route that's at least as good in every resource.
 - A shortened search holds nothing back. For each try that reached the goal within the limits, the
   scout's included, it returns a route that's at least as good.
 - A search tries no more edges than its work limit, counting the scout's, and is incomplete only if
