@@ -13,11 +13,11 @@ part of routes
 // of those. A resource that can improve only settles what's left, since taking its best first can
 // redo the same work exponentially often.
 //
-// If nothing improves, the goal is the `finish`. A label there goes ahead of others with the same
-// amounts, so that they can be set aside.
+// If nothing improves, the goal is the `destination`. A label there goes ahead of others with the
+// same amounts, so that they can be set aside.
 type Order {
   lead: Size?,
-  finish: Size?,
+  destination: Size?,
   left_to_goal: List<i128> = [],
   never_improved: List<Size> = [],
 }
@@ -34,9 +34,9 @@ fn Order.new(network: Network, goal: Goal) -> Order {
     if network.never_improves(at) { never_improved.push(at) }
   }
 
-  finish: Size? = if goal.nothing_improves { goal.node } else { none }
-  lead = never_improved.first() else return Order { lead: none, finish }
-  Order { lead, finish, left_to_goal: network.least_costs_to(goal.node, lead), never_improved }
+  destination: Size? = if goal.nothing_improves { goal.node } else { none }
+  lead = never_improved.first() else return Order { lead: none, destination }
+  Order { lead, destination, left_to_goal: network.least_costs_to(goal.node, lead), never_improved }
 }
 
 // Lower ranks go first. No step lowers the rank.
@@ -57,7 +57,7 @@ fn Order.goes_first(self, network: Network, a: Label, b: Label) -> Bool {
     return network.resources[at].better.beats(a.amounts[at], b.amounts[at])
   }
 
-  if (a.node == @finish) != (b.node == @finish) { return a.node == @finish }
+  if (a.node == @destination) != (b.node == @destination) { return a.node == @destination }
   if a.free_steps != b.free_steps { return a.free_steps < b.free_steps }
   network.sorts_before(a.amounts, b.amounts)
 }

@@ -45,7 +45,7 @@ spec fn Order.wins_tie(self, network: Network, a: Label, b: Label) -> Bool {
   opaque
   if network.spends_less(a.amounts, b.amounts, @never_improved) { return true }
   if network.spends_less(b.amounts, a.amounts, @never_improved) { return false }
-  if (a.node == @finish) != (b.node == @finish) { return a.node == @finish }
+  if (a.node == @destination) != (b.node == @destination) { return a.node == @destination }
   if a.free_steps != b.free_steps { return a.free_steps < b.free_steps }
   network.comes_before(a.amounts, b.amounts)
 }
