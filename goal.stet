@@ -3,14 +3,22 @@
 part of routes
 
 // `edges_left` has the fewest edges that lead from each node to the goal, or none for a dead end.
-type Goal { node: Size, edges_left: List<Size?>, nothing_improves: Bool }
+type Goal { node: Size, criteria: Criteria, edges_left: List<Size?>, nothing_improves: Bool }
 
-fn Goal.new(network: Network, node: Size) -> Goal {
+fn Goal.new(network: Network, node: Size, take criteria: Criteria) -> Goal {
   claim result.node == node and result.suits(network)
 
   nothing_improves = every at in 0..network.resources.size { network.never_improves(at) }
-  Goal { node, edges_left: network.fewest_edges_to(node), nothing_improves }
+  Goal { node, criteria, edges_left: network.fewest_edges_to(node), nothing_improves }
 }
+
+// Whether a label ends a route. One that misses the finish is just a partial route at the goal.
+fn Goal.is_met_by(self, label: Label) -> Bool {
+  label.node == @node and @criteria.accepts(label.amounts)
+}
+
+// With no finish, every label at the goal ends a route, so the goal's own Front will do.
+fn Goal.needs_finishers(self) -> Bool { @nothing_improves and not @criteria.finish.is_empty() }
 
 // A breadth-first search, backward from the goal.
 fn Network.fewest_edges_to(self, goal: Size) -> List<Size?> {
@@ -43,7 +51,7 @@ fn Network.fewest_edges_to(self, goal: Size) -> List<Size?> {
   counts
 }
 
-// Whether the label that was kept last is outdone by one that's kept at the goal. The order makes
+// Whether the label that was kept last is outdone by a kept one that ends a route. The order makes
 // that one as good in the lead as this one could be on getting there, so their rows decide.
 fn Search.is_outdone(self, label: Label) -> Bool {
   proved require @order.may_follow(@network, @kept, label)
@@ -52,7 +60,8 @@ fn Search.is_outdone(self, label: Label) -> Bool {
 
   if not @goal.nothing_improves { return false }
   row = @network.row(label.amounts, @order.lead)
-  id = @fronts[@goal.node].find_rival(row) else return false
+  front = if @goal.needs_finishers() { @finishers } else { @fronts[@goal.node] }
+  id = front.find_rival(row) else return false
   proof rival_outdoes(self, @kept[id], label)
   prove @covers(@kept[id].position())
   true
@@ -68,6 +77,6 @@ fn Search.is_outdone_by(self, label: Label, other: read Label?) -> Bool {
 
   @goal.nothing_improves
     and other is some(found)
-    and found.node == @goal.node
+    and @goal.is_met_by(found)
     and @network.is_as_good(found.amounts, label.amounts)
 }

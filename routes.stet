@@ -5,6 +5,7 @@ pub module
 
 part network
 part ledger
+part choices
 part search
 part goal
 part scout

@@ -47,7 +47,7 @@ fn Scout.offer(edit self, take label: Label) {
   claim @is_same_scout(old self)
   claim if (old label).node == @goal.node { @reached() == (old label).position() }
 
-  if label.node == @goal.node {
+  if @goal.is_met_by(label) {
     @found = label
   } else if @goal.edges_left[label.node] is some(edges_left) {
     label.rank = edges_left + (@records.get(label.node)?.visits else 0)

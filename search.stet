@@ -21,7 +21,9 @@ type Search {
   kept: List<Label> = [],
   // For each node, an index of the labels in `kept` that are there.
   fronts: List<Front>,
-  has_reached_goal: Bool = false,
+  // If there's a finish and nothing improves, an index of the labels in `kept` that end a route.
+  finishers: Front = Front.new(),
+  has_found_route: Bool = false,
 }
   claim @network.are_true(@kept, @from, @start)
   claim every label in @queue.items() { @network.is_true(label, @kept, @from, @start) }
@@ -41,8 +43,14 @@ type Search {
 //
 // `work_limit` is the most times that the search may try an edge from a partial route. It's
 // needed if a loop could improve a resource forever.
-pub fn Network.search(self, from: Int, to: Int, start: [Int], work_limit: Size? = none) -> Outcome
-    fails Problem {
+pub fn Network.search(
+  self,
+  from: Int,
+  to: Int,
+  start: [Int],
+  work_limit: Size? = none,
+  choices: Choices = Choices {},
+) -> Outcome fails Problem {
   // Every route keeps to the limits, and has a true ledger.
   claim if succeeds and result is :complete(found) | :incomplete(found) {
     @has_node(from) and @has_node(to) and every route in found { @is_route(route, from, to, start) }
@@ -100,15 +108,17 @@ pub fn Network.search(self, from: Int, to: Int, start: [Int], work_limit: Size? 
 
   @check_start(from, start)
   @check_node(to)
+  criteria = @criteria(choices)
   if work_limit is none { @check_gains_are_bounded(from) }
 
-  goal = Goal.new(self, to)
+  goal = Goal.new(self, to, criteria)
   fronts = List.filled(@nodes.size, Front.new())
   var search = Search { network: self, from, start, goal, order: Order.new(self, goal), fronts }
   var scout = Scout { network: self, from, start, goal }
   is_complete = search.run(edit scout, work_limit)
   var routes = search.best_routes(to)
   scout.add_route_to(edit routes)
+  routes.retain(route => goal.criteria.accepts(route.totals))
 
   prove every path: List<Size> {
     if is_complete and @end_of(from, start, path) is some(end) and end.node == to {
@@ -125,7 +135,7 @@ pub fn Network.search(self, from: Int, to: Int, start: [Int], work_limit: Size? 
 // Returns false if the work limit left an edge untried. Even then it empties the queue, which may
 // hold routes to the goal.
 //
-// A search that may be cut short takes turns with its scout, until either reaches the goal. The
+// A search that may be cut short takes turns with its scout, until either finds a route. The
 // scout misses its turn while the search is getting nearer to the goal by itself.
 fn Search.run(edit self, edit scout: Scout, work_limit: Size?) -> Bool {
   proved require @kept.is_empty()
@@ -177,7 +187,7 @@ fn Search.run(edit self, edit scout: Scout, work_limit: Size?) -> Bool {
       }
 
       if is_stalled
-          and not @has_reached_goal
+          and not @has_found_route
           and work != work_limit
           and scout.next_try() is some(via) {
         work += 1
@@ -251,7 +261,7 @@ fn Search.offer(edit self, take label: Label) {
   claim @is_same_search(old self) and identical(@kept, old @kept) and @covers_all_of(old self)
   claim @covers((old label).position())
 
-  if label.node == @goal.node { @has_reached_goal = true }
+  if @goal.is_met_by(label) { @has_found_route = true }
   row = @network.row(label.amounts, @order.lead)
   if @fronts[label.node].find_rival(row) is some(id) and @network.is_beaten(label, @kept[id]) {
     return
@@ -306,6 +316,10 @@ fn Search.keep_next(edit self) -> Size? {
     spec earlier = @fronts
     @fronts[label.node].add(@kept.size, row)
     proof fronts_keep_up(@network, earlier, @fronts, @kept, label, @order.lead)
+    if @goal.needs_finishers() and @goal.is_met_by(label) and @finishers.find_rival(row) is none {
+      @finishers.add(@kept.size, row)
+    }
+
     @kept.push(label)
     return @kept.size - 1
   }

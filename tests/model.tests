@@ -1,53 +1,8 @@
 // Compares the search with a model that visits every state that a route can be in, and drops
 // nothing.
 import random
-import routes { Network, Resource }
-import ./worlds { Road, Rule, World, between, sometimes }
-
-// The model needs finitely many states. So either the edges form no loops, or each resource has a
-// limit, and a cap if an edge can improve it.
-fn random_world(edit rng: random.Rng) -> World {
-  has_loops = rng.below(2) == 0
-  node_count = between(edit rng, 1, 7)
-  var resources = List<Resource>(), start = List<Int>(), changes_of = List<(Int, Int)>()
-  for at in 0..between(edit rng, 1, if has_loops { 3 } else { 4 }) {
-    good = if rng.below(2) == 0 { 1 } else { -1 }
-    can_gain = rng.below(2) == 0
-    limit = sometimes(edit rng, if has_loops { 1 } else { 2 }, 2, 7).map(n => -n * good)
-    cap = sometimes(edit rng, if has_loops and can_gain { 1 } else { 2 }, 2, 4).map(n => n * good)
-    resources.push(Resource {
-      name: "r{at}",
-      better: if good > 0 { :higher } else { :lower },
-      limit,
-      cap,
-    })
-
-    start.push(between(edit rng, -2, 2))
-    best_change = if can_gain { 2 * good } else { 0 }
-    changes_of.push((min(best_change, -3 * good), max(best_change, -3 * good)))
-  }
-
-  var roads = List<Road>()
-  for _ in 0..between(edit rng, 0, 24) {
-    (a, b) = (rng.below(node_count), rng.below(node_count))
-    changes = changes_of.map(((low, high)) => between(edit rng, low, high))
-    if has_loops {
-      roads.push(Road { from: a, to: b, changes })
-    } else if a != b {
-      roads.push(Road { from: min(a, b), to: max(a, b), changes })
-    }
-  }
-
-  rules = List.filled_by(node_count, _ => resources.map(_ => Rule {
-    low: sometimes(edit rng, 8, -5, 1),
-    high: sometimes(edit rng, 8, 1, 5),
-    cap: sometimes(edit rng, 6, -5, 5),
-    amount: sometimes(edit rng, 2, 0, 3),
-  }))
-
-  from = if has_loops { rng.below(node_count) } else { 0 }
-  World { resources, rules, roads, from, to: node_count - 1, start }
-}
+import routes { Network }
+import ./worlds { World, random_world }
 
 // Returns how many routes there were.
 fn World.expect_same_routes(self) -> Size {
