@@ -1,27 +1,46 @@
 // What matters to a caller at the goal.
 part of routes
 
+// A resource that counts at the goal. There its totals are compared after rounding to a multiple of
+// `grain`, toward the worse side.
+pub data Counted { resource: Text, grain: Int = 1 }
+
 // The worst total of a resource that a route may end with, after the goal's refill. Unlike a
 // window, it doesn't stop a route from passing through the goal and coming back.
 pub data Finish { resource: Text, worst: Int }
 
 // These only name resources, so they suit any network that has those.
-pub type Choices { finish: List<Finish> = [] }
+pub type Choices { counting: List<Counted> = [], finish: List<Finish> = [] }
 
 // Each Text is a resource's name. An unknown one is a Problem, which `search` reports.
-pub type BadChoice = repeated_finish(Text)
+pub type BadChoice =
+  | nothing_counts
+  | counted_twice(Text)
+  | grain_below_one(Text)
+  | repeated_finish(Text)
 
 BadChoice is Shown {
   fn text(self) -> Text {
     match self {
+      :nothing_counts => "the list of what counts is empty"
+      :counted_twice(name) => "the list of what counts names {name} twice"
+      :grain_below_one(name) => "the grain of {name} is below 1"
       :repeated_finish(name) => "the finish names {name} twice"
     }
   }
 }
 
-pub fn Choices.new(finish: [Finish] = []) -> Choices fails BadChoice {
+// `counting` is in order of importance. Without it, every resource counts, in the network's order.
+pub fn Choices.new(counting: [Counted]? = none, finish: [Finish] = []) -> Choices fails BadChoice {
+  listed = counting else []
+  if counting is not none and listed.is_empty() { fail :nothing_counts }
+  if first_repeat(listed.map(each => each.resource)) is some(name) { fail :counted_twice(name) }
+  if listed.first_where(each => each.grain < 1) is some(each) {
+    fail :grain_below_one(each.resource)
+  }
+
   if first_repeat(finish.map(each => each.resource)) is some(name) { fail :repeated_finish(name) }
-  Choices { finish }
+  Choices { counting: listed, finish }
 }
 
 fn first_repeat(names: [Text]) -> Text? {
@@ -33,21 +52,40 @@ fn first_repeat(names: [Text]) -> Text? {
   none
 }
 
-// Choices, as they apply to one network. Each `at` is a resource's position there.
-type Criteria { finish: List<Bound> }
+// Choices, as they apply to one network. Each `at` is a resource's position there. `counted` is
+// empty if the caller gave no list, and then a search's own trade-offs are the answer.
+type Criteria { counted: List<Measure>, finish: List<Bound> }
 
+type Grain = Int where it >= 1
+type Measure { at: Size, better: Better, grain: Grain }
 type Bound { at: Size, better: Better, worst: Int }
 
 fn Network.criteria(self, choices: Choices) -> Criteria fails Problem {
-  var finish = List<Bound>()
+  var counted = List<Measure>(), finish = List<Bound>()
+  for each in choices.counting {
+    at = @position_of(each.resource)
+    counted.push(Measure { at, better: @resources[at].better, grain: each.grain })
+  }
+
   for each in choices.finish {
     at = @position_of(each.resource)
     finish.push(Bound { at, better: @resources[at].better, worst: each.worst })
   }
 
-  Criteria { finish }
+  Criteria { counted, finish }
 }
 
 fn Criteria.accepts(self, totals: [Int]) -> Bool {
   not @finish.any(bound => bound.better.beats(bound.worst, totals[bound.at]))
+}
+
+// Turns a total into a number that's better when it's lower, and is the same for those that round
+// alike. It counts in grains, since the rounded total itself may not fit in an Int.
+fn Measure.grade(self, totals: [Int]) -> Int {
+  total = totals[@at]
+  @better.cost(if @better is :lower { total.ceil_div(@grain) } else { total.floor_div(@grain) })
+}
+
+fn grades(counted: [Measure], totals: [Int]) -> List<Int> {
+  counted.map(measure => measure.grade(totals))
 }

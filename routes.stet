@@ -9,6 +9,7 @@ part choices
 part search
 part goal
 part scout
+part shortlist
 part order
 part loops
 part meaning

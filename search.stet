@@ -40,6 +40,7 @@ type Search {
 
 // Returns the routes that no other beats, given the starting amount of each resource. They're in
 // order of their totals, best first, and just one stands for all that have the same totals.
+// `choices` can say which totals count for that, how coarsely, and the worst that will do.
 //
 // `work_limit` is the most times that the search may try an edge from a partial route. It's
 // needed if a loop could improve a resource forever.
@@ -118,7 +119,8 @@ pub fn Network.search(
   is_complete = search.run(edit scout, work_limit)
   var routes = search.best_routes(to)
   scout.add_route_to(edit routes)
-  routes.retain(route => goal.criteria.accepts(route.totals))
+  routes.retain(route => criteria.accepts(route.totals))
+  if not criteria.counted.is_empty() { routes = @shortlist(criteria.counted, routes) }
 
   prove every path: List<Size> {
     if is_complete and @end_of(from, start, path) is some(end) and end.node == to {

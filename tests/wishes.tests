@@ -1,14 +1,23 @@
 // Compares searches that make random choices with a model, which picks from every total that a
 // route can reach the goal with.
 import random
-import routes { Choices, Finish }
+import routes { Choices, Counted, Finish }
 import ./worlds { World, between, random_world, sometimes }
 
-// `finish` is indexed by resource.
-data Wishes { finish: List<Int?> }
+// `counted` has positions of resources, and the other lists are indexed by those.
+data Wishes { counted: List<Size>, grains: List<Int>, finish: List<Int?>, is_listed: Bool }
 
 fn random_wishes(edit rng: random.Rng, world: World) -> Wishes {
-  Wishes { finish: world.resources.map(_ => sometimes(edit rng, 3, -4, 4)) }
+  var counted = List<Size>.filled_by(world.resources.size, at => at)
+  is_listed = rng.below(5) > 0
+  if is_listed {
+    rng.shuffle(edit counted)
+    counted.truncate(between(edit rng, 1, counted.size))
+  }
+
+  grains = world.resources.map(_ => if is_listed { between(edit rng, 1, 4) } else { 1 })
+  finish = world.resources.map(_ => sometimes(edit rng, 4, -4, 4))
+  Wishes { counted, grains, finish, is_listed }
 }
 
 fn Wishes.choices(self, world: World) -> Choices {
@@ -17,7 +26,8 @@ fn Wishes.choices(self, world: World) -> Choices {
     if @finish[at] is some(worst) { finish.push(Finish { resource: resource.name, worst }) }
   }
 
-  Choices.new(finish: finish)
+  counting = @counted.map(at => Counted { resource: world.resources[at].name, grain: @grains[at] })
+  if @is_listed { Choices.new(counting, finish) } else { Choices.new(finish: finish) }
 }
 
 fn Wishes.are_met_by(self, world: World, totals: [Int]) -> Bool {
@@ -25,8 +35,33 @@ fn Wishes.are_met_by(self, world: World, totals: [Int]) -> Bool {
   every at, cost in world.costs(totals) { cost <= worst[at] }
 }
 
+// Worsens each counted cost a unit at a time, so that it shares no arithmetic with the package.
+fn Wishes.rounded(self, world: World, totals: [Int]) -> List<i128> {
+  @counted.map(at => {
+    var cost = world.costs(totals)[at]
+    while cost % @grains[at] != 0 { cost += 1 }
+    cost
+  })
+}
+
+fn Wishes.beats(self, world: World, a: [Int], b: [Int]) -> Bool {
+  (ours, theirs) = (@rounded(world, a), @rounded(world, b))
+  ours != theirs and every i in 0..ours.size { ours[i] <= theirs[i] }
+}
+
 fn Wishes.pick(self, world: World, all: [List<Int>]) -> List<List<Int>> {
-  world.unbeaten(all.filter(totals => @are_met_by(world, totals)))
+  var order = copy @counted
+  for at in 0..world.resources.size { order.push_unique(at) }
+  met = all.filter(totals => @are_met_by(world, totals))
+
+  var picked = List<List<Int>>(), seen = Set<List<i128>>()
+  for totals in met.sorted_by(totals => order.map(at => world.costs(totals)[at])) {
+    if seen.add(@rounded(world, totals)) and not met.any(other => @beats(world, other, totals)) {
+      picked.push(totals)
+    }
+  }
+
+  picked
 }
 
 // Returns the routes' totals, and whether the search was complete.
@@ -44,6 +79,21 @@ test "a search returns just what the model picks, with true ledgers" (seed: u64)
     wishes = random_wishes(edit rng, world)
     expect wishes.search(world) == (wishes.pick(world, world.reachable_totals()), true)
   }
+}
+
+test "many of the random choices change the answer, and many leave several routes" {
+  var rng = random.new(1), changed = 0, with_choices = 0
+  for _ in 0..2000 {
+    world = random_world(edit rng)
+    wishes = random_wishes(edit rng, world)
+    all = world.reachable_totals()
+    picked = wishes.pick(world, all)
+    expect wishes.search(world) == (picked, true)
+    if not picked.is_empty() and picked != world.unbeaten(all) { changed += 1 }
+    if picked.size > 1 { with_choices += 1 }
+  }
+
+  expect changed >= 200 and with_choices >= 80
 }
 
 // So a higher limit is never worse, and a shortened search picks as a complete one does.
