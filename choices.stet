@@ -89,3 +89,9 @@ fn Measure.grade(self, totals: [Int]) -> Int {
 fn grades(counted: [Measure], totals: [Int]) -> List<Int> {
   counted.map(measure => measure.grade(totals))
 }
+
+// Whether `a` beats `b` in the rounded counted totals.
+fn outgrades(counted: [Measure], a: [Int], b: [Int]) -> Bool {
+  counted.all(measure => measure.grade(a) <= measure.grade(b))
+    and counted.any(measure => measure.grade(a) < measure.grade(b))
+}

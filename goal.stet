@@ -3,13 +3,27 @@
 part of routes
 
 // `edges_left` has the fewest edges that lead from each node to the goal, or none for a dead end.
-type Goal { node: Size, criteria: Criteria, edges_left: List<Size?>, nothing_improves: Bool }
+// `nothing_listed_improves` is false if the caller didn't list what counts.
+type Goal {
+  node: Size,
+  criteria: Criteria,
+  edges_left: List<Size?>,
+  nothing_improves: Bool,
+  nothing_listed_improves: Bool,
+}
+
+// Routes that were found, and an index of their grades. One that's still in the queue is here too,
+// since it may beat labels that are ahead of it there.
+type Leaders { labels: List<Label> = [], front: Front = Front.new() }
 
 fn Goal.new(network: Network, node: Size, take criteria: Criteria) -> Goal {
   claim result.node == node and result.suits(network)
 
   nothing_improves = every at in 0..network.resources.size { network.never_improves(at) }
-  Goal { node, criteria, edges_left: network.fewest_edges_to(node), nothing_improves }
+  nothing_listed_improves = not criteria.counted.is_empty()
+    and criteria.counted.all(measure => network.never_improves(measure.at))
+  edges_left = network.fewest_edges_to(node)
+  Goal { node, criteria, edges_left, nothing_improves, nothing_listed_improves }
 }
 
 // Whether a label ends a route. One that misses the finish is just a partial route at the goal.
@@ -75,8 +89,24 @@ fn Search.is_outdone_by(self, label: Label, other: read Label?) -> Bool {
     other is some(found) and @outdoes(found.position(), label.position())
   }
 
-  @goal.nothing_improves
-    and other is some(found)
-    and @goal.is_met_by(found)
-    and @network.is_as_good(found.amounts, label.amounts)
+  found = other else return false
+  if not @goal.is_met_by(found) { return false }
+  if @goal.nothing_improves and @network.is_as_good(found.amounts, label.amounts) { return true }
+
+  // A tie in what counts isn't enough, since the label may yet win it by its exact totals.
+  @goal.nothing_listed_improves and outgrades(@goal.criteria.counted, found.amounts, label.amounts)
+}
+
+fn Leaders.offer(edit self, counted: [Measure], label: Label) {
+  row = grades(counted, label.amounts)
+  if @front.find_rival(row) is not none { return }
+  @front.add(@labels.size, row)
+  @labels.push(label)
+}
+
+// Returns a route that beats or ties a label in what counts. No row in a Front beats another, so if
+// this one only ties, then none beats the label.
+fn Leaders.rival_of(self, counted: [Measure], label: Label) -> read Label? {
+  if @labels.is_empty() { return none }
+  @labels[try @front.find_rival(grades(counted, label.amounts))]
 }

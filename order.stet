@@ -4,7 +4,8 @@ part of routes
 
 // Labels go in order of the `lead`, a resource that nothing can improve. So a label that's already
 // kept at a node is always at least as good in that one, and the node's Front can leave it out.
-// With two resources, that shrinks each Front to a single row.
+// With two resources, that shrinks each Front to a single row. It's the most important such
+// resource that counts, if there is one, so that the first routes found set many others aside.
 //
 // Each label's lead is counted together with the least that's left to the goal, as in A*, so that a
 // search reaches the goal early, and has something to show if it's cut short.
@@ -35,7 +36,9 @@ fn Order.new(network: Network, goal: Goal) -> Order {
   }
 
   destination: Size? = if goal.nothing_improves { goal.node } else { none }
-  lead = never_improved.first() else return Order { lead: none, destination }
+  preferred = goal.criteria.counted.map(measure => measure.at) + never_improved
+  lead = preferred.first_where(at => never_improved.has(at))
+    else return Order { lead: none, destination }
   Order { lead, destination, left_to_goal: network.least_costs_to(goal.node, lead), never_improved }
 }
 

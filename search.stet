@@ -23,6 +23,7 @@ type Search {
   fronts: List<Front>,
   // If there's a finish and nothing improves, an index of the labels in `kept` that end a route.
   finishers: Front = Front.new(),
+  leaders: Leaders = Leaders {},
   has_found_route: Bool = false,
 }
   claim @network.are_true(@kept, @from, @start)
@@ -175,6 +176,8 @@ fn Search.run(edit self, edit scout: Scout, work_limit: Size?) -> Bool {
     node = @kept[parent].node
     edges_left = @goal.edges_left[node] else continue
     if @is_outdone(@kept[parent]) { continue }
+    leader = @leaders.rival_of(@goal.criteria.counted, @kept[parent])
+    if @is_outdone_by(@kept[parent], leader) { continue }
     is_stalled = edges_left >= nearest
     nearest = min(nearest, edges_left)
 
@@ -263,7 +266,11 @@ fn Search.offer(edit self, take label: Label) {
   claim @is_same_search(old self) and identical(@kept, old @kept) and @covers_all_of(old self)
   claim @covers((old label).position())
 
-  if @goal.is_met_by(label) { @has_found_route = true }
+  if @goal.is_met_by(label) {
+    @has_found_route = true
+    if @goal.nothing_listed_improves { @leaders.offer(@goal.criteria.counted, label) }
+  }
+
   row = @network.row(label.amounts, @order.lead)
   if @fronts[label.node].find_rival(row) is some(id) and @network.is_beaten(label, @kept[id]) {
     return

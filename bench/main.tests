@@ -1,3 +1,5 @@
+import routes { Choices, Counted, Finish }
+
 test "a goal one edge away takes little work, however large the grid is" {
   network = grid(100, [minutes, cents])
   expect network.search(0, 1, [0, 0], work_limit: 10_000) is :complete(found)
@@ -27,4 +29,25 @@ test "on any grid, the work for a first route goes by its side and not its area"
     [minutes, cents, charge],
   )
   expect count_early_routes(side, resources, work_limit: 100 * side) > 0
+}
+
+const time_and_money: List<Counted> = [
+  Counted { resource: "minutes" },
+  Counted { resource: "cents" },
+]
+
+test "a near goal takes little work among chargers, if charge doesn't count" {
+  network = grid(60, [minutes, cents, charge])
+  expect network.search(0, 1, [0, 0, 100], 10_000, Choices.new(time_and_money)) is :complete(found)
+    and found.map(route => route.totals) == [[15, 11, 88]]
+  expect network.search(0, 1, [0, 0, 100], 10_000) is :incomplete(_)
+}
+
+test "a shortened search has a route across 90,000 nodes that meets the finish" {
+  set_time_limit(120s)
+  network = grid(300, [minutes, cents, charge])
+  choices = Choices.new(time_and_money, [Finish { resource: "charge", worst: 40 }])
+  expect network.search(0, 89_999, [0, 0, 100], 1_000_000, choices) is :incomplete(found)
+    and not found.is_empty()
+    and found.all(route => route.totals[2] >= 40)
 }

@@ -136,6 +136,47 @@ test "a finish is inclusive, whichever way its resource is better" {
     == :complete([[10, 50, 60], [30, 60, 95]])
 }
 
+// Adds 2^40 ways from node 2 to the goal, none of which beats another.
+fn with_ladder(edges: [(Int, Int, List<Int>)]) -> Network {
+  var network = network_of(edges + [(42, 1, [0, 0, 0])])
+  for rung in 0..40 {
+    network.add_edge(2 + rung, 3 + rung, [1 << rung, 0, 0])
+    network.add_edge(2 + rung, 3 + rung, [0, 1 << rung, 0])
+  }
+
+  network
+}
+
+test "a partial route that's beaten in what counts is set aside, though charge can improve" {
+  var network = with_ladder([(0, 1, [5, 5, -50]), (0, 2, [5, 6, 0])])
+  network.set_refill(2, "charge", cap: 100)
+  expect answer(network, Choices.new(time_and_money), work_limit: 2) == :complete([[5, 5, 50]])
+}
+
+test "a route sets aside one that's faster by less than a grain, and dearer" {
+  network = with_ladder([(0, 1, [9, 5, 0]), (0, 2, [1, 6, 0])])
+  choices = Choices.new(counting(["minutes"], grain: 10) + counting(["cents"]))
+  expect answer(network, choices, work_limit: 2) == :complete([[9, 5, 100]])
+}
+
+test "a partial route that only ties in what counts goes on, since it may be better exactly" {
+  network = network_of([(0, 1, [1, 9, 0]), (0, 2, [1, 1, 0]), (2, 1, [0, 1, 0])])
+  choices = Choices.new(counting(["minutes", "cents"], grain: 10))
+  expect answer(network, choices) == :complete([[1, 2, 100]])
+}
+
+test "a search goes by what counts, and not by a resource that comes first in the network" {
+  network = with_ladder([(0, 2, [0, 9, 0]), (0, 41, [1 << 50, 0, 0])])
+  expect answer(network, Choices.new(counting(["cents"])), work_limit: 20)
+    == :complete([[(1 << 50) + (1 << 39), 0, 100]])
+}
+
+test "a route that meets the finish still sets others aside, beside one that misses it" {
+  network = with_ladder([(0, 1, [5, 5, 0]), (0, 1, [6, 0, 0]), (0, 2, [7, 5, 0])])
+  expect answer(network, Choices.new(finish: at_worst("minutes", 5)), work_limit: 3)
+    == :complete([[5, 5, 100]])
+}
+
 test "a route that misses the finish sets nothing aside" {
   network = network_of([(0, 1, [5, 5, -60]), (0, 2, [6, 6, -60]), (2, 1, [1, 1, 0])])
   choices = Choices.new(finish: at_worst("charge", 50))

@@ -2,7 +2,7 @@
 // route can reach the goal with.
 import random
 import routes { Choices, Counted, Finish }
-import ./worlds { World, between, random_world, sometimes }
+import ./worlds { Road, Rule, World, between, random_kinds, random_world, sometimes, tied_world }
 
 // `counted` has positions of resources, and the other lists are indexed by those.
 data Wishes { counted: List<Size>, grains: List<Int>, finish: List<Int?>, is_listed: Bool }
@@ -115,5 +115,39 @@ test "one more unit of work adds at most one route to pick from" (seed: u64) {
 
       known = totals
     }
+  }
+}
+
+// Whether NOTES.md says that one of these routes sets a partial route aside.
+fn Wishes.set_aside(self, world: World, found: [List<Int>], amounts: [Int]) -> Bool {
+  nothing_counted_improves = @counted.all(at => world.never_improves(at))
+  found.any(
+    totals => (not world.can_improve() and world.is_as_good(totals, amounts))
+      or (nothing_counted_improves and @beats(world, totals, amounts))
+  )
+}
+
+// Keeps a world's costs, but has every road leave the start. Those that reach the goal make the
+// routes, and each other one makes a partial route at a side node of its own, which has a free road
+// to the goal. Only those that a route sets aside are kept, so the first tries are all it takes.
+test "a search is complete once a route that it found sets aside all that's left" (seed: u64) {
+  var rng = random.new(seed)
+  for _ in 0..10 {
+    tied = tied_world(edit rng, random_kinds(edit rng))
+    wishes = random_wishes(edit rng, tied)
+    no_rules = tied.start.map(_ => Rule {})
+    direct = tied.roads.first_items(4).map(road => Road { ..road, from: 0, to: 1 })
+    var world = World { ..tied, rules: [no_rules, no_rules], roads: direct, to: 1 }
+    met = world.reachable_totals().filter(totals => wishes.are_met_by(world, totals))
+    for road in tied.roads {
+      if not wishes.set_aside(tied, met, road.changes) { continue }
+      side = world.rules.size
+      world.rules.push(no_rules)
+      world.roads.push(Road { ..road, from: 0, to: side })
+      world.roads.push(Road { from: side, to: 1, changes: tied.start })
+    }
+
+    work = world.roads.count(road => road.from == 0)
+    expect wishes.search(world, work) == (wishes.pick(world, world.reachable_totals()), true)
   }
 }

@@ -2,7 +2,7 @@
 // couldn't help at the goal.
 import random
 import routes { Network, Resource }
-import ./worlds { Road, Rule, World, between, search_within, sometimes }
+import ./worlds { Road, Use, World, random_kinds, search_within, tied_world }
 
 // Each of 40 stages has a plain road, and one that's as fast, with a deposit that's paid back twice
 // over.
@@ -37,46 +37,6 @@ test "refunds on roads that take no time need at most one try of each edge for e
     stage => if stage < timed_stages { 1 } else { 0 },
   )
   expect_every_deposit(network, work_limit: network.edges.size * network.node_count())
-}
-
-// What the roads do to a resource.
-type Use = never_spent | seldom_spent | always_spent | spent_and_gained
-
-// The roads only go forward, and many routes tie. There are no windows, since a wait can turn a
-// trade-off into a beaten route in a way that no order foresees.
-fn tied_world(edit rng: random.Rng, kinds: [Use]) -> World {
-  node_count = between(edit rng, 2, 12)
-  good = kinds.map(_ => if rng.below(2) == 0 { 1 } else { -1 })
-  resources = List.filled_by(kinds.size, at => Resource {
-    name: "r{at}",
-    better: if good[at] > 0 { :higher } else { :lower },
-  })
-
-  roads = List.filled_by(3 * node_count, _ => {
-    from = rng.below(node_count - 1)
-    to = min(from + between(edit rng, 1, 3), node_count - 1)
-    changes = List.filled_by(
-      kinds.size,
-      at => -good[at] * match kinds[at] {
-        :never_spent => 0
-        :seldom_spent => sometimes(edit rng, 4, 1, 2) else 0
-        :always_spent => to - from + rng.below(2)
-        :spent_and_gained => between(edit rng, -9, 9)
-      },
-    )
-
-    Road { from, to, changes }
-  })
-
-  rules = List.filled_by(node_count, _ => kinds.map(kind => Rule {
-    cap: if kind is :spent_and_gained { sometimes(edit rng, 6, -9, 9) } else { none },
-  }))
-
-  World { resources, rules, roads, from: 0, to: node_count - 1, start: kinds.map(_ => 0) }
-}
-
-fn random_kinds(edit rng: random.Rng) -> List<Use> {
-  List.filled_by(between(edit rng, 1, 3), _ => Use.all[rng.below(Use.all.size)])
 }
 
 // Counts the tries of a plain search that goes in rounds, as Bellman-Ford does. Each round adds one

@@ -205,7 +205,47 @@ pub fn random_world(edit rng: random.Rng) -> World {
   World { resources, rules, roads, from, to: node_count - 1, start }
 }
 
-fn World.is_as_good(self, a: [Int], b: [Int]) -> Bool {
+// What the roads do to a resource.
+pub type Use = never_spent | seldom_spent | always_spent | spent_and_gained
+
+// The roads only go forward, and many routes tie. There are no windows, since a wait can turn a
+// trade-off into a beaten route in a way that no order foresees.
+pub fn tied_world(edit rng: random.Rng, kinds: [Use]) -> World {
+  node_count = between(edit rng, 2, 12)
+  good = kinds.map(_ => if rng.below(2) == 0 { 1 } else { -1 })
+  resources = List.filled_by(kinds.size, at => Resource {
+    name: "r{at}",
+    better: if good[at] > 0 { :higher } else { :lower },
+  })
+
+  roads = List.filled_by(3 * node_count, _ => {
+    from = rng.below(node_count - 1)
+    to = min(from + between(edit rng, 1, 3), node_count - 1)
+    changes = List.filled_by(
+      kinds.size,
+      at => -good[at] * match kinds[at] {
+        :never_spent => 0
+        :seldom_spent => sometimes(edit rng, 4, 1, 2) else 0
+        :always_spent => to - from + rng.below(2)
+        :spent_and_gained => between(edit rng, -9, 9)
+      },
+    )
+
+    Road { from, to, changes }
+  })
+
+  rules = List.filled_by(node_count, _ => kinds.map(kind => Rule {
+    cap: if kind is :spent_and_gained { sometimes(edit rng, 6, -9, 9) } else { none },
+  }))
+
+  World { resources, rules, roads, from: 0, to: node_count - 1, start: kinds.map(_ => 0) }
+}
+
+pub fn random_kinds(edit rng: random.Rng) -> List<Use> {
+  List.filled_by(between(edit rng, 1, 3), _ => Use.all[rng.below(Use.all.size)])
+}
+
+pub fn World.is_as_good(self, a: [Int], b: [Int]) -> Bool {
   every at, resource in @resources {
     if resource.better is :lower { a[at] <= b[at] } else { a[at] >= b[at] }
   }
@@ -250,7 +290,7 @@ pub fn World.may_help_on_arrival(self, node: Size, amounts: [Int], found: [List<
   not found.any(totals => every at, cost in @costs(totals) { cost <= hope[at] })
 }
 
-fn World.can_improve(self) -> Bool {
+pub fn World.can_improve(self) -> Bool {
   any at in 0..@resources.size { not @never_improves(at) }
 }
 
@@ -297,7 +337,7 @@ fn World.is_rationed(self, road: Road) -> Bool {
   }
 }
 
-fn World.never_improves(self, at: Size) -> Bool {
+pub fn World.never_improves(self, at: Size) -> Bool {
   @roads.all(road => @loss(road, at) >= 0) and @rules.all(rules => rules[at].cap is none)
 }
 
