@@ -1,10 +1,15 @@
 // Times the search on large networks.
 import random
-import routes { Network, Resource }
+import routes { Choices, Counted, Finish, Network, Resource }
 
 const minutes = Resource { name: "minutes", better: :lower }
 const cents = Resource { name: "cents", better: :lower }
 const charge = Resource { name: "charge", better: :higher, limit: 0, cap: 100 }
+
+const time_and_money: List<Counted> = [
+  Counted { resource: "minutes" },
+  Counted { resource: "cents" },
+]
 
 // A square of two-way streets with random costs. With charge, one node in ten is a charger.
 fn grid(side: Size, resources: [Resource]) -> Network {
@@ -42,15 +47,45 @@ fn paying_loop() -> Network {
   network
 }
 
-fn measure(title: Str, network: Network, work_limit: Size? = none) {
+// The goal is the last node, unless it's given.
+fn measure(
+  title: Str,
+  network: Network,
+  work_limit: Size? = none,
+  choices: Choices = Choices.new(),
+  to: Int? = none,
+) {
+  goal = to else (network.node_count() - 1)
   start = network.resources.map(resource => resource.cap else 0)
   began = Clock.monotonic()
-  summary = match network.search(0, network.node_count() - 1, start, work_limit) {
+  summary = match network.search(0, goal, start, work_limit, choices) {
     :complete(found) => "{found.size} routes"
     :incomplete(found) => "{found.size} routes, incomplete"
   }
 
   Console.print("{title}: {summary}, in {(Clock.monotonic() - began).ms()} ms")
+}
+
+fn measure_choices() {
+  town = grid(40, [minutes, cents, charge])
+  plainly = Choices.new(time_and_money)
+  coarsely = Choices.new([
+    Counted { resource: "minutes", grain: 5 },
+    Counted { resource: "cents", grain: 20 },
+  ])
+  measure("1,600 nodes, all 3 count", town)
+  measure("1,600 nodes, 2 count", town, choices: plainly)
+  measure("1,600 nodes, 2 count, with grains", town, choices: coarsely)
+  measure("a near goal, all 3 count", town, to: 2)
+  measure("a near goal, 2 count", town, choices: plainly, to: 2)
+
+  reserve = Choices.new(time_and_money, [Finish { resource: "charge", worst: 40 }])
+  measure(
+    "90,000 nodes, a finish, limited",
+    grid(300, [minutes, cents, charge]),
+    1_000_000,
+    reserve,
+  )
 }
 
 fn main() {
@@ -61,4 +96,5 @@ fn main() {
   measure("90,000 nodes, 3 resources, limited", grid(300, [charge, minutes, cents]), 1_000_000)
   measure("a ladder of 16 rungs", ladder(16))
   measure("a loop that pays, limited", paying_loop(), 1_000_000)
+  measure_choices()
 }

@@ -1,5 +1,3 @@
-import routes { Choices, Counted, Finish }
-
 test "a goal one edge away takes little work, however large the grid is" {
   network = grid(100, [minutes, cents])
   expect network.search(0, 1, [0, 0], work_limit: 10_000) is :complete(found)
@@ -31,11 +29,6 @@ test "on any grid, the work for a first route goes by its side and not its area"
   expect count_early_routes(side, resources, work_limit: 100 * side) > 0
 }
 
-const time_and_money: List<Counted> = [
-  Counted { resource: "minutes" },
-  Counted { resource: "cents" },
-]
-
 test "a near goal takes little work among chargers, if charge doesn't count" {
   network = grid(60, [minutes, cents, charge])
   expect network.search(0, 1, [0, 0, 100], 10_000, Choices.new(time_and_money)) is :complete(found)
@@ -50,4 +43,13 @@ test "a shortened search has a route across 90,000 nodes that meets the finish" 
   expect network.search(0, 89_999, [0, 0, 100], 1_000_000, choices) is :incomplete(found)
     and not found.is_empty()
     and found.all(route => route.totals[2] >= 40)
+}
+
+// Each finish is the most charge that's left after the way from any charger to that grid's goal.
+test "a first route comes early even if it can only just meet the finish" {
+  (side, worst) = each((30, 74), (45, 100), (60, 75), (100, 57))
+  choices = Choices.new(time_and_money, [Finish { resource: "charge", worst }])
+  outcome = grid(side, [minutes, cents, charge])
+    .search(0, side * side - 1, [0, 0, 100], 200 * side, choices)
+  expect outcome is :incomplete([route, ..]) and route.totals[2] == worst
 }

@@ -1,5 +1,5 @@
 // Runs the built package at sizes where recursion or quadratic work would show.
-import routes { Network, Resource }
+import routes { Choices, Counted, Finish, Network, Resource }
 
 const resources = [
   Resource { name: "minutes", better: :lower },
@@ -37,6 +37,13 @@ fn check_ladder() {
   for at, route in found {
     check(route.totals == [at, found.size - 1 - at], "a ladder route")
   }
+
+  choices = Choices.new([Counted { resource: "cents" }, Counted { resource: "minutes" }])
+  :complete(turned) = network.search(0, 18, [0, 0], choices: choices) else panic("it has no limit")
+  check(
+    turned.map(route => route.totals) == found.map(route => route.totals).reversed(),
+    "the ladder's routes, cents first",
+  )
 }
 
 fn check_paying_loop() {
@@ -44,6 +51,18 @@ fn check_paying_loop() {
   network.add_edge(0, 0, [1, -1])
   :incomplete(found) = network.search(0, 0, [0, 0], work_limit: million) else panic("it never ends")
   check(found.size == million + 1 and found[million].totals == [million, -million], "the laps")
+
+  // Each grain of minutes has one route, which is its last lap, since cents count exactly.
+  counting: List<Counted> = [
+    Counted { resource: "cents" },
+    Counted { resource: "minutes", grain: 2 },
+  ]
+  choices = Choices.new(counting, [Finish { resource: "cents", worst: -1 }])
+  :incomplete(picked) = network.search(0, 0, [0, 0], million, choices) else panic("it never ends")
+  check(picked.size == million / 2, "the number of laps that were picked")
+  for at, route in picked {
+    check(route.totals == [million - 2 * at, 2 * at - million], "a lap that was picked")
+  }
 }
 
 // A loop that pays and takes no time holds the search at its start, so only the scout gets
