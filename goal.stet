@@ -3,13 +3,14 @@
 part of routes
 
 // `edges_left` has the fewest edges that lead from each node to the goal, or none for a dead end.
-// `nothing_listed_improves` is false if the caller didn't list what counts.
+// `uses_grades` says that nothing which counts can improve, and that grades can show a route to be
+// beaten where exact totals can't. Otherwise their index would only cost time.
 type Goal {
   node: Size,
   criteria: Criteria,
   edges_left: List<Size?>,
   nothing_improves: Bool,
-  nothing_listed_improves: Bool,
+  uses_grades: Bool,
 }
 
 // Routes that were found, and an index of their grades. One that's still in the queue is here too,
@@ -20,10 +21,11 @@ fn Goal.new(network: Network, node: Size, take criteria: Criteria) -> Goal {
   claim result.node == node and result.suits(network)
 
   nothing_improves = every at in 0..network.resources.size { network.never_improves(at) }
-  nothing_listed_improves = not criteria.counted.is_empty()
-    and criteria.counted.all(measure => network.never_improves(measure.at))
+  is_coarse = 0 < criteria.counted.size < network.resources.size
+    or criteria.counted.any(measure => measure.grain > 1)
+  uses_grades = is_coarse and criteria.counted.all(measure => network.never_improves(measure.at))
   edges_left = network.fewest_edges_to(node)
-  Goal { node, criteria, edges_left, nothing_improves, nothing_listed_improves }
+  Goal { node, criteria, edges_left, nothing_improves, uses_grades }
 }
 
 // Whether a label ends a route. One that misses the finish is just a partial route at the goal.
@@ -94,7 +96,7 @@ fn Search.is_outdone_by(self, label: Label, other: read Label?) -> Bool {
   if @goal.nothing_improves and @network.is_as_good(found.amounts, label.amounts) { return true }
 
   // A tie in what counts isn't enough, since the label may yet win it by its exact totals.
-  @goal.nothing_listed_improves and outgrades(@goal.criteria.counted, found.amounts, label.amounts)
+  @goal.uses_grades and outgrades(@goal.criteria.counted, found.amounts, label.amounts)
 }
 
 fn Leaders.offer(edit self, counted: [Measure], label: Label) {

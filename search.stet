@@ -268,7 +268,7 @@ fn Search.offer(edit self, take label: Label) {
 
   if @goal.is_met_by(label) {
     @has_found_route = true
-    if @goal.nothing_listed_improves { @leaders.offer(@goal.criteria.counted, label) }
+    if @goal.uses_grades { @leaders.offer(@goal.criteria.counted, label) }
   }
 
   row = @network.row(label.amounts, @order.lead)

@@ -1,15 +1,20 @@
 // Times the parts of a search that its work limit doesn't count. Each search is compared with one
 // of the same size that has little of that part to do, so the machine's speed doesn't matter.
 import random
-import routes { Network, Resource }
+import routes { Counted, Finish, Network, Resource }
 
 const minutes = Resource { name: "minutes", better: :lower }
 const cents = Resource { name: "cents", better: :lower }
 const charge = Resource { name: "charge", better: :higher }
 
-fn time_of(network: Network, to: Int, work_limit: Size?) -> Duration {
+fn time_of(
+  network: Network,
+  to: Int,
+  work_limit: Size?,
+  choices: routes.Choices = routes.Choices.new(),
+) -> Duration {
   began = Clock.monotonic()
-  _ = network.search(0, to, network.resources.map(_ => 0), work_limit)
+  _ = network.search(0, to, network.resources.map(_ => 0), work_limit, choices)
   Clock.monotonic() - began
 }
 
@@ -109,6 +114,28 @@ fn count_slow_comparisons() -> Size {
   slow
 }
 
+// Each road is a trade-off in its last two resources, so every one of them is returned.
+fn count_slow_choices() -> Size {
+  var network = Network.new([minutes, cents, charge], 2), rng = random.new(1), slow = 0
+  var prices = List.filled_by(tries, at => at)
+  rng.shuffle(edit prices)
+  for at, price in prices { network.add_edge(0, 1, [at, price, price - tries]) }
+
+  lists: List<List<Text>> = [["cents", "charge"], ["charge", "cents", "minutes"]]
+  for names in lists {
+    counting = names.map(resource => Counted { resource })
+    choices = routes.Choices.new(counting, [Finish { resource: "minutes", worst: tries }])
+    (time, usual) = (time_of(network, 1, tries, choices), time_of(network, 1, tries))
+    if not keeps_pace("counting {names}", time, usual) { slow += 1 }
+  }
+
+  slow
+}
+
 fn main() -> u8 {
-  if count_slow_loop_checks() + count_slow_comparisons() == 0 { 0 } else { 1 }
+  if count_slow_loop_checks() + count_slow_comparisons() + count_slow_choices() == 0 {
+    0
+  } else {
+    1
+  }
 }
