@@ -11,6 +11,7 @@ pub data Finish { resource: Text, worst: Int }
 
 // These only name resources, so they suit any network that has those.
 pub type Choices { counting: List<Counted> = [], finish: List<Finish> = [] }
+  claim every each in @counting { each.grain >= 1 }
 
 // Each Text is a resource's name. An unknown one is a Problem, which `search` reports.
 pub type BadChoice =
@@ -32,6 +33,26 @@ BadChoice is Shown {
 
 // `counting` is in order of importance. Without it, every resource counts, in the network's order.
 pub fn Choices.new(counting: [Counted]? = none, finish: [Finish] = []) -> Choices fails BadChoice {
+  spec given = counting else []
+  spec counted_names = given.map(each => each.resource)
+  spec finish_names = finish.map(each => each.resource)
+
+  claim succeeds
+    == ((counting is none or given.size > 0)
+      and are_distinct(counted_names)
+      and (every each in given { each.grain >= 1 })
+      and are_distinct(finish_names))
+  claim if fails mistake {
+    match mistake {
+      :nothing_counts => counting is not none and given.is_empty()
+      :counted_twice(name) => is_repeated(name, counted_names)
+      :grain_below_one(name) => any each in given { each.resource == name and each.grain < 1 }
+      :repeated_finish(name) => is_repeated(name, finish_names)
+    }
+  }
+
+  claim if succeeds { result.counting == given and result.finish == finish }
+
   listed = counting else []
   if counting is not none and listed.is_empty() { fail :nothing_counts }
   if first_repeat(listed.map(each => each.resource)) is some(name) { fail :counted_twice(name) }
@@ -44,8 +65,14 @@ pub fn Choices.new(counting: [Counted]? = none, finish: [Finish] = []) -> Choice
 }
 
 fn first_repeat(names: [Text]) -> Text? {
+  claim if result is some(name) { is_repeated(name, names) } else { are_distinct(names) }
+
   var seen = Set<Text>()
-  for name in names {
+  for at, name in names {
+    invariant every other: Text {
+      seen.has(other) == any i in 0..at { names[i] == other }
+    }
+
     if not seen.add(name) { return name }
   }
 
@@ -61,6 +88,10 @@ type Measure { at: Size, better: Better, grain: Grain }
 type Bound { at: Size, better: Better, worst: Int }
 
 fn Network.criteria(self, choices: Choices) -> Criteria fails Problem {
+  claim succeeds == @knows(choices)
+  claim if fails problem { @is_bad_choice(problem, choices) }
+  claim if succeeds { result.follow(choices, self) }
+
   var counted = List<Measure>(), finish = List<Bound>()
   for each in choices.counting {
     at = @position_of(each.resource)
@@ -76,22 +107,32 @@ fn Network.criteria(self, choices: Choices) -> Criteria fails Problem {
 }
 
 fn Criteria.accepts(self, totals: [Int]) -> Bool {
+  claim result == @is_met(totals)
+
   not @finish.any(bound => bound.better.beats(bound.worst, totals[bound.at]))
 }
 
 // Turns a total into a number that's better when it's lower, and is the same for those that round
 // alike. It counts in grains, since the rounded total itself may not fit in an Int.
 fn Measure.grade(self, totals: [Int]) -> Int {
+  claim result == @grade_of(totals)
+
   total = totals[@at]
   @better.cost(if @better is :lower { total.ceil_div(@grain) } else { total.floor_div(@grain) })
 }
 
 fn grades(counted: [Measure], totals: [Int]) -> List<Int> {
+  claim result == grades_of(counted, totals)
+
   counted.map(measure => measure.grade(totals))
 }
 
 // Whether `a` beats `b` in the rounded counted totals.
 fn outgrades(counted: [Measure], a: [Int], b: [Int]) -> Bool {
+  claim result == rounds_better(counted, a, b)
+
+  proof grades_compare_as_rounded(counted, a, b)
+  proof grades_compare_as_rounded(counted, b, a)
   counted.all(measure => measure.grade(a) <= measure.grade(b))
     and counted.any(measure => measure.grade(a) < measure.grade(b))
 }

@@ -18,7 +18,8 @@ type Goal {
 type Leaders { labels: List<Label> = [], front: Front = Front.new() }
 
 fn Goal.new(network: Network, node: Size, take criteria: Criteria) -> Goal {
-  claim result.node == node and result.suits(network)
+  proved require criteria.suits(network)
+  claim result.node == node and identical(result.criteria, old criteria) and result.suits(network)
 
   nothing_improves = every at in 0..network.resources.size { network.never_improves(at) }
   is_coarse = 0 < criteria.counted.size < network.resources.size
@@ -67,13 +68,15 @@ fn Network.fewest_edges_to(self, goal: Size) -> List<Size?> {
   counts
 }
 
-// Whether the label that was kept last is outdone by a kept one that ends a route. The order makes
-// that one as good in the lead as this one could be on getting there, so their rows decide.
+// Whether the label that was kept last is outdone by a leader, or by a kept one that ends a route.
+// The order makes a kept one as good in the lead as this one could be on getting there, so their
+// rows decide.
 fn Search.is_outdone(self, label: Label) -> Bool {
   proved require @order.may_follow(@network, @kept, label)
     and label.amounts.size == @network.resources.size
   claim if result { @is_futile(label.position(), none) }
 
+  if @is_outdone_by(label, @leaders.rival_of(@goal.criteria.counted, label)) { return true }
   if not @goal.nothing_improves { return false }
   row = @network.row(label.amounts, @order.lead)
   front = if @goal.needs_finishers() { @finishers } else { @fronts[@goal.node] }
@@ -100,6 +103,10 @@ fn Search.is_outdone_by(self, label: Label, other: read Label?) -> Bool {
 }
 
 fn Leaders.offer(edit self, counted: [Measure], label: Label) {
+  proved require @front.has_width(counted.size)
+  claim @front.has_width(counted.size)
+  claim identical(@labels, old @labels) or identical(@labels, old @labels + [label])
+
   row = grades(counted, label.amounts)
   if @front.find_rival(row) is not none { return }
   @front.add(@labels.size, row)
@@ -109,6 +116,9 @@ fn Leaders.offer(edit self, counted: [Measure], label: Label) {
 // Returns a route that beats or ties a label in what counts. No row in a Front beats another, so if
 // this one only ties, then none beats the label.
 fn Leaders.rival_of(self, counted: [Measure], label: Label) -> read Label? {
+  proved require @front.has_width(counted.size)
+  claim if result is some(rival) { @labels.has(rival) }
+
   if @labels.is_empty() { return none }
   @labels[try @front.find_rival(grades(counted, label.amounts))]
 }

@@ -153,3 +153,98 @@ spec fn Network.accounts_for(self, found: [Route], to: Int, position: Position?)
     any route in found { @is_no_worse(route.totals, end.amounts) }
   }
 }
+
+// The rest say what a caller's choices mean.
+
+// Whether these criteria are just those choices, with each name looked up.
+spec fn Criteria.follow(self, choices: Choices, network: Network) -> Bool {
+  @suits(network)
+    and @counted.size == choices.counting.size
+    and @finish.size == choices.finish.size
+    and (every i, measure in @counted {
+      network.resources[measure.at].name == choices.counting[i].resource
+        and measure.grain == choices.counting[i].grain
+    })
+    and every i, bound in @finish {
+      network.resources[bound.at].name == choices.finish[i].resource
+        and bound.worst == choices.finish[i].worst
+    }
+}
+
+spec fn Criteria.is_met(self, totals: [Int]) -> Bool {
+  every bound in @finish {
+    bound.at < totals.size
+      and if bound.better is :lower {
+        totals[bound.at] <= bound.worst
+      } else {
+        totals[bound.at] >= bound.worst
+      }
+  }
+}
+
+// The nearest multiple of the grain that's no better than the total.
+spec fn Measure.rounded(self, totals: [Int]) -> Int {
+  opaque
+  total = totals.get(@at) else 0
+  @grain * if @better is :lower { total.ceil_div(@grain) } else { total.floor_div(@grain) }
+}
+
+spec fn Measure.rounds_as_well(self, a: [Int], b: [Int]) -> Bool {
+  if @better is :lower { @rounded(a) <= @rounded(b) } else { @rounded(a) >= @rounded(b) }
+}
+
+// So a total that rounds as well as another is never a whole grain worse.
+pub proof fn rounding_hides_less_than_a_grain(measure: Measure, a: [Int], b: [Int]) {
+  require measure.at < a.size, measure.at < b.size, measure.rounds_as_well(a, b)
+  claim if measure.better is :lower {
+    a[measure.at] < b[measure.at] + measure.grain
+  } else {
+    a[measure.at] > b[measure.at] - measure.grain
+  }
+}
+
+spec fn rounds_as_well(counted: [Measure], a: [Int], b: [Int]) -> Bool {
+  every measure in counted { measure.rounds_as_well(a, b) }
+}
+
+// Routes go in order of these exact costs: those that count, and then all in the network's order.
+spec fn Network.ranking(self, counted: [Measure], totals: [Int]) -> [Int] {
+  counted.map(measure => @cost_of(totals, measure.at)) + @row_of(totals, none)
+}
+
+// Whether `a` beats `b` in what counts, or ties with it and is no worse by exact totals.
+spec fn Network.is_as_welcome(self, counted: [Measure], a: [Int], b: [Int]) -> Bool {
+  if counted.is_empty() { return @is_no_worse(a, b) }
+  rounds_as_well(counted, a, b)
+    and (not rounds_as_well(counted, b, a) or @ranking(counted, a) <= @ranking(counted, b))
+}
+
+spec fn Network.has_as_welcome(self, counted: [Measure], found: [Route], totals: [Int]) -> Bool {
+  any route in found { @is_as_welcome(counted, route.totals, totals) }
+}
+
+// Whether no route beats or ties another in what counts, and they come best first.
+spec fn Network.is_shortlist(self, counted: [Measure], found: [Route]) -> Bool {
+  if counted.is_empty() { return @are_trade_offs_in_order(found) }
+  every j in 0..found.size {
+    every i in 0..j {
+      not rounds_as_well(counted, found[i].totals, found[j].totals)
+        and not rounds_as_well(counted, found[j].totals, found[i].totals)
+        and @ranking(counted, found[i].totals) < @ranking(counted, found[j].totals)
+    }
+  }
+}
+
+// Whether one of the routes is as welcome as a position, if that's at the goal and meets the
+// finish.
+spec fn Network.answers_for(
+  self,
+  criteria: Criteria,
+  found: [Route],
+  to: Int,
+  position: Position?,
+) -> Bool {
+  if position is some(end) and end.node == to and criteria.is_met(end.amounts) {
+    @has_as_welcome(criteria.counted, found, end.amounts)
+  }
+}

@@ -37,6 +37,28 @@ spec fn Network.is_bad_start(self, problem: Problem, start: [Int]) -> Bool {
   }
 }
 
+spec fn Network.is_bad_choice(self, problem: Problem, choices: Choices) -> Bool {
+  (any each in choices.counting { @is_bad_name(problem, each.resource) })
+    or any each in choices.finish { @is_bad_name(problem, each.resource) }
+}
+
+spec fn Network.knows(self, choices: Choices) -> Bool {
+  (every each in choices.counting { @has_resource(each.resource) })
+    and every each in choices.finish { @has_resource(each.resource) }
+}
+
+spec fn is_repeated(name: Str, names: [Text]) -> Bool {
+  any j in 0..names.size {
+    names[j] == name and any i in 0..j { names[i] == name }
+  }
+}
+
+spec fn are_distinct(names: [Text]) -> Bool {
+  every j in 0..names.size {
+    every i in 0..j { names[i] != names[j] }
+  }
+}
+
 spec fn Network.is_request(self, from: Int, to: Int, start: [Int]) -> Bool {
   @has_node(from)
     and @has_node(to)

@@ -16,11 +16,13 @@ part meaning
 part refusals
 part proofs/ledger
 part proofs/best
+part proofs/choices
 part proofs/goal
 part proofs/loops
 part proofs/order
 part proofs/scout
 part proofs/search
+part proofs/shortlist
 
 import ./front { Front, is_as_good, rivals_remain }
 import ./resources { Refill, Stop, Window, better_stays_better }

@@ -45,7 +45,7 @@ fn Record.admit(edit self, resources: [Resource], amounts: [Int]) -> Bool {
 fn Scout.offer(edit self, take label: Label) {
   proved require @network.is_true(label, @kept, @from, @start) and @found is none
   claim @is_same_scout(old self)
-  claim if (old label).node == @goal.node { @reached() == (old label).position() }
+  claim @accounts_for((old label).position())
 
   if @goal.is_met_by(label) {
     @found = label

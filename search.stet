@@ -38,6 +38,9 @@ type Search {
   claim is_heap(@queue.items(), (a, b) => @order.is_ahead(@network, a, b))
   claim @network.are_fronts_of(@fronts, @kept, @order.lead)
   claim @goal.suits(@network)
+  claim @network.is_front_at(@goal.node, @finishers, @kept, @order.lead)
+  claim @leaders.front.has_width(@goal.criteria.counted.size)
+  claim @network.covers_each(@leaders.labels, @kept, @queue.items())
 
 // Returns the routes that no other beats, given the starting amount of each resource. They're in
 // order of their totals, best first, and just one stands for all that have the same totals.
@@ -58,29 +61,29 @@ pub fn Network.search(
     @has_node(from) and @has_node(to) and every route in found { @is_route(route, from, to, start) }
   }
 
-  // No route beats or ties another, and they come best first.
-  claim if succeeds and result is :complete(found) | :incomplete(found) {
-    @are_trade_offs_in_order(found)
+  // Every route meets the finish. None beats or ties another, and they come best first.
+  claim if succeeds
+      and result is :complete(found) | :incomplete(found)
+      and @criteria(choices) returns asked {
+    @is_shortlist(asked.counted, found) and every route in found { asked.is_met(route.totals) }
   }
 
-  // A complete search has a route that's at least as good as any path within the limits.
-  claim if succeeds and result is :complete(found) {
-    every path: List<Size> {
-      if @end_of(from, start, path) is some(end) and end.node == to {
-        any route in found { @is_no_worse(route.totals, end.amounts) }
-      }
-    }
+  // A complete search has a route that's as welcome as any path within the limits and the finish.
+  claim if succeeds and result is :complete(found) and @criteria(choices) returns asked {
+    every path: List<Size> { @answers_for(asked, found, to, @end_of(from, start, path)) }
   }
 
-  // Even a shortened search has a route that's at least as good as each way to the goal that it
-  // tried, and as staying put if it starts there.
-  claim if succeeds and result is :complete(found) | :incomplete(found) {
-    @accounts_for(found, to, @end_of(from, start, []))
+  // Even a shortened search has a route that's as welcome as each way to the goal that it tried,
+  // and as staying put if it starts there.
+  claim if succeeds
+      and result is :complete(found) | :incomplete(found)
+      and @criteria(choices) returns asked {
+    @answers_for(asked, found, to, @end_of(from, start, []))
       and every Search.extend(earlier, parent, id) returned _ {
-        @accounts_for(found, to, earlier.tried(parent, id))
+        @answers_for(asked, found, to, earlier.tried(parent, id))
       }
       and every Scout.extend(earlier, via) returned _ {
-        @accounts_for(found, to, earlier.tried(via))
+        @answers_for(asked, found, to, earlier.tried(via))
       }
   }
 
@@ -89,7 +92,10 @@ pub fn Network.search(
   claim if succeeds and result is :incomplete(_) { work_limit is some(limit) and tries() == limit }
 
   // It refuses a bad request, a step that's too large, and a gaining loop with no work limit.
-  claim if succeeds { @is_request(from, to, start) and Network.enter never failed }
+  claim if succeeds {
+    @is_request(from, to, start) and @knows(choices) and Network.enter never failed
+  }
+
   claim if succeeds and work_limit is none {
     every r in 0..@resources.size { not @may_gain_forever(from, r) }
   }
@@ -105,6 +111,7 @@ pub fn Network.search(
         or @is_bad_node(problem, to)
         or @is_bad_count(problem, start)
         or @is_bad_start(problem, start)
+        or @is_bad_choice(problem, choices)
     }
   }
 
@@ -118,18 +125,22 @@ pub fn Network.search(
   var search = Search { network: self, from, start, goal, order: Order.new(self, goal), fronts }
   var scout = Scout { network: self, from, start, goal }
   is_complete = search.run(edit scout, work_limit)
-  var routes = search.best_routes(to)
-  scout.add_route_to(edit routes)
-  routes.retain(route => criteria.accepts(route.totals))
-  if not criteria.counted.is_empty() { routes = @shortlist(criteria.counted, routes) }
+  var trade_offs = search.best_routes(to)
+  scout.add_route_to(edit trade_offs)
+  spec all = trade_offs
+  routes = @pick(criteria, trade_offs)
+
+  proof picked_answer(self, criteria, routes, all, to)
+  prove every position: Position {
+    if @covers(search.kept, position) { @answers_for(criteria, routes, to, position) }
+  }
 
   prove every path: List<Size> {
-    if is_complete and @end_of(from, start, path) is some(end) and end.node == to {
-      @covers(search.kept, end)
-        or (scout.reached() is some(scouted) and @is_no_worse(scouted.amounts, end.amounts))
+    if is_complete {
+      @answers_for(criteria, routes, to, @end_of(from, start, path))
     }
   } by {
-    closed_covers_all(search, scout.reached(), path)
+    closed_answers_all(search, scout.reached(), all, routes, path)
   }
 
   if is_complete { :complete(routes) } else { :incomplete(routes) }
@@ -176,8 +187,6 @@ fn Search.run(edit self, edit scout: Scout, work_limit: Size?) -> Bool {
     node = @kept[parent].node
     edges_left = @goal.edges_left[node] else continue
     if @is_outdone(@kept[parent]) { continue }
-    leader = @leaders.rival_of(@goal.criteria.counted, @kept[parent])
-    if @is_outdone_by(@kept[parent], leader) { continue }
     is_stalled = edges_left >= nearest
     nearest = min(nearest, edges_left)
 

@@ -19,8 +19,12 @@ spec fn Network.marks_every_way_to(self, goal: Size, counts: [Size?]) -> Bool {
 spec fn Goal.suits(self, network: Network) -> Bool {
   opaque
   network.marks_every_way_to(@node, @edges_left)
-    and if @nothing_improves {
+    and @criteria.suits(network)
+    and (if @nothing_improves {
       every r in 0..network.resources.size { network.only_worsens(r) }
+    })
+    and if @uses_grades {
+      every measure in @criteria.counted { network.only_worsens(measure.at) }
     }
 }
 
@@ -28,12 +32,39 @@ spec fn Goal.is_dead_end(self, node: Size) -> Bool {
   node < @edges_left.size and @edges_left[node] is none
 }
 
-// Whether `found` is at the goal, and is at least as good as a position could be when it got there.
+// Whether `found` is at the goal, and is as welcome as a position could be when it got there.
 spec fn Search.outdoes(self, found: Position, position: Position) -> Bool {
+  found.node == @goal.node
+    and (@outdoes_exactly(found, position) or @goal.outgrades(found.amounts, position.amounts))
+}
+
+spec fn Search.outdoes_exactly(self, found: Position, position: Position) -> Bool {
   @goal.nothing_improves
-    and found.node == @goal.node
     and (@network.is_no_worse(found.amounts, position.amounts)
       or @order.promises_as_much(@network, found, position))
+}
+
+spec fn Goal.outgrades(self, found: [Int], amounts: [Int]) -> Bool {
+  opaque
+  @uses_grades and @criteria.is_met(found) and rounds_better(@criteria.counted, found, amounts)
+}
+
+// Whether each of the front's rows is that of a kept label at this node.
+spec fn Network.is_front_at(self, node: Size, front: Front, kept: [Label], lead: Size?) -> Bool {
+  opaque
+  every row in front.rows {
+    row.id < kept.size
+      and kept[row.id].node == node
+      and row.costs == @row_of(kept[row.id].amounts, lead)
+  }
+}
+
+spec fn Network.covers_each(self, leaders: [Label], kept: [Label], queued: [Label]) -> Bool {
+  opaque
+  every leader in leaders {
+    leader.amounts.size == @resources.size
+      and (@covers(kept, leader.position()) or @covers(queued, leader.position()))
+  }
 }
 
 // Whether `a` is at least as good as `b` in its estimate, and in every resource but the lead.
@@ -74,9 +105,22 @@ proof fn rival_outdoes(search: Search, rival: Label, label: Label) {
   }
 }
 
+proof fn outgraded_stays_outgraded(network: Network, goal: Goal, found: [Int], a: [Int], b: [Int]) {
+  require goal.suits(network), goal.outgrades(found, a)
+  require a.size == network.resources.size, b.size == a.size
+  require every r, resource in network.resources {
+    if network.only_worsens(r) { resource.is_no_worse(a[r], b[r]) }
+  }
+
+  claim goal.outgrades(found, b)
+
+  better_rounds_as_well(network, goal.criteria.counted, a, b)
+}
+
 proof fn outdone_stays_outdone(search: Search, found: Position, before: Position, id: Int) {
   require search.outdoes(found, before)
   require 0 <= id < search.network.edges.size, search.network.edges[id].from == before.node
+  require before.amounts.size == search.network.resources.size
   require every r, resource in search.network.resources {
     resource.is_within_cap(before.amounts[r])
   }
@@ -87,5 +131,12 @@ proof fn outdone_stays_outdone(search: Search, found: Position, before: Position
     search.network.edges[id].changes,
   ) is some(next) {
     search.outdoes(found, next)
+  }
+
+  Search { network, goal, .. } = search
+  edge = network.edges[id]
+  if goal.outgrades(found.amounts, before.amounts)
+      and network.entered(edge.to, before.amounts, edge.changes) is some(next) {
+    outgraded_stays_outgraded(network, goal, found.amounts, before.amounts, next.amounts)
   }
 }

@@ -5,14 +5,14 @@ spec fn Scout.is_same_scout(self, earlier: Scout) -> Bool {
   identical(@network, earlier.network)
     and @from == earlier.from
     and @start == earlier.start
-    and @goal.node == earlier.goal.node
+    and identical(@goal, earlier.goal)
 }
 
 spec fn Scout.serves(self, search: Search) -> Bool {
   identical(@network, search.network)
     and @from == search.from
     and @start == search.start
-    and @goal.node == search.goal.node
+    and identical(@goal, search.goal)
 }
 
 spec fn Scout.can_try(self, via: Via) -> Bool {
@@ -24,9 +24,11 @@ spec fn Scout.can_try(self, via: Via) -> Bool {
 
 spec fn Scout.reached(self) -> Position? { (try @found).position() }
 
-// Whether a position is where the scout's route ends, if it's at the goal.
+// Whether a position is where the scout's route ends, if it's at the goal and meets the finish.
 spec fn Scout.accounts_for(self, position: Position?) -> Bool {
-  if position is some(end) and end.node == @goal.node { @reached() == end }
+  if position is some(end) and end.node == @goal.node and @goal.criteria.is_met(end.amounts) {
+    @reached() == end
+  }
 }
 
 spec fn Scout.accounts_for_all_tries(self) -> Bool {

@@ -133,9 +133,59 @@ proof fn closed_covers_all(search: Search, scouted: Position?, path: [Size]) {
         better_steps_better(network, edge.to, label.amounts, before.amounts, edge.changes)
         prove every found: Position {
           if search.outdoes(found, label.position()) { search.outdoes(found, before) }
+        } by {
+          if search.goal.outgrades(found.amounts, label.amounts) {
+            outgraded_stays_outgraded(
+              network, search.goal, found.amounts, label.amounts, before.amounts,
+            )
+          }
         }
 
         prove search.is_futile(before, scouted) or network.covers(kept, network.extended(label, id))
+      }
+    }
+  }
+}
+
+// Routes that account for all that a closed search kept or scouted leave no path unanswered.
+proof fn closed_answers_all(
+  search: Search,
+  scouted: Position?,
+  all: [Route],
+  picked: [Route],
+  path: [Size],
+) {
+  spec network = search.network
+  spec goal = search.goal
+
+  require search.is_closed(scouted), network.stand_in_for(goal.criteria, picked, all)
+  require network.accounts_for(all, goal.node, scouted)
+  require every position: Position {
+    if network.covers(search.kept, position) { network.accounts_for(all, goal.node, position) }
+  }
+
+  claim network.answers_for(
+    goal.criteria,
+    picked,
+    goal.node,
+    network.end_of(search.from, search.start, path),
+  )
+
+  closed_covers_all(search, scouted, path)
+  if network.end_of(search.from, search.start, path) is some(end)
+      and end.node == goal.node
+      and goal.criteria.is_met(end.amounts) {
+    picked_answer(network, goal.criteria, picked, all, goal.node)
+    prove every found: Position {
+      if network.accounts_for(all, goal.node, found) and search.outdoes(found, end) {
+        network.has_as_welcome(goal.criteria.counted, picked, end.amounts)
+      }
+    } by {
+      if goal.outgrades(found.amounts, end.amounts) {
+        picked_will_do(network, goal.criteria, picked, all, found.amounts, end.amounts)
+      } else {
+        prove network.is_no_worse(found.amounts, end.amounts)
+        prove network.accounts_for(all, goal.node, end)
       }
     }
   }
