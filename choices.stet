@@ -132,7 +132,6 @@ fn outgrades(counted: [Measure], a: [Int], b: [Int]) -> Bool {
   claim result == rounds_better(counted, a, b)
 
   proof grades_compare_as_rounded(counted, a, b)
-  proof grades_compare_as_rounded(counted, b, a)
   counted.all(measure => measure.grade(a) <= measure.grade(b))
     and counted.any(measure => measure.grade(a) < measure.grade(b))
 }

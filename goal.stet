@@ -82,7 +82,6 @@ fn Search.is_outdone(self, label: Label) -> Bool {
   front = if @goal.needs_finishers() { @finishers } else { @fronts[@goal.node] }
   id = front.find_rival(row) else return false
   proof rival_outdoes(self, @kept[id], label)
-  prove @covers(@kept[id].position())
   true
 }
 

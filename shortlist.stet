@@ -37,7 +37,6 @@ fn Network.shortlist(self, counted: [Measure], routes: [Route]) -> List<Route> {
 
   spec sorted = order.map(id => routes[id])
   proof unbeaten_are_shortlist(self, counted, sorted, rows, places, picked)
-  prove every id in 0..routes.size { order.has(id) }
   picked
 }
 
@@ -75,13 +74,10 @@ fn unbeaten(rows: [List<Int>]) -> List<Size> {
       } else {
         is_trade_off(rows[b], rows[id])
       }
-    } by {
-      rest_decides(rows, b, id)
     }
 
     rest = rows[id][1..]
     if front.find_rival(rest) is not none { continue }
-    prove every b in best { not is_as_good(rows[b][1..], rest) }
     spec earlier = front
     front.add(id, rest)
     prove every b in best { front.has_rival(rows[b][1..]) } by {

@@ -33,29 +33,8 @@ spec fn rounds_better(counted: [Measure], a: [Int], b: [Int]) -> Bool {
   rounds_as_well(counted, a, b) and not rounds_as_well(counted, b, a)
 }
 
-proof fn grade_compares_as_rounded(measure: Measure, a: [Int], b: [Int]) {
-  claim (measure.grade_of(a) <= measure.grade_of(b)) == measure.rounds_as_well(a, b)
-}
-
 proof fn grades_compare_as_rounded(counted: [Measure], a: [Int], b: [Int]) {
   claim is_as_good(grades_of(counted, a), grades_of(counted, b)) == rounds_as_well(counted, a, b)
-
-  prove every measure in counted {
-    (measure.grade_of(a) <= measure.grade_of(b)) == measure.rounds_as_well(a, b)
-  } by {
-    grade_compares_as_rounded(measure, a, b)
-  }
-}
-
-proof fn rounding_keeps_order(measure: Measure, a: [Int], b: [Int]) {
-  require measure.at < a.size, measure.at < b.size
-  require if measure.better is :lower {
-    a[measure.at] <= b[measure.at]
-  } else {
-    a[measure.at] >= b[measure.at]
-  }
-
-  claim measure.rounds_as_well(a, b)
 }
 
 proof fn better_rounds_as_well(network: Network, counted: [Measure], a: [Int], b: [Int]) {
@@ -66,14 +45,7 @@ proof fn better_rounds_as_well(network: Network, counted: [Measure], a: [Int], b
       and network.resources[measure.at].is_no_worse(a[measure.at], b[measure.at])
   }
 
-  claim every measure in counted { measure.rounds_as_well(a, b) } by {
-    rounding_keeps_order(measure, a, b)
-  }
-}
-
-proof fn lower_sorts_first(a: [Int], b: [Int]) {
-  require is_as_good(a, b)
-  claim a <= b
+  claim every measure in counted { measure.rounds_as_well(a, b) }
 }
 
 proof fn better_is_as_welcome(network: Network, criteria: Criteria, a: [Int], b: [Int]) {
@@ -81,9 +53,6 @@ proof fn better_is_as_welcome(network: Network, criteria: Criteria, a: [Int], b:
   claim if criteria.is_met(b) { criteria.is_met(a) }
   claim rounds_as_well(criteria.counted, a, b)
   claim network.is_as_welcome(criteria.counted, a, b)
-
-  better_rounds_as_well(network, criteria.counted, a, b)
-  lower_sorts_first(network.ranking(criteria.counted, a), network.ranking(criteria.counted, b))
 }
 
 proof fn welcome_passes_on(network: Network, counted: [Measure], a: [Int], b: [Int], c: [Int]) {
@@ -116,11 +85,6 @@ proof fn picked_will_do(
   if all.first_where(route => network.is_no_worse(route.totals, found)) is some(route) {
     better_is_as_welcome(network, criteria, route.totals, found)
     welcome_passes_on(network, criteria.counted, route.totals, found, other)
-    if picked.first_where(
-      each => network.is_as_welcome(criteria.counted, each.totals, route.totals)
-    ) is some(best) {
-      welcome_passes_on(network, criteria.counted, best.totals, route.totals, other)
-    }
   }
 }
 

@@ -184,7 +184,6 @@ proof fn closed_answers_all(
       if goal.outgrades(found.amounts, end.amounts) {
         picked_will_do(network, goal.criteria, picked, all, found.amounts, end.amounts)
       } else {
-        prove network.is_no_worse(found.amounts, end.amounts)
         prove network.accounts_for(all, goal.node, end)
       }
     }

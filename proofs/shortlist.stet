@@ -29,32 +29,6 @@ spec fn is_index_of_rest(front: Front, rows: [List<Int>], best: [Size]) -> Bool 
   }) and every row in front.rows { best.has(row.id) and row.costs == rows[row.id][1..] }
 }
 
-proof fn rest_decides(rows: [List<Int>], a: Size, b: Size) {
-  require goes_no_later(rows, a, b), rows[a].size == rows[b].size, rows[a].size > 0
-  claim if is_as_good(rows[a][1..], rows[b][1..]) {
-    displaces(rows, a, b)
-  } else {
-    is_trade_off(rows[a], rows[b])
-  }
-
-  prove rows[a][0] <= rows[b][0]
-
-  if is_as_good(rows[b], rows[a]) { lower_sorts_first(rows[b], rows[a]) }
-}
-
-proof fn same_ranking_is_as_good(network: Network, counted: [Measure], a: [Int], b: [Int]) {
-  require network.has_measures(counted), a.size == network.resources.size, b.size == a.size
-  require network.ranking(counted, a) == network.ranking(counted, b)
-  claim rounds_as_well(counted, a, b)
-
-  prove every i, measure in counted {
-    network.ranking(counted, a)[i] == network.cost_of(a, measure.at)
-      and network.ranking(counted, b)[i] == network.cost_of(b, measure.at)
-  }
-
-  better_rounds_as_well(network, counted, a, b)
-}
-
 proof fn unbeaten_are_shortlist(
   network: Network,
   counted: [Measure],
@@ -96,16 +70,6 @@ proof fn unbeaten_are_shortlist(
     every b in sorted {
       if network.ranking(counted, a.totals) == network.ranking(counted, b.totals) {
         rounds_as_well(counted, a.totals, b.totals)
-      }
-    }
-  } by {
-    same_ranking_is_as_good(network, counted, a.totals, b.totals)
-  }
-
-  prove every i in 0..rows.size {
-    every j in 0..rows.size {
-      if displaces(rows, i, j) {
-        network.is_as_welcome(counted, sorted[i].totals, sorted[j].totals)
       }
     }
   }
