@@ -334,10 +334,12 @@ fn Search.keep_next(edit self) -> Size? {
     spec earlier = @fronts
     @fronts[label.node].add(@kept.size, row)
     proof fronts_keep_up(@network, earlier, @fronts, @kept, label, @order.lead)
+    spec finishers = @finishers
     if @goal.needs_finishers() and @goal.is_met_by(label) and @finishers.find_rival(row) is none {
       @finishers.add(@kept.size, row)
     }
 
+    proof front_keeps_up(@network, @goal.node, finishers, @finishers, @kept, label, @order.lead)
     @kept.push(label)
     return @kept.size - 1
   }

@@ -84,6 +84,22 @@ spec fn Search.is_futile(self, position: Position, scouted: Position?) -> Bool {
   }
 }
 
+proof fn front_keeps_up(
+  network: Network,
+  node: Size,
+  earlier: Front,
+  later: Front,
+  kept: [Label],
+  label: Label,
+  lead: Size?,
+) {
+  require network.is_front_at(node, earlier, kept, lead)
+  require identical(later, earlier)
+    or (label.node == node
+      and later.is_after_adding(earlier, kept.size, network.row_of(label.amounts, lead)))
+  claim network.is_front_at(node, later, kept + [label], lead)
+}
+
 proof fn rival_outdoes(search: Search, rival: Label, label: Label) {
   spec network = search.network
   spec lead = search.order.lead
