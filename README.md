@@ -56,44 +56,92 @@ Amounts are Ints, listed in the order of the resources. Each step does this to e
 A ledger has a `Step` for each node visited, with an `Entry` for each resource, in which
 `before + change - spilled == arrival` and `arrival + waited + refilled == after`.
 
-To keep a reserve at the goal, write `set_window(goal, "charge", low: 10)`. To put a price on a
-refill, give it a node of its own, as the demo does. Bad input fails with a `Problem`, except that
-`node_count` and `work_limit` are Sizes, so passing a negative one is a panic in the caller.
+To put a price on a refill, give it a node of its own, as the demo does. Bad input fails with a
+`Problem`, except that `node_count` and `work_limit` are Sizes, so passing a negative one is a panic
+in the caller.
+
+## What matters at the goal
+By default every resource counts, so a route that only arrives with more charge is returned too. To
+say otherwise for one search, import `Choices`, `Counted` and `Finish`, and write:
+
+```stet
+choices = Choices.new(
+  counting: [Counted { resource: "euros" }, Counted { resource: "minutes", grain: 60 }],
+  finish: [Finish { resource: "charge", worst: 5 }],
+)
+outcome = network.search(0, 2, start: [0, 0, 40], choices: choices)
+```
+
+On the network above, that returns just `[100, 0, 5]`. Both routes take two hours once they're
+rounded, and that one is cheaper. Either list can be left out.
+
+- **`counting`** lists the resources that count, most important first. The others keep their limits,
+  caps, windows and refills, and stay in the totals and ledgers, which are in the network's order.
+- **A `grain`** hides small differences. Totals are compared after rounding to a multiple of it: up
+  where lower is better, and down where higher is. It's 1 by default. Nothing else is rounded.
+- **`finish`** gives the worst total that you accept of any resource, counted or not. It's
+  inclusive. If no route meets it, there are no routes.
+
+Of the routes that meet the finish, you get those that no other beats in the rounded counted totals.
+They come best first by exact totals: those that count, in your order, and then the rest. Where
+several round alike, you get the first of them.
+
+A finish isn't the same as a window at the goal:
+
+| | A finish | A window at the goal |
+|-|-|-|
+| Applies to | one search | every search of the network |
+| Is judged | only where the route ends | on every visit |
+| Sees the amount | after the goal's refill | before it |
+| A route that misses it | may go on, say to a charger, and come back | is refused |
+
+`Choices.new` fails with a `BadChoice` for an empty `counting`, a resource that's named twice in one
+list, or a grain below 1. `search` fails with `:unknown_resource` for a name that the network lacks.
 
 ## The work limit
 The number of trade-offs can grow exponentially. `work_limit` is the most times that a search may
 try an edge from a partial route. If that cuts it short, it returns `:incomplete` with the best
-routes that it had found. A higher limit never gives a worse answer.
+routes that it had found. A higher limit never gives a worse answer, going by the rounded counted
+totals.
 
-So that it has something to show early, a search with a work limit also scouts for any one route.
-That takes up to half of its tries until a route is found, and none after. The scout goes by the
-fewest edges to the goal, so its route may be far from the best. It crosses the benchmark's 90,000
-nodes with chargers within a limit of 12,000.
+So that it has something to show early, a search with a work limit also scouts for any one route
+that meets the finish. That takes up to half of its tries until a route is found, and none after.
+The scout goes by the fewest edges to the goal, so its route may be far from the best. It crosses
+the benchmark's 90,000 nodes with chargers within a limit of 12,000.
 
 There may still be no route:
-- If the work limit is too low. Where no window or resource's limit is in the way, three tries for
-  each edge of the network are always enough, and far fewer usually are.
-- If limits or windows block most ways to the goal. The scout may spend long near a blocked
-  shortcut. And it only goes on from a node again with a new best there in some resource, so it can
-  miss a route that needs a compromise, such as between a tight deadline and a tight budget.
+- If the work limit is too low. Where no window, finish or resource's limit is in the way, three
+  tries for each edge of the network are always enough, and far fewer usually are.
+- If limits, windows or the finish block most ways to the goal. The scout may spend long near a
+  blocked shortcut. And it only goes on from a node again with a new best there in some resource, so
+  it can miss a route that needs a compromise, such as between a tight deadline and a tight budget.
 
-The work limit is optional, unless a loop of edges might improve a resource forever. A search without one
-then fails with `:needs_work_limit`.
+The work limit is optional, unless a loop of edges might improve a resource forever. A search
+without one then fails with `:needs_work_limit`.
 
 ## What's fast and what's slow
 A search sets aside a partial route that can't help: one from whose node no edges lead to the goal,
-or, if no resource can improve, one that a route already found is as good as. When only those are
-left, it's complete. So a near goal is usually quick, however large the network. It can still be slow:
-- If any resource can improve, by an edge or a refill anywhere. A detour might then pay, so the
-  search covers all that the start can reach within the limits, apart from dead ends.
-- If many partial routes stay better in some resource than every route to the goal, as when the only
-  way in has a toll and the roads around the start are free.
+or, if no resource can improve, one that a route already found is as good as, or, if no counted
+resource can improve, one that such a route beats in what counts. When only those are left, it's
+complete. So a near goal is usually quick, however large the network. It can still be slow:
+- If a resource that counts can improve, by an edge or a refill anywhere. A detour might then pay,
+  so the search covers all that the start can reach within the limits, apart from dead ends. Leave
+  charge out of `counting`, and give it a finish instead.
+- If many partial routes stay better in some counted resource than every route to the goal, as when
+  the only way in has a toll and the roads around the start are free.
+- If many only tie with a route in what counts, as when a grain is very coarse, or just money counts
+  and most roads are free. One of them might still win by its exact totals.
+- If no route meets the finish, or only a long one does. Until one is found, only dead ends are set
+  aside.
 
-In both cases it helps to put a `limit` on a resource that every edge spends. These are slow too:
+In each case it helps to put a `limit` on a resource that every edge spends. A far goal takes about
+as long whatever counts, since partial routes are still compared in every resource, exactly. These
+are slow too:
 - A few passes over the whole network prepare each search, and the work limit doesn't count them.
   With no work limit, the check for gaining loops can take a pass for each node, at worst.
 - With four or more resources, or three that can all improve, each try gets slower as trade-offs
-  pile up at a node. With four, 50,000 tries have taken over 20 s.
+  pile up at a node. With four, 50,000 tries have taken over 20 s. So it does with three that count
+  and never improve, if a grain is so fine that tens of thousands of routes remain.
 - A loop that gains 1 on each lap is followed all the way to its cap. A cap of 10,000,000 takes 2
   GB.
 - Where edges spend only resources that can improve, a node may be searched again for each such edge
@@ -110,28 +158,46 @@ These times are from bench/main.stet, on one core:
 | A grid of 90,000 nodes, 2 resources, a work limit of 1,000,000 | 48 routes, incomplete | 0.5 s |
 | The same with 3 resources and chargers | 1 route, incomplete | 0.5 s |
 
+These make choices on the grids with chargers, and were timed on a machine about half as fast:
+
+| Search | Result | Time |
+|-|-|-|
+| Across 1,600 nodes, with no choices | 755 routes | 0.4 s |
+| The same, counting minutes and cents | 85 routes | 0.3 s |
+| The same, with grains of 5 and 20 | 14 routes | 0.3 s |
+| To a goal two streets away, with no choices | 7 routes | 0.3 s |
+| The same, counting minutes and cents | 1 route | under 0.01 s |
+| Across 90,000 nodes, with a finish of 40 charge, and the work limit | 1 route, incomplete | 1.1 s |
+
 ## What's proved
-These hold for every network, with any number of resources, whenever `search` returns an answer.
-- No returned route breaks a limit, a cap or a window at any point along it.
+These hold for every network, with any number of resources and any choices, whenever `search`
+returns an answer.
+- No returned route breaks a limit, a cap or a window at any point along it, and each meets the
+  finish.
 - Every ledger goes from the start to the goal along real edges, records each step as described
   above, and adds up exactly, from the starting amounts to the route's totals. `Route.nodes` and
   `Route.edges` agree with it.
-- No returned route beats or ties another. They come best first by the first resource, then by the
-  second, and so on.
+- No returned route beats or ties another in the rounded counted totals. They come best first by
+  exact totals: those that count, in the caller's order, and then the rest.
 - A partial route is dropped as beaten only when another at that node is at least as good in every
   resource. It's always dropped if one that's already been kept there is. The scout has its own
   copies of partial routes, and what it passes over is still searched.
 - A complete search misses nothing, whatever it set aside. For any path to the goal that keeps to
-  the limits, loops included, it returns a route that's at least as good in every resource.
-- A shortened search holds nothing back. For each try that reached the goal within the limits, the
-  scout's included, it returns a route that's at least as good.
+  the limits and meets the finish, loops included, it returns a route that's at least as good in
+  every rounded counted total, and so never a whole grain worse. If the two round alike, the route
+  is no later in the order of exact totals. With no choices, it's at least as good in every
+  resource.
+- A shortened search holds nothing back. For each try that reached the goal within the limits and
+  met the finish, the scout's included, it returns a route that's at least as good in that same
+  sense.
 - A search tries no more edges than its work limit, counting the scout's, and is incomplete only if
   it reached that limit.
 
-So do these, about when a call fails. In each case, what the `Problem` says is true.
-- `Network.new`, `add_edge`, `set_window` and `set_refill` fail exactly when their input is bad, and
-  then change nothing. Otherwise they change just what they were asked to.
-- `search` refuses an unknown node, a wrong number of starting amounts, and a start past a cap.
+So do these, about when a call fails. In each case, what the failure says is true.
+- `Network.new`, `Choices.new`, `add_edge`, `set_window` and `set_refill` fail exactly when their
+  input is bad, and then change nothing. Otherwise they change just what they were asked to.
+- `search` refuses an unknown node or resource, a wrong number of starting amounts, and a start past
+  a cap.
 - With no work limit, it also refuses a start that leads to a gaining loop, as NOTES.md defines one.
   It never fails with `:needs_work_limit` otherwise.
 - It fails with `:too_large` if a step that it tries keeps to the limits and doesn't fit in an Int,
@@ -157,11 +223,13 @@ sorted map.
 | Tests | What they try |
 |-|-|
 | tests/model.tests | Small random networks, against a model that visits every reachable state, with and without a work limit |
+| tests/wishes.tests | Random choices on those networks, against a model that picks from every reachable total, and what they set aside |
+| tests/choices.tests | What counts, grains and a finish, by example, with rounding past the ends of an Int |
 | tests/goal.tests | Dead ends, routes that are outdone, and first routes past paying loops |
-| bench/main.tests | A near goal and an early route, on the benchmark's grids |
+| bench/main.tests | A near goal and an early route, with and without choices, on the benchmark's grids |
 | tests/loops.tests | Random loops in 2 to 4 resources, which a cap or another resource's limit may or may not end |
 | tests/extremes.tests | Random amounts near the ends of an Int, against a model in 128 bits |
 | tests/crowded.tests | Hundreds of trade-offs at a node, in 3 to 5 resources, against a plain search |
 | tests/work.tests | How many tries a search needs among refunds, ties and dead ends, against a plain search in rounds |
-| test/pace.stet | The time that checking for loops and comparing trade-offs take, with 50,000 nodes or tries |
+| test/pace.stet | The time that checking for loops, comparing trade-offs and picking among them take, with 50,000 nodes or tries |
 | test/large.stet | The built package, on a million nodes and on a million routes |
