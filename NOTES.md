@@ -7,13 +7,14 @@ None.
 1. No route that I'm given breaks a limit or a window at any point along it, whether or not that
    resource counts, and each one meets my finish.
 2. A partial route is dropped as beaten only when another at that node is at least as good in every
-   resource, by exact amounts. It's set aside only when no way of going on from it could add a
-   worthwhile choice at the goal. So for any way to the goal that keeps to the limits and meets my
-   finish, a complete search gives me a route that's at least as good in every rounded counted
-   total, and never a whole grain worse.
+   resource, by exact amounts, and, if I gave an edge limit, has no more edges. It's set aside only
+   when no way of going on from it could add a worthwhile choice at the goal. So for any way to the
+   goal that keeps to the limits, is short enough and meets my finish, a complete search gives me a
+   route that's at least as good in every rounded counted total, and never a whole grain worse.
 3. No route that I'm given beats or ties another in what I count.
 4. Every ledger adds up exactly, from my starting amounts to the route's totals, along real edges.
 5. A search does no more work than I allow, and one that was cut short is marked incomplete.
+6. No route that I'm given has more edges than I allowed.
 
 ## Other rules that a user would notice
 - A route may visit a node twice, even the goal. A node refills on every visit.
@@ -24,12 +25,18 @@ None.
   route count too, and only a search with a work limit makes those.
 - A higher work limit never gives a worse answer, going by rounded counted totals, though its
   further tries may meet an overflow.
-- A search sets a partial route aside if no edges lead from its node to the goal, or if no resource
-  can improve and a route already found is at least as good in every resource, or if no counted
-  resource can improve and a route already found beats it as it stands. It may set others aside,
-  within rule 2. A search that has only such routes left is complete.
+- A search sets a partial route aside if no edges lead from its node to the goal within the edge
+  limit, or if no resource can improve and a route already found is at least as good in every
+  resource, or if no counted resource can improve and a route already found beats it as it stands.
+  It may set others aside, within rule 2. A search that has only such routes left is complete.
 - A route is found as soon as a try reaches the goal and meets the finish. One that misses the
   finish sets nothing aside, and doesn't end the hunt for a first route.
+- An edge limit is the most edges that a route may have, inclusive. An edge counts each time that
+  it's taken, and the start, waits and refills don't count. The answer is chosen and ordered among
+  the routes that are short enough.
+- No edge is tried from a route that has used all its edges, and that doesn't make a search
+  incomplete.
+- Fewer edges doesn't make a route better or break a tie, and the count is in no total or entry.
 - A resource can improve if any edge of the network improves it, or any node has a refill for it.
 - The starting node counts as an arrival, so its window and its refill apply.
 - A start that's past a limit has no routes. One that's past a cap is refused as a mistake.
@@ -57,4 +64,5 @@ None.
 - `:needs_work_limit` is decided from the edges, before searching. The start must lead to a loop
   that improves a resource with no cap, and that spends no limited resource which never improves. A
   window that would end the loop isn't noticed, and nor is a limit that keeps routes from reaching
-  it. A loop in a dead end counts too, and my choices make no difference.
+  it. A loop in a dead end counts too. What counts and my finish make no difference, but a search
+  with an edge limit never needs a work limit, however high the edge limit is.
