@@ -10,7 +10,11 @@ pub data Counted { resource: Text, grain: Int = 1 }
 pub data Finish { resource: Text, worst: Int }
 
 // These only name resources, so they suit any network that has those.
-pub type Choices { counting: List<Counted> = [], finish: List<Finish> = [] }
+pub type Choices {
+  counting: List<Counted> = [],
+  finish: List<Finish> = [],
+  edge_limit: Size? = none,
+}
   claim every each in @counting { each.grain >= 1 }
 
 // Each Text is a resource's name. An unknown one is a Problem, which `search` reports.
@@ -32,7 +36,12 @@ BadChoice is Shown {
 }
 
 // `counting` is in order of importance. Without it, every resource counts, in the network's order.
-pub fn Choices.new(counting: [Counted]? = none, finish: [Finish] = []) -> Choices fails BadChoice {
+// `edge_limit` is the most edges that a route may have.
+pub fn Choices.new(
+  counting: [Counted]? = none,
+  finish: [Finish] = [],
+  edge_limit: Size? = none,
+) -> Choices fails BadChoice {
   spec given = counting else []
   spec counted_names = given.map(each => each.resource)
   spec finish_names = finish.map(each => each.resource)
@@ -51,7 +60,9 @@ pub fn Choices.new(counting: [Counted]? = none, finish: [Finish] = []) -> Choice
     }
   }
 
-  claim if succeeds { result.counting == given and result.finish == finish }
+  claim if succeeds {
+    result.counting == given and result.finish == finish and result.edge_limit == edge_limit
+  }
 
   listed = counting else []
   if counting is not none and listed.is_empty() { fail :nothing_counts }
@@ -61,7 +72,7 @@ pub fn Choices.new(counting: [Counted]? = none, finish: [Finish] = []) -> Choice
   }
 
   if first_repeat(finish.map(each => each.resource)) is some(name) { fail :repeated_finish(name) }
-  Choices { counting: listed, finish }
+  Choices { counting: listed, finish, edge_limit }
 }
 
 fn first_repeat(names: [Text]) -> Text? {
@@ -81,7 +92,7 @@ fn first_repeat(names: [Text]) -> Text? {
 
 // Choices, as they apply to one network. Each `at` is a resource's position there. `counted` is
 // empty if the caller gave no list, and then a search's own trade-offs are the answer.
-type Criteria { counted: List<Measure>, finish: List<Bound> }
+type Criteria { counted: List<Measure>, finish: List<Bound>, edge_limit: Size? }
 
 type Grain = Int where it >= 1
 type Measure { at: Size, better: Better, grain: Grain }
@@ -103,7 +114,11 @@ fn Network.criteria(self, choices: Choices) -> Criteria fails Problem {
     finish.push(Bound { at, better: @resources[at].better, worst: each.worst })
   }
 
-  Criteria { counted, finish }
+  Criteria { counted, finish, edge_limit: choices.edge_limit }
+}
+
+fn Criteria.allows(self, edge_count: Int) -> Bool {
+  if @edge_limit is some(limit) { edge_count <= limit } else { true }
 }
 
 fn Criteria.accepts(self, totals: [Int]) -> Bool {

@@ -34,8 +34,11 @@ fn Goal.is_met_by(self, label: Label) -> Bool {
   label.node == @node and @criteria.accepts(label.amounts)
 }
 
-// With no finish, every label at the goal ends a route, so the goal's own Front will do.
-fn Goal.needs_finishers(self) -> Bool { @nothing_improves and not @criteria.finish.is_empty() }
+// The goal's own Front will do, unless a label there may miss the finish, or its rows count edges.
+// A route outdoes a label however many more edges it has.
+fn Goal.needs_finishers(self) -> Bool {
+  @nothing_improves and (not @criteria.finish.is_empty() or @criteria.edge_limit is not none)
+}
 
 // A breadth-first search, backward from the goal.
 fn Network.fewest_edges_to(self, goal: Size) -> List<Size?> {

@@ -16,9 +16,13 @@ part of routes
 //
 // If nothing improves, the goal is the `destination`. A label there goes ahead of others with the
 // same amounts, so that they can be set aside.
+//
+// With an edge limit, a label with fewer edges may go where a better one can't. So the search
+// `counts_edges`, and compares them at a node as it would one more resource.
 type Order {
   lead: Size?,
   destination: Size?,
+  counts_edges: Bool,
   left_to_goal: List<i128> = [],
   never_improved: List<Size> = [],
 }
@@ -36,10 +40,12 @@ fn Order.new(network: Network, goal: Goal) -> Order {
   }
 
   destination: Size? = if goal.nothing_improves { goal.node } else { none }
+  counts_edges = goal.criteria.edge_limit is not none
   preferred = goal.criteria.counted.map(measure => measure.at) + never_improved
   lead = preferred.first_where(at => never_improved.has(at))
-    else return Order { lead: none, destination }
-  Order { lead, destination, left_to_goal: network.least_costs_to(goal.node, lead), never_improved }
+    else return Order { lead: none, destination, counts_edges }
+  left_to_goal = network.least_costs_to(goal.node, lead)
+  Order { lead, destination, counts_edges, left_to_goal, never_improved }
 }
 
 // Lower ranks go first. No step lowers the rank.

@@ -49,7 +49,8 @@ fn Scout.offer(edit self, take label: Label) {
 
   if @goal.is_met_by(label) {
     @found = label
-  } else if @goal.edges_left[label.node] is some(edges_left) {
+  } else if @goal.criteria.allows(label.edge_count + 1)
+      and @goal.edges_left[label.node] is some(edges_left) {
     label.rank = edges_left + (@records.get(label.node)?.visits else 0)
     @queue.push(label, (a, b) => a.rank < b.rank)
   }
@@ -93,7 +94,9 @@ fn Scout.extend(edit self, via: Via) {
   proof kept_is_reached(@network, @kept, @from, @start, via.parent)
   edge = @network.edges[via.edge]
   entries = @network.enter(edge.to, @kept[via.parent].amounts, edge.changes) else return
-  @offer(Label { node: edge.to, amounts: amounts_after(entries), via, free_steps: 0, rank: 0 })
+  amounts = amounts_after(entries)
+  edge_count = @kept[via.parent].edge_count + 1
+  @offer(Label { node: edge.to, amounts, via, edge_count, free_steps: 0, rank: 0 })
 }
 
 // Puts the scout's route among a search's, unless one of those is as good.

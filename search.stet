@@ -6,7 +6,14 @@ pub type Outcome = complete(List<Route>) | incomplete(List<Route>)
 
 // A partial route. It's a kept label and one more edge, unless it's the one at the start. Its last
 // `free_steps` steps only changed resources that can improve.
-type Label { node: Size, amounts: List<Int>, via: Via?, free_steps: Size, rank: i128 }
+type Label {
+  node: Size,
+  amounts: List<Int>,
+  via: Via?,
+  edge_count: Size,
+  free_steps: Size,
+  rank: i128,
+}
 
 type Via { parent: Size, edge: Size }
 
@@ -21,7 +28,7 @@ type Search {
   kept: List<Label> = [],
   // For each node, an index of the labels in `kept` that are there.
   fronts: List<Front>,
-  // If there's a finish and nothing improves, an index of the labels in `kept` that end a route.
+  // If the goal `needs_finishers`, an index of the labels in `kept` that end a route.
   finishers: Front = Front.new(),
   leaders: Leaders = Leaders {},
   has_found_route: Bool = false,
@@ -44,7 +51,8 @@ type Search {
 
 // Returns the routes that no other beats, given the starting amount of each resource. They're in
 // order of their totals, best first, and just one stands for all that have the same totals.
-// `choices` can say which totals count for that, how coarsely, and the worst that will do.
+// `choices` can say which totals count for that, how coarsely, the worst that will do, and how many
+// edges a route may have.
 //
 // `work_limit` is the most times that the search may try an edge from a partial route. It's
 // needed if a loop could improve a resource forever.
@@ -184,6 +192,7 @@ fn Search.run(edit self, edit scout: Scout, work_limit: Size?) -> Bool {
     invariant if is_complete { @has_extended(@kept.size, scout.reached()) }
 
     parent = @keep_next() else break
+    if not @goal.criteria.allows(@kept[parent].edge_count + 1) { continue }
     node = @kept[parent].node
     edges_left = @goal.edges_left[node] else continue
     if @is_outdone(@kept[parent]) { continue }
@@ -239,7 +248,7 @@ fn Search.begin(edit self) {
   entries = @network.enter(@from, @start, @network.no_changes()) else return
   amounts = amounts_after(entries)
   rank = @order.rank(@network, @from, amounts)
-  @offer(Label { node: @from, amounts, via: none, free_steps: 0, rank })
+  @offer(Label { node: @from, amounts, via: none, edge_count: 0, free_steps: 0, rank })
 }
 
 // Tries one edge from the label that was kept last. This is the unit of work.
@@ -260,12 +269,14 @@ fn Search.extend(edit self, parent: Size, id: Size) {
   entries = @network.enter(edge.to, @kept[parent].amounts, edge.changes) else return
   amounts = amounts_after(entries)
   rank = @order.rank(@network, edge.to, amounts)
+  edge_count = @kept[parent].edge_count + 1
   is_free = @order.first_difference(@kept[parent].amounts, amounts) is none
   free_steps = if is_free { @kept[parent].free_steps + 1 } else { 0 }
 
   // The parent was kept last, so this label can't belong before any that's kept.
   proof estimate_never_falls(@network, @order, @kept[parent], id)
-  @offer(Label { node: edge.to, amounts, via: Via { parent, edge: id }, free_steps, rank })
+  via = Via { parent, edge: id }
+  @offer(Label { node: edge.to, amounts, via, edge_count, free_steps, rank })
 }
 
 // Queues a label, unless it's already beaten.
@@ -280,8 +291,9 @@ fn Search.offer(edit self, take label: Label) {
     if @goal.uses_grades { @leaders.offer(@goal.criteria.counted, label) }
   }
 
-  row = @network.row(label.amounts, @order.lead)
-  if @fronts[label.node].find_rival(row) is some(id) and @network.is_beaten(label, @kept[id]) {
+  row = @order.row(@network, label)
+  if @fronts[label.node].find_rival(row) is some(id)
+      and @order.is_beaten(@network, label, @kept[id]) {
     return
   }
 
@@ -325,8 +337,9 @@ fn Search.keep_next(edit self) -> Size? {
     prove @order.may_follow(@network, @kept, label)
     prove every other in @queue.items() { label.rank <= other.rank }
     proof rows_decide(@network, @order, @kept, label)
-    row = @network.row(label.amounts, @order.lead)
-    if @fronts[label.node].find_rival(row) is some(id) and @network.is_beaten(label, @kept[id]) {
+    row = @order.row(@network, label)
+    if @fronts[label.node].find_rival(row) is some(id)
+        and @order.is_beaten(@network, label, @kept[id]) {
       continue
     }
 
@@ -335,8 +348,9 @@ fn Search.keep_next(edit self) -> Size? {
     @fronts[label.node].add(@kept.size, row)
     proof fronts_keep_up(@network, earlier, @fronts, @kept, label, @order.lead)
     spec finishers = @finishers
-    if @goal.needs_finishers() and @goal.is_met_by(label) and @finishers.find_rival(row) is none {
-      @finishers.add(@kept.size, row)
+    if @goal.needs_finishers() and @goal.is_met_by(label) {
+      costs = @network.row(label.amounts, @order.lead)
+      if @finishers.find_rival(costs) is none { @finishers.add(@kept.size, costs) }
     }
 
     proof front_keeps_up(@network, @goal.node, finishers, @finishers, @kept, label, @order.lead)
@@ -345,8 +359,13 @@ fn Search.keep_next(edit self) -> Size? {
   }
 }
 
-// This is the only test by which a label is dropped. A Front just suggests the rival, since its
-// rows may leave a resource out.
+// This is the only test by which a partial route is dropped. A Front just suggests the rival, since
+// its rows may leave a resource out.
+fn Order.is_beaten(self, network: Network, label: Label, rival: Label) -> Bool {
+  network.is_beaten(label, rival) and (not @counts_edges or rival.edge_count <= label.edge_count)
+}
+
+// This leaves edges out of it, as they don't matter once a route has ended.
 fn Network.is_beaten(self, label: Label, rival: Label) -> Bool {
   claim result == @stands_for(rival, label.position())
 
@@ -363,7 +382,14 @@ fn Network.is_as_good(self, a: [Int], b: [Int]) -> Bool {
   true
 }
 
-// Returns a label's row in a Front.
+// Returns a label's row in its node's Front.
+fn Order.row(self, network: Network, label: Label) -> List<Int> {
+  var row = network.row(label.amounts, @lead)
+  if @counts_edges { row.push(label.edge_count) }
+  row
+}
+
+// Returns amounts as a row of costs, for a Front.
 fn Network.row(self, amounts: [Int], left_out: Size?) -> List<Int> {
   claim result == @row_of(amounts, left_out)
 

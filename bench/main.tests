@@ -53,3 +53,9 @@ test "a first route comes early even if it can only just meet the finish" {
     .search(0, side * side - 1, [0, 0, 100], 200 * side, choices)
   expect outcome is :incomplete([route, ..]) and route.totals[2] == worst
 }
+
+test "a near goal takes little work among chargers, if routes may only have two edges" {
+  network = grid(300, [minutes, cents, charge])
+  expect network.search(0, 2, [0, 0, 100], 100, Choices.new(edge_limit: 2)) is :complete([route])
+    and route.nodes() == [0, 1, 2]
+}

@@ -1,0 +1,100 @@
+// Checks an edge limit, by example.
+import routes { Choices, Counted, Finish, Network, Resource }
+
+const resources = [
+  Resource { name: "minutes", better: :lower },
+  Resource { name: "cents", better: :lower },
+  Resource { name: "charge", better: :higher, limit: 0, cap: 100 },
+]
+
+type Answer = complete(List<List<Int>>) | incomplete(List<List<Int>>)
+
+fn answer(network: Network, choices: Choices, work_limit: Size? = none, to: Int = 1) -> Answer {
+  match network.search(0, to, [0, 0, 100], work_limit, choices) {
+    :complete(found) => :complete(found.map(route => route.totals))
+    :incomplete(found) => :incomplete(found.map(route => route.totals))
+  }
+}
+
+fn network_of(edges: [(Int, Int, List<Int>)]) -> Network {
+  var network = Network.new(resources, 10)
+  for (from, to, changes) in edges { network.add_edge(from, to, changes) }
+  network
+}
+
+fn at_most(edge_limit: Size) -> Choices { Choices.new(edge_limit: edge_limit) }
+
+// There's a way of one edge, one of two and one of three, and each is cheaper than the last.
+fn three_ways() -> Network {
+  network_of([
+    (0, 1, [30, 90, -50]),
+    (0, 2, [20, 20, -25]),
+    (2, 1, [20, 30, -25]),
+    (0, 3, [20, 5, -20]),
+    (3, 4, [20, 5, -20]),
+    (4, 1, [20, 5, -10]),
+  ])
+}
+
+test "only routes that are short enough are returned, and the limit is inclusive" {
+  expect answer(three_ways(), each(at_most(3), at_most(1_000_000_000), Choices.new()))
+    == :complete([[30, 90, 50], [40, 50, 50], [60, 15, 50]])
+  expect answer(three_ways(), at_most(2)) == :complete([[30, 90, 50], [40, 50, 50]])
+  expect answer(three_ways(), at_most(1)) == :complete([[30, 90, 50]])
+  expect answer(three_ways(), at_most(0)) == :complete([])
+}
+
+test "an edge limit works with what counts, a finish and a work limit" {
+  expect answer(three_ways(), Choices.new([Counted { resource: "cents" }], edge_limit: 2))
+    == :complete([[40, 50, 50]])
+  expect answer(
+    three_ways(),
+    Choices.new(finish: [Finish { resource: "cents", worst: 49 }], edge_limit: 2),
+  ) == :complete([])
+  expect answer(three_ways(), at_most(2), work_limit: 0) == :incomplete([])
+}
+
+test "a limit of 0 allows staying put, which takes no work" {
+  expect answer(three_ways(), at_most(0), work_limit: 0, to: 0) == :complete([[0, 0, 100]])
+}
+
+test "fewer edges doesn't make a route better, and one that's too long beats nothing" {
+  network = network_of([(0, 1, [50, 50, -30]), (0, 2, [10, 10, -10]), (2, 1, [10, 10, -10])])
+  expect answer(network, at_most(2)) == :complete([[20, 20, 80]])
+  expect answer(network, at_most(1)) == :complete([[50, 50, 70]])
+}
+
+test "a worse partial route goes on if a better one has used more edges" {
+  network =
+    network_of([(0, 2, [1, 1, 0]), (2, 3, [1, 1, 0]), (0, 3, [9, 9, -9]), (3, 1, [1, 1, 0])])
+  expect answer(network, at_most(2)) == :complete([[10, 10, 91]])
+  expect answer(network, at_most(3)) == :complete([[3, 3, 100]])
+}
+
+test "a detour to meet the finish counts each of its edges, but not its refill" {
+  var network = network_of([(0, 1, [5, 0, -60]), (1, 2, [2, 0, -10]), (2, 1, [2, 0, -10])])
+  network.set_refill(2, "charge", cap: 100)
+  finish: List<Finish> = [Finish { resource: "charge", worst: 50 }]
+  expect network.search(0, 1, [0, 0, 100], choices: Choices.new(finish: finish, edge_limit: 3))
+      is :complete([route])
+    and route.totals == [9, 0, 90]
+    and route.nodes() == [0, 1, 2, 1]
+  expect answer(network, Choices.new(finish: finish, edge_limit: 2)) == :complete([])
+}
+
+test "a route that has used all its edges costs no work, so its next step can't be too large" {
+  network = network_of([(0, 1, [5, 0, 0]), (1, 1, [Int.max_value(), -1, -1])])
+  expect answer(network, at_most(1), work_limit: 1) == :complete([[5, 0, 100]])
+  expect answer(network, at_most(2)) fails :too_large("minutes")
+}
+
+test "a route sets aside a worse partial route that has fewer edges" {
+  network = network_of([
+    (0, 2, [1, 1, 0]),
+    (2, 1, [1, 1, 0]),
+    (0, 3, [1, 5, 0]),
+    (3, 4, [2, 0, 0]),
+    (4, 1, [0, 0, 0]),
+  ])
+  expect answer(network, at_most(3), work_limit: 3) == :complete([[2, 2, 100]])
+}
