@@ -5,6 +5,8 @@
 // refill always has a cap, which leaves only loops of edges that improve a resource with no cap.
 //
 // That argument isn't proved, but its two premises are: this file's check, and the claim on Search.
+//
+// A search with an edge limit needs no check, since only so many paths are short enough.
 part of routes
 
 fn Network.check_gains_are_bounded(self, from: Size) fails Problem {

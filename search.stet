@@ -55,7 +55,7 @@ type Search {
 // edges a route may have.
 //
 // `work_limit` is the most times that the search may try an edge from a partial route. It's
-// needed if a loop could improve a resource forever.
+// needed if a loop could improve a resource forever, unless there's an edge limit.
 pub fn Network.search(
   self,
   from: Int,
@@ -126,7 +126,7 @@ pub fn Network.search(
   @check_start(from, start)
   @check_node(to)
   criteria = @criteria(choices)
-  if work_limit is none { @check_gains_are_bounded(from) }
+  if work_limit is none and choices.edge_limit is none { @check_gains_are_bounded(from) }
 
   goal = Goal.new(self, to, criteria)
   fronts = List.filled(@nodes.size, Front.new())

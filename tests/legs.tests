@@ -82,6 +82,12 @@ test "a detour to meet the finish counts each of its edges, but not its refill" 
   expect answer(network, Choices.new(finish: finish, edge_limit: 2)) == :complete([])
 }
 
+test "an edge limit ends a loop that pays, so there's no need for a work limit" {
+  network = network_of([(0, 0, [1, -1, 0]), (0, 1, [5, 5, 0])])
+  expect answer(network, at_most(3)) == :complete([[5, 5, 100], [6, 4, 100], [7, 3, 100]])
+  expect answer(network, Choices.new()) fails :needs_work_limit("cents")
+}
+
 test "a route that has used all its edges costs no work, so its next step can't be too large" {
   network = network_of([(0, 1, [5, 0, 0]), (1, 1, [Int.max_value(), -1, -1])])
   expect answer(network, at_most(1), work_limit: 1) == :complete([[5, 0, 100]])

@@ -5,7 +5,13 @@ import routes { Choices, Counted, Finish }
 import ./worlds { Road, Rule, World, between, random_kinds, random_world, sometimes, tied_world }
 
 // `counted` has positions of resources, and the other lists are indexed by those.
-data Wishes { counted: List<Size>, grains: List<Int>, finish: List<Int?>, is_listed: Bool }
+data Wishes {
+  counted: List<Size>,
+  grains: List<Int>,
+  finish: List<Int?>,
+  is_listed: Bool,
+  edge_limit: Size? = none,
+}
 
 fn random_wishes(edit rng: random.Rng, world: World) -> Wishes {
   var counted = List<Size>.filled_by(world.resources.size, at => at)
@@ -27,7 +33,11 @@ fn Wishes.choices(self, world: World) -> Choices {
   }
 
   counting = @counted.map(at => Counted { resource: world.resources[at].name, grain: @grains[at] })
-  if @is_listed { Choices.new(counting, finish) } else { Choices.new(finish: finish) }
+  if @is_listed {
+    Choices.new(counting, finish, @edge_limit)
+  } else {
+    Choices.new(none, finish, @edge_limit)
+  }
 }
 
 fn Wishes.are_met_by(self, world: World, totals: [Int]) -> Bool {
@@ -68,7 +78,11 @@ fn Wishes.pick(self, world: World, all: [List<Int>]) -> List<List<Int>> {
 fn Wishes.search(self, world: World, work_limit: Size? = none) -> (List<List<Int>>, Bool) {
   outcome = world.network().search(world.from, world.to, world.start, work_limit, @choices(world))
   :complete(found) | :incomplete(found) = outcome
-  for route in found { world.expect_true_ledger(route) }
+  for route in found {
+    world.expect_true_ledger(route)
+    if @edge_limit is some(limit) { expect route.edges().size <= limit }
+  }
+
   (found.map(route => route.totals), outcome is :complete(_))
 }
 
@@ -97,24 +111,88 @@ test "many of the random choices change the answer, and many leave several route
 }
 
 // So a higher limit is never worse, and a shortened search picks as a complete one does.
+fn Wishes.expect_one_route_at_a_time(self, world: World) {
+  var known = @pick(world, World { ..world, roads: [] }.reachable_totals())
+  expect @search(world, 0).0 == known
+  for work_limit in 1..=100 {
+    (totals, is_complete) = @search(world, work_limit)
+    added = totals.filter(each => not known.has(each))
+    expect added.size <= 1 and totals == @pick(world, known + added)
+    if is_complete {
+      expect totals == @pick(world, world.reachable_totals(@edge_limit))
+      break
+    }
+
+    known = totals
+  }
+}
+
 test "one more unit of work adds at most one route to pick from" (seed: u64) {
   var rng = random.new(seed)
   for _ in 0..4 {
     world = random_world(edit rng)
-    wishes = random_wishes(edit rng, world)
-    var known = wishes.pick(world, World { ..world, roads: [] }.reachable_totals())
-    expect wishes.search(world, 0).0 == known
-    for work_limit in 1..=100 {
-      (totals, is_complete) = wishes.search(world, work_limit)
-      added = totals.filter(each => not known.has(each))
-      expect added.size <= 1 and totals == wishes.pick(world, known + added)
-      if is_complete {
-        expect totals == wishes.pick(world, world.reachable_totals())
-        break
-      }
+    random_wishes(edit rng, world).expect_one_route_at_a_time(world)
+  }
+}
 
-      known = totals
+// An edge limit leaves the model only so many states, so some of these worlds have loops that gain
+// forever. Others have long ways to the goal, and many ties.
+fn world_with_edge_limit(edit rng: random.Rng) -> (World, Wishes) {
+  is_tied = rng.below(2) == 0
+  var world = if is_tied {
+    tied_world(edit rng, random_kinds(edit rng))
+  } else {
+    random_world(edit rng)
+  }
+
+  if rng.below(2) == 0 {
+    for edit resource in world.resources { resource.cap = none }
+  }
+
+  edge_limit = rng.below(if is_tied { 6 } else { 4 })
+  (world, Wishes { ..random_wishes(edit rng, world), edge_limit })
+}
+
+test "with an edge limit, a search returns what the model picks of the short routes" (seed: u64) {
+  var rng = random.new(seed)
+  for _ in 0..10 {
+    (world, wishes) = world_with_edge_limit(edit rng)
+    expect wishes.search(world)
+      == (wishes.pick(world, world.reachable_totals(wishes.edge_limit)), true)
+  }
+}
+
+test "many of the random edge limits change the answer, and many end a gaining loop" {
+  var rng = random.new(1), changed = 0, endless = 0
+  for _ in 0..1000 {
+    (world, wishes) = world_with_edge_limit(edit rng)
+    picked = wishes.pick(world, world.reachable_totals(wishes.edge_limit))
+    expect wishes.search(world) == (picked, true)
+    if picked.is_empty() { continue }
+    if not world.endless_gains().is_empty() {
+      endless += 1
+    } else if picked != Wishes { ..wishes, edge_limit: none }.search(world).0 {
+      changed += 1
     }
+  }
+
+  expect changed >= 50 and endless >= 30
+}
+
+test "with an edge limit too, one more unit of work adds at most one route" (seed: u64) {
+  var rng = random.new(seed)
+  for _ in 0..4 {
+    (world, wishes) = world_with_edge_limit(edit rng)
+    wishes.expect_one_route_at_a_time(world)
+  }
+}
+
+test "an edge limit that's out of reach changes no answer" (seed: u64) {
+  var rng = random.new(seed)
+  for _ in 0..10 {
+    world = random_world(edit rng)
+    wishes = Wishes { ..random_wishes(edit rng, world), edge_limit: 1 << 56 }
+    expect wishes.search(world) == (wishes.pick(world, world.reachable_totals()), true)
   }
 }
 

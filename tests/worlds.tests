@@ -71,18 +71,19 @@ pub fn World.entries(self, node: Size, before: [Int], changes: [Int]) -> List<En
   entries
 }
 
-// Returns all the totals that a route can reach the goal with.
-pub fn World.reachable_totals(self) -> List<List<Int>> {
-  var seen = Set<(Size, List<Int>)>(), pending = List<(Size, List<Int>)>()
+// Returns all the totals that a route can reach the goal with. A state is a node, the amounts
+// there, and how many more edges the route may take.
+pub fn World.reachable_totals(self, edge_limit: Int? = none) -> List<List<Int>> {
+  var seen = Set<(Size, List<Int>, Int?)>(), pending = List<(Size, List<Int>, Int?)>()
   if @entries(@from, @start, @start.map(_ => 0)) is some(entries) {
-    pending.push((@from, entries.map(entry => entry.after)))
+    pending.push((@from, entries.map(entry => entry.after), edge_limit))
   }
 
-  while pending.pop() is some((node, amounts)) {
-    if not seen.add((node, amounts)) { continue }
+  while pending.pop() is some((node, amounts, spare)) {
+    if not seen.add((node, amounts, spare)) or spare == 0 { continue }
     for road in @roads {
       if road.from == node and @entries(road.to, amounts, road.changes) is some(entries) {
-        pending.push((road.to, entries.map(entry => entry.after)))
+        pending.push((road.to, entries.map(entry => entry.after), spare.map(n => n - 1)))
       }
     }
   }
