@@ -34,6 +34,13 @@ fn Goal.is_met_by(self, label: Label) -> Bool {
   label.node == @node and @criteria.accepts(label.amounts)
 }
 
+// Returns the fewest edges from a label to the goal, or none if no way of going on gets there
+// within the edge limit. Going on takes an edge, even from the goal itself.
+fn Goal.distance_from(self, label: Label) -> Size? {
+  edges_left = try @edges_left[label.node]
+  if @criteria.allows(label.edge_count + max(edges_left, 1)) { edges_left } else { none }
+}
+
 // The goal's own Front will do, unless a label there may miss the finish, or its rows count edges.
 // A route outdoes a label however many more edges it has.
 fn Goal.needs_finishers(self) -> Bool {

@@ -26,16 +26,22 @@ type Scout {
   }
 
 // How many labels a scout has kept at a node, and the best that any of them had of each resource.
-type Record { visits: Size = 0, best: List<Int> }
+type Record { visits: Size = 0, best: List<Int>, fewest_edges: Size }
 
-// Counts a visit, if it's the first or it sets a record in some resource.
-fn Record.admit(edit self, resources: [Resource], amounts: [Int]) -> Bool {
+// Counts a visit, if it's the first or it sets a record in some resource, or in edges if they're
+// limited.
+fn Record.admit(edit self, resources: [Resource], label: Label, edge_limit: Size?) -> Bool {
   var is_new = @visits == 0
   for at, resource in resources {
-    if resource.better.beats(amounts[at], @best[at]) {
-      @best[at] = amounts[at]
+    if resource.better.beats(label.amounts[at], @best[at]) {
+      @best[at] = label.amounts[at]
       is_new = true
     }
+  }
+
+  if edge_limit is not none and label.edge_count < @fewest_edges {
+    @fewest_edges = label.edge_count
+    is_new = true
   }
 
   if is_new { @visits += 1 }
@@ -49,8 +55,7 @@ fn Scout.offer(edit self, take label: Label) {
 
   if @goal.is_met_by(label) {
     @found = label
-  } else if @goal.criteria.allows(label.edge_count + 1)
-      and @goal.edges_left[label.node] is some(edges_left) {
+  } else if @goal.distance_from(label) is some(edges_left) {
     label.rank = edges_left + (@records.get(label.node)?.visits else 0)
     @queue.push(label, (a, b) => a.rank < b.rank)
   }
@@ -72,8 +77,12 @@ fn Scout.next_try(edit self) -> Via? {
     }
 
     label = try @queue.pop((a, b) => a.rank < b.rank)
-    edit record = @records.get_or_insert(label.node, Record { best: label.amounts })
-    if record.admit(@network.resources, label.amounts) {
+    edit record = @records.get_or_insert(label.node, Record {
+      best: label.amounts,
+      fewest_edges: label.edge_count,
+    })
+
+    if record.admit(@network.resources, label, @goal.criteria.edge_limit) {
       @kept.push(label)
       @exits_tried = 0
     }

@@ -192,9 +192,8 @@ fn Search.run(edit self, edit scout: Scout, work_limit: Size?) -> Bool {
     invariant if is_complete { @has_extended(@kept.size, scout.reached()) }
 
     parent = @keep_next() else break
-    if not @goal.criteria.allows(@kept[parent].edge_count + 1) { continue }
     node = @kept[parent].node
-    edges_left = @goal.edges_left[node] else continue
+    edges_left = @goal.distance_from(@kept[parent]) else continue
     if @is_outdone(@kept[parent]) { continue }
     is_stalled = edges_left >= nearest
     nearest = min(nearest, edges_left)

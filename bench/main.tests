@@ -59,3 +59,13 @@ test "a near goal takes little work among chargers, if routes may only have two 
   expect network.search(0, 2, [0, 0, 100], 100, Choices.new(edge_limit: 2)) is :complete([route])
     and route.nodes() == [0, 1, 2]
 }
+
+test "a first route comes early even if it has no edge to spare, and one edge fewer takes no work" {
+  side = each(30, 60, 100)
+  (network, to, fewest) = (grid(side, [minutes, cents]), side * side - 1, 2 * side - 2)
+  expect network.search(0, to, [0, 0], 20 * side, Choices.new(edge_limit: fewest))
+      is :incomplete(found)
+    and not found.is_empty()
+    and found.all(route => route.edges().size == fewest)
+  expect network.search(0, to, [0, 0], 0, Choices.new(edge_limit: fewest - 1)) is :complete([])
+}

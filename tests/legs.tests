@@ -104,3 +104,22 @@ test "a route sets aside a worse partial route that has fewer edges" {
   ])
   expect answer(network, at_most(3), work_limit: 3) == :complete([[2, 2, 100]])
 }
+
+test "a partial route that's too far from the goal for its edges is set aside" {
+  network = network_of([(0, 1, [9, 9, 0]), (0, 2, [1, 1, 0]), (2, 3, [1, 1, 0]), (3, 1, [1, 1, 0])])
+  expect answer(network, at_most(2), work_limit: 2) == :complete([[9, 9, 100]])
+  expect answer(network, at_most(1), work_limit: 0, to: 3) == :complete([])
+}
+
+// Loops that pay hold the search at its start. Shortcuts that take too much charge draw the scout
+// to node 3 by a way that's better, and one edge too long.
+test "the hunt for a first route goes on from a node again if it gets there in fewer edges" {
+  var network = network_of([(0, 4, [9, 9, -9]), (4, 3, [9, 9, -9])])
+  for (from, to) in [(0, 2), (2, 5), (5, 3), (3, 6), (6, 7), (7, 1), (8, 1)] {
+    network.add_edge(from, to, [1, 0, 0])
+  }
+
+  for (from, to) in [(2, 1), (5, 1), (3, 8)] { network.add_edge(from, to, [1, 0, -101]) }
+  for gain in 1..=10 { network.add_edge(0, 0, [0, -gain, -gain]) }
+  expect answer(network, at_most(5), work_limit: 200) == :incomplete([[21, 18, 82]])
+}
