@@ -18,7 +18,8 @@ part of routes
 // same amounts, so that they can be set aside.
 //
 // With an edge limit, a label with fewer edges may go where a better one can't. So the search
-// `counts_edges`, and compares them at a node as it would one more resource.
+// `counts_edges`, and compares them at a node as it would one more resource. They then settle ties
+// in place of the steps in a row, so that a label comes before any that it beats.
 type Order {
   lead: Size?,
   destination: Size?,
@@ -67,8 +68,12 @@ fn Order.goes_first(self, network: Network, a: Label, b: Label) -> Bool {
   }
 
   if (a.node == @destination) != (b.node == @destination) { return a.node == @destination }
-  if a.free_steps != b.free_steps { return a.free_steps < b.free_steps }
+  if @steps(a) != @steps(b) { return @steps(a) < @steps(b) }
   network.sorts_before(a.amounts, b.amounts)
+}
+
+fn Order.steps(self, label: Label) -> Size {
+  if @counts_edges { label.edge_count } else { label.free_steps }
 }
 
 // Returns the first resource that never improves, and in which these amounts differ.

@@ -46,7 +46,7 @@ spec fn Order.wins_tie(self, network: Network, a: Label, b: Label) -> Bool {
   if network.spends_less(a.amounts, b.amounts, @never_improved) { return true }
   if network.spends_less(b.amounts, a.amounts, @never_improved) { return false }
   if (a.node == @destination) != (b.node == @destination) { return a.node == @destination }
-  if a.free_steps != b.free_steps { return a.free_steps < b.free_steps }
+  if @steps(a) != @steps(b) { return @steps(a) < @steps(b) }
   network.comes_before(a.amounts, b.amounts)
 }
 

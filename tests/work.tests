@@ -1,8 +1,8 @@
 // Checks that a search spends no work on partial routes that it could have known were beaten, or
 // couldn't help at the goal.
 import random
-import routes { Network, Resource }
-import ./worlds { Road, Use, World, random_kinds, search_within, tied_world }
+import routes { Choices, Network, Resource }
+import ./worlds { Road, Rule, Use, World, random_kinds, search_within, tied_world }
 
 // Each of 40 stages has a plain road, and one that's as fast, with a deposit that's paid back twice
 // over.
@@ -91,6 +91,27 @@ test "if every road spends some one resource, only unbeaten partial routes are e
     best = world.trade_offs()
     work = world.roads.sum(road => best[road.from].size)
     expect search_within(world.network(), world.to, world.start, work) is :complete(_)
+  }
+}
+
+// The model counts edges as one more resource, which every road spends.
+test "with an edge limit, only partial routes that are unbeaten counting edges are extended" (
+  seed: u64,
+) {
+  var rng = random.new(seed)
+  for _ in 0..5 {
+    world = tied_world(edit rng, random_kinds(edit rng))
+    edge_limit = 1 + rng.below(world.rules.size)
+    var counting = copy world
+    counting.resources.push(Resource { name: "edges", better: :lower, limit: edge_limit - 1 })
+    counting.start.push(0)
+    for edit road in counting.roads { road.changes.push(1) }
+    for edit rules in counting.rules { rules.push(Rule {}) }
+
+    best = counting.trade_offs()
+    work = world.roads.sum(road => best[road.from].size)
+    choices = Choices.new(edge_limit: edge_limit)
+    expect search_within(world.network(), world.to, world.start, work, choices) is :complete(_)
   }
 }
 
