@@ -88,6 +88,25 @@ fn measure_choices() {
   )
 }
 
+// The fewest edges across a grid are two less than twice its side.
+fn measure_edge_limits() {
+  town = grid(40, [minutes, cents, charge])
+  for edge_limit in [78, 84, 1_000_000_000] {
+    measure(
+      "1,600 nodes, at most {edge_limit} edges",
+      town,
+      choices: Choices.new(edge_limit: edge_limit),
+    )
+  }
+
+  measure("a near goal, at most 4 edges", town, choices: Choices.new(edge_limit: 4), to: 2)
+  measure(
+    "a loop that pays, at most 1,000,000 edges",
+    paying_loop(),
+    choices: Choices.new(edge_limit: 1_000_000),
+  )
+}
+
 fn main() {
   measure("1,000,000 nodes, 1 resource", grid(1000, [minutes]))
   measure("10,000 nodes, 2 resources", grid(100, [minutes, cents]))
@@ -97,4 +116,5 @@ fn main() {
   measure("a ladder of 16 rungs", ladder(16))
   measure("a loop that pays, limited", paying_loop(), 1_000_000)
   measure_choices()
+  measure_edge_limits()
 }

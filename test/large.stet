@@ -79,9 +79,26 @@ fn check_first_route() {
   check(network.search(0, million, [0, 0], million) is :incomplete([]), "a road that's closed")
 }
 
+fn check_edge_limit() {
+  var road = Network.new(resources, million + 1)
+  for node in 0..million { road.add_edge(node, node + 1, [2, -1]) }
+  :complete([route]) = road.search(0, million, [0, 0], choices: Choices.new(edge_limit: million))
+    else panic("it's just short enough")
+  check(route.edges().size == million, "the edges of a road that's just short enough")
+  too_few = Choices.new(edge_limit: million - 1)
+  check(road.search(0, million, [0, 0], 0, too_few) is :complete([]), "a road that's too long")
+
+  var ring = Network.new(resources, 1)
+  ring.add_edge(0, 0, [1, -1])
+  :complete(found) = ring.search(0, 0, [0, 0], choices: Choices.new(edge_limit: million))
+    else panic("there's no work limit")
+  check(found.size == million + 1 and found[million].edges().size == million, "the laps allowed")
+}
+
 fn main() {
   check_long_road()
   check_ladder()
   check_paying_loop()
   check_first_route()
+  check_edge_limit()
 }
