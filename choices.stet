@@ -118,6 +118,8 @@ fn Network.criteria(self, choices: Choices) -> Criteria fails Problem {
 }
 
 fn Criteria.allows(self, edge_count: Int) -> Bool {
+  claim result == is_short_enough(edge_count, @edge_limit)
+
   if @edge_limit is some(limit) { edge_count <= limit } else { true }
 }
 

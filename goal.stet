@@ -55,8 +55,9 @@ fn Network.fewest_edges_to(self, goal: Size) -> List<Size?> {
   counts[goal] = 0
   queue.push_back(goal)
   while queue.pop_front() is some(node) {
-    invariant counts.size == @nodes.size and counts[goal] is not none
+    invariant counts.size == @nodes.size and counts[goal] == 0
     invariant every edge in @edges { queue.items().has(edge.to) or is_marked(edge, counts) }
+    invariant is_frontier(queue.items(), counts)
 
     count = counts[node] else panic("a node is only queued once it has a count")
     entrances = @nodes[node].entrances
@@ -66,6 +67,9 @@ fn Network.fewest_edges_to(self, goal: Size) -> List<Size?> {
       }
 
       invariant every i in 0..at { counts[@edges[entrances[i]].from] is not none }
+      invariant counts[node] == count
+        and counts[goal] == 0
+        and is_frontier([node] + queue.items(), counts)
 
       from = @edges[id].from
       if counts[from] is none {

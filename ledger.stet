@@ -52,6 +52,7 @@ fn Tree.routes(self, ends: [Size]) -> List<Route> {
     result.size == ends.size and every i, id in ends {
       @network.is_route(result[i], @from, @kept[id].node, @start)
         and result[i].totals == @kept[id].amounts
+        and result[i].edge_count() == @kept[id].edge_count
     }
   }
 
@@ -59,6 +60,7 @@ fn Tree.routes(self, ends: [Size]) -> List<Route> {
   var visits = List<Visit>(), visit_of = List<Size?>.filled(@kept.size, none)
   for id, label in @kept {
     invariant @network.are_visits(visits, @from, @start) and @has_visits(visits, visit_of)
+    invariant @has_links(visits, visit_of) and every i in id..@kept.size { visit_of[i] is none }
 
     if not is_used[id] { continue }
     var visit = Visit { step: @last_step(label), previous: none }
@@ -76,10 +78,12 @@ fn Tree.routes(self, ends: [Size]) -> List<Route> {
     invariant routes.size == at and every i in 0..at {
       @network.is_route(routes[i], @from, @kept[ends[i]].node, @start)
         and routes[i].totals == @kept[ends[i]].amounts
+        and routes[i].edge_count() == @kept[ends[i]].edge_count
     }
 
     last = visit_of[id] else panic("every end is used")
     proof visits_make_ledgers(@network, shared_visits, @from, @start, last)
+    proof ledger_counts_edges(self, shared_visits, visit_of, id)
     routes.push(Route { totals: @kept[id].amounts, visits: shared_visits, last })
   }
 

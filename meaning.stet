@@ -30,20 +30,28 @@ spec fn Network.zeros(self) -> [Int] {
   @resources.map(_ => 0)
 }
 
-// Where a path has got to, and what it has there.
-spec data Position { node: Size, amounts: List<Int> }
+// Where a path has got to, what it has there, and how many edges that took.
+spec data Position { node: Size, amounts: List<Int>, edge_count: Int }
 
 // Where a path of edges ends. It's none if they don't join up, or if any step breaks a limit.
 spec fn Network.end_of(self, from: Size, start: [Int], path: [Size]) -> Position? {
-  id = path.last() else return @entered(from, start, @zeros())
+  claim if result is some(end) { end.edge_count == path.size }
+
+  id = path.last() else return @entered(from, start, @zeros(), 0)
   before = try @end_of(from, start, path[..path.size - 1])
   if id >= @edges.size or @edges[id].from != before.node { return none }
-  @entered(@edges[id].to, before.amounts, @edges[id].changes)
+  @entered(@edges[id].to, before.amounts, @edges[id].changes, path.size)
 }
 
-spec fn Network.entered(self, node: Size, before: [Int], changes: [Int]) -> Position? {
+spec fn Network.entered(
+  self,
+  node: Size,
+  before: [Int],
+  changes: [Int],
+  edge_count: Int,
+) -> Position? {
   if not @can_enter(node, before, changes) { return none }
-  Position { node, amounts: @after_entering(node, before, changes) }
+  Position { node, amounts: @after_entering(node, before, changes), edge_count }
 }
 
 // Whether these are the true entries for a step, and each of them adds up and keeps to its limits.
@@ -160,6 +168,7 @@ spec fn Network.accounts_for(self, found: [Route], to: Int, position: Position?)
 spec fn Criteria.follow(self, choices: Choices, network: Network) -> Bool {
   @suits(network)
     and @counted.size == choices.counting.size
+    and @edge_limit == choices.edge_limit
     and @finish.size == choices.finish.size
     and (every i, measure in @counted {
       network.resources[measure.at].name == choices.counting[i].resource
@@ -181,6 +190,13 @@ spec fn Criteria.is_met(self, totals: [Int]) -> Bool {
       }
   }
 }
+
+spec fn is_short_enough(edge_count: Int, edge_limit: Size?) -> Bool {
+  if edge_limit is some(limit) { edge_count <= limit }
+}
+
+// Each step of a true ledger but the first is one edge.
+spec fn Route.edge_count(self) -> Int { ledger_to(@last, @visits).size - 1 }
 
 // The nearest multiple of the grain that's no better than the total.
 spec fn Measure.rounded(self, totals: [Int]) -> Int {

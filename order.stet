@@ -33,7 +33,7 @@ type Order {
 const out_of_reach: i128 = 1 << 126
 
 fn Order.new(network: Network, goal: Goal) -> Order {
-  claim result.suits(network)
+  claim result.suits(network) and result.counts_edges == (goal.criteria.edge_limit is not none)
 
   var never_improved = List<Size>()
   for at in 0..network.resources.size {

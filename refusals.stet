@@ -73,12 +73,15 @@ spec fn Network.overflows(self, name: Str, node: Size, before: [Int], changes: [
   }
 }
 
-// Whether some path from the start keeps to every limit, and ends with such a step.
-spec fn Network.can_overflow(self, name: Str, from: Size, start: [Int]) -> Bool {
+// Whether some path from the start keeps to every limit, is short enough, and ends with such a
+// step.
+spec fn Network.can_overflow(self, name: Str, from: Size, start: [Int], edge_limit: Size?) -> Bool {
   @overflows(name, from, start, @zeros()) or any path: List<Size> {
-    @end_of(from, start, path) is some(end) and any edge in @edges {
-      edge.from == end.node and @overflows(name, edge.to, end.amounts, edge.changes)
-    }
+    @end_of(from, start, path) is some(end)
+      and is_short_enough(path.size + 1, edge_limit)
+      and any edge in @edges {
+        edge.from == end.node and @overflows(name, edge.to, end.amounts, edge.changes)
+      }
   }
 }
 

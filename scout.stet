@@ -24,6 +24,8 @@ type Scout {
   claim if @found is some(label) {
     @network.is_true(label, @kept, @from, @start) and label.node == @goal.node
   }
+  claim @goal.allows_each(@kept, 1) and @goal.allows_each(@queue.items(), 1)
+  claim if @found is some(label) { is_short_enough(label.edge_count, @goal.criteria.edge_limit) }
 
 // How many labels a scout has kept at a node, and the best that any of them had of each resource.
 type Record { visits: Size = 0, best: List<Int>, fewest_edges: Size }
@@ -50,6 +52,7 @@ fn Record.admit(edit self, resources: [Resource], label: Label, edge_limit: Size
 
 fn Scout.offer(edit self, take label: Label) {
   proved require @network.is_true(label, @kept, @from, @start) and @found is none
+  proved require is_short_enough(label.edge_count, @goal.criteria.edge_limit)
   claim @is_same_scout(old self)
   claim @accounts_for((old label).position())
 
@@ -94,7 +97,8 @@ fn Scout.extend(edit self, via: Via) {
   proved require @can_try(via)
   claim @is_same_scout(old self)
   claim if fails problem {
-    problem is :too_large(name) and @network.can_overflow(name, @from, @start)
+    problem is :too_large(name)
+      and @network.can_overflow(name, @from, @start, @goal.criteria.edge_limit)
   }
 
   claim if succeeds { Network.enter never failed }
@@ -112,9 +116,17 @@ fn Scout.extend(edit self, via: Via) {
 fn Scout.add_route_to(self, edit routes: List<Route>) {
   proved require @network.are_trade_offs_in_order(routes)
     and every route in routes { @network.is_route(route, @from, @goal.node, @start) }
+  proved require every route in routes {
+    is_short_enough(route.edge_count(), @goal.criteria.edge_limit)
+  }
+
   claim succeeds and Network.enter never failed
   claim @network.are_trade_offs_in_order(routes)
   claim every route in routes { @network.is_route(route, @from, @goal.node, @start) }
+  claim every route in routes {
+    is_short_enough(route.edge_count(), @goal.criteria.edge_limit)
+  }
+
   claim @network.accounts_for(routes, @goal.node, @reached())
   claim every earlier in old routes {
     any route in routes { @network.is_no_worse(route.totals, earlier.totals) }

@@ -35,19 +35,23 @@ type Search {
 }
   claim @network.are_true(@kept, @from, @start)
   claim every label in @queue.items() { @network.is_true(label, @kept, @from, @start) }
-  claim every front in @fronts { front.has_width(@network.row_width(@order.lead)) }
+  claim every front in @fronts { front.has_width(@order.row_width(@network)) }
   // No label is kept if an earlier one stands for it. loops.stet says why that makes a search end.
   claim every j in 0..@kept.size {
-    every i in 0..j { not @network.stands_for(@kept[i], @kept[j].position()) }
+    every i in 0..j {
+      not @order.stands_for(@network, @kept[i], @kept[j].position())
+    }
   }
   // That's because labels come up in order, and so the fronts find every rival.
   claim @order.suits(@network) and @order.is_followed(@network, @kept, @queue.items())
   claim is_heap(@queue.items(), (a, b) => @order.is_ahead(@network, a, b))
-  claim @network.are_fronts_of(@fronts, @kept, @order.lead)
+  claim @network.are_fronts_of(@fronts, @kept, @order)
   claim @goal.suits(@network)
   claim @network.is_front_at(@goal.node, @finishers, @kept, @order.lead)
   claim @leaders.front.has_width(@goal.criteria.counted.size)
-  claim @network.covers_each(@leaders.labels, @kept, @queue.items())
+  claim @order.covers_each(@network, @leaders.labels, @kept, @queue.items())
+  claim @order.counts_edges == (@goal.criteria.edge_limit is not none)
+  claim @goal.allows_each(@kept, 0) and @goal.allows_each(@queue.items(), 0)
 
 // Returns the routes that no other beats, given the starting amount of each resource. They're in
 // order of their totals, best first, and just one stands for all that have the same totals.
@@ -69,6 +73,11 @@ pub fn Network.search(
     @has_node(from) and @has_node(to) and every route in found { @is_route(route, from, to, start) }
   }
 
+  // No route has more edges than the caller allowed.
+  claim if succeeds and result is :complete(found) | :incomplete(found) {
+    every route in found { is_short_enough(route.edge_count(), choices.edge_limit) }
+  }
+
   // Every route meets the finish. None beats or ties another, and they come best first.
   claim if succeeds
       and result is :complete(found) | :incomplete(found)
@@ -78,7 +87,11 @@ pub fn Network.search(
 
   // A complete search has a route that's as welcome as any path within the limits and the finish.
   claim if succeeds and result is :complete(found) and @criteria(choices) returns asked {
-    every path: List<Size> { @answers_for(asked, found, to, @end_of(from, start, path)) }
+    every path: List<Size> {
+      if is_short_enough(path.size, choices.edge_limit) {
+        @answers_for(asked, found, to, @end_of(from, start, path))
+      }
+    }
   }
 
   // Even a shortened search has a route that's as welcome as each way to the goal that it tried,
@@ -99,21 +112,23 @@ pub fn Network.search(
   claim if work_limit is some(limit) { tries() <= limit }
   claim if succeeds and result is :incomplete(_) { work_limit is some(limit) and tries() == limit }
 
-  // It refuses a bad request, a step that's too large, and a gaining loop with no work limit.
+  // It refuses a bad request, a step that's too large, and a gaining loop that no limit ends.
   claim if succeeds {
     @is_request(from, to, start) and @knows(choices) and Network.enter never failed
   }
 
-  claim if succeeds and work_limit is none {
+  claim if succeeds and work_limit is none and choices.edge_limit is none {
     every r in 0..@resources.size { not @may_gain_forever(from, r) }
   }
 
   // It fails for nothing else, and what its Problem says is true.
   claim if fails problem {
     match problem {
-      :too_large(name) => @is_request(from, to, start) and @can_overflow(name, from, start)
+      :too_large(name) =>
+        @is_request(from, to, start) and @can_overflow(name, from, start, choices.edge_limit)
       :needs_work_limit(name) => @is_request(from, to, start)
         and work_limit is none
+        and choices.edge_limit is none
         and any r, resource in @resources { resource.name == name and @may_gain_forever(from, r) }
       else => @is_bad_node(problem, from)
         or @is_bad_node(problem, to)
@@ -144,7 +159,7 @@ pub fn Network.search(
   }
 
   prove every path: List<Size> {
-    if is_complete {
+    if is_complete and is_short_enough(path.size, criteria.edge_limit) {
       @answers_for(criteria, routes, to, @end_of(from, start, path))
     }
   } by {
@@ -166,11 +181,12 @@ fn Search.run(edit self, edit scout: Scout, work_limit: Size?) -> Bool {
   proved require scout.serves(self) and scout.found is none
   claim @is_same_search(old self) and scout.serves(self)
   claim if fails problem {
-    problem is :too_large(name) and @network.can_overflow(name, @from, @start)
+    problem is :too_large(name)
+      and @network.can_overflow(name, @from, @start, @goal.criteria.edge_limit)
   }
 
   claim if succeeds {
-    @network.covers(@kept, @network.entered(@from, @start, @network.zeros()))
+    @network.covers(@kept, @network.entered(@from, @start, @network.zeros(), 0))
       and every Search.extend(earlier, parent, id) returned _ {
         @network.covers(@kept, earlier.tried(parent, id))
       }
@@ -188,7 +204,7 @@ fn Search.run(edit self, edit scout: Scout, work_limit: Size?) -> Bool {
   loop {
     invariant @is_same_search(old self) and work == tries()
     invariant scout.serves(self) and scout.accounts_for_all_tries()
-    invariant @covers(@network.entered(@from, @start, @network.zeros())) and @covers_all_tries()
+    invariant @covers(@network.entered(@from, @start, @network.zeros(), 0)) and @covers_all_tries()
     invariant if is_complete { @has_extended(@kept.size, scout.reached()) }
 
     parent = @keep_next() else break
@@ -238,11 +254,14 @@ fn Search.begin(edit self) {
     and @start.size == @network.resources.size
   claim @is_same_search(old self) and identical(@kept, old @kept)
   claim if fails problem {
-    problem is :too_large(name) and @network.can_overflow(name, @from, @start)
+    problem is :too_large(name)
+      and @network.can_overflow(name, @from, @start, @goal.criteria.edge_limit)
   }
 
   claim if succeeds { Network.enter never failed }
-  claim if succeeds { @covers(@network.entered(@from, @start, @network.zeros())) }
+  claim if succeeds {
+    @covers(@network.entered(@from, @start, @network.zeros(), 0))
+  }
 
   entries = @network.enter(@from, @start, @network.no_changes()) else return
   amounts = amounts_after(entries)
@@ -255,9 +274,11 @@ fn Search.extend(edit self, parent: Size, id: Size) {
   proved require parent == @kept.size - 1
     and id < @network.edges.size
     and @network.edges[id].from == @kept[parent].node
+  proved require is_short_enough(@kept[parent].edge_count + 1, @goal.criteria.edge_limit)
   claim @is_same_search(old self) and identical(@kept, old @kept) and @covers_all_of(old self)
   claim if fails problem {
-    problem is :too_large(name) and @network.can_overflow(name, @from, @start)
+    problem is :too_large(name)
+      and @network.can_overflow(name, @from, @start, @goal.criteria.edge_limit)
   }
 
   claim if succeeds { Network.enter never failed }
@@ -282,6 +303,7 @@ fn Search.extend(edit self, parent: Size, id: Size) {
 fn Search.offer(edit self, take label: Label) {
   proved require @network.is_true(label, @kept, @from, @start)
   proved require @order.may_follow(@network, @kept, label)
+  proved require is_short_enough(label.edge_count, @goal.criteria.edge_limit)
   claim @is_same_search(old self) and identical(@kept, old @kept) and @covers_all_of(old self)
   claim @covers((old label).position())
 
@@ -342,10 +364,10 @@ fn Search.keep_next(edit self) -> Size? {
       continue
     }
 
-    prove every other in @kept { not @network.stands_for(other, label.position()) }
+    prove every other in @kept { not @order.stands_for(@network, other, label.position()) }
     spec earlier = @fronts
     @fronts[label.node].add(@kept.size, row)
-    proof fronts_keep_up(@network, earlier, @fronts, @kept, label, @order.lead)
+    proof fronts_keep_up(@network, earlier, @fronts, @kept, label, @order)
     spec finishers = @finishers
     if @goal.needs_finishers() and @goal.is_met_by(label) {
       costs = @network.row(label.amounts, @order.lead)
@@ -361,6 +383,8 @@ fn Search.keep_next(edit self) -> Size? {
 // This is the only test by which a partial route is dropped. A Front just suggests the rival, since
 // its rows may leave a resource out.
 fn Order.is_beaten(self, network: Network, label: Label, rival: Label) -> Bool {
+  claim result == @stands_for(network, rival, label.position())
+
   network.is_beaten(label, rival) and (not @counts_edges or rival.edge_count <= label.edge_count)
 }
 
@@ -383,6 +407,8 @@ fn Network.is_as_good(self, a: [Int], b: [Int]) -> Bool {
 
 // Returns a label's row in its node's Front.
 fn Order.row(self, network: Network, label: Label) -> List<Int> {
+  claim result == @row_of(network, label)
+
   var row = network.row(label.amounts, @lead)
   if @counts_edges { row.push(label.edge_count) }
   row
@@ -406,6 +432,12 @@ fn Search.best_routes(self, to: Size) -> List<Route> {
   claim succeeds and Network.enter never failed
   claim if succeeds {
     every route in result { @network.is_route(route, @from, to, @start) }
+  }
+
+  claim if succeeds {
+    every route in result {
+      is_short_enough(route.edge_count(), @goal.criteria.edge_limit)
+    }
   }
 
   claim if succeeds { @network.are_trade_offs_in_order(result) }

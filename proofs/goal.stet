@@ -5,14 +5,29 @@ part of routes
 spec fn is_marked(edge: Edge, counts: [Size?]) -> Bool {
   edge.from < counts.size
     and edge.to < counts.size
-    and (counts[edge.from] is not none or counts[edge.to] is none)
+    and if counts[edge.to] is some(after) {
+      counts[edge.from] is some(before) and before <= after + 1
+    }
 }
 
-// Whether the goal has a count, and so does each node that has an edge to one with a count.
+// Whether the queued nodes are in order of their counts, and no count is more than 1 above theirs.
+spec fn is_frontier(queued: [Size], counts: [Size?]) -> Bool {
+  (every node in queued {
+    node < counts.size
+      and counts[node] is some(count)
+      and every other in counts { (other else 0) <= count + 1 }
+  })
+    and every j in 0..queued.size {
+      every i in 0..j { (counts[queued[i]] else 0) <= (counts[queued[j]] else 0) }
+    }
+}
+
+// Whether the goal's count is 0, and each node that has an edge to one with a count has one that's
+// at most 1 higher. So no way to the goal has fewer edges than a node's count.
 spec fn Network.marks_every_way_to(self, goal: Size, counts: [Size?]) -> Bool {
   counts.size == @nodes.size
     and goal < counts.size
-    and counts[goal] is not none
+    and counts[goal] == 0
     and every edge in @edges { is_marked(edge, counts) }
 }
 
@@ -28,8 +43,19 @@ spec fn Goal.suits(self, network: Network) -> Bool {
     }
 }
 
-spec fn Goal.is_dead_end(self, node: Size) -> Bool {
-  node < @edges_left.size and @edges_left[node] is none
+// Whether a position is in a dead end, or too far from the goal for the edge limit.
+spec fn Goal.is_out_of_reach(self, position: Position) -> Bool {
+  position.node < @edges_left.size
+    and if @edges_left[position.node] is some(edges_left) {
+      not is_short_enough(position.edge_count + edges_left, @criteria.edge_limit)
+    }
+}
+
+// Whether each of the labels would be short enough with `more` edges.
+spec fn Goal.allows_each(self, labels: [Label], more: Int) -> Bool {
+  every label in labels {
+    is_short_enough(label.edge_count + more, @criteria.edge_limit)
+  }
 }
 
 // Whether `found` is at the goal, and is as welcome as a position could be when it got there.
@@ -59,11 +85,17 @@ spec fn Network.is_front_at(self, node: Size, front: Front, kept: [Label], lead:
   }
 }
 
-spec fn Network.covers_each(self, leaders: [Label], kept: [Label], queued: [Label]) -> Bool {
+spec fn Order.covers_each(
+  self,
+  network: Network,
+  leaders: [Label],
+  kept: [Label],
+  queued: [Label],
+) -> Bool {
   opaque
   every leader in leaders {
-    leader.amounts.size == @resources.size
-      and (@covers(kept, leader.position()) or @covers(queued, leader.position()))
+    leader.amounts.size == network.resources.size
+      and (@covers(network, kept, leader.position()) or @covers(network, queued, leader.position()))
   }
 }
 
@@ -79,7 +111,7 @@ spec fn Order.promises_as_much(self, network: Network, a: Position, b: Position)
 
 // `scouted` is where the scout's route ends, if it has one.
 spec fn Search.is_futile(self, position: Position, scouted: Position?) -> Bool {
-  @goal.is_dead_end(position.node) or any found: Position {
+  @goal.is_out_of_reach(position) or any found: Position {
     (@covers(found) or scouted == found) and @outdoes(found, position)
   }
 }
@@ -145,6 +177,7 @@ proof fn outdone_stays_outdone(search: Search, found: Position, before: Position
     search.network.edges[id].to,
     before.amounts,
     search.network.edges[id].changes,
+    before.edge_count + 1,
   ) is some(next) {
     search.outdoes(found, next)
   }
@@ -152,7 +185,8 @@ proof fn outdone_stays_outdone(search: Search, found: Position, before: Position
   Search { network, goal, .. } = search
   edge = network.edges[id]
   if goal.outgrades(found.amounts, before.amounts)
-      and network.entered(edge.to, before.amounts, edge.changes) is some(next) {
+      and network.entered(edge.to, before.amounts, edge.changes, before.edge_count + 1)
+        is some(next) {
     outgraded_stays_outgraded(network, goal, found.amounts, before.amounts, next.amounts)
   }
 }

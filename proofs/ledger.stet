@@ -39,3 +39,28 @@ proof fn visits_make_ledgers(network: Network, visits: [Visit], from: Size, star
     visits_make_ledgers(network, visits, from, start, previous)
   }
 }
+
+// Whether each kept label's visit, if it has one, links to its parent's.
+spec fn Tree.has_links(self, visits: [Visit], visit_of: [Size?]) -> Bool {
+  visit_of.size == @kept.size and every id, label in @kept {
+    if visit_of[id] is some(at) {
+      at < visits.size
+        and if label.via is some(via) {
+          via.parent < id
+            and visit_of[via.parent] is some(previous)
+            and previous < at
+            and visits[at].previous == previous
+        } else {
+          visits[at].previous is none
+        }
+    }
+  }
+}
+
+proof fn ledger_counts_edges(tree: Tree, visits: [Visit], visit_of: [Size?], id: Int) {
+  require tree.has_links(visits, visit_of), 0 <= id < tree.kept.size
+  decreases id
+  claim if visit_of[id] is some(at) { ledger_to(at, visits).size == tree.kept[id].edge_count + 1 }
+
+  if tree.kept[id].via is some(via) { ledger_counts_edges(tree, visits, visit_of, via.parent) }
+}

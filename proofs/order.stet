@@ -59,17 +59,28 @@ spec fn Network.spends_less(self, a: [Int], b: [Int], among: [Size]) -> Bool {
   }
 }
 
+spec fn Order.row_width(self, network: Network) -> Int {
+  network.row_width(@lead) + if @counts_edges { 1 } else { 0 }
+}
+
+spec fn Order.row_of(self, network: Network, label: Label) -> [Int] {
+  claim result.size == @row_width(network)
+
+  costs = network.row_of(label.amounts, @lead)
+  if @counts_edges { costs + [label.edge_count] } else { costs }
+}
+
 // Whether each front's rows are those of labels at its node, and it has a rival for each of those.
-spec fn Network.are_fronts_of(self, fronts: [Front], kept: [Label], lead: Size?) -> Bool {
+spec fn Network.are_fronts_of(self, fronts: [Front], kept: [Label], order: Order) -> Bool {
   opaque
   (every label in kept {
-    label.node < fronts.size and fronts[label.node].has_rival(@row_of(label.amounts, lead))
+    label.node < fronts.size and fronts[label.node].has_rival(order.row_of(self, label))
   })
     and every node, front in fronts {
       every row in front.rows {
         row.id < kept.size
           and kept[row.id].node == node
-          and row.costs == @row_of(kept[row.id].amounts, lead)
+          and row.costs == order.row_of(self, kept[row.id])
       }
     }
 }
@@ -112,14 +123,23 @@ proof fn rows_decide(network: Network, order: Order, kept: [Label], label: Label
   require every other in kept { other.amounts.size == network.resources.size }
   claim every other in kept {
     if other.node == label.node {
-      is_as_good(
-        network.row_of(other.amounts, order.lead),
-        network.row_of(label.amounts, order.lead),
-      ) == network.is_no_worse(other.amounts, label.amounts)
+      is_as_good(order.row_of(network, other), order.row_of(network, label))
+        == order.stands_for(network, other, label.position())
     }
   } by {
     rows_compare_as_amounts(network, other.amounts, label.amounts, order.lead)
+    last_column_compares(
+      network.row_of(other.amounts, order.lead),
+      network.row_of(label.amounts, order.lead),
+      other.edge_count,
+      label.edge_count,
+    )
   }
+}
+
+proof fn last_column_compares(a: [Int], b: [Int], last_of_a: Int, last_of_b: Int) {
+  claim is_as_good(a + [last_of_a], b + [last_of_b])
+    == (is_as_good(a, b) and last_of_a <= last_of_b)
 }
 
 proof fn fronts_keep_up(
@@ -128,9 +148,9 @@ proof fn fronts_keep_up(
   later: [Front],
   kept: [Label],
   label: Label,
-  lead: Size?,
+  order: Order,
 ) {
-  require network.are_fronts_of(earlier, kept, lead),
+  require network.are_fronts_of(earlier, kept, order),
     label.node < later.size,
     later.size == earlier.size
   require every node in 0..later.size {
@@ -140,17 +160,15 @@ proof fn fronts_keep_up(
   require later[label.node].is_after_adding(
     earlier[label.node],
     kept.size,
-    network.row_of(label.amounts, lead),
+    order.row_of(network, label),
   )
-  claim network.are_fronts_of(later, kept + [label], lead)
+  claim network.are_fronts_of(later, kept + [label], order)
 
-  row = network.row_of(label.amounts, lead)
+  row = order.row_of(network, label)
   prove later[label.node].has_rival(row)
   prove every other in kept {
-    if other.node == label.node {
-      later[label.node].has_rival(network.row_of(other.amounts, lead))
-    }
+    if other.node == label.node { later[label.node].has_rival(order.row_of(network, other)) }
   } by {
-    rivals_remain(earlier[label.node], later[label.node], row, network.row_of(other.amounts, lead))
+    rivals_remain(earlier[label.node], later[label.node], row, order.row_of(network, other))
   }
 }

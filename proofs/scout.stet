@@ -20,6 +20,7 @@ spec fn Scout.can_try(self, via: Via) -> Bool {
     and via.parent < @kept.size
     and via.edge < @network.edges.size
     and @network.edges[via.edge].from == @kept[via.parent].node
+    and is_short_enough(@kept[via.parent].edge_count + 1, @goal.criteria.edge_limit)
 }
 
 spec fn Scout.reached(self) -> Position? { (try @found).position() }

@@ -1,19 +1,22 @@
 // Why a complete search misses nothing.
 //
-// A label stands for a position if it's at the same node and at least as good in every resource.
-// The search ends with a label that stands for the start, and one for every step from a label that
-// isn't futile. Since better stays better, the end of every path then has one or is futile, by
-// induction on the path.
+// A label stands for a position if it's at the same node and at least as good in every resource,
+// and, if edges count, has no more of them. The search ends with a label that stands for the start,
+// and one for every step from a label that isn't futile and has an edge to spare. Since better
+// stays better, the end of every path that's short enough then has one or is futile, by induction
+// on the path.
 part of routes
 
-spec fn Label.position(self) -> Position { Position { node: @node, amounts: @amounts } }
+spec fn Label.position(self) -> Position {
+  Position { node: @node, amounts: @amounts, edge_count: @edge_count }
+}
 
 // Whether a label is just what its last step leads to, and that step's numbers fit.
 spec fn Network.is_true(self, label: Label, kept: [Label], from: Size, start: [Int]) -> Bool {
   reached = if label.via is some(via) {
     if via.parent < kept.size { @extended(kept[via.parent], via.edge) } else { none }
   } else {
-    @entered(from, start, @zeros())
+    @entered(from, start, @zeros(), 0)
   }
 
   reached == label.position()
@@ -61,7 +64,7 @@ proof fn kept_is_reached(network: Network, kept: [Label], from: Size, start: [In
 
 spec fn Network.extended(self, label: Label, id: Int) -> Position? {
   if not 0 <= id < @edges.size or @edges[id].from != label.node { return none }
-  @entered(@edges[id].to, label.amounts, @edges[id].changes)
+  @entered(@edges[id].to, label.amounts, @edges[id].changes, label.edge_count + 1)
 }
 
 spec fn Network.stands_for(self, label: Label, position: Position) -> Bool {
@@ -75,8 +78,20 @@ spec fn Network.covers(self, labels: [Label], position: Position?) -> Bool {
   }
 }
 
+// A network's terms suit a route that has ended. These count edges too, for one that may go on.
+spec fn Order.stands_for(self, network: Network, label: Label, position: Position) -> Bool {
+  network.stands_for(label, position)
+    and if @counts_edges { label.edge_count <= position.edge_count }
+}
+
+spec fn Order.covers(self, network: Network, labels: [Label], position: Position?) -> Bool {
+  if position is some(reached) {
+    any label in labels { @stands_for(network, label, reached) }
+  }
+}
+
 spec fn Search.covers(self, position: Position?) -> Bool {
-  @network.covers(@kept, position) or @network.covers(@queue.items(), position)
+  @order.covers(@network, @kept, position) or @order.covers(@network, @queue.items(), position)
 }
 
 // Whether nothing has been lost since an earlier state of the search.
@@ -98,27 +113,29 @@ spec fn Search.is_same_search(self, earlier: Search) -> Bool {
     and identical(@order, earlier.order)
 }
 
-// Whether each of the first `count` labels that were kept is futile, or has had every edge tried.
+// Whether each of the first `count` labels that were kept is futile, has used all its edges, or has
+// had every edge tried.
 spec fn Search.has_extended(self, count: Int, scouted: Position?) -> Bool {
   every at in 0..min(count, @kept.size) {
     @is_futile(@kept[at].position(), scouted)
+      or not is_short_enough(@kept[at].edge_count + 1, @goal.criteria.edge_limit)
       or every id in 0..@network.edges.size { @covers(@network.extended(@kept[at], id)) }
   }
 }
 
 spec fn Search.is_closed(self, scouted: Position?) -> Bool {
   @queue.size == 0
-    and @covers(@network.entered(@from, @start, @network.zeros()))
+    and @covers(@network.entered(@from, @start, @network.zeros(), 0))
     and @has_extended(@kept.size, scouted)
 }
 
 proof fn closed_covers_all(search: Search, scouted: Position?, path: [Size]) {
-  require search.is_closed(scouted)
+  require search.is_closed(scouted), is_short_enough(path.size, search.goal.criteria.edge_limit)
   claim if search.network.end_of(search.from, search.start, path) is some(end) {
-    search.network.covers(search.kept, end) or search.is_futile(end, scouted)
+    search.order.covers(search.network, search.kept, end) or search.is_futile(end, scouted)
   }
 
-  Search { network, from, start, kept, .. } = search
+  Search { network, from, start, order, kept, .. } = search
   if path.last() is some(id) and network.end_of(from, start, path) is some(end) {
     closed_covers_all(search, scouted, path[..path.size - 1])
     if network.end_of(from, start, path[..path.size - 1]) is some(before) {
@@ -128,7 +145,7 @@ proof fn closed_covers_all(search: Search, scouted: Position?, path: [Size]) {
         outdone_stays_outdone(search, found, before, id)
       }
 
-      if kept.first_where(label => network.stands_for(label, before)) is some(label) {
+      if kept.first_where(label => order.stands_for(network, label, before)) is some(label) {
         edge = network.edges[id]
         better_steps_better(network, edge.to, label.amounts, before.amounts, edge.changes)
         prove every found: Position {
@@ -141,7 +158,8 @@ proof fn closed_covers_all(search: Search, scouted: Position?, path: [Size]) {
           }
         }
 
-        prove search.is_futile(before, scouted) or network.covers(kept, network.extended(label, id))
+        prove search.is_futile(before, scouted)
+          or order.covers(network, kept, network.extended(label, id))
       }
     }
   }
@@ -159,6 +177,7 @@ proof fn closed_answers_all(
   spec goal = search.goal
 
   require search.is_closed(scouted), network.stand_in_for(goal.criteria, picked, all)
+  require is_short_enough(path.size, goal.criteria.edge_limit)
   require network.accounts_for(all, goal.node, scouted)
   require every position: Position {
     if network.covers(search.kept, position) { network.accounts_for(all, goal.node, position) }
