@@ -55,7 +55,6 @@ fn Network.fewest_edges_to(self, goal: Size) -> List<Size?> {
   counts[goal] = 0
   queue.push_back(goal)
   while queue.pop_front() is some(node) {
-    invariant counts.size == @nodes.size and counts[goal] == 0
     invariant every edge in @edges { queue.items().has(edge.to) or is_marked(edge, counts) }
     invariant is_frontier(queue.items(), counts)
 

@@ -128,18 +128,7 @@ proof fn rows_decide(network: Network, order: Order, kept: [Label], label: Label
     }
   } by {
     rows_compare_as_amounts(network, other.amounts, label.amounts, order.lead)
-    last_column_compares(
-      network.row_of(other.amounts, order.lead),
-      network.row_of(label.amounts, order.lead),
-      other.edge_count,
-      label.edge_count,
-    )
   }
-}
-
-proof fn last_column_compares(a: [Int], b: [Int], last_of_a: Int, last_of_b: Int) {
-  claim is_as_good(a + [last_of_a], b + [last_of_b])
-    == (is_as_good(a, b) and last_of_a <= last_of_b)
 }
 
 proof fn fronts_keep_up(
@@ -165,7 +154,6 @@ proof fn fronts_keep_up(
   claim network.are_fronts_of(later, kept + [label], order)
 
   row = order.row_of(network, label)
-  prove later[label.node].has_rival(row)
   prove every other in kept {
     if other.node == label.node { later[label.node].has_rival(order.row_of(network, other)) }
   } by {
