@@ -226,6 +226,8 @@ test "a search is complete once a route that it found sets aside all that's left
     }
 
     work = world.roads.count(road => road.from == 0)
-    expect wishes.search(world, work) == (wishes.pick(world, world.reachable_totals()), true)
+    picked = wishes.pick(world, world.reachable_totals())
+    expect wishes.search(world, work) == (picked, true)
+    expect Wishes { ..wishes, edge_limit: 2 }.search(world, work) == (picked, true)
   }
 }
