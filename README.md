@@ -57,8 +57,8 @@ A ledger has a `Step` for each node visited, with an `Entry` for each resource, 
 `before + change - spilled == arrival` and `arrival + waited + refilled == after`.
 
 To put a price on a refill, give it a node of its own, as the demo does. Bad input fails with a
-`Problem`, except that `node_count` and `work_limit` are Sizes, so passing a negative one is a panic
-in the caller.
+`Problem`, except that `node_count`, `work_limit` and `edge_limit` are Sizes, so passing a negative
+one is a panic in the caller.
 
 ## What matters at the goal
 By default every resource counts, so a route that only arrives with more charge is returned too. To
@@ -98,6 +98,27 @@ A finish isn't the same as a window at the goal:
 `Choices.new` fails with a `BadChoice` for an empty `counting`, a resource that's named twice in one
 list, or a grain below 1. `search` fails with `:unknown_resource` for a name that the network lacks.
 
+## Only so many legs
+For "direct only" or "three legs at most", choose an `edge_limit`, which is the most edges that a
+route may have:
+
+```stet
+outcome = network.search(0, 2, start: [0, 0, 40], choices: Choices.new(edge_limit: 1))
+```
+
+On the network above, that returns just `[70, 15, 5]`, since the free route has two edges. It can go
+in the same `Choices.new` as `counting` and `finish`.
+
+- It's inclusive, and an edge counts each time that it's taken. The start, waits and refills don't
+  count, so 0 allows only staying put. A paid refill that has a node of its own does take its edges.
+- The answer is chosen and ordered as usual, among the routes that are short enough. So it may have
+  a route that a longer one would beat. If none is short enough, there are no routes.
+- Fewer edges doesn't make a route better, and the count isn't in the totals or the ledger's
+  entries. `route.edges().size` gives it.
+- A route that has used all its edges costs no more work, and doesn't make a search incomplete.
+- The search never needs a work limit, though it may have one. Give it one if the edge limit is huge
+  and a loop may pay, since that loop is followed for as many laps as fit.
+
 ## The work limit
 The number of trade-offs can grow exponentially. `work_limit` is the most times that a search may
 try an edge from a partial route. If that cuts it short, it returns `:incomplete` with the best
@@ -113,17 +134,20 @@ There may still be no route:
 - If the work limit is too low. Where no window, finish or resource's limit is in the way, three
   tries for each edge of the network are always enough, and far fewer usually are.
 - If limits, windows or the finish block most ways to the goal. The scout may spend long near a
-  blocked shortcut. And it only goes on from a node again with a new best there in some resource, so
-  it can miss a route that needs a compromise, such as between a tight deadline and a tight budget.
+  blocked shortcut. And it only goes on from a node again with a new best there in some resource, or
+  in edges if they're limited. So it can miss a route that needs a compromise, such as between a
+  tight deadline and a tight budget. Across those 90,000 nodes, which take at least 598 edges,
+  1,000,000 tries find a route with an edge limit of 700, and none with one of 620.
 
 The work limit is optional, unless a loop of edges might improve a resource forever. A search
-without one then fails with `:needs_work_limit`.
+with neither a work limit nor an edge limit then fails with `:needs_work_limit`.
 
 ## What's fast and what's slow
-A search sets aside a partial route that can't help: one from whose node no edges lead to the goal,
-or, if no resource can improve, one that a route already found is as good as, or, if no counted
-resource can improve, one that such a route beats in what counts. When only those are left, it's
-complete. So a near goal is usually quick, however large the network. It can still be slow:
+A search sets aside a partial route that can't help: one from whose node no edges lead to the goal
+within the edge limit, or, if no resource can improve, one that a route already found is as good as,
+or, if no counted resource can improve, one that such a route beats in what counts. When only those
+are left, it's complete. So a near goal is usually quick, however large the network. It can still be
+slow:
 - If a resource that counts can improve, by an edge or a refill anywhere. A detour might then pay,
   so the search covers all that the start can reach within the limits, apart from dead ends. Leave
   charge out of `counting`, and give it a finish instead.
@@ -134,14 +158,17 @@ complete. So a near goal is usually quick, however large the network. It can sti
 - If no route meets the finish, or only a long one does. Until one is found, only dead ends are set
   aside.
 
-In each case it helps to put a `limit` on a resource that every edge spends. A far goal takes about
-as long whatever counts, since partial routes are still compared in every resource, exactly. These
-are slow too:
+In each case it helps to give an edge limit, or to put a `limit` on a resource that every edge
+spends. A far goal takes about as long whatever counts, since partial routes are still compared in
+every resource, exactly. These are slow too:
 - A few passes over the whole network prepare each search, and the work limit doesn't count them.
-  With no work limit, the check for gaining loops can take a pass for each node, at worst.
+  With no work or edge limit, the check for gaining loops can take a pass for each node, at worst.
 - With four or more resources, or three that can all improve, each try gets slower as trade-offs
   pile up at a node. With four, 50,000 tries have taken over 20 s. So it does with three that count
   and never improve, if a grain is so fine that tens of thousands of routes remain.
+- With an edge limit, partial routes are compared in edges too, which is like one more resource. One
+  that's too high to matter about doubles the time across a grid. With three resources and a loop
+  that pays, an edge limit of 10,000 has taken 1.3 s, and one of 40,000 has taken 23 s.
 - A loop that gains 1 on each lap is followed all the way to its cap. A cap of 10,000,000 takes 2
   GB.
 - Where edges spend only resources that can improve, a node may be searched again for each such edge
@@ -167,6 +194,9 @@ These make choices on the grids with chargers, and were timed on a machine about
 | The same, with grains of 5 and 20 | 14 routes | 0.3 s |
 | To a goal two streets away, with no choices | 7 routes | 0.3 s |
 | The same, counting minutes and cents | 1 route | under 0.01 s |
+| The same goal, with everything counting and at most 4 edges | 2 routes | under 0.01 s |
+| Across 1,600 nodes, with at most 78 edges, the fewest that reach | 593 routes | 0.1 s |
+| The same, with at most 1,000,000,000 | 755 routes | 0.7 s |
 | Across 90,000 nodes, with a finish of 40 charge, and the work limit | 1 route, incomplete | 1.1 s |
 
 ## What's proved
@@ -174,19 +204,22 @@ These hold for every network, with any number of resources and any choices, when
 returns an answer.
 - No returned route breaks a limit, a cap or a window at any point along it, and each meets the
   finish.
+- No returned route has more edges than the edge limit, and no edge is tried from a partial route
+  that has used them all.
 - Every ledger goes from the start to the goal along real edges, records each step as described
   above, and adds up exactly, from the starting amounts to the route's totals. `Route.nodes` and
   `Route.edges` agree with it.
 - No returned route beats or ties another in the rounded counted totals. They come best first by
   exact totals: those that count, in the caller's order, and then the rest.
 - A partial route is dropped as beaten only when another at that node is at least as good in every
-  resource. It's always dropped if one that's already been kept there is. The scout has its own
-  copies of partial routes, and what it passes over is still searched.
+  resource, and, with an edge limit, has no more edges. It's always dropped if one that's already
+  been kept there is such a rival. The scout has its own copies of partial routes, and what it
+  passes over is still searched.
 - A complete search misses nothing, whatever it set aside. For any path to the goal that keeps to
-  the limits and meets the finish, loops included, it returns a route that's at least as good in
-  every rounded counted total, and so never a whole grain worse. If the two round alike, the route
-  is no later in the order of exact totals. With no choices, it's at least as good in every
-  resource.
+  the limits, is short enough and meets the finish, loops included, it returns a route that's at
+  least as good in every rounded counted total, and so never a whole grain worse. If the two round
+  alike, the route is no later in the order of exact totals. With no list of what counts, it's at
+  least as good in every resource.
 - A shortened search holds nothing back. For each try that reached the goal within the limits and
   met the finish, the scout's included, it returns a route that's at least as good in that same
   sense.
@@ -198,18 +231,20 @@ So do these, about when a call fails. In each case, what the failure says is tru
   input is bad, and then change nothing. Otherwise they change just what they were asked to.
 - `search` refuses an unknown node or resource, a wrong number of starting amounts, and a start past
   a cap.
-- With no work limit, it also refuses a start that leads to a gaining loop, as NOTES.md defines one.
-  It never fails with `:needs_work_limit` otherwise.
+- With no work limit and no edge limit, it also refuses a start that leads to a gaining loop, as
+  NOTES.md defines one. It never fails with `:needs_work_limit` otherwise.
 - It fails with `:too_large` if a step that it tries keeps to the limits and doesn't fit in an Int,
-  and only if some path within the limits has such a step. It fails for nothing else.
+  and only if some path within the limits and the edge limit has such a step. It fails for nothing
+  else.
 
 The proofs take the claims of Stet's standard library as given, such as those of its sort, heap and
 sorted map.
 
 ## What's only tested
 - **A search ends.** The two facts behind that are proved: no gaining loop gets past the check, and
-  no partial route is kept if an earlier one is as good. The argument from those to an end is only
-  written out, in loops.stet. Nor is it proved that the passes which prepare a search end.
+  no partial route is kept if an earlier one is as good. With an edge limit, the fact is that no
+  route goes past it. The argument from those to an end is only written out, in loops.stet. Nor is
+  it proved that the passes which prepare a search end.
 - **No call panics.** Indexes, counters and a few facts that the code relies on are checked at run
   time, so a slip there would be a panic, and not a wrong answer.
 - **Which edges a shortened search tries.** Tests check that it begins with those from the start,
@@ -217,14 +252,16 @@ sorted map.
   worse answer.
 - **What can't help is set aside.** It's proved that doing so loses nothing, but only tested that
   it's always done.
-- **A search that needs exactly its work limit is complete.**
+- **A search that needs exactly its work limit is complete,** even if routes that have used all
+  their edges are left.
 - **Speed and memory.** Nothing bounds the work of a search with no limit.
 
 | Tests | What they try |
 |-|-|
 | tests/model.tests | Small random networks, against a model that visits every reachable state, with and without a work limit |
-| tests/wishes.tests | Random choices on those networks, against a model that picks from every reachable total, and what they set aside |
+| tests/wishes.tests | Random choices and edge limits on those networks, against a model that picks from every reachable total, and what they set aside |
 | tests/choices.tests | What counts, grains and a finish, by example, with rounding past the ends of an Int |
+| tests/legs.tests | An edge limit, by example, with the work that it saves |
 | tests/goal.tests | Dead ends, routes that are outdone, and first routes past paying loops |
 | bench/main.tests | A near goal and an early route, with and without choices, on the benchmark's grids |
 | tests/loops.tests | Random loops in 2 to 4 resources, which a cap or another resource's limit may or may not end |
