@@ -201,7 +201,7 @@ These make choices on the grids with chargers, and were timed on a machine about
 
 ## What's proved
 These hold for every network, with any number of resources and any choices, whenever `search`
-returns an answer.
+returns an answer. A partial route is one that the search has begun, and may yet extend.
 - No returned route breaks a limit, a cap or a window at any point along it, and each meets the
   finish.
 - No returned route has more edges than the edge limit, and no edge is tried from a partial route
@@ -212,27 +212,28 @@ returns an answer.
 - No returned route beats or ties another in the rounded counted totals. They come best first by
   exact totals: those that count, in the caller's order, and then the rest.
 - A partial route is dropped as beaten only when another at that node is at least as good in every
-  resource, and, with an edge limit, has no more edges. It's always dropped if one that's already
-  been kept there is such a rival. The scout has its own copies of partial routes, and what it
-  passes over is still searched.
-- A complete search misses nothing, whatever it set aside. For any path to the goal that keeps to
-  the limits, is short enough and meets the finish, loops included, it returns a route that's at
-  least as good in every rounded counted total, and so never a whole grain worse. If the two round
-  alike, the route is no later in the order of exact totals. With no list of what counts, it's at
-  least as good in every resource.
-- A shortened search holds nothing back. For each try that reached the goal within the limits and
-  met the finish, the scout's included, it returns a route that's at least as good in that same
-  sense.
+  resource, and, with an edge limit, has no more edges. It's always dropped if the search has
+  already kept such a one there. The scout skips more than that, but only in its own hunt.
+- A complete search misses nothing. Take any way to the goal, loops included, that keeps to the
+  limits and windows, is short enough and meets the finish. You get a route that's at least as good:
+  - With no `counting`, it's at least as good in every resource.
+  - Otherwise it's at least as good in every rounded counted total, and so never a whole grain
+    worse. If the two round alike, its exact totals are the same or come first in the order above.
+- An incomplete search holds nothing back. It makes that same promise for each such way to the goal
+  that it or its scout tried.
 - A search tries no more edges than its work limit, counting the scout's, and is incomplete only if
   it reached that limit.
 
-So do these, about when a call fails. In each case, what the failure says is true.
+These are proved too, about when a call fails. In each case, what the failure says is true.
 - `Network.new`, `Choices.new`, `add_edge`, `set_window` and `set_refill` fail exactly when their
   input is bad, and then change nothing. Otherwise they change just what they were asked to.
 - `search` refuses an unknown node or resource, a wrong number of starting amounts, and a start past
   a cap.
-- With no work limit and no edge limit, it also refuses a start that leads to a gaining loop, as
-  NOTES.md defines one. It never fails with `:needs_work_limit` otherwise.
+- It fails with `:needs_work_limit` only if it has no work limit and no edge limit, and the start
+  leads to a gaining loop. It always refuses such a search. A gaining loop is one whose edges add up
+  to a gain in a resource with no cap, and spend no resource that has a limit and never improves.
+  This goes by the edges alone: it counts a loop in a dead end, or one that a window would stop, and
+  not one that only gains by refills.
 - It fails with `:too_large` if a step that it tries keeps to the limits and doesn't fit in an Int,
   and only if some path within the limits and the edge limit has such a step. It fails for nothing
   else.
@@ -254,7 +255,8 @@ sorted map.
   it's always done.
 - **A search that needs exactly its work limit is complete,** even if routes that have used all
   their edges are left.
-- **Speed and memory.** Nothing bounds the work of a search with no limit.
+- **Speed and memory.** A work limit is proved to bound the tries, and not the time that they take.
+  Nothing bounds the tries of a search without one. REVIEWS.md has searches that take minutes.
 
 | Tests | What they try |
 |-|-|
