@@ -72,3 +72,74 @@ README.md or NOTES.md names each of these, but they could hurt a user.
    a closed road, a start of `[0]` gives the route, and a start of `[1]` fails with `:too_large`.
 6. **A paying loop in a dead end.** With edges 0→1 `[1, 1]`, 0→2 `[1, 1]` and 2→2 `[1, -1]`, a search
    from 0 to 1 fails with `:needs_work_limit`, though it's complete with a work limit of 2.
+
+## 2027-01-07, a second review, at 9e004c3
+No wrong answer and no panic. Two more bugs of speed, both with a resource's limit. The code is as
+it was for the review above, so its bugs stand too.
+
+### What I tried
+I used a separate program, and looked where that review didn't.
+- 300 towns of 144 nodes, with windows, refills, gains and choices, each written in 24 other ways:
+  `:higher` for `:lower`, the resources in another order, nodes and edges shuffled, and amounts a
+  trillion times as large. Every way gave the same totals.
+- 1,440 searches of one network from 16 tasks, with the ledgers read in other tasks. Editing a
+  network, or a copy, after a search. Empty and look-alike names, 2,000 resources, and the demo.
+- Times with tight limits, windows that open late, a refund that's out of reach, and resources that
+  are unused or repeat another. The check for gaining loops stayed under 4 s on 1,000,000 nodes with
+  hills or a large refund, in the searches that it let through.
+
+`grid` and the resources are bench/main.stet's again, and times are from `stet build`. Where I use a
+node past the grid's last, its network was made with three spare nodes.
+
+### Bug 1. A tight deadline at a far goal takes minutes and gigabytes
+```stet
+network = grid(300, [Resource { ..minutes, limit: 3_110 }, cents])
+network.search(0, 89_999, [0, 0])
+```
+
+**Right:** complete, with 46 routes from `[3065, 6233]` to `[3110, 5799]`, in about a second. The
+quickest way takes 3,065 minutes, so few ways fit. A plain search of my own in Python gives those 46
+in 0.8 s, and knows that they're all. Keeping to a deadline or a budget is what the package is for,
+and README.md offers a limit as a cure for slowness.
+
+**Seen:** the same 46 after 187 s and 5 GB. With a work limit of 1,000,000, it has them all in 0.9 s
+but calls them incomplete, as it still does at 10,000,000. With `limit: 3_064`, which no route can
+meet, the empty answer takes 184 s and 5 GB. A side of 200 with `limit: 2_100` takes 45 s.
+
+### Bug 2. A near goal that's beyond the battery's range takes minutes and gigabytes
+```stet
+var network = grid(300, [minutes, cents, charge])
+network.add_edge(2, 90_001, [10, 10, -101])  // The only way in needs more than a full battery.
+network.search(0, 90_001, [0, 0, 100], choices: Choices.new(time_and_money))
+```
+
+**Right:** complete, with no routes, at once, since no route could ever take that edge. With no such
+edge at all, a goal is given up at once, and with `-10` on it, the one route takes 0.05 s.
+
+**Seen:** no answer when I stopped it, at 180 s and 5.4 GB. A side of 100 takes 14 s. It's like the
+earlier bug 2, but has no window or finish, and it follows README.md's advice: charge doesn't count,
+and every edge spends a resource that has a limit.
+
+### For the owner to decide
+README.md or NOTES.md names each of these, but they could hurt a user.
+1. **The default search among chargers, however near the goal.** On
+   `grid(300, [minutes, cents, charge])` with no choices, I stopped a search from node 0 to node 0
+   at 168 s and 5.5 GB. It starts with `[0, 0, 100]`, which nothing can beat. With a side of 100,
+   that takes 11 s, and a goal two streets away takes 10 s.
+2. **The cheapest route within a deadline, under a work limit, may give nothing.** Across
+   `grid(300, [minutes, cents])` with a limit of 5,000 minutes, 63% more than the quickest way needs,
+   10,000 tries give three routes. Counting only cents, or just listing cents first in the network,
+   10,000,000 tries give none.
+3. **A near goal that opens late.** On that grid with no limit, node 2 is 29 minutes from node 0, and
+   a search takes 0.08 s. With `set_window(2, "minutes", low: 3_000)`, it takes 24 s to return
+   `[3000, 14]`. With `low: 5_000`, I stopped it at 180 s and 4.3 GB.
+4. **One refund that no route can reach.** On `grid(1000, [minutes])`, add an edge `[-1]` between two
+   spare nodes. A goal two streets away then takes 82 s and 4 GB. Without that edge, even the far
+   corner takes 0.8 s.
+5. **A refill can't be taken away.** The nearest thing is `amount: 0`, which still counts as a way to
+   improve. Take edges 0→0 `[4, -1]` and 0→1 `[1, 1]`, with a limit of 10 minutes. A search from 0 to
+   1 gives three routes, but fails with `:needs_work_limit` once the unconnected node 2 has such a
+   refill of minutes.
+6. **Every search pays for the whole network.** On `grid(1000, [minutes])`, each search for a goal two
+   streets away takes 0.65 s, even with an edge limit of 2. So a table of 1,000 short trips would take
+   over ten minutes.
