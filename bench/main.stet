@@ -1,33 +1,11 @@
 // Times the search on large networks.
-import random
-import routes { Choices, Counted, Finish, Network, Resource }
-
-const minutes = Resource { name: "minutes", better: :lower }
-const cents = Resource { name: "cents", better: :lower }
-const charge = Resource { name: "charge", better: :higher, limit: 0, cap: 100 }
+import routes { Choices, Counted, Finish, Network }
+import ./grids { cents, charge, grid, minutes }
 
 const time_and_money: List<Counted> = [
   Counted { resource: "minutes" },
   Counted { resource: "cents" },
 ]
-
-// A square of two-way streets with random costs. With charge, one node in ten is a charger.
-fn grid(side: Size, resources: [Resource]) -> Network {
-  var network = Network.new(resources, side * side), rng = random.new(1)
-  for node in 0..side * side {
-    for next in [node + 1, node + side] {
-      if next >= side * side or (next == node + 1 and next % side == 0) { continue }
-      changes =
-        resources.map(resource => (1 + rng.below(20)) * if resource == charge { -1 } else { 1 })
-      network.add_edge(node, next, changes)
-      network.add_edge(next, node, changes)
-    }
-
-    if resources.has(charge) and rng.below(10) == 0 { network.set_refill(node, "charge", cap: 100) }
-  }
-
-  network
-}
 
 // The worst case: no route beats any other, so there are 2^rungs of them.
 fn ladder(rungs: Size) -> Network {

@@ -1,0 +1,63 @@
+// Runs ordinary searches of the benchmark's grids through the built package. Each has to be quick.
+import routes { Choices, Finish, Network, Resource }
+import /bench/grids { cents, charge, grid, minutes }
+
+const corner = 89_999
+
+fn check(is_right: Bool, what: Str) {
+  if not is_right { panic("wrong: {what}") }
+}
+
+fn start_of(network: Network) -> List<Int> { network.resources.map(each => each.cap else 0) }
+
+// Returns the totals from node 0. It tries a work limit first, so that a search that has become
+// slow fails in a second, and doesn't fill the memory.
+fn totals(network: Network, to: Int, choices: Choices = Choices.new()) -> List<List<Int>> {
+  start = start_of(network)
+  check(network.search(0, to, start, 1_000_000, choices) is :complete(_), "a million tries will do")
+  began = Clock.monotonic()
+  :complete(found) = network.search(0, to, start, none, choices) else panic("there's no work limit")
+  check(Clock.monotonic() - began < 10s, "a search takes under ten seconds")
+  found.map(route => route.totals)
+}
+
+fn at_worst(resource: Str, worst: Int) -> Choices {
+  Choices.new(finish: [Finish { resource, worst }])
+}
+
+fn with_deadline(limit: Int) -> Network { grid(300, [Resource { ..minutes, limit }, cents]) }
+
+fn check_tight_limits() {
+  in_time = totals(with_deadline(3110), corner)
+  check(
+    in_time.size == 46 and in_time[0] == [3065, 6233] and in_time[45] == [3110, 5799],
+    "a tight deadline",
+  )
+  check(totals(with_deadline(3065), corner) == [[3065, 6233]], "a deadline that's just met")
+  check(totals(with_deadline(3064), corner).is_empty(), "a deadline that's just missed")
+
+  var town = grid(300, [minutes, cents])
+  check(totals(town, corner, at_worst("minutes", 3110)) == in_time, "a deadline as a finish")
+  town.set_window(corner, "minutes", high: 3110)
+  check(totals(town, corner) == in_time, "a deadline as a window")
+
+  cheap = totals(grid(300, [minutes, Resource { ..cents, limit: 3200 }]), corner)
+  check(cheap.size == 42 and cheap[0] == [5685, 3200] and cheap[41] == [6465, 3159], "a budget")
+}
+
+fn check_too_late() {
+  var town = grid(300, [minutes, cents])
+  check(totals(town, 2, at_worst("minutes", 5)).is_empty(), "a finish that's too soon")
+  check(totals(town, 2, at_worst("cents", 5)).is_empty(), "a finish that's too cheap")
+  check(totals(town, 2, at_worst("minutes", 29)) == [[29, 14]], "a finish that's just met")
+  town.set_window(2, "minutes", high: 5)
+  check(totals(town, 2).is_empty(), "a window that has closed")
+
+  chargers = grid(300, [minutes, cents, charge])
+  check(totals(chargers, 2, at_worst("minutes", 5)).is_empty(), "too soon among chargers")
+}
+
+fn main() {
+  check_tight_limits()
+  check_too_late()
+}
