@@ -315,6 +315,29 @@ pub fn World.leads_to_goal(self, node: Size) -> Bool {
   reached.has(@to)
 }
 
+// Whether a route with this amount could go on to the goal and end no worse than `worst`, if there
+// were no other resource.
+pub fn World.can_arrive(self, node: Size, at: Size, amount: Int, worst: Int? = none) -> Bool {
+  var seen = Set<(Size, Int)>(), pending: List<(Size, Int)> = [(node, amount)]
+  resource = @resources[at]
+  while pending.pop() is some((here, held)) {
+    if not seen.add((here, held)) { continue }
+    last = worst else held
+    if here == @to and (if resource.better is :lower { held <= last } else { held >= last }) {
+      return true
+    }
+
+    for road in @roads {
+      if road.from == here
+          and model_entry(resource, @rules[road.to][at], held, road.changes[at]) is some(entry) {
+        pending.push((road.to, entry.after))
+      }
+    }
+  }
+
+  false
+}
+
 // Counts one try of each edge from each of the `trade_offs` that may help at the goal.
 pub fn World.useful_work(self, best: [List<List<Int>>]) -> Size {
   useful = List.filled_by(

@@ -1,0 +1,85 @@
+// Checks that a search spends no work on a partial route that one resource is sure to stop, by a
+// limit, a window or the finish anywhere on the way ahead.
+import random
+import routes { Choices, Finish }
+import ./worlds {
+  Use, World, between, random_kinds, random_world, search_within, sometimes, tied_world,
+}
+
+// `finish` is indexed by resource.
+data Request { world: World, finish: List<Int?> }
+
+fn Request.choices(self) -> Choices {
+  var finish = List<Finish>()
+  for at, resource in @world.resources {
+    if @finish[at] is some(worst) { finish.push(Finish { resource: resource.name, worst }) }
+  }
+
+  Choices.new(finish: finish)
+}
+
+// Whether NOTES.md says that a search sets this partial route aside.
+fn Request.is_hopeless(self, node: Size, amounts: [Int]) -> Bool {
+  any at, amount in amounts {
+    @world.never_improves(at) and not @world.can_arrive(node, at, amount, @finish[at])
+  }
+}
+
+// Returns whether the start was hopeless, though edges lead from it to the goal.
+fn expect_no_work_if_hopeless(edit rng: random.Rng) -> Bool {
+  world = random_world(edit rng)
+  request = Request { world, finish: world.resources.map(_ => sometimes(edit rng, 3, -4, 4)) }
+  first = world.entries(world.from, world.start, world.start.map(_ => 0)) else return false
+  if not request.is_hopeless(world.from, first.map(entry => entry.after)) { return false }
+  expect world.network().search(world.from, world.to, world.start, 0, request.choices())
+    is :complete([])
+  world.leads_to_goal(world.from)
+}
+
+test "it takes no work to learn that one resource rules out every route" (seed: u64) {
+  var rng = random.new(seed)
+  for _ in 0..20 { _ = expect_no_work_if_hopeless(edit rng) }
+}
+
+test "many of the random starts are hopeless" {
+  var rng = random.new(1), hopeless = 0
+  for _ in 0..1000 {
+    if expect_no_work_if_hopeless(edit rng) { hopeless += 1 }
+  }
+
+  expect hopeless >= 100
+}
+
+// Each resource may have a limit, a finish and windows that close, at about what a route spends.
+fn tight_request(edit rng: random.Rng) -> Request {
+  var kinds = random_kinds(edit rng) + [Use.always_spent]
+  rng.shuffle(edit kinds)
+  var world = tied_world(edit rng, kinds), finish = List<Int?>()
+  for at, kind in kinds {
+    bad = if world.resources[at].better is :lower { 1 } else { -1 }
+    pace = if kind is :always_spent { 1 } else { 0 }
+    far = pace * world.to
+    world.resources[at].limit = sometimes(edit rng, 3, far, far + 3).map(n => n * bad)
+    finish.push(sometimes(edit rng, 3, far, far + 3).map(n => n * bad))
+    for node, edit rules in world.rules {
+      closes = sometimes(edit rng, 8, pace * node, pace * node + 2).map(n => n * bad)
+      if bad > 0 { rules[at].high = closes } else { rules[at].low = closes }
+    }
+  }
+
+  Request { world, finish }
+}
+
+test "no edge is tried from a partial route that one resource is sure to stop" (seed: u64) {
+  var rng = random.new(seed)
+  for _ in 0..5 {
+    request = tight_request(edit rng)
+    world = request.world
+    best = world.trade_offs()
+    work = world.roads.sum(
+      road => best[road.from].count(amounts => not request.is_hopeless(road.from, amounts))
+    )
+    expect search_within(world.network(), world.to, world.start, work, request.choices())
+      is :complete(_)
+  }
+}
