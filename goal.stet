@@ -9,6 +9,7 @@ type Goal {
   node: Size,
   criteria: Criteria,
   edges_left: List<Size?>,
+  leeways: List<Leeway>,
   nothing_improves: Bool,
   uses_grades: Bool,
 }
@@ -26,7 +27,8 @@ fn Goal.new(network: Network, node: Size, take criteria: Criteria) -> Goal {
     or criteria.counted.any(measure => measure.grain > 1)
   uses_grades = is_coarse and criteria.counted.all(measure => network.never_improves(measure.at))
   edges_left = network.fewest_edges_to(node)
-  Goal { node, criteria, edges_left, nothing_improves, uses_grades }
+  leeways = network.leeways(node, criteria.finish)
+  Goal { node, criteria, edges_left, leeways, nothing_improves, uses_grades }
 }
 
 // Whether a label ends a route. One that misses the finish is just a partial route at the goal.
@@ -35,9 +37,11 @@ fn Goal.is_met_by(self, label: Label) -> Bool {
 }
 
 // Returns the fewest edges from a label to the goal, or none if no way of going on gets there
-// within the edge limit. Going on takes an edge, even from the goal itself.
+// within the edge limit, or it's outside a leeway. Going on takes an edge, even from the goal
+// itself.
 fn Goal.distance_from(self, label: Label) -> Size? {
   edges_left = try @edges_left[label.node]
+  if not @leeways.all(leeway => leeway.allows(label)) { return none }
   if @criteria.allows(label.edge_count + max(edges_left, 1)) { edges_left } else { none }
 }
 

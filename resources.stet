@@ -19,6 +19,14 @@ pub data Resource {
 // refused, and one that misses on the good side waits until it's inside.
 internal data Window { low: Int? = none, high: Int? = none }
 
+internal fn Window.closes(self, better: Better) -> Int? {
+  if better is :lower { @high } else { @low }
+}
+
+fn Window.opens(self, better: Better) -> Int? {
+  if better is :lower { @low } else { @high }
+}
+
 internal type Gain = Int where it >= 0
 
 // Improves a resource as far as `cap`, but by no more than `amount` on each visit.
@@ -74,9 +82,7 @@ internal inline fn Resource.step(self, before: Int, change: Int, stop: Stop) -> 
   claim if result is :allowed(entry) { @records(entry, before, change, stop) }
   claim if result is :allowed(entry) { entry.adds_up() and @is_safe(entry, stop) }
 
-  Window { low, high } = stop.window
-  (opens, closes) = if @better is :lower { (low, high) } else { (high, low) }
-
+  (opens, closes) = (stop.window.opens(@better), stop.window.closes(@better))
   moved = i128(before) + change
   arrival = @better.held_back(moved, @cap)
   ready = @better.held_back(arrival, opens)
@@ -109,6 +115,32 @@ fn Resource.refilled(self, ready: i128, refill: Refill) -> i128 {
 }
 
 fn fits(number: i128) -> Bool { Int.min_value() <= number <= Int.max_value() }
+
+// The next few take a step backward, from the highest cost that it may end with to the highest that
+// it may start with. They may allow too much, but never too little.
+
+// As a highest cost, this rules nothing out, not even a number that's too large for an Int.
+internal const any_cost = Int.max_value()
+
+internal fn Better.cost_or_any(self, bound: Int?) -> Int {
+  if bound is some(worst) { @cost(worst) } else { any_cost }
+}
+
+// Returns the highest cost that a route may reach a node with, or none if even the best won't do.
+internal fn Resource.worst_arrival(self, stop: Stop, worst_after: Int) -> Int? {
+  closes = stop.window.closes(@better)
+  worst = min(worst_after, min(@better.cost_or_any(@limit), @better.cost_or_any(closes)))
+  if @cap is some(cap) and @better.cost(cap) > worst { return none }
+  if stop.window.opens(@better) is some(opens) and @better.cost(opens) > worst { return none }
+  worst
+}
+
+// Returns the highest cost that a route may set out along an edge with.
+internal fn Better.worst_before(self, change: Int, worst_arrival: Int) -> Int {
+  if worst_arrival == any_cost { return any_cost }
+  worst = if self is :lower { i128(worst_arrival) - change } else { i128(worst_arrival) + change }
+  Int(worst.clamp(Int.min_value(), any_cost))
+}
 
 // The claims are written in terms of these definitions, whose arithmetic is exact.
 

@@ -8,6 +8,7 @@ part ledger
 part choices
 part search
 part goal
+part leeway
 part scout
 part shortlist
 part order

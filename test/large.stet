@@ -75,8 +75,10 @@ fn check_first_route() {
     network.search(0, million, [0, 0], 3 * million) else panic("it's easy to find")
   check(route.totals[0] == million and route.ledger().size > million, "the first route")
 
+  network.set_window(2, "cents", high: -million * million)
+  check(network.search(0, million, [0, 0], million) is :incomplete([]), "a road that takes laps")
   network.set_window(2, "minutes", high: 0)
-  check(network.search(0, million, [0, 0], million) is :incomplete([]), "a road that's closed")
+  check(network.search(0, million, [0, 0], 0) is :complete([]), "a road that's closed")
 }
 
 fn check_edge_limit() {

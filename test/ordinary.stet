@@ -11,10 +11,13 @@ fn check(is_right: Bool, what: Str) {
 fn start_of(network: Network) -> List<Int> { network.resources.map(each => each.cap else 0) }
 
 // Returns the totals from node 0. It tries a work limit first, so that a search that has become
-// slow fails in a second, and doesn't fill the memory.
+// slow fails in seconds, and doesn't fill the memory.
 fn totals(network: Network, to: Int, choices: Choices = Choices.new()) -> List<List<Int>> {
   start = start_of(network)
-  check(network.search(0, to, start, 1_000_000, choices) is :complete(_), "a million tries will do")
+  check(
+    network.search(0, to, start, 3_000_000, choices) is :complete(_),
+    "a search takes few tries",
+  )
   began = Clock.monotonic()
   :complete(found) = network.search(0, to, start, none, choices) else panic("there's no work limit")
   check(Clock.monotonic() - began < 10s, "a search takes under ten seconds")

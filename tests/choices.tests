@@ -178,10 +178,16 @@ test "a route that meets the finish still sets others aside, beside one that mis
 }
 
 test "a route that misses the finish sets nothing aside" {
-  network = network_of([(0, 1, [5, 5, -60]), (0, 2, [6, 6, -60]), (2, 1, [1, 1, 0])])
-  choices = Choices.new(finish: at_worst("charge", 50))
+  network = network_of([(0, 1, [5, 5, -60]), (0, 2, [6, 6, -10]), (2, 1, [1, 1, 0])])
+  choices = Choices.new(time_and_money, at_worst("charge", 50))
   expect answer(network, choices, work_limit: 2) == :incomplete([])
-  expect answer(network, choices) == :complete([])
+  expect answer(network, choices) == :complete([[7, 7, 90]])
+}
+
+test "it takes no work to learn that every route misses the finish" {
+  network = network_of([(0, 1, [5, 5, -60]), (0, 2, [6, 6, -60]), (2, 1, [1, 1, 0])])
+  expect answer(network, Choices.new(finish: at_worst("charge", 50)), each(0, none))
+    == :complete([])
 }
 
 // A loop that pays holds the search at its start, so only the scout gets any further.

@@ -7,7 +7,7 @@ type Move = refused | too_large(List<Text>) | made(List<Entry>)
 
 // Returns an entry's spilled, arrival, waited, refilled and after, or none if the step is refused.
 // It mirrors a resource that's better when it's lower, so that higher is always better here.
-fn wide_entry(resource: Resource, rule: Rule, before: Int, change: Int) -> List<i128>? {
+fn wide_entry(resource: Resource, rule: Rule, before: i128, change: Int) -> List<i128>? {
   good: i128 = if resource.better is :higher { 1 } else { -1 }
   (worst, best) = if good > 0 { (rule.low, rule.high) } else { (rule.high, rule.low) }
   moved = good * before + good * change
@@ -83,12 +83,35 @@ fn first_road(world: World) -> Road {
   Road { from: world.from, to: world.from, changes: world.start.map(_ => 0) }
 }
 
-// A search has to try its first step, and each one from a state that nothing beats and that may
-// help at the goal. Whether it tries any other isn't promised.
+// Whether one resource alone lets a route go on to the goal, however large its numbers get.
+fn has_way_on(world: World, node: Size, at: Size, amount: Int) -> Bool {
+  resource = world.resources[at]
+  var best = List<i128?>.filled(world.rules.size, none)
+  best[node] = amount
+  for _ in world.rules {
+    for road in world.roads {
+      before = best[road.from] else continue
+      entry = wide_entry(resource, world.rules[road.to][at], before, road.changes[at]) else continue
+      known = best[road.to] else entry[4]
+      best[road.to] = if resource.better is :lower {
+        min(known, entry[4])
+      } else {
+        max(known, entry[4])
+      }
+    }
+  }
+
+  best[world.to] is not none
+}
+
+// A search has to try its first step, and each one from a state that nothing beats, that no
+// resource is sure to stop, and that may help at the goal. Whether it tries any other isn't
+// promised.
 fn Survey.has_to_fail(self, world: World) -> Bool {
   @overflows.any(
     step => @states[step.node].is_empty()
       or (world.unbeaten(@states[step.node]).has(step.before)
+        and (every at, amount in step.before { has_way_on(world, step.node, at, amount) })
         and world.may_help_on_arrival(step.node, step.before, @states[world.to]))
   )
 }

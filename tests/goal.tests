@@ -1,5 +1,6 @@
 // Checks that a search spends its work on reaching the goal.
 import routes { Network, Resource }
+import ./worlds { search_within }
 
 const minutes = Resource { name: "minutes", better: :lower }
 const cents = Resource { name: "cents", better: :lower }
@@ -66,20 +67,46 @@ test "a paying loop that takes no time doesn't leave a shortened search with not
   expect answer(network, 2, to: 3) == :incomplete([])
 }
 
-test "a paying loop beside a blocked shortcut doesn't hide the long way round" {
-  var network = network_of([(0, 2, [0, 0]), (2, 2, [0, -1]), (2, 10, [1, 0]), (10, 1, [0, 0])])
-  network.set_window(10, "minutes", high: 0)
-  way = [0, 3, 4, 5, 6, 7, 8, 9, 1]
-  for at in 1..way.size { network.add_edge(way[at - 1], way[at], [1, 0]) }
-  expect answer(network, 100) == :incomplete([[8, 0]])
+// One way is too slow, and the other takes too much charge. So neither resource alone shows that
+// the shortcut is blocked.
+fn add_blocked_shortcut(edit network: Network, from: Int, to: Int, too_slow: Int) {
+  network.add_edge(from, to, [too_slow, 0, 0])
+  network.add_edge(from, to, [0, 0, -101])
 }
 
-// Only the dearest way up the ladder is in time, and each rung has a shortcut that's too slow.
+test "a paying loop beside a blocked shortcut doesn't hide the long way round" {
+  var network = Network.new([minutes, cents, charge], 11)
+  network.add_edge(0, 2, [0, 0, 0])
+  network.add_edge(2, 2, [0, -1, 0])
+  add_blocked_shortcut(edit network, 2, 10, too_slow: 1)
+  network.add_edge(10, 1, [0, 0, 0])
+  network.set_window(10, "minutes", high: 0)
+  way = [0, 3, 4, 5, 6, 7, 8, 9, 1]
+  for at in 1..way.size { network.add_edge(way[at - 1], way[at], [1, 0, 0]) }
+  expect answer(network, 100) == :incomplete([[8, 0, 100]])
+}
+
+// Only the dearest way up the ladder is in time, and each rung has a shortcut that's blocked.
 test "looking for a first route in vain leaves half of the work for the best ones" {
-  var network = with_ladder([(0, 2, [0, 0]), (42, 1, [0, 0])])
-  for node in 2..42 { network.add_edge(node, 1, [1, 0]) }
+  var network = Network.new([minutes, cents, charge], 43)
+  closes = 1 << 41
+  for edge in with_ladder([(0, 2, [0, 0]), (42, 1, [closes, 0])]).edges {
+    network.add_edge(edge.from, edge.to, edge.changes + [0])
+  }
+
+  for node in 2..=42 {
+    add_blocked_shortcut(edit network, node, 1, too_slow: closes + 1)
+  }
+
+  network.set_window(1, "minutes", high: closes)
+  expect answer(network, 2 * network.edges.size) == :incomplete([[closes, (1 << 40) - 1, 100]])
+}
+
+test "a partial route that's sure to be too late is set aside, even beside a loop that pays" {
+  var network = with_ladder([(0, 2, [0, 0]), (42, 1, [0, 0]), (0, 3, [1, 0]), (3, 3, [1, -1])])
   network.set_window(1, "minutes", high: 0)
-  expect answer(network, 2 * network.edges.size) == :incomplete([[0, (1 << 40) - 1]])
+  expect search_within(network, 1, [0, 0], network.edges.size) is :complete([route])
+    and route.totals == [0, (1 << 40) - 1]
 }
 
 test "a search that goes straight to the goal spends nothing more on a first route" {

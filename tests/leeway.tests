@@ -43,11 +43,11 @@ test "it takes no work to learn that one resource rules out every route" (seed: 
 
 test "many of the random starts are hopeless" {
   var rng = random.new(1), hopeless = 0
-  for _ in 0..1000 {
+  for _ in 0..2000 {
     if expect_no_work_if_hopeless(edit rng) { hopeless += 1 }
   }
 
-  expect hopeless >= 100
+  expect hopeless >= 150
 }
 
 // Each resource may have a limit, a finish and windows that close, at about what a route spends.
