@@ -1,5 +1,5 @@
 // Runs ordinary searches of the benchmark's grids through the built package. Each has to be quick.
-import routes { Choices, Finish, Network, Resource }
+import routes { Choices, Counted, Finish, Network, Resource }
 import /bench/grids { cents, charge, grid, minutes }
 
 const corner = 89_999
@@ -60,7 +60,28 @@ fn check_too_late() {
   check(totals(chargers, 2, at_worst("minutes", 5)).is_empty(), "too soon among chargers")
 }
 
+fn check_battery_range() {
+  choices = Choices.new([Counted { resource: "minutes" }, Counted { resource: "cents" }])
+  town = grid(300, [minutes, cents, charge], spare: 2)
+  (midway, goal) = (90_000, 90_001)
+
+  var too_far = copy town, in_range = copy town, two_legs = copy town
+  too_far.add_edge(2, goal, [10, 10, -101])
+  check(totals(too_far, goal, choices).is_empty(), "an edge beyond the range")
+  in_range.add_edge(2, goal, [10, 10, -10])
+  check(totals(in_range, goal, choices) == [[33, 39, 66]], "an edge within the range")
+
+  two_legs.add_edge(2, midway, [10, 10, -60])
+  two_legs.add_edge(midway, goal, [10, 10, -60])
+  check(totals(two_legs, goal, choices).is_empty(), "two edges beyond the range")
+  two_legs.set_refill(midway, "charge", cap: 100, amount: 19)
+  check(totals(two_legs, goal, choices).is_empty(), "too small a refill between them")
+  two_legs.set_refill(midway, "charge", cap: 100)
+  check(totals(two_legs, goal, choices) == [[43, 49, 40]], "a full refill between them")
+}
+
 fn main() {
   check_tight_limits()
   check_too_late()
+  check_battery_range()
 }
