@@ -1,9 +1,9 @@
 // Checks that a search spends no work on a partial route that one resource is sure to stop, by a
 // limit, a window or the finish anywhere on the way ahead.
 import random
-import routes { Choices, Finish }
+import routes { Choices, Finish, Resource }
 import ./worlds {
-  Use, World, between, random_kinds, random_world, search_within, sometimes, tied_world,
+  Road, Rule, Use, World, between, random_kinds, random_world, search_within, sometimes, tied_world,
 }
 
 // `finish` is indexed by resource.
@@ -18,10 +18,20 @@ fn Request.choices(self) -> Choices {
   Choices.new(finish: finish)
 }
 
+// Whether only refills improve a resource, and too few for a search to lose track of them. Around a
+// loop, a small refill would be like many.
+fn has_few_refills(world: World, at: Size) -> Bool {
+  refills = world.rules.map(rules => rules[at]).filter(rule => rule.cap is not none)
+  goes_forward = world.roads.all(road => road.from < road.to)
+  not world.edge_improves(at)
+    and refills.size <= 2
+    and (goes_forward or refills.all(rule => rule.amount is none))
+}
+
 // Whether NOTES.md says that a search sets this partial route aside.
 fn Request.is_hopeless(self, node: Size, amounts: [Int]) -> Bool {
   any at, amount in amounts {
-    @world.never_improves(at) and not @world.can_arrive(node, at, amount, @finish[at])
+    has_few_refills(@world, at) and not @world.can_arrive(node, at, amount, @finish[at])
   }
 }
 
@@ -82,4 +92,52 @@ test "no edge is tried from a partial route that one resource is sure to stop" (
     expect search_within(world.network(), world.to, world.start, work, request.choices())
       is :complete(_)
   }
+}
+
+// A town of two-way streets and any number of chargers, with one road out to the goal. Returns
+// whether even a full battery is too little for that road.
+fn expect_no_work_if_out_of_range(edit rng: random.Rng) -> Bool {
+  (town, legs) = (between(edit rng, 1, 12), between(edit rng, 1, 4))
+  good = if rng.below(2) == 0 { 1 } else { -1 }
+  charge = Resource {
+    name: "charge",
+    better: if good > 0 { :higher } else { :lower },
+    limit: 0,
+    cap: sometimes(edit rng, 2, 10, 10).map(n => n * good),
+  }
+
+  var roads = List<Road>()
+  for to in 1..town + legs {
+    from = if to < town { rng.below(to) } else { to - 1 }
+    changes: List<Int> = [-good * rng.below(if to < town { 4 } else { 12 })]
+    roads.push(Road { from, to, changes })
+    if to < town { roads.push(Road { from: to, to: from, changes }) }
+  }
+
+  rules: List<List<Rule>> = List.filled_by(town + legs, _ => [
+    Rule {
+      cap: sometimes(edit rng, 3, 5, 10).map(n => n * good),
+      amount: sometimes(edit rng, 2, 0, 5),
+    },
+  ])
+
+  to = town + legs - 1
+  world = World { resources: [charge], rules, roads, from: 0, to, start: [10 * good] }
+  if world.can_arrive(town - 1, 0, 10 * good) { return false }
+  expect world.network().search(0, to, world.start, work_limit: 0) is :complete([])
+  true
+}
+
+test "it takes no work to learn that the only way in is beyond the battery's range" (seed: u64) {
+  var rng = random.new(seed)
+  for _ in 0..20 { _ = expect_no_work_if_out_of_range(edit rng) }
+}
+
+test "many of the roads out of town are beyond the range, and many aren't" {
+  var rng = random.new(1), beyond = 0
+  for _ in 0..1000 {
+    if expect_no_work_if_out_of_range(edit rng) { beyond += 1 }
+  }
+
+  expect 300 <= beyond <= 700
 }

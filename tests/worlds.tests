@@ -371,8 +371,10 @@ fn World.is_rationed(self, road: Road) -> Bool {
 }
 
 pub fn World.never_improves(self, at: Size) -> Bool {
-  @roads.all(road => @loss(road, at) >= 0) and @rules.all(rules => rules[at].cap is none)
+  not @edge_improves(at) and @rules.all(rules => rules[at].cap is none)
 }
+
+pub fn World.edge_improves(self, at: Size) -> Bool { @roads.any(road => @loss(road, at) < 0) }
 
 fn World.loss(self, road: Road, at: Size) -> i128 {
   i128(road.changes[at]) * if @resources[at].better is :lower { 1 } else { -1 }
