@@ -25,8 +25,9 @@ None.
   route count too, and only a search with a work limit makes those.
 - A higher work limit never gives a worse answer, going by rounded counted totals, though its
   further tries may meet an overflow.
-- A search sets a partial route aside if some resource that never improves is sure, taken alone, to
-  break a limit or a window or to miss the finish, on every way from there to the goal.
+- A search sets a partial route aside if some resource, taken alone, is sure to break a limit or a
+  window or to miss the finish, on every way from there to the goal. It may not notice where many
+  gains or refills compete to save the route, such as the laps of a loop.
 - It also sets a partial route aside if no edges lead from its node to the goal within the edge
   limit, or if no resource can improve and a route already found is at least as good in every
   resource, or if no counted resource can improve and a route already found beats it as it stands.

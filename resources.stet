@@ -128,11 +128,24 @@ internal fn Better.cost_or_any(self, bound: Int?) -> Int {
 
 // Returns the highest cost that a route may reach a node with, or none if even the best won't do.
 internal fn Resource.worst_arrival(self, stop: Stop, worst_after: Int) -> Int? {
+  worst_ready = if stop.refill is some(refill) {
+    @worst_to_refill(refill, worst_after)
+  } else {
+    worst_after
+  }
+
   closes = stop.window.closes(@better)
-  worst = min(worst_after, min(@better.cost_or_any(@limit), @better.cost_or_any(closes)))
+  worst = min(worst_ready, min(@better.cost_or_any(@limit), @better.cost_or_any(closes)))
   if @cap is some(cap) and @better.cost(cap) > worst { return none }
   if stop.window.opens(@better) is some(opens) and @better.cost(opens) > worst { return none }
   worst
+}
+
+fn Resource.worst_to_refill(self, refill: Refill, worst_after: Int) -> Int {
+  full = Int(@better.held_back(refill.cap, @cap))
+  if @better.cost(full) > worst_after { return worst_after }
+  amount = refill.amount else return any_cost
+  worst_after.checked_add(amount) else any_cost
 }
 
 // Returns the highest cost that a route may set out along an edge with.

@@ -26,7 +26,7 @@ part proofs/search
 part proofs/shortlist
 
 import ./front { Front, is_as_good, rivals_remain }
-import ./resources { Refill, Stop, Window, better_stays_better }
+import ./resources { Refill, Stop, Window, any_cost, better_stays_better }
 
 pub type Better = resources.Better
 pub type Resource = resources.Resource

@@ -1,7 +1,7 @@
 // Checks that a search spends no work on a partial route that one resource is sure to stop, by a
 // limit, a window or the finish anywhere on the way ahead.
 import random
-import routes { Choices, Finish, Resource }
+import routes { Choices, Finish, Network, Resource }
 import ./worlds {
   Road, Rule, Use, World, between, random_kinds, random_world, search_within, sometimes, tied_world,
 }
@@ -140,4 +140,45 @@ test "many of the roads out of town are beyond the range, and many aren't" {
   }
 
   expect 300 <= beyond <= 700
+}
+
+// Working out exactly what will do at node 1 would take 2^60 laps.
+test "preparing a search doesn't follow a loop that gains a little on each lap" {
+  var network = Network.new([Resource { name: "charge", better: :higher, limit: 0 }], 3)
+  network.add_edge(0, 1, [-1])
+  network.add_edge(1, 2, [-(1 << 60)])
+  if each(true, false) {
+    network.add_edge(1, 1, [1])
+  } else {
+    network.add_edge(1, 1, [0])
+    network.set_refill(1, "charge", cap: 1 << 60, amount: 1)
+  }
+
+  expect network.search(0, 2, [1], work_limit: 10) is :incomplete([])
+  expect network.search(0, 2, [0], work_limit: 0) is :complete([])
+}
+
+test "a partial route goes on if a refill or a refund is just enough to save it" {
+  var network = Network.new(
+    [
+      Resource { name: "minutes", better: :lower },
+      Resource { name: "cents", better: :lower },
+      Resource { name: "charge", better: :higher, limit: 0, cap: 100 },
+    ],
+    3,
+  )
+
+  var refunded = copy network
+  refunded.add_edge(0, 2, [0, 9, 0])
+  refunded.add_edge(2, 1, [1, -4, 0])
+  choices = Choices.new(finish: [Finish { resource: "cents", worst: 5 }])
+  expect refunded.search(0, 1, [0, 0, 100], choices: choices) is :complete([cheap])
+    and cheap.totals == [1, 5, 100]
+
+  network.add_edge(0, 2, [10, 0, -60])
+  network.add_edge(2, 1, [10, 0, -60])
+  network.set_refill(2, "charge", cap: 100, amount: 20)
+  expect network.search(0, 1, [0, 0, 100]) is :complete([route]) and route.totals == [20, 0, 0]
+  network.set_refill(2, "charge", cap: 100, amount: 19)
+  expect network.search(0, 1, [0, 0, 100]) is :complete([])
 }
