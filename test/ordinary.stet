@@ -60,6 +60,14 @@ fn check_too_late() {
   check(totals(chargers, 2, at_worst("minutes", 5)).is_empty(), "too soon among chargers")
 }
 
+fn check_just_the_best() {
+  town = grid(300, [minutes, cents])
+  quickest = Choices.new([Counted { resource: "minutes" }])
+  check(totals(town, corner, quickest) == [[3065, 6233]], "just the quickest")
+  cheapest = Choices.new([Counted { resource: "cents" }])
+  check(totals(town, corner, cheapest) == [[6465, 3159]], "just the cheapest")
+}
+
 fn check_battery_range() {
   choices = Choices.new([Counted { resource: "minutes" }, Counted { resource: "cents" }])
   town = grid(300, [minutes, cents, charge], spare: 2)
@@ -83,5 +91,6 @@ fn check_battery_range() {
 fn main() {
   check_tight_limits()
   check_too_late()
+  check_just_the_best()
   check_battery_range()
 }
