@@ -32,6 +32,8 @@ None.
   limit, or if no resource can improve and a route already found is at least as good in every
   resource, or if no counted resource can improve and a route already found beats it as it stands.
   It may set others aside, within rule 2. A search that has only such routes left is complete.
+- If just one resource counts and it never improves, a route that has come up sets aside each
+  partial route that would be worse in it, even by the best edges that lead on to the goal.
 - A route is found as soon as a try reaches the goal and meets the finish. One that misses the
   finish sets nothing aside, and doesn't end the hunt for a first route.
 - An edge limit is the most edges that a route may have, inclusive. An edge counts each time that

@@ -93,6 +93,7 @@ fn Search.is_outdone(self, label: Label) -> Bool {
     and label.amounts.size == @network.resources.size
   claim if result { @is_futile(label.position(), none) }
 
+  if @winner is some(id) and @is_outdone_by(label, @kept[id]) { return true }
   if @is_outdone_by(label, @leaders.rival_of(@goal.criteria.counted, label)) { return true }
   if not @goal.nothing_improves { return false }
   row = @network.row(label.amounts, @order.lead)
@@ -113,6 +114,7 @@ fn Search.is_outdone_by(self, label: Label, other: read Label?) -> Bool {
   found = other else return false
   if not @goal.is_met_by(found) { return false }
   if @goal.nothing_improves and @network.is_as_good(found.amounts, label.amounts) { return true }
+  if @order.outranks(@network, found, label) { return true }
 
   // A tie in what counts isn't enough, since the label may yet win it by its exact totals.
   @goal.uses_grades and outgrades(@goal.criteria.counted, found.amounts, label.amounts)

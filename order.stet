@@ -10,9 +10,14 @@ part of routes
 // Each label's lead is counted together with the least that's left to the goal, as in A*, so that a
 // search reaches the goal early, and has something to show if it's cut short.
 //
-// Ties go by each of `never_improved` in turn, and then by how many steps in a row have spent none
-// of those. A resource that can improve only settles what's left, since taking its best first can
-// redo the same work exponentially often.
+// If nothing counts but the lead, it `is_decisive`, and the first route to come up outranks all
+// that have a higher rank. A caller's ties are settled by the first of the other resources, so
+// that's the `runner_up`, and it's counted in the same way, along the ways that are best in the
+// lead.
+//
+// Other ties go by each of `never_improved` in turn, and then by how many steps in a row have spent
+// none of those. A resource that can improve only settles what's left, since taking its best first
+// can redo the same work exponentially often.
 //
 // If nothing improves, the goal is the `destination`. A label there goes ahead of others with the
 // same amounts, so that they can be set aside.
@@ -26,6 +31,9 @@ type Order {
   counts_edges: Bool,
   left_to_goal: List<i128> = [],
   never_improved: List<Size> = [],
+  is_decisive: Bool = false,
+  runner_up: Size? = none,
+  runner_up_left: List<i128> = [],
 }
 
 // What's left from a node that has no way to the goal. It's more than any path's Ints can add up
@@ -45,8 +53,22 @@ fn Order.new(network: Network, goal: Goal) -> Order {
   preferred = goal.criteria.counted.map(measure => measure.at) + never_improved
   lead = preferred.first_where(at => never_improved.has(at))
     else return Order { lead: none, destination, counts_edges }
-  left_to_goal = network.least_costs_to(goal.node, lead)
-  Order { lead, destination, counts_edges, left_to_goal, never_improved }
+  left_to_goal = network.least_costs_to(goal.node, lead, network.edges.map(_ => true))
+  is_decisive = goal.criteria.counted is [only] and only.at == lead
+  var order = Order { lead, destination, counts_edges, left_to_goal, never_improved, is_decisive }
+
+  // With two resources, labels that tie in the lead make no trade-offs, so they needn't be steered.
+  next = if lead == 0 { 1 } else { 0 }
+  if is_decisive and network.resources.size > 2 and order.never_improved.has(next) {
+    is_best = network.edges.map(
+      edge => order.left_to_goal[edge.from]
+        == order.left_to_goal[edge.to] + i128(edge.changes[lead]).abs()
+    )
+    order.runner_up = next
+    order.runner_up_left = network.least_costs_to(goal.node, next, is_best)
+  }
+
+  order
 }
 
 // Lower ranks go first. No step lowers the rank.
@@ -57,12 +79,29 @@ fn Order.rank(self, network: Network, node: Size, amounts: [Int]) -> i128 {
   @left_to_goal[node] + network.resources[lead].better.cost(amounts[lead])
 }
 
+// Settles ties in the rank. No step lowers it, unless that step raises the rank.
+fn Order.second_rank(self, network: Network, node: Size, amounts: [Int]) -> i128 {
+  at = @runner_up else return 0
+  @runner_up_left[node] + network.resources[at].better.cost(amounts[at])
+}
+
+// Whether a route is a better choice than any that a label could lead to. This works their ranks
+// out afresh, since a scout's labels have other ones.
+fn Order.outranks(self, network: Network, found: Label, label: Label) -> Bool {
+  @is_decisive and @ranks(network, found) < @ranks(network, label)
+}
+
+fn Order.ranks(self, network: Network, label: Label) -> (i128, i128) {
+  (@rank(network, label.node, label.amounts), @second_rank(network, label.node, label.amounts))
+}
+
 fn Order.goes_first(self, network: Network, a: Label, b: Label) -> Bool {
   require a.amounts.size == network.resources.size, b.amounts.size == network.resources.size
   claim never panics
   claim result == @is_ahead(network, a, b)
 
   if a.rank != b.rank { return a.rank < b.rank }
+  if a.second_rank != b.second_rank { return a.second_rank < b.second_rank }
   if @first_difference(a.amounts, b.amounts) is some(at) {
     return network.resources[at].better.beats(a.amounts[at], b.amounts[at])
   }
@@ -105,9 +144,9 @@ fn Network.sorts_before(self, a: [Int], b: [Int]) -> Bool {
   false
 }
 
-// Dijkstra's algorithm, backward from the goal, for a resource that no edge improves. The one in
-// the package `graph` only takes costs of 32 bits.
-fn Network.least_costs_to(self, goal: Size, resource: Size) -> List<i128> {
+// Dijkstra's algorithm, backward from the goal along the open edges, for a resource that no edge
+// improves. The one in the package `graph` only takes costs of 32 bits.
+fn Network.least_costs_to(self, goal: Size, resource: Size, is_open: [Bool]) -> List<i128> {
   proved require @only_worsens(resource)
   claim result.size == @nodes.size
     and every id in 0..@edges.size { @is_no_shortcut(id, result, resource) }
@@ -136,7 +175,7 @@ fn Network.least_costs_to(self, goal: Size, resource: Size) -> List<i128> {
 
       edge = @edges[id]
       total = cost + i128(edge.changes[resource]).abs()
-      if total < costs[edge.from] {
+      if is_open[id] and total < costs[edge.from] {
         costs[edge.from] = total
         queue.push((total, edge.from), (a, b) => a.0 < b.0)
       }

@@ -13,6 +13,7 @@ type Label {
   edge_count: Size,
   free_steps: Size,
   rank: i128,
+  second_rank: i128 = 0,
 }
 
 type Via { parent: Size, edge: Size }
@@ -32,6 +33,8 @@ type Search {
   finishers: Front = Front.new(),
   leaders: Leaders = Leaders {},
   has_found_route: Bool = false,
+  // If the lead is decisive, the first of the labels in `kept` that end a route.
+  winner: Size? = none,
 }
   claim @network.are_true(@kept, @from, @start)
   claim every label in @queue.items() { @network.is_true(label, @kept, @from, @start) }
@@ -289,6 +292,7 @@ fn Search.extend(edit self, parent: Size, id: Size) {
   entries = @network.enter(edge.to, @kept[parent].amounts, edge.changes) else return
   amounts = amounts_after(entries)
   rank = @order.rank(@network, edge.to, amounts)
+  second_rank = @order.second_rank(@network, edge.to, amounts)
   edge_count = @kept[parent].edge_count + 1
   is_free = @order.first_difference(@kept[parent].amounts, amounts) is none
   free_steps = if is_free { @kept[parent].free_steps + 1 } else { 0 }
@@ -296,7 +300,7 @@ fn Search.extend(edit self, parent: Size, id: Size) {
   // The parent was kept last, so this label can't belong before any that's kept.
   proof estimate_never_falls(@network, @order, @kept[parent], id)
   via = Via { parent, edge: id }
-  @offer(Label { node: edge.to, amounts, via, edge_count, free_steps, rank })
+  @offer(Label { node: edge.to, amounts, via, edge_count, free_steps, rank, second_rank })
 }
 
 // Queues a label, unless it's already beaten.
@@ -375,6 +379,7 @@ fn Search.keep_next(edit self) -> Size? {
     }
 
     proof front_keeps_up(@network, @goal.node, finishers, @finishers, @kept, label, @order.lead)
+    if @order.is_decisive and @winner is none and @goal.is_met_by(label) { @winner = @kept.size }
     @kept.push(label)
     return @kept.size - 1
   }
