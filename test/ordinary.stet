@@ -10,18 +10,21 @@ fn check(is_right: Bool, what: Str) {
 
 fn start_of(network: Network) -> List<Int> { network.resources.map(each => each.cap else 0) }
 
-// Returns the totals from node 0. It tries a work limit first, so that a search that has become
-// slow fails in seconds, and doesn't fill the memory.
-fn totals(network: Network, to: Int, choices: Choices = Choices.new()) -> List<List<Int>> {
-  start = start_of(network)
-  check(
-    network.search(0, to, start, 3_000_000, choices) is :complete(_),
-    "a search takes few tries",
-  )
+// Returns the totals from node 0.
+fn totals_within(time: Duration, network: Network, to: Int, choices: Choices) -> List<List<Int>> {
   began = Clock.monotonic()
-  :complete(found) = network.search(0, to, start, none, choices) else panic("there's no work limit")
-  check(Clock.monotonic() - began < 10s, "a search takes under ten seconds")
+  :complete(found) =
+    network.search(0, to, start_of(network), none, choices) else panic("there's no work limit")
+  check(Clock.monotonic() - began < time, "a search takes under {time}")
   found.map(route => route.totals)
+}
+
+// This tries a work limit first, so that a search that has become slow fails in seconds, and
+// doesn't fill the memory.
+fn totals(network: Network, to: Int, choices: Choices = Choices.new()) -> List<List<Int>> {
+  outcome = network.search(0, to, start_of(network), 3_000_000, choices)
+  check(outcome is :complete(_), "a search takes few tries")
+  totals_within(10s, network, to, choices)
 }
 
 fn at_worst(resource: Str, worst: Int) -> Choices {
@@ -88,7 +91,28 @@ fn check_battery_range() {
   check(totals(two_legs, goal, choices) == [[43, 49, 40]], "a full refill between them")
 }
 
+fn check_high_edge_limits() {
+  var road = Network.new([minutes, charge], 8001)
+  for node in 0..8000 {
+    road.add_edge(node, node + 1, [1, 0])
+    if node + 2 <= 8000 { road.add_edge(node, node + 2, [3, 0]) }
+  }
+
+  road.set_refill(0, "charge", cap: 100)
+  choices = Choices.new(edge_limit: 1_000_000_000)
+  check(totals_within(1s, road, 8000, choices) == [[8000, 100]], "a road with bypasses")
+
+  // This takes seconds with no edge limit, so it leaves room for a busy machine. test/pace.stet
+  // compares the two times.
+  town = grid(600, [minutes, charge])
+  for edge_limit in [2000, 1_000_000_000] {
+    found = totals_within(30s, town, 359_999, Choices.new(edge_limit: edge_limit))
+    check(found == [[6711, 58], [6717, 61], [6728, 63], [6740, 64]], "at most {edge_limit} edges")
+  }
+}
+
 fn main() {
+  check_high_edge_limits()
   check_tight_limits()
   check_too_late()
   check_just_the_best()

@@ -123,3 +123,10 @@ test "the hunt for a first route goes on from a node again if it gets there in f
   for gain in 1..=10 { network.add_edge(0, 0, [0, -gain, -gain]) }
   expect answer(network, at_most(5), work_limit: 200) == :incomplete([[21, 18, 82]])
 }
+
+test "a route that's short enough isn't lost to a better one that can't get there" {
+  network =
+    network_of([(0, 2, [1, 1, -1]), (2, 3, [1, 1, -1]), (3, 1, [1, 1, -1]), (0, 3, [9, 9, -9])])
+  expect answer(network, at_most(2)) == :complete([[10, 10, 90]])
+  expect answer(network, at_most(3)) == :complete([[3, 3, 97]])
+}
