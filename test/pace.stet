@@ -1,4 +1,4 @@
-// Times the parts of a search that its work limit doesn't count. Each search is compared with one
+// Times the parts of a search that no work limit counts. Each search is compared with one
 // of the same size that has little of that part to do, so the machine's speed doesn't matter.
 import random
 import routes { Counted, Finish, Network, Resource }
@@ -132,10 +132,47 @@ fn count_slow_choices() -> Size {
   slow
 }
 
-fn main() -> u8 {
-  if count_slow_loop_checks() + count_slow_comparisons() + count_slow_choices() == 0 {
-    0
-  } else {
-    1
+// A long road whose bypasses save edges, and cost more in every resource. So there are many numbers
+// of edges to each node. Since there's a charger, the search covers all of the road, wherever the
+// goal is.
+fn bypassed_road(edit rng: random.Rng, resources: [Resource]) -> Network {
+  length = 6000
+  var network = Network.new(resources, length + 1)
+  for node in 0..length {
+    blocks = min(2 + rng.below(3), length - node)
+    for (to, loss) in [(node + 1, 1), (node + blocks, blocks + 1 + rng.below(2))] {
+      changes = resources.map(resource => if resource == charge { 0 } else { loss })
+      network.add_edge(node, to, changes)
+      network.add_edge(to, node, changes)
+    }
   }
+
+  network.set_refill(0, "charge", cap: 100)
+  network
+}
+
+// The best route to a node takes that many edges, so none of these limits changes the answer.
+fn count_slow_edge_limits() -> Size {
+  var rng = random.new(1), slow = 0
+  lists: List<List<Resource>> = [[minutes, charge], [charge, cents], [minutes, cents, charge]]
+  for resources in lists {
+    network = bypassed_road(edit rng, resources)
+    for to in [6000, 2000 + rng.below(2000)] {
+      usual = time_of(network, to, none)
+      for edge_limit in [to, to + 1 + rng.below(to), 1_000_000_000] {
+        time = time_of(network, to, none, routes.Choices.new(edge_limit: edge_limit))
+        if not keeps_pace("node {to} in at most {edge_limit} edges", time, usual) { slow += 1 }
+      }
+    }
+  }
+
+  slow
+}
+
+fn main() -> u8 {
+  slow = count_slow_loop_checks()
+    + count_slow_comparisons()
+    + count_slow_choices()
+    + count_slow_edge_limits()
+  if slow == 0 { 0 } else { 1 }
 }
