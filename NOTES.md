@@ -7,10 +7,12 @@ None.
 1. No route that I'm given breaks a limit or a window at any point along it, whether or not that
    resource counts, and each one meets my finish.
 2. A partial route is dropped as beaten only when another at that node is at least as good in every
-   resource, by exact amounts, and, if I gave an edge limit, has no more edges. It's set aside only
-   when no way of going on from it could add a worthwhile choice at the goal. So for any way to the
-   goal that keeps to the limits, is short enough and meets my finish, a complete search gives me a
-   route that's at least as good in every rounded counted total, and never a whole grain worse.
+   resource, by exact amounts. If I gave an edge limit, that other has no more edges, or else the
+   drop loses no route that's short enough. A partial route is set aside only when no way of going
+   on from it, by any refill, refund or later visit, could add a worthwhile choice at the goal. So
+   for any way to the goal that keeps to the limits, is short enough and meets my finish, a complete
+   search gives me a route that's at least as good in every rounded counted total, and never a whole
+   grain worse.
 3. No route that I'm given beats or ties another in what I count.
 4. Every ledger adds up exactly, from my starting amounts to the route's totals, along real edges.
 5. A search does no more work than I allow, and one that was cut short is marked incomplete.
@@ -39,8 +41,8 @@ None.
 - An edge limit is the most edges that a route may have, inclusive. An edge counts each time that
   it's taken, and the start, waits and refills don't count. The answer is chosen and ordered among
   the routes that are short enough.
-- No edge is tried from a route that has used all its edges, and that doesn't make a search
-  incomplete.
+- A route that has used all its edges costs none of the work limit, doesn't make a search
+  incomplete, and can't fail it by a step that's too large.
 - Fewer edges doesn't make a route better or break a tie, and the count is in no total or entry.
 - A resource can improve if any edge of the network improves it, or any node has a refill for it.
 - The starting node counts as an arrival, so its window and its refill apply.

@@ -43,6 +43,26 @@ internal fn Front.find_rival(self, row: [Int]) -> Size? {
   none
 }
 
+// Whether some row is at least as good as this one in every column but the last.
+internal fn Front.has_rival_but_for_last(self, row: [Int]) -> Bool {
+  proved require @has_width(row.size) and row.size > 0
+
+  if row.size == 2 {
+    return @pairs.find_rival(row[0], Int.max_value()) is not none
+  }
+
+  for at in reverse 0..@ids.size {
+    if is_at_most(@costs[at * row.size..(at + 1) * row.size - 1], row[..row.size - 1]) {
+      return true
+    }
+  }
+
+  false
+}
+
+// How many rows `find_rival` may have to look at, one by one.
+internal fn Front.scan_length(self) -> Size { @ids.size }
+
 // Adds a row that has no rival, and removes the rows that it makes redundant.
 internal fn Front.add(edit self, id: Size, row: [Int]) {
   proved require @has_width(row.size) and not @has_rival(row)

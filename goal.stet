@@ -104,7 +104,7 @@ fn Search.is_outdone(self, label: Label) -> Bool {
 }
 
 // Whether a label is outdone by one other, which needn't be in the goal's Front.
-fn Search.is_outdone_by(self, label: Label, other: read Label?) -> Bool {
+inline fn Search.is_outdone_by(self, label: Label, other: read Label?) -> Bool {
   proved require label.amounts.size == @network.resources.size
   proved require if other is some(found) { found.amounts.size == @network.resources.size }
   claim if result {

@@ -2,7 +2,12 @@ part of routes
 
 // `totals` has the amount of each resource at the route's end. The routes of one search share the
 // steps that they have in common, since n routes around a loop would otherwise take n² steps.
-pub type Route { pub readonly totals: List<Int>, visits: Frozen<List<Visit>>, last: Size }
+pub type Route {
+  pub readonly totals: List<Int>,
+  visits: Frozen<List<Visit>>,
+  last: Size,
+  edges_taken: Size,
+}
   claim @last < @visits.size and links_go_back(@visits)
 
 // One visit to a node, with an entry for each resource. A route's first step is at its starting
@@ -84,7 +89,12 @@ fn Tree.routes(self, ends: [Size]) -> List<Route> {
     last = visit_of[id] else panic("every end is used")
     proof visits_make_ledgers(@network, shared_visits, @from, @start, last)
     proof ledger_counts_edges(self, shared_visits, visit_of, id)
-    routes.push(Route { totals: @kept[id].amounts, visits: shared_visits, last })
+    routes.push(Route {
+      totals: @kept[id].amounts,
+      visits: shared_visits,
+      last,
+      edges_taken: @kept[id].edge_count,
+    })
   }
 
   routes

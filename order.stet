@@ -95,13 +95,18 @@ fn Order.ranks(self, network: Network, label: Label) -> (i128, i128) {
   (@rank(network, label.node, label.amounts), @second_rank(network, label.node, label.amounts))
 }
 
-fn Order.goes_first(self, network: Network, a: Label, b: Label) -> Bool {
+inline fn Order.goes_first(self, network: Network, a: Label, b: Label) -> Bool {
   require a.amounts.size == network.resources.size, b.amounts.size == network.resources.size
   claim never panics
   claim result == @is_ahead(network, a, b)
 
   if a.rank != b.rank { return a.rank < b.rank }
-  if a.second_rank != b.second_rank { return a.second_rank < b.second_rank }
+  if @runner_up is not none {
+    ours = @second_rank(network, a.node, a.amounts)
+    theirs = @second_rank(network, b.node, b.amounts)
+    if ours != theirs { return ours < theirs }
+  }
+
   if @first_difference(a.amounts, b.amounts) is some(at) {
     return network.resources[at].better.beats(a.amounts[at], b.amounts[at])
   }

@@ -10,6 +10,7 @@ part search
 part goal
 part leeway
 part scout
+part trial
 part shortlist
 part order
 part loops

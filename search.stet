@@ -13,7 +13,6 @@ type Label {
   edge_count: Size,
   free_steps: Size,
   rank: i128,
-  second_rank: i128 = 0,
 }
 
 type Via { parent: Size, edge: Size }
@@ -35,6 +34,8 @@ type Search {
   has_found_route: Bool = false,
   // If the lead is decisive, the first of the labels in `kept` that end a route.
   winner: Size? = none,
+  // The work that was only due to comparing edges, in labels kept. trial.stet goes by this.
+  surplus: Size = 0,
 }
   claim @network.are_true(@kept, @from, @start)
   claim every label in @queue.items() { @network.is_true(label, @kept, @from, @start) }
@@ -147,8 +148,11 @@ pub fn Network.search(
   if work_limit is none and choices.edge_limit is none { @check_gains_are_bounded(from) }
 
   goal = Goal.new(self, to, criteria)
-  fronts = List.filled(@nodes.size, Front.new())
-  var search = Search { network: self, from, start, goal, order: Order.new(self, goal), fronts }
+  var search = Search.new(self, from, start, goal, Order.new(self, goal))
+  if work_limit is none and choices.edge_limit is not none and search.race_trial() is some(found) {
+    return :complete(found)
+  }
+
   var scout = Scout { network: self, from, start, goal }
   is_complete = search.run(edit scout, work_limit)
   var trade_offs = search.best_routes(to)
@@ -170,6 +174,17 @@ pub fn Network.search(
   }
 
   if is_complete { :complete(routes) } else { :incomplete(routes) }
+}
+
+// Returns a search whose start is queued, unless that breaks a limit.
+fn Search.new(network: Network, from: Size, start: [Int], goal: Goal, take order: Order) -> Search {
+  fronts = List.filled(network.nodes.size, Front.new())
+  var search = Search { network, from, start, goal, order, fronts }
+  entries = network.enter(from, start, network.no_changes()) else return search
+  amounts = amounts_after(entries)
+  rank = search.order.rank(network, from, amounts)
+  search.offer(Label { node: from, amounts, via: none, edge_count: 0, free_steps: 0, rank })
+  search
 }
 
 // Returns false if the work limit left an edge untried. Even then it empties the queue, which may
@@ -201,7 +216,6 @@ fn Search.run(edit self, edit scout: Scout, work_limit: Size?) -> Bool {
   claim if work_limit is some(limit) { tries() <= limit }
   claim if succeeds and not result { work_limit is some(limit) and tries() == limit }
 
-  @begin()
   if work_limit is not none and @queue.peek() is some(first) { scout.offer(first) }
   var work = 0, is_complete = true, nearest = @network.nodes.size
   loop {
@@ -210,7 +224,7 @@ fn Search.run(edit self, edit scout: Scout, work_limit: Size?) -> Bool {
     invariant @covers(@network.entered(@from, @start, @network.zeros(), 0)) and @covers_all_tries()
     invariant if is_complete { @has_extended(@kept.size, scout.reached()) }
 
-    parent = @keep_next() else break
+    parent = @keep_next(counts_surplus: false) else break
     node = @kept[parent].node
     edges_left = @goal.distance_from(@kept[parent]) else continue
     if @is_outdone(@kept[parent]) { continue }
@@ -251,27 +265,6 @@ fn Search.run(edit self, edit scout: Scout, work_limit: Size?) -> Bool {
   is_complete
 }
 
-fn Search.begin(edit self) {
-  proved require @kept.is_empty()
-    and @from < @network.nodes.size
-    and @start.size == @network.resources.size
-  claim @is_same_search(old self) and identical(@kept, old @kept)
-  claim if fails problem {
-    problem is :too_large(name)
-      and @network.can_overflow(name, @from, @start, @goal.criteria.edge_limit)
-  }
-
-  claim if succeeds { Network.enter never failed }
-  claim if succeeds {
-    @covers(@network.entered(@from, @start, @network.zeros(), 0))
-  }
-
-  entries = @network.enter(@from, @start, @network.no_changes()) else return
-  amounts = amounts_after(entries)
-  rank = @order.rank(@network, @from, amounts)
-  @offer(Label { node: @from, amounts, via: none, edge_count: 0, free_steps: 0, rank })
-}
-
 // Tries one edge from the label that was kept last. This is the unit of work.
 fn Search.extend(edit self, parent: Size, id: Size) {
   proved require parent == @kept.size - 1
@@ -292,7 +285,6 @@ fn Search.extend(edit self, parent: Size, id: Size) {
   entries = @network.enter(edge.to, @kept[parent].amounts, edge.changes) else return
   amounts = amounts_after(entries)
   rank = @order.rank(@network, edge.to, amounts)
-  second_rank = @order.second_rank(@network, edge.to, amounts)
   edge_count = @kept[parent].edge_count + 1
   is_free = @order.first_difference(@kept[parent].amounts, amounts) is none
   free_steps = if is_free { @kept[parent].free_steps + 1 } else { 0 }
@@ -300,7 +292,7 @@ fn Search.extend(edit self, parent: Size, id: Size) {
   // The parent was kept last, so this label can't belong before any that's kept.
   proof estimate_never_falls(@network, @order, @kept[parent], id)
   via = Via { parent, edge: id }
-  @offer(Label { node: edge.to, amounts, via, edge_count, free_steps, rank, second_rank })
+  @offer(Label { node: edge.to, amounts, via, edge_count, free_steps, rank })
 }
 
 // Queues a label, unless it's already beaten.
@@ -337,7 +329,7 @@ fn Search.offer(edit self, take label: Label) {
 }
 
 // Keeps the next label that isn't beaten, and returns its position in `kept`.
-fn Search.keep_next(edit self) -> Size? {
+fn Search.keep_next(edit self, counts_surplus: Bool) -> Size? {
   claim @is_same_search(old self) and @covers_all_of(old self)
   claim if result is some(id) {
     id == old @kept.size and @kept.size == id + 1 and identical(@kept[..id], old @kept)
@@ -369,6 +361,7 @@ fn Search.keep_next(edit self) -> Size? {
     }
 
     prove every other in @kept { not @order.stands_for(@network, other, label.position()) }
+    if counts_surplus { @surplus += surplus_of(@fronts[label.node], row) }
     spec earlier = @fronts
     @fronts[label.node].add(@kept.size, row)
     proof fronts_keep_up(@network, earlier, @fronts, @kept, label, @order)

@@ -115,12 +115,17 @@ fn count_slow_comparisons() -> Size {
 }
 
 // Each road is a trade-off in its last two resources, so every one of them is returned.
-fn count_slow_choices() -> Size {
-  var network = Network.new([minutes, cents, charge], 2), rng = random.new(1), slow = 0
-  var prices = List.filled_by(tries, at => at)
+fn crowded_roads(count: Size) -> Network {
+  var network = Network.new([minutes, cents, charge], 2), rng = random.new(1)
+  var prices = List.filled_by(count, at => at)
   rng.shuffle(edit prices)
-  for at, price in prices { network.add_edge(0, 1, [at, price, price - tries]) }
+  for at, price in prices { network.add_edge(0, 1, [at, price, price - count]) }
+  network
+}
 
+fn count_slow_choices() -> Size {
+  network = crowded_roads(tries)
+  var slow = 0
   lists: List<List<Text>> = [["cents", "charge"], ["charge", "cents", "minutes"]]
   for names in lists {
     counting = names.map(resource => Counted { resource })
@@ -166,6 +171,10 @@ fn count_slow_edge_limits() -> Size {
     }
   }
 
+  // Here no partial route has fewer edges than another, but there are many to compare.
+  crowded = crowded_roads(2 * tries)
+  time = time_of(crowded, 1, none, routes.Choices.new(edge_limit: 2))
+  if not keeps_pace("roads of one edge", time, time_of(crowded, 1, none)) { slow += 1 }
   slow
 }
 

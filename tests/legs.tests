@@ -130,3 +130,39 @@ test "a route that's short enough isn't lost to a better one that can't get ther
   expect answer(network, at_most(2)) == :complete([[10, 10, 90]])
   expect answer(network, at_most(3)) == :complete([[3, 3, 97]])
 }
+
+// Each of nodes 0 to 29 has a road to every later one, which costs more for each node that it
+// skips. So a trial search begins, and takes 29 edges to the last of them. A charger keeps it
+// going.
+fn with_bypasses(node_count: Size) -> Network {
+  var network = Network.new(resources, node_count)
+  for from in 0..30 {
+    for to in from + 1..30 { network.add_edge(from, to, [2 * (to - from) - 1, 0, 0]) }
+  }
+
+  network.set_refill(0, "charge", cap: 100)
+  network
+}
+
+test "a search isn't held up by endless trade-offs that take too many edges" {
+  var network = with_bypasses(71)
+  for rung in 0..40 {
+    for changes in [[1 << rung, 0, 0], [0, 1 << rung, 0]] {
+      network.add_edge(30 + rung, 31 + rung, changes)
+    }
+  }
+
+  network.add_edge(0, 30, [0, 0, 0])
+  network.add_edge(70, 29, [0, 0, 0])
+  expect answer(network, at_most(20), to: 29) == :complete([[38, 0, 100]])
+}
+
+test "a step that's too large doesn't fail a search if it takes too many edges to get there" {
+  var network = with_bypasses(71)
+  network.add_edge(0, 30, [0, 0, 0])
+  for node in 30..69 { network.add_edge(node, node + 1, [0, 0, 0]) }
+  network.add_edge(69, 70, [0, Int.max_value(), 0])
+  network.add_edge(70, 29, [0, 1, 0])
+  expect answer(network, at_most(40), to: 29) == :complete([[29, 0, 100]])
+  expect answer(network, Choices.new(), to: 29) fails :too_large("cents")
+}

@@ -1,7 +1,7 @@
 // Compares searches that make random choices with a model, which picks from every total that a
 // route can reach the goal with.
 import random
-import routes { Choices, Counted, Finish }
+import routes { Choices, Counted, Finish, Resource }
 import ./worlds { Road, Rule, World, between, random_kinds, random_world, sometimes, tied_world }
 
 // `counted` has positions of resources, and the other lists are indexed by those.
@@ -229,5 +229,42 @@ test "a search is complete once a route that it found sets aside all that's left
     picked = wishes.pick(world, world.reachable_totals())
     expect wishes.search(world, work) == (picked, true)
     expect Wishes { ..wishes, edge_limit: 2 }.search(world, work) == (picked, true)
+  }
+}
+
+// A road whose bypasses save edges and cost more, so most partial routes only have fewer edges than
+// a rival, and a trial search begins. Some have a charger, and some a loop that pays.
+fn bypassed_world(edit rng: random.Rng) -> World {
+  length = between(edit rng, 5, 9)
+  resources: List<Resource> = [
+    Resource { name: "minutes", better: :lower },
+    Resource { name: "charge", better: :higher, cap: sometimes(edit rng, 2, 0, 3) },
+  ]
+
+  var roads = List<Road>()
+  for from in 0..length {
+    for to in from + 1..=min(from + 3, length) {
+      extra = 2 * (to - from - 1)
+      changes: List<Int> = [to - from + extra, (sometimes(edit rng, 6, -1, 1) else 0) - extra]
+      roads.push(Road { from, to, changes })
+    }
+  }
+
+  if rng.below(4) == 0 {
+    roads.push(Road { from: length, to: length, changes: [1, 1] })
+  }
+
+  rules: List<List<Rule>> =
+    List.filled_by(length + 1, _ => [Rule {}, Rule { cap: sometimes(edit rng, 8, 0, 3) }])
+  World { resources, rules, roads, from: 0, to: length, start: [0, 0] }
+}
+
+test "whether or not a trial's routes are short enough, the answer is the model's" (seed: u64) {
+  var rng = random.new(seed)
+  for _ in 0..3 {
+    world = bypassed_world(edit rng)
+    edge_limit = between(edit rng, world.to / 2, world.to + 2)
+    wishes = Wishes { ..random_wishes(edit rng, world), finish: [none, none], edge_limit }
+    expect wishes.search(world) == (wishes.pick(world, world.reachable_totals(edge_limit)), true)
   }
 }
