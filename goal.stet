@@ -40,6 +40,14 @@ fn Goal.is_met_by(self, label: Label) -> Bool {
 // within the edge limit, or it's outside a leeway. Going on takes an edge, even from the goal
 // itself.
 fn Goal.distance_from(self, label: Label) -> Size? {
+  claim if result is none {
+    @is_out_of_reach(label.position())
+      or @is_hopeless(label.position())
+      or not is_short_enough(label.edge_count + 1, @criteria.edge_limit)
+  } else {
+    is_short_enough(label.edge_count + 1, @criteria.edge_limit)
+  }
+
   edges_left = try @edges_left[label.node]
   if not @leeways.all(leeway => leeway.allows(label)) { return none }
   if @criteria.allows(label.edge_count + max(edges_left, 1)) { edges_left } else { none }

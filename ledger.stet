@@ -9,6 +9,7 @@ pub type Route {
   edges_taken: Size,
 }
   claim @last < @visits.size and links_go_back(@visits)
+  claim @edges_taken == ledger_to(@last, @visits).size - 1
 
 // One visit to a node, with an entry for each resource. A route's first step is at its starting
 // node, so it has no edge, and its changes are 0.

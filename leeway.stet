@@ -9,11 +9,16 @@ part of routes
 type Leeway { at: Size, better: Better, worst: List<Int?> }
 
 fn Leeway.allows(self, label: Label) -> Bool {
+  require @at < label.amounts.size
+  claim result != @rules_out(label.position())
+
   @worst[label.node] is some(worst) and @better.cost(label.amounts[@at]) <= worst
 }
 
 // Returns a leeway for each resource that could stop a route.
 fn Network.leeways(self, goal: Size, finish: [Bound]) -> List<Leeway> {
+  claim every leeway in result { leeway.suits(self, goal, finish) }
+
   var leeways = List<Leeway>()
   for at, resource in @resources {
     last = finish.first_where(bound => bound.at == at)?.worst
@@ -37,17 +42,41 @@ const most_turns = 4
 // Works backward from the goal, where `last` will do, taking the highest cost first as Dijkstra's
 // algorithm takes the lowest. A node only has a second turn if a gain or a refill raises its cost.
 fn Network.worst_costs_to(self, goal: Size, resource: Size, last: Int) -> List<Int?> {
+  proved require resource < @resources.size
+  claim result.size == @nodes.size
+    and goal < result.size
+    and result[goal] is some(cost)
+    and cost >= last
+  claim every edge in @edges { @passes_back(edge, result, resource) }
+
   var worst = List<Int?>.filled(@nodes.size, none), queue = Heap<(Int, Size)>()
   var turns = List.filled(@nodes.size, 0)
   worst[goal] = last
   queue.push((last, goal), (a, b) => a.0 > b.0)
   while queue.pop((a, b) => a.0 > b.0) is some((cost, node)) {
+    invariant worst.size == @nodes.size and worst[goal] is some(at_goal) and at_goal >= last
+    invariant every edge in @edges {
+      is_queued(edge.to, worst, queue.items()) or @passes_back(edge, worst, resource)
+    }
+
     if cost != worst[node] { continue }
     turns[node] += 1
     after = if turns[node] > most_turns { any_cost } else { cost }
     worst[node] = after
     arrival = @resources[resource].worst_arrival(@stop(node, resource), after) else continue
-    for id in @nodes[node].entrances {
+    entrances = @nodes[node].entrances
+    for at, id in entrances {
+      invariant worst.size == @nodes.size and worst[goal] is some(at_goal) and at_goal >= last
+      invariant every edge in @edges {
+        is_queued(edge.to, worst, queue.items())
+          or edge.to == node
+          or @passes_back(edge, worst, resource)
+      }
+
+      invariant is_queued(node, worst, queue.items())
+        or (worst[node] == after
+          and every i in 0..at { @passes_back(@edges[entrances[i]], worst, resource) })
+
       edge = @edges[id]
       before = @resources[resource].better.worst_before(edge.changes[resource], arrival)
       if worst[edge.from] is some(known) and known >= before { continue }

@@ -29,19 +29,22 @@ type Order {
   lead: Size?,
   destination: Size?,
   counts_edges: Bool,
-  left_to_goal: List<i128> = [],
+  left_to_goal: List<Left> = [],
   never_improved: List<Size> = [],
   is_decisive: Bool = false,
   runner_up: Size? = none,
-  runner_up_left: List<i128> = [],
+  runner_up_left: List<Left> = [],
 }
 
 // What's left from a node that has no way to the goal. It's more than any path's Ints can add up
 // to.
 const out_of_reach: i128 = 1 << 126
 
+type Left = i128 where 0 <= it <= out_of_reach
+
 fn Order.new(network: Network, goal: Goal) -> Order {
   claim result.suits(network) and result.counts_edges == (goal.criteria.edge_limit is not none)
+  claim result.suits_counted(network, goal.criteria.counted)
 
   var never_improved = List<Size>()
   for at in 0..network.resources.size {
@@ -81,6 +84,8 @@ fn Order.rank(self, network: Network, node: Size, amounts: [Int]) -> i128 {
 
 // Settles ties in the rank. No step lowers it, unless that step raises the rank.
 fn Order.second_rank(self, network: Network, node: Size, amounts: [Int]) -> i128 {
+  claim result == @second_estimate(network, node, amounts)
+
   at = @runner_up else return 0
   @runner_up_left[node] + network.resources[at].better.cost(amounts[at])
 }
@@ -88,6 +93,8 @@ fn Order.second_rank(self, network: Network, node: Size, amounts: [Int]) -> i128
 // Whether a route is a better choice than any that a label could lead to. This works their ranks
 // out afresh, since a scout's labels have other ones.
 fn Order.outranks(self, network: Network, found: Label, label: Label) -> Bool {
+  claim result == (@is_decisive and @ranks_before(network, found.position(), label.position()))
+
   @is_decisive and @ranks(network, found) < @ranks(network, label)
 }
 
@@ -95,8 +102,12 @@ fn Order.ranks(self, network: Network, label: Label) -> (i128, i128) {
   (@rank(network, label.node, label.amounts), @second_rank(network, label.node, label.amounts))
 }
 
-inline fn Order.goes_first(self, network: Network, a: Label, b: Label) -> Bool {
+fn Order.goes_first(self, network: Network, a: Label, b: Label) -> Bool {
   require a.amounts.size == network.resources.size, b.amounts.size == network.resources.size
+  require if @runner_up is some(at) {
+    at < network.resources.size and a.node < @runner_up_left.size and b.node < @runner_up_left.size
+  }
+
   claim never panics
   claim result == @is_ahead(network, a, b)
 
@@ -151,19 +162,22 @@ fn Network.sorts_before(self, a: [Int], b: [Int]) -> Bool {
 
 // Dijkstra's algorithm, backward from the goal along the open edges, for a resource that no edge
 // improves. The one in the package `graph` only takes costs of 32 bits.
-fn Network.least_costs_to(self, goal: Size, resource: Size, is_open: [Bool]) -> List<i128> {
-  proved require @only_worsens(resource)
-  claim result.size == @nodes.size
-    and every id in 0..@edges.size { @is_no_shortcut(id, result, resource) }
+fn Network.least_costs_to(self, goal: Size, resource: Size, is_open: [Bool]) -> List<Left> {
+  proved require @only_worsens(resource) and is_open.size == @edges.size
+  claim result.size == @nodes.size and every id in 0..@edges.size {
+    if is_open[id] { @is_no_shortcut(id, result, resource) }
+  }
 
-  var costs = List.filled(@nodes.size, out_of_reach), queue = Heap<(i128, Size)>()
+  var costs = List<Left>.filled(@nodes.size, out_of_reach), queue = Heap<(Left, Size)>()
   costs[goal] = 0
   queue.push((0, goal), (a, b) => a.0 < b.0)
   while queue.pop((a, b) => a.0 < b.0) is some((cost, node)) {
     invariant costs.size == @nodes.size
       and every item in queue.items() { item.1 < costs.size and costs[item.1] <= item.0 }
     invariant every e, each in @edges {
-      queue.items().has((costs[each.to], each.to)) or @is_no_shortcut(e, costs, resource)
+      queue.items().has((costs[each.to], each.to))
+        or not is_open[e]
+        or @is_no_shortcut(e, costs, resource)
     }
 
     if cost > costs[node] { continue }
@@ -172,11 +186,13 @@ fn Network.least_costs_to(self, goal: Size, resource: Size, is_open: [Bool]) -> 
       invariant every e, each in @edges {
         queue.items().has((costs[each.to], each.to))
           or each.to == node
+          or not is_open[e]
           or @is_no_shortcut(e, costs, resource)
       }
 
-      invariant costs[node] == cost
-        and every i in 0..at { @is_no_shortcut(entrances[i], costs, resource) }
+      invariant costs[node] == cost and every i in 0..at {
+        if is_open[entrances[i]] { @is_no_shortcut(entrances[i], costs, resource) }
+      }
 
       edge = @edges[id]
       total = cost + i128(edge.changes[resource]).abs()

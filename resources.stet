@@ -128,6 +128,8 @@ internal fn Better.cost_or_any(self, bound: Int?) -> Int {
 
 // Returns the highest cost that a route may reach a node with, or none if even the best won't do.
 internal fn Resource.worst_arrival(self, stop: Stop, worst_after: Int) -> Int? {
+  claim never panics
+
   worst_ready = if stop.refill is some(refill) {
     @worst_to_refill(refill, worst_after)
   } else {
@@ -150,6 +152,8 @@ fn Resource.worst_to_refill(self, refill: Refill, worst_after: Int) -> Int {
 
 // Returns the highest cost that a route may set out along an edge with.
 internal fn Better.worst_before(self, change: Int, worst_arrival: Int) -> Int {
+  claim never panics
+
   if worst_arrival == any_cost { return any_cost }
   worst = if self is :lower { i128(worst_arrival) - change } else { i128(worst_arrival) + change }
   Int(worst.clamp(Int.min_value(), any_cost))
@@ -261,4 +265,43 @@ internal proof fn better_stays_better(resource: Resource, a: Int, b: Int, change
 
   claim resource.allows(a, change, stop)
   claim resource.is_no_worse(resource.after(a, change, stop), resource.after(b, change, stop))
+}
+
+// Whether an amount's cost is no higher than the worst that will do.
+internal spec fn Better.is_within(self, amount: Int, worst: Int?) -> Bool {
+  worst is some(most)
+    and (most == any_cost or (if self is :lower { amount } else { -1 - amount }) <= most)
+}
+
+// Whether `worst_before` allows all that taking a step backward from `worst_after` does.
+internal spec fn Resource.passes_back(
+  self,
+  change: Int,
+  stop: Stop,
+  worst_after: Int?,
+  worst_before: Int?,
+) -> Bool {
+  if worst_after is some(after)
+      and is_int(after)
+      and is_int(change)
+      and @worst_arrival(stop, after) is some(arrival) {
+    worst_before is some(before) and before >= @better.worst_before(change, arrival)
+  }
+}
+
+// Taking a step backward never allows too little.
+internal proof fn outside_stays_outside(
+  resource: Resource,
+  before: Int,
+  change: Int,
+  stop: Stop,
+  worst_after: Int?,
+  worst_before: Int?,
+) {
+  require resource.passes_back(change, stop, worst_after, worst_before)
+  require is_int(change), is_int(worst_after else 0), is_int(worst_before else 0)
+  require resource.allows(before, change, stop)
+  claim if resource.better.is_within(resource.after(before, change, stop), worst_after) {
+    resource.better.is_within(before, worst_before)
+  }
 }

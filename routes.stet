@@ -20,6 +20,7 @@ part proofs/ledger
 part proofs/best
 part proofs/choices
 part proofs/goal
+part proofs/leeway
 part proofs/loops
 part proofs/order
 part proofs/scout
@@ -27,7 +28,7 @@ part proofs/search
 part proofs/shortlist
 
 import ./front { Front, is_as_good, rivals_remain }
-import ./resources { Refill, Stop, Window, any_cost, better_stays_better }
+import ./resources { Refill, Stop, Window, any_cost, better_stays_better, outside_stays_outside }
 
 pub type Better = resources.Better
 pub type Resource = resources.Resource

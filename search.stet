@@ -55,6 +55,8 @@ type Search {
   claim @leaders.front.has_width(@goal.criteria.counted.size)
   claim @order.covers_each(@network, @leaders.labels, @kept, @queue.items())
   claim @order.counts_edges == (@goal.criteria.edge_limit is not none)
+  claim @order.suits_counted(@network, @goal.criteria.counted)
+  claim if @winner is some(id) { id < @kept.size }
   claim @goal.allows_each(@kept, 0) and @goal.allows_each(@queue.items(), 0)
 
 // Returns the routes that no other beats, given the starting amount of each resource. They're in
@@ -72,6 +74,9 @@ pub fn Network.search(
   work_limit: Size? = none,
   choices: Choices = Choices {},
 ) -> Outcome fails Problem {
+  // Then a trial may run too, whose tries are thrown away unless its routes are the answer.
+  spec may_race = work_limit is none and choices.edge_limit is not none
+
   // Every route keeps to the limits, and has a true ledger.
   claim if succeeds and result is :complete(found) | :incomplete(found) {
     @has_node(from) and @has_node(to) and every route in found { @is_route(route, from, to, start) }
@@ -101,6 +106,7 @@ pub fn Network.search(
   // Even a shortened search has a route that's as welcome as each way to the goal that it tried,
   // and as staying put if it starts there.
   claim if succeeds
+      and not may_race
       and result is :complete(found) | :incomplete(found)
       and @criteria(choices) returns asked {
     @answers_for(asked, found, to, @end_of(from, start, []))
@@ -117,9 +123,8 @@ pub fn Network.search(
   claim if succeeds and result is :incomplete(_) { work_limit is some(limit) and tries() == limit }
 
   // It refuses a bad request, a step that's too large, and a gaining loop that no limit ends.
-  claim if succeeds {
-    @is_request(from, to, start) and @knows(choices) and Network.enter never failed
-  }
+  claim if succeeds { @is_request(from, to, start) and @knows(choices) }
+  claim if succeeds and not may_race { Network.enter never failed }
 
   claim if succeeds and work_limit is none and choices.edge_limit is none {
     every r in 0..@resources.size { not @may_gain_forever(from, r) }
@@ -153,6 +158,7 @@ pub fn Network.search(
     return :complete(found)
   }
 
+  prove search.is_up_to_date()
   var scout = Scout { network: self, from, start, goal }
   is_complete = search.run(edit scout, work_limit)
   var trade_offs = search.best_routes(to)
@@ -178,6 +184,25 @@ pub fn Network.search(
 
 // Returns a search whose start is queued, unless that breaks a limit.
 fn Search.new(network: Network, from: Size, start: [Int], goal: Goal, take order: Order) -> Search {
+  proved require from < network.nodes.size and start.size == network.resources.size
+  proved require goal.suits(network)
+    and order.suits(network)
+    and order.suits_counted(network, goal.criteria.counted)
+  proved require order.counts_edges == (goal.criteria.edge_limit is not none)
+  claim if fails problem {
+    problem is :too_large(name) and network.overflows(name, from, start, network.zeros())
+  }
+
+  claim if succeeds { Network.enter never failed }
+  claim if succeeds {
+    identical(result.network, network)
+      and result.from == from
+      and result.start == start
+      and identical(result.goal, goal)
+      and result.is_up_to_date()
+      and result.kept.is_empty()
+  }
+
   fronts = List.filled(network.nodes.size, Front.new())
   var search = Search { network, from, start, goal, order, fronts }
   entries = network.enter(from, start, network.no_changes()) else return search
@@ -193,9 +218,7 @@ fn Search.new(network: Network, from: Size, start: [Int], goal: Goal, take order
 // A search that may be cut short takes turns with its scout, until either finds a route. The
 // scout misses its turn while the search is getting nearer to the goal by itself.
 fn Search.run(edit self, edit scout: Scout, work_limit: Size?) -> Bool {
-  proved require @kept.is_empty()
-    and @from < @network.nodes.size
-    and @start.size == @network.resources.size
+  proved require @is_up_to_date() and (work_limit is none or @kept.is_empty())
   proved require scout.serves(self) and scout.found is none
   claim @is_same_search(old self) and scout.serves(self)
   claim if fails problem {
@@ -316,7 +339,7 @@ fn Search.offer(edit self, take label: Label) {
 
   proof ahead_is_an_order(@network, @order, @queue.items() + [label])
   spec queued = @queue.items() + [label]
-  prove every a in queued { a.amounts.size == @network.resources.size }
+  prove every a in queued { @order.can_rank(@network, a) }
   prove every a in queued {
     every b in queued {
       @order.goes_first(@network, a, b) == @order.is_ahead(@network, a, b)
@@ -326,10 +349,13 @@ fn Search.offer(edit self, take label: Label) {
   prove is_heap(@queue.items(), (a, b) => @order.goes_first(@network, a, b))
   prove is_strict_weak_order(queued, (a, b) => @order.goes_first(@network, a, b))
   @queue.push(label, (a, b) => @order.goes_first(@network, a, b))
+  prove is_heap(@queue.items(), (a, b) => @order.goes_first(@network, a, b))
+  prove every a in @queue.items() { queued.has(a) }
 }
 
 // Keeps the next label that isn't beaten, and returns its position in `kept`.
 fn Search.keep_next(edit self, counts_surplus: Bool) -> Size? {
+  proved require if counts_surplus { @order.counts_edges }
   claim @is_same_search(old self) and @covers_all_of(old self)
   claim if result is some(id) {
     id == old @kept.size and @kept.size == id + 1 and identical(@kept[..id], old @kept)
@@ -341,7 +367,7 @@ fn Search.keep_next(edit self, counts_surplus: Bool) -> Size? {
     invariant @is_same_search(old self) and identical(@kept, old @kept) and @covers_all_of(old self)
 
     proof ahead_is_an_order(@network, @order, @queue.items())
-    prove every a in @queue.items() { a.amounts.size == @network.resources.size }
+    prove every a in @queue.items() { @order.can_rank(@network, a) }
     prove every a in @queue.items() {
       every b in @queue.items() {
         @order.goes_first(@network, a, b) == @order.is_ahead(@network, a, b)

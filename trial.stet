@@ -16,14 +16,45 @@ const turns_in_doubt = 8
 
 // Returns the trial's routes, if they're the answer. Otherwise the search has to be run to its end.
 fn Search.race_trial(edit self) -> List<Route>? {
+  proved require @is_up_to_date()
+    and @from < @network.nodes.size
+    and @start.size == @network.resources.size
+  claim @is_same_search(old self)
+  claim if fails problem {
+    problem is :too_large(name)
+      and @network.can_overflow(name, @from, @start, @goal.criteria.edge_limit)
+  }
+
+  claim if succeeds { @is_up_to_date() }
+  claim if succeeds and result is some(found) {
+    @network.is_shortlist(@goal.criteria.counted, found) and every route in found {
+      @network.is_route(route, @from, @goal.node, @start)
+        and @goal.criteria.is_met(route.totals)
+        and is_short_enough(route.edge_count(), @goal.criteria.edge_limit)
+    }
+  }
+
+  // The trial answers for every path, and so for those that are short enough.
+  claim if succeeds and result is some(found) {
+    every path: List<Size> {
+      @network.answers_for(@goal.criteria, found, @goal.node, @network.end_of(@from, @start, path))
+    }
+  }
+
   while not @is_bloated(0) {
+    invariant @is_same_search(old self) and @is_up_to_date()
+
     if not @advance() { return none }
   }
 
   goal = Goal { ..@goal, criteria: Criteria { ..@goal.criteria, edge_limit: none } }
   var trial = Search.new(@network, @from, @start, goal, Order { ..@order, counts_edges: false })
   var earned = 0, longest: Size? = none
+  spec first = trial
   loop {
+    invariant @is_same_search(old self) and @is_up_to_date()
+    invariant trial.is_same_search(first) and trial.is_up_to_date()
+
     if not @is_bloated(earned) {
       if not @advance() { return none }
       continue
@@ -40,7 +71,15 @@ fn Search.race_trial(edit self) -> List<Route>? {
     }
   }
 
-  routes = @network.pick(goal.criteria, trial.best_routes(goal.node))
+  trade_offs = trial.best_routes(goal.node)
+  spec all = trade_offs
+  routes = @network.pick(goal.criteria, trade_offs)
+  prove every path: List<Size> {
+    @network.answers_for(goal.criteria, routes, goal.node, @network.end_of(@from, @start, path))
+  } by {
+    closed_answers_all(trial, none, all, routes, path)
+  }
+
   if routes.all(route => @goal.criteria.allows(route.edges_taken)) { routes } else { none }
 }
 
@@ -63,9 +102,25 @@ fn surplus_of(front: Front, row: [Int]) -> Size {
 // Keeps the next label, and tries each edge from it unless it's set aside. Returns false if there's
 // none left. This is `run`'s step, with no work limit or scout.
 fn Search.advance(edit self) -> Bool {
+  proved require @is_up_to_date()
+  claim @is_same_search(old self)
+  claim if fails problem {
+    problem is :too_large(name)
+      and @network.can_overflow(name, @from, @start, @goal.criteria.edge_limit)
+  }
+
+  claim if succeeds { @is_up_to_date() and (result or @queue.size == 0) }
+
   parent = @keep_next(counts_surplus: @order.counts_edges) else return false
   if @goal.distance_from(@kept[parent]) is none or @is_outdone(@kept[parent]) { return true }
-  for id in @network.nodes[@kept[parent].node].exits {
+  exits = @network.nodes[@kept[parent].node].exits
+  spec kept = @kept
+  for at, id in exits {
+    invariant @is_same_search(old self) and identical(@kept, kept)
+    invariant @covers(@network.entered(@from, @start, @network.zeros(), 0))
+      and @has_extended(parent, none)
+    invariant every i in 0..at { @covers(@network.extended(@kept[parent], exits[i])) }
+
     if @is_outdone_by(@kept[parent], @queue.peek()) { break }
     @extend(parent, id)
   }

@@ -35,6 +35,7 @@ spec fn Goal.suits(self, network: Network) -> Bool {
   opaque
   network.marks_every_way_to(@node, @edges_left)
     and @criteria.suits(network)
+    and (every leeway in @leeways { leeway.suits(network, @node, @criteria.finish) })
     and (if @nothing_improves {
       every r in 0..network.resources.size { network.only_worsens(r) }
     })
@@ -61,7 +62,16 @@ spec fn Goal.allows_each(self, labels: [Label], more: Int) -> Bool {
 // Whether `found` is at the goal, and is as welcome as a position could be when it got there.
 spec fn Search.outdoes(self, found: Position, position: Position) -> Bool {
   found.node == @goal.node
-    and (@outdoes_exactly(found, position) or @goal.outgrades(found.amounts, position.amounts))
+    and (@outdoes_exactly(found, position)
+      or @goal.outgrades(found.amounts, position.amounts)
+      or @outranks(found, position))
+}
+
+spec fn Search.outranks(self, found: Position, position: Position) -> Bool {
+  @order.is_decisive
+    and found.amounts.size == @network.resources.size
+    and @goal.criteria.is_met(found.amounts)
+    and @order.ranks_before(@network, found, position)
 }
 
 spec fn Search.outdoes_exactly(self, found: Position, position: Position) -> Bool {
@@ -111,7 +121,7 @@ spec fn Order.promises_as_much(self, network: Network, a: Position, b: Position)
 
 // `scouted` is where the scout's route ends, if it has one.
 spec fn Search.is_futile(self, position: Position, scouted: Position?) -> Bool {
-  @goal.is_out_of_reach(position) or any found: Position {
+  @goal.is_out_of_reach(position) or @goal.is_hopeless(position) or any found: Position {
     (@covers(found) or scouted == found) and @outdoes(found, position)
   }
 }
@@ -184,9 +194,22 @@ proof fn outdone_stays_outdone(search: Search, found: Position, before: Position
 
   Search { network, goal, .. } = search
   edge = network.edges[id]
+  ranks_never_fall(network, search.order, before, id)
   if goal.outgrades(found.amounts, before.amounts)
       and network.entered(edge.to, before.amounts, edge.changes, before.edge_count + 1)
         is some(next) {
     outgraded_stays_outgraded(network, goal, found.amounts, before.amounts, next.amounts)
   }
+}
+
+proof fn outranking_is_welcome(search: Search, found: Position, end: Position) {
+  spec size = search.network.resources.size
+
+  require search.outranks(found, end), found.node == end.node
+  require end.amounts.size == size
+
+  claim search.network.is_as_welcome(search.goal.criteria.counted, found.amounts, end.amounts)
+
+  Search { network, goal, .. } = search
+  better_rounds_as_well(network, goal.criteria.counted, found.amounts, end.amounts)
 }

@@ -11,7 +11,35 @@ spec fn Order.estimate(self, network: Network, node: Size, amounts: [Int]) -> In
   (@left_to_goal.get(node) else 0) + network.cost_of(amounts, lead)
 }
 
-spec fn Network.is_no_shortcut(self, id: Int, left: [i128], r: Int) -> Bool {
+spec fn Order.second_estimate(self, network: Network, node: Size, amounts: [Int]) -> Int {
+  at = @runner_up else return 0
+  (@runner_up_left.get(node) else 0) + network.cost_of(amounts, at)
+}
+
+// Whether `a` is better by its estimate, or else ties in that and is better by its second one.
+spec fn Order.ranks_before(self, network: Network, a: Position, b: Position) -> Bool {
+  (ours, theirs) = (@estimate(network, a.node, a.amounts), @estimate(network, b.node, b.amounts))
+  ours < theirs
+    or (ours == theirs
+      and @second_estimate(network, a.node, a.amounts)
+        < @second_estimate(network, b.node, b.amounts))
+}
+
+spec fn Order.can_rank(self, network: Network, label: Label) -> Bool {
+  label.amounts.size == network.resources.size
+    and if @runner_up is some(at) {
+      at < network.resources.size and label.node < @runner_up_left.size
+    }
+}
+
+// Whether an edge is on a way to the goal that's best in a resource.
+spec fn Network.is_on_best_way(self, id: Int, left: [Left], r: Int) -> Bool {
+  @edges.get(id) is some(edge)
+    and left.size == @nodes.size
+    and left[edge.from] == left[edge.to] + @loss(id, r)
+}
+
+spec fn Network.is_no_shortcut(self, id: Int, left: [Left], r: Int) -> Bool {
   @edges.get(id) is some(edge)
     and left.size == @nodes.size
     and left[edge.from] <= left[edge.to] + @loss(id, r)
@@ -22,7 +50,25 @@ spec fn Order.suits(self, network: Network) -> Bool {
   if @lead is some(lead) {
     network.only_worsens(lead)
       and every id in 0..network.edges.size { network.is_no_shortcut(id, @left_to_goal, lead) }
+      and if @runner_up is some(next) {
+        network.only_worsens(next) and every id in 0..network.edges.size {
+          if network.is_on_best_way(id, @left_to_goal, lead) {
+            network.is_no_shortcut(id, @runner_up_left, next)
+          }
+        }
+      }
   }
+}
+
+// Whether a decisive lead is all that counts, and the runner-up is what settles a caller's ties.
+spec fn Order.suits_counted(self, network: Network, counted: [Measure]) -> Bool {
+  (if @is_decisive { counted.size == 1 and @lead == counted[0].at })
+    and if @runner_up is some(next) {
+      @lead is some(lead)
+        and next == (if lead == 0 { 1 } else { 0 })
+        and next < network.resources.size
+        and @runner_up_left.size == network.nodes.size
+    }
 }
 
 // Whether a label has its true rank, and its estimate is no lower than any of the earlier ones'.
@@ -38,7 +84,10 @@ spec fn Order.is_followed(self, network: Network, kept: [Label], queued: [Label]
 }
 
 spec fn Order.is_ahead(self, network: Network, a: Label, b: Label) -> Bool {
-  a.rank < b.rank or (a.rank == b.rank and @wins_tie(network, a, b))
+  ours = @second_estimate(network, a.node, a.amounts)
+  theirs = @second_estimate(network, b.node, b.amounts)
+  a.rank < b.rank
+    or (a.rank == b.rank and (ours < theirs or (ours == theirs and @wins_tie(network, a, b))))
 }
 
 spec fn Order.wins_tie(self, network: Network, a: Label, b: Label) -> Bool {
@@ -115,6 +164,20 @@ proof fn estimate_never_falls(network: Network, order: Order, label: Label, id: 
   claim if network.extended(label, id) is some(next) {
     order.estimate(network, label.node, label.amounts)
       <= order.estimate(network, next.node, next.amounts)
+  }
+}
+
+proof fn ranks_never_fall(network: Network, order: Order, before: Position, id: Int) {
+  spec edge = network.edges[id]
+
+  require order.suits(network), order.lead is not none or order.runner_up is none
+  require 0 <= id < network.edges.size, network.edges[id].from == before.node
+  require before.amounts.size == network.resources.size
+  require every r, resource in network.resources { resource.is_within_cap(before.amounts[r]) }
+
+  claim if network.entered(edge.to, before.amounts, edge.changes, before.edge_count + 1)
+      is some(next) {
+    not order.ranks_before(network, next, before)
   }
 }
 

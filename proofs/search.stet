@@ -123,6 +123,12 @@ spec fn Search.has_extended(self, count: Int, scouted: Position?) -> Bool {
   }
 }
 
+// Whether the search has begun, and has dealt with every label that it has kept.
+spec fn Search.is_up_to_date(self) -> Bool {
+  opaque
+  @covers(@network.entered(@from, @start, @network.zeros(), 0)) and @has_extended(@kept.size, none)
+}
+
 spec fn Search.is_closed(self, scouted: Position?) -> Bool {
   @queue.size == 0
     and @covers(@network.entered(@from, @start, @network.zeros(), 0))
@@ -139,6 +145,7 @@ proof fn closed_covers_all(search: Search, scouted: Position?, path: [Size]) {
   if path.last() is some(id) and network.end_of(from, start, path) is some(end) {
     closed_covers_all(search, scouted, path[..path.size - 1])
     if network.end_of(from, start, path[..path.size - 1]) is some(before) {
+      hopeless_stays_hopeless(network, search.goal, before, id)
       prove every found: Position {
         if search.outdoes(found, before) { search.outdoes(found, end) }
       } by {
@@ -147,6 +154,7 @@ proof fn closed_covers_all(search: Search, scouted: Position?, path: [Size]) {
 
       if kept.first_where(label => order.stands_for(network, label, before)) is some(label) {
         edge = network.edges[id]
+        worse_is_hopeless(network, search.goal, label, before)
         better_steps_better(network, edge.to, label.amounts, before.amounts, edge.changes)
         prove every found: Position {
           if search.outdoes(found, label.position()) { search.outdoes(found, before) }
@@ -195,12 +203,16 @@ proof fn closed_answers_all(
       and end.node == goal.node
       and goal.criteria.is_met(end.amounts) {
     picked_answer(network, goal.criteria, picked, all, goal.node)
+    hopeless_misses_finish(network, goal, end)
     prove every found: Position {
       if network.accounts_for(all, goal.node, found) and search.outdoes(found, end) {
         network.has_as_welcome(goal.criteria.counted, picked, end.amounts)
       }
     } by {
       if goal.outgrades(found.amounts, end.amounts) {
+        picked_will_do(network, goal.criteria, picked, all, found.amounts, end.amounts)
+      } else if search.outranks(found, end) {
+        outranking_is_welcome(search, found, end)
         picked_will_do(network, goal.criteria, picked, all, found.amounts, end.amounts)
       } else {
         prove network.accounts_for(all, goal.node, end)
