@@ -62,6 +62,7 @@ proof fn hopeless_stays_hopeless(network: Network, goal: Goal, before: Position,
   }
 
   if network.entered(edge.to, before.amounts, edge.changes, before.edge_count + 1) is some(next) {
+    // Each leeway is about one resource, so what holds of one step in that resource settles it.
     prove every leeway in goal.leeways {
       if leeway.rules_out(before) { leeway.rules_out(next) }
     } by {

@@ -213,7 +213,6 @@ proof fn closed_answers_all(
         picked_will_do(network, goal.criteria, picked, all, found.amounts, end.amounts)
       } else if search.outranks(found, end) {
         outranking_is_welcome(search, found, end)
-        picked_will_do(network, goal.criteria, picked, all, found.amounts, end.amounts)
       } else {
         prove network.accounts_for(all, goal.node, end)
       }
