@@ -1,5 +1,5 @@
 // Times the search on large networks.
-import routes { Choices, Counted, Finish, Network }
+import routes { Choices, Counted, Finish, Network, Resource }
 import ./grids { cents, charge, grid, minutes }
 
 const time_and_money: List<Counted> = [
@@ -83,6 +83,42 @@ fn measure_edge_limits() {
     paying_loop(),
     choices: Choices.new(edge_limit: 1_000_000),
   )
+
+  // Its routes have 1,250 edges.
+  country = grid(600, [minutes, charge])
+  measure("360,000 nodes, any number of edges", country)
+  for edge_limit in [2000, 1250] {
+    measure(
+      "360,000 nodes, at most {edge_limit} edges",
+      country,
+      choices: Choices.new(edge_limit: edge_limit),
+    )
+  }
+}
+
+// Each of these leaves only a few routes worth following, however large the grid is.
+fn measure_narrow_searches() {
+  for limit in [3110, 3064] {
+    measure("90,000 nodes, at most {limit} minutes", grid(300, [
+      Resource { ..minutes, limit },
+      cents,
+    ]))
+  }
+
+  measure("90,000 nodes, at most 3200 cents", grid(300, [
+    minutes,
+    Resource { ..cents, limit: 3200 },
+  ]))
+  town = grid(300, [minutes, cents])
+  measure("90,000 nodes, just the quickest", town, choices: Choices.new([
+    Counted { resource: "minutes" },
+  ]))
+  too_soon = Choices.new(finish: [Finish { resource: "minutes", worst: 5 }])
+  measure("a near goal, too late", town, choices: too_soon, to: 2)
+
+  var remote = grid(300, [minutes, cents, charge], spare: 1)
+  remote.add_edge(2, 90_000, [10, 10, -101])
+  measure("a near goal, out of range", remote, choices: Choices.new(time_and_money))
 }
 
 fn main() {
@@ -95,4 +131,5 @@ fn main() {
   measure("a loop that pays, limited", paying_loop(), 1_000_000)
   measure_choices()
   measure_edge_limits()
+  measure_narrow_searches()
 }
