@@ -95,8 +95,9 @@ fn Search.is_bloated(self, earned: Size) -> Bool {
 fn surplus_of(front: Front, row: [Int]) -> Size {
   proved require front.has_width(row.size) and row.size > 0
 
-  scanning = if row.size == 3 { front.scan_length() / 256 } else { 0 }
-  scanning + if front.has_rival_but_for_last(row) { 1 } else { 0 }
+  scanning = front.scan_length() / 256
+  if row.size == 3 and scanning > 0 { return scanning }
+  if front.has_rival_but_for_last(row) { 1 } else { 0 }
 }
 
 // Keeps the next label, and tries each edge from it unless it's set aside. Returns false if there's
