@@ -15,7 +15,9 @@ None.
    grain worse.
 3. No route that I'm given beats or ties another in what I count.
 4. Every ledger adds up exactly, from my starting amounts to the route's totals, along real edges.
-5. A search does no more work than I allow, and one that was cut short is marked incomplete.
+5. A search does no more work than I allow, and one that was cut short is marked incomplete. A
+   higher work limit never gives a worse answer, going by rounded counted totals, though its further
+   tries may meet an overflow.
 6. No route that I'm given has more edges than I allowed.
 
 ## Other rules that a user would notice
@@ -25,8 +27,6 @@ None.
   on the edge that leads to it.
 - A unit of work is trying one edge from one partial route. Tries that are spent on finding a first
   route count too, and only a search with a work limit makes those.
-- A higher work limit never gives a worse answer, going by rounded counted totals, though its
-  further tries may meet an overflow.
 - A search sets a partial route aside if some resource, taken alone, is sure to break a limit or a
   window or to miss the finish, on every way from there to the goal. It may not notice where many
   gains or refills compete to save the route, such as the laps of a loop.

@@ -93,9 +93,9 @@ fn Network.fewest_edges_to(self, goal: Size) -> List<Size?> {
   counts
 }
 
-// Whether the label that was kept last is outdone by a leader, or by a kept one that ends a route.
-// The order makes a kept one as good in the lead as this one could be on getting there, so their
-// rows decide.
+// Whether the label that was kept last is outdone by the winner, by a leader, or by a kept one that
+// ends a route. The order makes a kept one as good in the lead as this one could be on getting
+// there, so their rows decide.
 fn Search.is_outdone(self, label: Label) -> Bool {
   proved require @order.may_follow(@network, @kept, label)
     and label.amounts.size == @network.resources.size
