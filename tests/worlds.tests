@@ -347,7 +347,7 @@ pub fn World.useful_work(self, best: [List<List<Int>>]) -> Size {
   @roads.sum(road => useful[road.from])
 }
 
-// Names each resource for which NOTES.md says that a search needs a work limit.
+// Names each resource for which README.md says that a search needs a work limit.
 pub fn World.endless_gains(self) -> List<Text> {
   var names = List<Text>()
   for at, resource in @resources {
