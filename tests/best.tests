@@ -2,7 +2,8 @@
 // has only that resource would, however many trade-offs the others make.
 import random
 import routes { Choices, Counted, Resource }
-import ./worlds { Road, Rule, World, between, search_within }
+import ./helpers { search_within }
+import ./worlds { Road, Rule, World, between }
 
 // Layers of nodes, with a road from each node to each in the next layer. Nothing improves, and
 // there are no limits. Often most roads are the same in the `counted` resource, so many ways tie.

@@ -1,26 +1,7 @@
 // Checks what a caller can choose at the goal, by example.
 import routes { Choices, Counted, Finish, Network, Resource }
-
-const resources = [
-  Resource { name: "minutes", better: :lower },
-  Resource { name: "cents", better: :lower },
-  Resource { name: "charge", better: :higher, limit: 0, cap: 100 },
-]
-
-type Answer = complete(List<List<Int>>) | incomplete(List<List<Int>>)
-
-fn answer(network: Network, choices: Choices, work_limit: Size? = none) -> Answer {
-  match network.search(0, 1, [0, 0, 100], work_limit, choices) {
-    :complete(found) => :complete(found.map(route => route.totals))
-    :incomplete(found) => :incomplete(found.map(route => route.totals))
-  }
-}
-
-fn network_of(edges: [(Int, Int, List<Int>)]) -> Network {
-  var network = Network.new(resources, 43)
-  for (from, to, changes) in edges { network.add_edge(from, to, changes) }
-  network
-}
+import /bench/grids { cents, charge, minutes }
+import ./helpers { answer, network_of, with_ladder }
 
 fn direct_roads(roads: [List<Int>]) -> Network { network_of(roads.map(changes => (0, 1, changes))) }
 
@@ -93,7 +74,7 @@ test "rounding past either end of an Int doesn't fail" {
   expect answer(direct_roads([[most, 0, 0], [most - 1, 5, 0]]), choices)
     == :complete([[most, 0, 100]])
 
-  var network = Network.new([Resource { ..resources[0], better: :higher }] + resources[1..], 2)
+  var network = Network.new([Resource { ..minutes, better: :higher }, cents, charge], 2)
   network.add_edge(0, 1, [least, 0, 0])
   network.add_edge(0, 1, [least + 1, 5, 0])
   expect answer(network, choices) == :complete([[least, 0, 100]])
@@ -136,25 +117,15 @@ test "a finish is inclusive, whichever way its resource is better" {
     == :complete([[10, 50, 60], [30, 60, 95]])
 }
 
-// Adds 2^40 ways from node 2 to the goal, none of which beats another.
-fn with_ladder(edges: [(Int, Int, List<Int>)]) -> Network {
-  var network = network_of(edges + [(42, 1, [0, 0, 0])])
-  for rung in 0..40 {
-    network.add_edge(2 + rung, 3 + rung, [1 << rung, 0, 0])
-    network.add_edge(2 + rung, 3 + rung, [0, 1 << rung, 0])
-  }
-
-  network
-}
-
 test "a partial route that's beaten in what counts is set aside, though charge can improve" {
-  var network = with_ladder([(0, 1, [5, 5, -50]), (0, 2, [5, 6, 0])])
+  var network =
+    with_ladder(network_of([(0, 1, [5, 5, -50]), (0, 2, [5, 6, 0]), (42, 1, [0, 0, 0])]))
   network.set_refill(2, "charge", cap: 100)
   expect answer(network, Choices.new(time_and_money), work_limit: 2) == :complete([[5, 5, 50]])
 }
 
 test "a route sets aside one that's faster by less than a grain, and dearer" {
-  network = with_ladder([(0, 1, [9, 5, 0]), (0, 2, [1, 6, 0])])
+  network = with_ladder(network_of([(0, 1, [9, 5, 0]), (0, 2, [1, 6, 0]), (42, 1, [0, 0, 0])]))
   choices = Choices.new(counting(["minutes"], grain: 10) + counting(["cents"]))
   expect answer(network, choices, work_limit: 2) == :complete([[9, 5, 100]])
 }
@@ -166,13 +137,19 @@ test "a partial route that only ties in what counts goes on, since it may be bet
 }
 
 test "a search goes by what counts, and not by a resource that comes first in the network" {
-  network = with_ladder([(0, 2, [0, 9, 0]), (0, 41, [1 << 50, 0, 0])])
+  network =
+    with_ladder(network_of([(0, 2, [0, 9, 0]), (0, 41, [1 << 50, 0, 0]), (42, 1, [0, 0, 0])]))
   expect answer(network, Choices.new(counting(["cents"])), work_limit: 20)
     == :complete([[(1 << 50) + (1 << 39), 0, 100]])
 }
 
 test "a route that meets the finish still sets others aside, beside one that misses it" {
-  network = with_ladder([(0, 1, [5, 5, 0]), (0, 1, [6, 0, 0]), (0, 2, [7, 5, 0])])
+  network = with_ladder(network_of([
+    (0, 1, [5, 5, 0]),
+    (0, 1, [6, 0, 0]),
+    (0, 2, [7, 5, 0]),
+    (42, 1, [0, 0, 0]),
+  ]))
   expect answer(network, Choices.new(finish: at_worst("minutes", 5)), work_limit: 3)
     == :complete([[5, 5, 100]])
 }

@@ -1,7 +1,8 @@
 // Searches that have hundreds of trade-offs at a node, in three to five resources.
 import random
 import routes { Resource }
-import ./worlds { Road, Rule, World, between, search_within, sometimes }
+import ./helpers { search_within }
+import ./worlds { Road, Rule, World, between, sometimes }
 
 // Which resources can improve. That decides the search's order, and what its fronts leave out.
 type Gains = in_none | in_the_first | in_all

@@ -2,8 +2,9 @@
 // limit, a window or the finish anywhere on the way ahead.
 import random
 import routes { Choices, Finish, Network, Resource }
+import ./helpers { network_of, search_within }
 import ./worlds {
-  Road, Rule, Use, World, between, random_kinds, random_world, search_within, sometimes, tied_world,
+  Road, Rule, Use, World, between, random_kinds, random_world, sometimes, tied_world,
 }
 
 // `finish` is indexed by resource.
@@ -159,16 +160,7 @@ test "preparing a search doesn't follow a loop that gains a little on each lap" 
 }
 
 test "a partial route goes on if a refill or a refund is just enough to save it" {
-  var network = Network.new(
-    [
-      Resource { name: "minutes", better: :lower },
-      Resource { name: "cents", better: :lower },
-      Resource { name: "charge", better: :higher, limit: 0, cap: 100 },
-    ],
-    3,
-  )
-
-  var refunded = copy network
+  var network = network_of([], node_count: 3), refunded = copy network
   refunded.add_edge(0, 2, [0, 9, 0])
   refunded.add_edge(2, 1, [1, -4, 0])
   choices = Choices.new(finish: [Finish { resource: "cents", worst: 5 }])

@@ -1,26 +1,6 @@
 // Checks an edge limit, by example.
-import routes { Choices, Counted, Finish, Network, Resource }
-
-const resources = [
-  Resource { name: "minutes", better: :lower },
-  Resource { name: "cents", better: :lower },
-  Resource { name: "charge", better: :higher, limit: 0, cap: 100 },
-]
-
-type Answer = complete(List<List<Int>>) | incomplete(List<List<Int>>)
-
-fn answer(network: Network, choices: Choices, work_limit: Size? = none, to: Int = 1) -> Answer {
-  match network.search(0, to, [0, 0, 100], work_limit, choices) {
-    :complete(found) => :complete(found.map(route => route.totals))
-    :incomplete(found) => :incomplete(found.map(route => route.totals))
-  }
-}
-
-fn network_of(edges: [(Int, Int, List<Int>)]) -> Network {
-  var network = Network.new(resources, 10)
-  for (from, to, changes) in edges { network.add_edge(from, to, changes) }
-  network
-}
+import routes { Choices, Counted, Finish, Network }
+import ./helpers { answer, network_of, with_ladder }
 
 fn at_most(edge_limit: Size) -> Choices { Choices.new(edge_limit: edge_limit) }
 
@@ -65,10 +45,11 @@ test "fewer edges doesn't make a route better, and one that's too long beats not
 }
 
 test "a worse partial route goes on if a better one has used more edges" {
-  network =
-    network_of([(0, 2, [1, 1, 0]), (2, 3, [1, 1, 0]), (0, 3, [9, 9, -9]), (3, 1, [1, 1, 0])])
-  expect answer(network, at_most(2)) == :complete([[10, 10, 91]])
-  expect answer(network, at_most(3)) == :complete([[3, 3, 100]])
+  drain = each(0, 1)
+  hop: List<Int> = [1, 1, -drain]
+  network = network_of([(0, 2, hop), (2, 3, hop), (0, 3, [9, 9, -9]), (3, 1, hop)])
+  expect answer(network, at_most(2)) == :complete([[10, 10, 91 - drain]])
+  expect answer(network, at_most(3)) == :complete([[3, 3, 100 - 3 * drain]])
 }
 
 test "a detour to meet the finish counts each of its edges, but not its refill" {
@@ -124,18 +105,11 @@ test "the hunt for a first route goes on from a node again if it gets there in f
   expect answer(network, at_most(5), work_limit: 200) == :incomplete([[21, 18, 82]])
 }
 
-test "a route that's short enough isn't lost to a better one that can't get there" {
-  network =
-    network_of([(0, 2, [1, 1, -1]), (2, 3, [1, 1, -1]), (3, 1, [1, 1, -1]), (0, 3, [9, 9, -9])])
-  expect answer(network, at_most(2)) == :complete([[10, 10, 90]])
-  expect answer(network, at_most(3)) == :complete([[3, 3, 97]])
-}
-
 // Each of nodes 0 to 29 has a road to every later one, which costs more for each node that it
 // skips. So a trial search begins, and takes 29 edges to the last of them. A charger keeps it
 // going.
 fn with_bypasses(node_count: Size) -> Network {
-  var network = Network.new(resources, node_count)
+  var network = network_of([], node_count: node_count)
   for from in 0..30 {
     for to in from + 1..30 { network.add_edge(from, to, [2 * (to - from) - 1, 0, 0]) }
   }
@@ -145,13 +119,7 @@ fn with_bypasses(node_count: Size) -> Network {
 }
 
 test "a search isn't held up by endless trade-offs that take too many edges" {
-  var network = with_bypasses(71)
-  for rung in 0..40 {
-    for changes in [[1 << rung, 0, 0], [0, 1 << rung, 0]] {
-      network.add_edge(30 + rung, 31 + rung, changes)
-    }
-  }
-
+  var network = with_ladder(with_bypasses(71), foot: 30)
   network.add_edge(0, 30, [0, 0, 0])
   network.add_edge(70, 29, [0, 0, 0])
   expect answer(network, at_most(20), to: 29) == :complete([[38, 0, 100]])

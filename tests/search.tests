@@ -1,14 +1,9 @@
+// Checks a search that makes no choices, mostly by example.
 import routes { Network, Resource, Route }
+import /bench/grids { cents, charge, minutes }
+import ./helpers { network_of }
 
-const minutes = Resource { name: "minutes", better: :lower }
-const euros = Resource { name: "euros", better: :lower }
-const charge = Resource { name: "charge", better: :higher, limit: 0, cap: 10 }
-
-fn network_of(resources: [Resource], node_count: Size, edges: [(Int, Int, List<Int>)]) -> Network {
-  var network = Network.new(resources, node_count)
-  for (from, to, changes) in edges { network.add_edge(from, to, changes) }
-  network
-}
+const battery = Resource { ..charge, cap: 10 }
 
 fn best_routes(network: Network, from: Int, to: Int, start: [Int]) -> List<Route> {
   :complete(found) = network.search(from, to, start) else panic("there's no work limit")
@@ -18,64 +13,70 @@ fn best_routes(network: Network, from: Int, to: Int, start: [Int]) -> List<Route
 fn totals(found: [Route]) -> List<List<Int>> { found.map(route => route.totals) }
 
 test "every trade-off is returned once, best first, and nothing that's beaten" {
-  network = network_of([minutes, euros], 2, [
-    (0, 1, [30, 1]),
-    (0, 1, [10, 9]),
-    (0, 1, [25, 8]),
-    (0, 1, [10, 9]),
-    (0, 1, [30, 2]),
-  ])
+  network = network_of(
+    [(0, 1, [30, 1]), (0, 1, [10, 9]), (0, 1, [25, 8]), (0, 1, [10, 9]), (0, 1, [30, 2])],
+    [minutes, cents],
+    node_count: 2,
+  )
   expect totals(best_routes(network, 0, 1, [0, 0])) == [[10, 9], [25, 8], [30, 1]]
 }
 
 test "a slower partial route is kept when only it has the charge to finish" {
-  network = network_of([minutes, charge], 3, [(0, 1, [1, -8]), (0, 1, [9, -2]), (1, 2, [1, -5])])
+  network = network_of(
+    [(0, 1, [1, -8]), (0, 1, [9, -2]), (1, 2, [1, -5])],
+    [minutes, battery],
+    node_count: 3,
+  )
   expect best_routes(network, 0, 2, [0, 10]).map(route => route.edges()) == [[1, 2]]
 }
 
 test "a route goes to a charger and back when it has to" {
-  var network =
-    network_of([minutes, charge], 3, [(0, 1, [5, -1]), (1, 0, [5, -1]), (0, 2, [1, -9])])
+  var network = network_of(
+    [(0, 1, [5, -1]), (1, 0, [5, -1]), (0, 2, [1, -9])],
+    [minutes, battery],
+    node_count: 3,
+  )
   network.set_refill(1, "charge", cap: 10)
   expect best_routes(network, 0, 2, [0, 2]).map(route => route.nodes()) == [[0, 1, 0, 2]]
 }
 
 test "a route may pass the goal and come back with more" {
-  var network = network_of([minutes, charge], 2, [(0, 1, [1, 0]), (1, 0, [1, -1])])
+  var network = network_of([(0, 1, [1, 0]), (1, 0, [1, -1])], [minutes, battery], node_count: 2)
   network.set_refill(1, "charge", cap: 10, amount: 4)
   expect totals(best_routes(network, 0, 0, [0, 2])) == [[0, 2], [2, 5], [4, 8], [6, 9]]
 }
 
 test "a wait wipes out the lead of a faster, dearer route" {
-  var network = network_of([minutes, euros], 2, [(0, 1, [10, 9]), (0, 1, [30, 1]), (0, 1, [41, 0])])
+  var network =
+    network_of([(0, 1, [10, 9]), (0, 1, [30, 1]), (0, 1, [41, 0])], [minutes, cents], node_count: 2)
   network.set_window(1, "minutes", low: 35, high: 40)
   expect totals(best_routes(network, 0, 1, [0, 0])) == [[35, 1]]
 }
 
 test "a route is dropped even if the one that beats it is found later" {
-  network = network_of([euros], 3, [(0, 2, [1]), (0, 1, [5]), (1, 2, [-9])])
+  network = network_of([(0, 2, [1]), (0, 1, [5]), (1, 2, [-9])], [cents], node_count: 3)
   expect totals(best_routes(network, 0, 2, [0])) == [[-4]]
 }
 
 test "a loop that changes nothing is never taken" {
-  network = network_of([minutes], 2, [(0, 0, [0]), (0, 1, [0]), (1, 0, [0])])
+  network = network_of([(0, 0, [0]), (0, 1, [0]), (1, 0, [0])], [minutes], node_count: 2)
   expect best_routes(network, 0, 1, [0]).map(route => route.edges()) == [[1]]
 }
 
 test "there are no routes to a goal that's out of reach, or from a start past a limit" {
-  network = network_of([charge], 3, [(0, 1, [-6]), (2, 0, [0])])
+  network = network_of([(0, 1, [-6]), (2, 0, [0])], [battery], node_count: 3)
   expect best_routes(network, 0, 2, [10]).is_empty()
   expect best_routes(network, 0, 1, [5]).is_empty()
   expect best_routes(network, 0, 0, [-1]).is_empty()
 }
 
 test "with no resources, any one route will do" {
-  network = network_of([], 2, [(0, 1, []), (0, 1, []), (1, 0, [])])
+  network = network_of([(0, 1, []), (0, 1, []), (1, 0, [])], [], node_count: 2)
   expect best_routes(network, 0, 1, []).size == 1
 }
 
 test "a bad request is refused" {
-  network = network_of([minutes, charge], 2, [(0, 1, [Int.max_value(), 0])])
+  network = network_of([(0, 1, [Int.max_value(), 0])], [minutes, battery], node_count: 2)
   expect network.search(-1, 1, [0, 0]) fails :unknown_node(-1)
   expect network.search(0, 2, [0, 0]) fails :unknown_node(2)
   expect network.search(0, 1, [0]) fails :wrong_count(_)
@@ -84,7 +85,8 @@ test "a bad request is refused" {
 }
 
 test "a search is incomplete exactly when an edge was left untried" {
-  network = network_of([minutes, euros], 2, [(0, 1, [30, 1]), (0, 1, [10, 9]), (0, 1, [20, 5])])
+  network =
+    network_of([(0, 1, [30, 1]), (0, 1, [10, 9]), (0, 1, [20, 5])], [minutes, cents], node_count: 2)
   expect network.search(0, 1, [0, 0], work_limit: 0) is :incomplete([])
   expect network.search(0, 1, [0, 0], work_limit: 2) is :incomplete(found)
     and totals(found) == [[10, 9], [30, 1]]
@@ -93,13 +95,13 @@ test "a search is incomplete exactly when an edge was left untried" {
 }
 
 test "a work limit stops a loop that gains forever" {
-  network = network_of([euros], 1, [(0, 0, [-1])])
+  network = network_of([(0, 0, [-1])], [cents], node_count: 1)
   expect network.search(0, 0, [0], work_limit: 50) is :incomplete(found)
     and totals(found) == [[-50]]
 }
 
 test "a shortened search heads for the goal, past side roads that are nearer" {
-  var network = network_of([charge, minutes], 100, [(0, 1, [1, 50]), (1, 2, [-1, 50])])
+  var network = network_of([(0, 1, [1, 50]), (1, 2, [-1, 50])], [battery, minutes], node_count: 100)
   for node in 3..100 {
     before = if node == 3 { 0 } else { node - 1 }
     network.add_edge(before, node, [0, 1])
@@ -111,30 +113,35 @@ test "a shortened search heads for the goal, past side roads that are nearer" {
 }
 
 test "a loop that could gain forever needs a work limit" {
-  network = network_of([minutes, euros], 4, [(0, 1, [1, 0]), (1, 2, [1, 4]), (2, 1, [1, -5])])
-  expect network.search(0, 2, [0, 0]) fails :needs_work_limit("euros")
+  network =
+    network_of([(0, 1, [1, 0]), (1, 2, [1, 4]), (2, 1, [1, -5])], [minutes, cents], node_count: 4)
+  expect network.search(0, 2, [0, 0]) fails :needs_work_limit("cents")
   expect best_routes(network, 3, 3, [0, 0]).size == 1
 
   points = Resource { name: "points", better: :higher }
-  expect network_of([points], 1, [(0, 0, [1])]).search(0, 0, [0]) fails :needs_work_limit("points")
+  expect network_of([(0, 0, [1])], [points], node_count: 1)
+    .search(0, 0, [0]) fails :needs_work_limit("points")
 }
 
 test "a gaining loop needs no work limit if a cap or another resource's limit ends it" {
-  capped = network_of([Resource { ..euros, cap: -7 }], 1, [(0, 0, [-2])])
+  capped = network_of([(0, 0, [-2])], [Resource { ..cents, cap: -7 }], node_count: 1)
   expect totals(best_routes(capped, 0, 0, [0])) == [[-7]]
 
-  timed = network_of([Resource { ..minutes, limit: 2 }, euros], 1, [(0, 0, [1, -5])])
+  timed = network_of([(0, 0, [1, -5])], [Resource { ..minutes, limit: 2 }, cents], node_count: 1)
   expect totals(best_routes(timed, 0, 0, [0, 0])) == [[0, 0], [1, -5], [2, -10]]
 }
 
 test "a limit doesn't end a loop that never spends its resource, or that refills it" {
-  timed =
-    network_of([Resource { ..minutes, limit: 2 }, euros], 2, [(0, 1, [1, 0]), (1, 1, [0, -1])])
-  expect timed.search(0, 1, [0, 0]) fails :needs_work_limit("euros")
+  timed = network_of(
+    [(0, 1, [1, 0]), (1, 1, [0, -1])],
+    [Resource { ..minutes, limit: 2 }, cents],
+    node_count: 2,
+  )
+  expect timed.search(0, 1, [0, 0]) fails :needs_work_limit("cents")
 
-  var charged = network_of([charge, euros], 1, [(0, 0, [-1, -1])])
+  var charged = network_of([(0, 0, [-1, -1])], [battery, cents], node_count: 1)
   charged.set_refill(0, "charge", cap: 10)
-  expect charged.search(0, 0, [10, 0]) fails :needs_work_limit("euros")
+  expect charged.search(0, 0, [10, 0]) fails :needs_work_limit("cents")
 }
 
 type Node = Int where 0 <= it < 5
@@ -143,8 +150,11 @@ type Change = Int where -2 <= it <= 6
 test "a work limit is needed exactly when the start leads to a gaining loop" (
   edges: List<(Node, Node, Change)>,
 ) {
-  network =
-    network_of([euros], 5, edges.map(((from, to, change)) => (Int(from), Int(to), [Int(change)])))
+  network = network_of(
+    edges.map(((from, to, change)) => (Int(from), Int(to), [Int(change)])),
+    [cents],
+    node_count: 5,
+  )
 
   // A best path that still gets cheaper after as many rounds as there are nodes has such a loop.
   var costs: List<Int?> = [0, none, none, none, none], is_falling = false
@@ -159,7 +169,7 @@ test "a work limit is needed exactly when the start leads to a gaining loop" (
   }
 
   if is_falling {
-    expect network.search(0, 4, [0]) fails :needs_work_limit("euros")
+    expect network.search(0, 4, [0]) fails :needs_work_limit("cents")
   } else {
     expect best_routes(network, 0, 4, [0]).first().map(route => route.totals[0]) == costs[4]
   }

@@ -2,7 +2,8 @@
 // couldn't help at the goal.
 import random
 import routes { Choices, Network, Resource }
-import ./worlds { Road, Rule, Use, World, random_kinds, search_within, tied_world }
+import ./helpers { search_within }
+import ./worlds { Road, Rule, Use, World, random_kinds, tied_world }
 
 // Each of 40 stages has a plain road, and one that's as fast, with a deposit that's paid back twice
 // over.

@@ -1,7 +1,7 @@
 // A plain model of a network and a request, which the tests share. It calls none of the package's
 // code, apart from `World.network`, which builds the real thing.
 import random
-import routes { Choices, Entry, Network, Outcome, Resource, Route }
+import routes { Entry, Network, Resource, Route }
 
 pub data Road { from: Size, to: Size, changes: List<Int> }
 
@@ -145,23 +145,6 @@ pub fn World.network(self) -> Network {
   }
 
   network
-}
-
-// Searches from node 0 with `work` tries, and those that finding a first route may add. Those are
-// at most half of the tries until there is one.
-pub fn search_within(
-  network: Network,
-  to: Int,
-  start: [Int],
-  work: Size,
-  choices: Choices = Choices.new(),
-) -> Outcome {
-  var extra = 0
-  while extra < work and network.search(0, to, start, 2 * extra, choices) is :incomplete([]) {
-    extra += 1
-  }
-
-  network.search(0, to, start, work + extra, choices)
 }
 
 pub fn between(edit rng: random.Rng, low: Int, high: Int) -> Int { low + rng.below(high - low + 1) }
