@@ -2,8 +2,9 @@
 // has only that resource would, however many trade-offs the others make.
 import random
 import routes { Choices, Counted, Resource }
-import ./helpers { search_within }
-import ./worlds { Road, Rule, World, between }
+import ./helpers { network_for, search_within }
+import ./random_worlds { between }
+import ./worlds { Road, Rule, World }
 
 // Layers of nodes, with a road from each node to each in the next layer. Nothing improves, and
 // there are no limits. Often most roads are the same in the `counted` resource, so many ways tie.
@@ -43,7 +44,7 @@ test "just the best route takes one try of each edge at most, whatever its grain
     grain = [1, 5, 1000][rng.below(3)]
     choices = Choices.new([Counted { resource: world.resources[counted].name, grain }])
     best = world.trade_offs()[world.to].sorted_by(totals => world.costs(totals)[counted])[0]
-    expect search_within(world.network(), world.to, world.start, world.roads.size, choices)
+    expect search_within(network_for(world), world.to, world.start, world.roads.size, choices)
         is :complete([route])
       and route.totals == best
   }

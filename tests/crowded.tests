@@ -1,8 +1,9 @@
 // Searches that have hundreds of trade-offs at a node, in three to five resources.
 import random
 import routes { Resource }
-import ./helpers { search_within }
-import ./worlds { Road, Rule, World, between, sometimes }
+import ./helpers { expect_true_ledger, network_for, search_within }
+import ./random_worlds { between, sometimes }
+import ./worlds { Road, Rule, World }
 
 // Which resources can improve. That decides the search's order, and what its fronts leave out.
 type Gains = in_none | in_the_first | in_all
@@ -43,10 +44,10 @@ fn crowded_world(edit rng: random.Rng, count: Size, gains: Gains, node_count: Si
 
 // Returns how many routes there were.
 fn expect_all_trade_offs(world: World, gains: Gains) -> Size {
-  (network, best) = (world.network(), world.trade_offs())
+  (network, best) = (network_for(world), world.trade_offs())
   :complete(found) = network.search(0, world.to, world.start) else panic("there's no work limit")
   expect found.map(route => route.totals) == best[world.to]
-  for route in found { world.expect_true_ledger(route) }
+  for route in found { expect_true_ledger(world, route) }
 
   // If nothing improves, then edges are only tried from unbeaten partial routes that may help.
   if gains is :in_none {

@@ -1,7 +1,9 @@
 // Searches with amounts near the ends of an Int, against a model that works in 128 bits.
 import random
 import routes { Entry, Resource, Route }
-import ./worlds { Road, Rule, World, between }
+import ./helpers { network_for }
+import ./random_worlds { between }
+import ./worlds { Road, Rule, World }
 
 type Move = refused | too_large(List<Text>) | made(List<Entry>)
 
@@ -131,7 +133,7 @@ fn expect_wide_ledger(world: World, route: Route) {
 // Returns how many routes there were, or none if the search failed.
 fn expect_routes_or_too_large(world: World) -> Size? {
   survey = survey_of(world)
-  network = world.network()
+  network = network_for(world)
   var work_limit: Size? = none
   if world.endless_gains().first() is some(name) {
     expect network.search(world.from, world.to, world.start) fails :needs_work_limit(named)

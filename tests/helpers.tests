@@ -1,6 +1,8 @@
-// What the tests share for building a small network by hand, and searching it.
-import routes { Choices, Network, Outcome, Resource }
+// What the tests share for calling the package: building a network, searching it, and reading the
+// answer.
+import routes { Choices, Network, Outcome, Resource, Route }
 import /bench/grids { cents, charge, minutes }
+import ./worlds { Road, World }
 
 pub const usual_resources: List<Resource> = [minutes, cents, charge]
 
@@ -23,6 +25,23 @@ pub fn with_ladder(take network: Network, foot: Size = 2) -> Network {
       changes =
         List.filled_by(network.resources.size, at => if at == spent { 1 << rung } else { 0 })
       network.add_edge(foot + rung, foot + rung + 1, changes)
+    }
+  }
+
+  network
+}
+
+pub fn network_for(world: World) -> Network {
+  var network = Network.new(world.resources, world.rules.size)
+  for road in world.roads { network.add_edge(road.from, road.to, road.changes) }
+  for node, rules in world.rules {
+    for at, rule in rules {
+      name = world.resources[at].name
+      if rule.low is not none or rule.high is not none {
+        network.set_window(node, name, rule.low, rule.high)
+      }
+
+      if rule.cap is some(cap) { network.set_refill(node, name, cap, rule.amount) }
     }
   }
 
@@ -61,4 +80,22 @@ pub fn search_within(
   }
 
   network.search(0, to, start, work + extra, choices)
+}
+
+pub fn expect_true_ledger(world: World, route: Route) {
+  var node = world.from, amounts = copy world.start
+  for at, step in route.ledger() {
+    expect (step.edge is none) == (at == 0)
+    road = if step.edge is some(id) {
+      world.roads[id]
+    } else {
+      Road { from: node, to: node, changes: world.start.map(_ => 0) }
+    }
+
+    expect road.from == node and road.to == step.node
+    expect world.entries(step.node, amounts, road.changes) == step.entries
+    (node, amounts) = (step.node, step.entries.map(entry => entry.after))
+  }
+
+  expect not route.ledger().is_empty() and node == world.to and amounts == route.totals
 }

@@ -2,10 +2,9 @@
 // limit, a window or the finish anywhere on the way ahead.
 import random
 import routes { Choices, Finish, Network, Resource }
-import ./helpers { network_of, search_within }
-import ./worlds {
-  Road, Rule, Use, World, between, random_kinds, random_world, sometimes, tied_world,
-}
+import ./helpers { network_for, network_of, search_within }
+import ./random_worlds { Use, between, random_kinds, random_world, sometimes, tied_world }
+import ./worlds { Road, Rule, World }
 
 // `finish` is indexed by resource.
 data Request { world: World, finish: List<Int?> }
@@ -42,7 +41,7 @@ fn expect_no_work_if_hopeless(edit rng: random.Rng) -> Bool {
   request = Request { world, finish: world.resources.map(_ => sometimes(edit rng, 3, -4, 4)) }
   first = world.entries(world.from, world.start, world.start.map(_ => 0)) else return false
   if not request.is_hopeless(world.from, first.map(entry => entry.after)) { return false }
-  expect world.network().search(world.from, world.to, world.start, 0, request.choices())
+  expect network_for(world).search(world.from, world.to, world.start, 0, request.choices())
     is :complete([])
   world.leads_to_goal(world.from)
 }
@@ -90,7 +89,7 @@ test "no edge is tried from a partial route that one resource is sure to stop" (
     work = world.roads.sum(
       road => best[road.from].count(amounts => not request.is_hopeless(road.from, amounts))
     )
-    expect search_within(world.network(), world.to, world.start, work, request.choices())
+    expect search_within(network_for(world), world.to, world.start, work, request.choices())
       is :complete(_)
   }
 }
@@ -125,7 +124,7 @@ fn expect_no_work_if_out_of_range(edit rng: random.Rng) -> Bool {
   to = town + legs - 1
   world = World { resources: [charge], rules, roads, from: 0, to, start: [10 * good] }
   if world.can_arrive(town - 1, 0, 10 * good) { return false }
-  expect world.network().search(0, to, world.start, work_limit: 0) is :complete([])
+  expect network_for(world).search(0, to, world.start, work_limit: 0) is :complete([])
   true
 }
 

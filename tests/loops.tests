@@ -1,7 +1,9 @@
 // Searches among loops that a cap or another resource's limit may or may not end.
 import random
 import routes { Resource }
-import ./worlds { Road, Rule, World, between, sometimes }
+import ./helpers { expect_true_ledger, network_for }
+import ./random_worlds { between, sometimes }
+import ./worlds { Road, Rule, World }
 
 fn looping_world(edit rng: random.Rng) -> World {
   node_count = between(edit rng, 1, 6)
@@ -37,7 +39,7 @@ fn looping_world(edit rng: random.Rng) -> World {
 }
 
 fn World.expect_an_end(self) {
-  network = @network()
+  network = network_for(self)
   if @endless_gains().first() is some(name) {
     expect network.search(@from, @to, @start) fails :needs_work_limit(named) and named == name
     expect network.search(@from, @to, @start, work_limit: 50) succeeds
@@ -48,7 +50,7 @@ fn World.expect_an_end(self) {
   expect network.search(@from, @to, @start, work_limit: 100_000) is :complete(_)
   :complete(found) = network.search(@from, @to, @start) else panic("there's no work limit")
   expect found.map(route => route.totals) == @trade_offs()[@to]
-  for route in found { @expect_true_ledger(route) }
+  for route in found { expect_true_ledger(self, route) }
 }
 
 test "a search ends by itself, unless a loop gains that no cap or limit ends" (seed: u64) {
@@ -82,7 +84,7 @@ test "with no limit or window in the way, three tries for each edge find a route
     for edit resource in world.resources { resource.limit = none }
     world.rules =
       world.rules.map(rules => rules.map(rule => Rule { ..rule, low: none, high: none }))
-    outcome = world.network().search(world.from, world.to, world.start, 3 * world.roads.size)
+    outcome = network_for(world).search(world.from, world.to, world.start, 3 * world.roads.size)
     expect outcome is :complete(found) | :incomplete(found)
       and found.is_empty() != world.leads_to_goal(world.from)
   }
@@ -92,13 +94,13 @@ test "among endless loops too, more work gives true routes and never a worse ans
   var rng = random.new(seed)
   for _ in 0..4 {
     world = looping_world(edit rng)
-    network = world.network()
+    network = network_for(world)
     var known = List<List<Int>>()
     for work_limit in 0..40 {
       :incomplete(found) = network.search(world.from, world.to, world.start, work_limit) else break
       totals = found.map(route => route.totals)
       expect totals == world.unbeaten(known + totals)
-      for route in found { world.expect_true_ledger(route) }
+      for route in found { expect_true_ledger(world, route) }
       known = totals
     }
   }

@@ -2,13 +2,16 @@
 // nothing.
 import random
 import routes { Network }
-import ./worlds { World, random_world }
+import ./helpers { expect_true_ledger, network_for }
+import ./random_worlds { random_world }
+import ./worlds { World }
 
 // Returns how many routes there were.
 fn World.expect_same_routes(self) -> Size {
-  :complete(found) = @network().search(@from, @to, @start) else panic("there's no work limit")
+  :complete(found) =
+    network_for(self).search(@from, @to, @start) else panic("there's no work limit")
   expect found.map(route => route.totals) == @unbeaten(@reachable_totals())
-  for route in found { @expect_true_ledger(route) }
+  for route in found { expect_true_ledger(self, route) }
   found.size
 }
 
@@ -37,14 +40,14 @@ test "many of the random worlds have several routes to choose from" {
 test "a search with a work limit gives true routes, and all of them if it's complete" (seed: u64) {
   var rng = random.new(seed)
   world = random_world(edit rng)
-  network = world.network()
+  network = network_for(world)
   :complete(all) =
     network.search(world.from, world.to, world.start) else panic("there's no work limit")
   var work_limit = 0
   while network.search(world.from, world.to, world.start, work_limit) is :incomplete(found) {
     totals = found.map(route => route.totals)
     expect totals == world.unbeaten(totals)
-    for route in found { world.expect_true_ledger(route) }
+    for route in found { expect_true_ledger(world, route) }
     work_limit += 1 + work_limit / 16
   }
 
@@ -65,7 +68,7 @@ test "one more unit of work loses no route, and adds at most one" (seed: u64) {
   var rng = random.new(seed)
   for _ in 0..4 {
     world = random_world(edit rng)
-    network = world.network()
+    network = network_for(world)
     var known = World { ..world, roads: [] }.reachable_totals()
     expect world.totals_within(network, 0).0 == known
     for work_limit in 1..=100 {
@@ -92,6 +95,6 @@ test "a search that can only try the edges from its start returns the best of th
       }
     }
 
-    expect world.totals_within(world.network(), exits.size).0 == world.unbeaten(reached)
+    expect world.totals_within(network_for(world), exits.size).0 == world.unbeaten(reached)
   }
 }

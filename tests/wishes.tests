@@ -2,7 +2,9 @@
 // route can reach the goal with.
 import random
 import routes { Choices, Counted, Finish, Resource }
-import ./worlds { Road, Rule, World, between, random_kinds, random_world, sometimes, tied_world }
+import ./helpers { expect_true_ledger, network_for }
+import ./random_worlds { between, random_kinds, random_world, sometimes, tied_world }
+import ./worlds { Road, Rule, World }
 
 // `counted` has positions of resources, and the other lists are indexed by those.
 data Wishes {
@@ -76,10 +78,11 @@ fn Wishes.pick(self, world: World, all: [List<Int>]) -> List<List<Int>> {
 
 // Returns the routes' totals, and whether the search was complete.
 fn Wishes.search(self, world: World, work_limit: Size? = none) -> (List<List<Int>>, Bool) {
-  outcome = world.network().search(world.from, world.to, world.start, work_limit, @choices(world))
+  outcome =
+    network_for(world).search(world.from, world.to, world.start, work_limit, @choices(world))
   :complete(found) | :incomplete(found) = outcome
   for route in found {
-    world.expect_true_ledger(route)
+    expect_true_ledger(world, route)
     if @edge_limit is some(limit) { expect route.edges().size <= limit }
   }
 

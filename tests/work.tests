@@ -2,8 +2,9 @@
 // couldn't help at the goal.
 import random
 import routes { Choices, Network, Resource }
-import ./helpers { search_within }
-import ./worlds { Road, Rule, Use, World, random_kinds, tied_world }
+import ./helpers { network_for, search_within }
+import ./random_worlds { Use, random_kinds, tied_world }
+import ./worlds { Road, Rule, World }
 
 // Each of 40 stages has a plain road, and one that's as fast, with a deposit that's paid back twice
 // over.
@@ -77,7 +78,7 @@ test "a search needs no more work than a plain one that goes in rounds" (seed: u
     is_mixed =
       kinds.has(:seldom_spent) and kinds.has(:spent_and_gained) and not kinds.has(:always_spent)
     work = work_in_rounds(world) * if is_mixed { world.rules.size } else { 1 }
-    expect search_within(world.network(), world.to, world.start, work) is :complete(_)
+    expect search_within(network_for(world), world.to, world.start, work) is :complete(_)
   }
 }
 
@@ -91,7 +92,7 @@ test "if every road spends some one resource, only unbeaten partial routes are e
     world = tied_world(edit rng, kinds)
     best = world.trade_offs()
     work = world.roads.sum(road => best[road.from].size)
-    expect search_within(world.network(), world.to, world.start, work) is :complete(_)
+    expect search_within(network_for(world), world.to, world.start, work) is :complete(_)
   }
 }
 
@@ -112,7 +113,7 @@ test "with an edge limit, only partial routes that are unbeaten counting edges a
     best = counting.trade_offs()
     work = world.roads.sum(road => best[road.from].size)
     choices = Choices.new(edge_limit: edge_limit)
-    expect search_within(world.network(), world.to, world.start, work, choices) is :complete(_)
+    expect search_within(network_for(world), world.to, world.start, work, choices) is :complete(_)
   }
 }
 
@@ -125,7 +126,7 @@ test "wherever the goal is, only partial routes that may help there are extended
     world.to = rng.below(world.rules.size)
     best = world.trade_offs()
     work = world.useful_work(best)
-    expect search_within(world.network(), world.to, world.start, work) is :complete(found)
+    expect search_within(network_for(world), world.to, world.start, work) is :complete(found)
       and found.map(route => route.totals) == best[world.to]
   }
 }
@@ -135,7 +136,7 @@ test "if nothing improves, a search is complete as soon as it finds a free route
   var rng = random.new(seed)
   for _ in 0..5 {
     world = tied_world(edit rng, List.filled(rng.below(3), Use.seldom_spent))
-    network = world.network()
+    network = network_for(world)
     var work_limit = 0
     while network.search(0, world.to, world.start, work_limit) is :incomplete(found) {
       expect not found.any(route => route.totals == world.start)
