@@ -299,13 +299,13 @@ sorted map.
 | Tests | What they try |
 |-|-|
 | tests/model.tests | Small random networks, against a model that visits every reachable state, with and without a work limit |
-| tests/wishes.tests | Random choices and edge limits on those networks, against a model that picks from every reachable total, and what they set aside |
+| tests/random_choices.tests | Random choices and edge limits on those networks, against a model that picks from every reachable total, and what they set aside |
 | tests/choices.tests | What counts, grains and a finish, by example, with rounding past the ends of an Int |
 | tests/legs.tests | An edge limit, by example, with the work that it saves |
 | tests/leeway.tests | Random limits, windows, finishes and refills, against a model of what each resource alone rules out |
-| tests/best.tests | How many tries just the best route takes, among random trade-offs and ties |
+| tests/one_counted.tests | How many tries just the best route takes, among random trade-offs and ties |
 | tests/goal.tests | Dead ends, routes that are outdone, and first routes past paying loops |
-| bench/main.tests | A near goal and an early route, with and without choices, on the benchmark's grids |
+| tests/grids.tests | A near goal and an early route, with and without choices, on the benchmark's grids |
 | tests/loops.tests | Random loops in 2 to 4 resources, which a cap or another resource's limit may or may not end |
 | tests/extremes.tests | Random amounts near the ends of an Int, against a model in 128 bits |
 | tests/crowded.tests | Hundreds of trade-offs at a node, in 3 to 5 resources, against a plain search |

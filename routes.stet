@@ -17,7 +17,7 @@ part loops
 part meaning
 part refusals
 part proofs/ledger
-part proofs/best
+part proofs/rows
 part proofs/choices
 part proofs/goal
 part proofs/leeway

@@ -1,10 +1,15 @@
-// The grids that the benchmark and test/ordinary.stet search.
+// The benchmark's resources and grids, which the tests and the scripts in test/ use too.
 import random
-import routes { Network, Resource }
+import routes { Counted, Network, Resource }
 
 pub const minutes = Resource { name: "minutes", better: :lower }
 pub const cents = Resource { name: "cents", better: :lower }
 pub const charge = Resource { name: "charge", better: :higher, limit: 0, cap: 100 }
+
+pub const time_and_money: List<Counted> = [
+  Counted { resource: "minutes" },
+  Counted { resource: "cents" },
+]
 
 // A square of two-way streets with random costs. With charge, one node in ten is a charger. The
 // `spare` nodes come last, and have no edges.

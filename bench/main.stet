@@ -1,11 +1,6 @@
 // Times the search on large networks.
 import routes { Choices, Counted, Finish, Network, Resource }
-import ./grids { cents, charge, grid, minutes }
-
-const time_and_money: List<Counted> = [
-  Counted { resource: "minutes" },
-  Counted { resource: "cents" },
-]
+import ./grids { cents, charge, grid, minutes, time_and_money }
 
 // The worst case: no route beats any other, so there are 2^rungs of them.
 fn ladder(rungs: Size) -> Network {

@@ -1,16 +1,10 @@
 // Runs the built package at sizes where recursion or quadratic work would show.
 import routes { Choices, Counted, Finish, Network, Resource }
+import /bench/grids { cents, minutes }
+import ./checks { check }
 
-const resources = [
-  Resource { name: "minutes", better: :lower },
-  Resource { name: "cents", better: :lower },
-]
-
+const resources: List<Resource> = [minutes, cents]
 const million = 1_000_000
-
-fn check(is_right: Bool, what: Str) {
-  if not is_right { panic("wrong: {what}") }
-}
 
 fn check_long_road() {
   var network = Network.new(resources, million + 1)

@@ -1,12 +1,9 @@
 // Runs ordinary searches of the benchmark's grids through the built package. Each has to be quick.
 import routes { Choices, Counted, Finish, Network, Resource }
-import /bench/grids { cents, charge, grid, minutes }
+import /bench/grids { cents, charge, grid, minutes, time_and_money }
+import ./checks { check }
 
 const corner = 89_999
-
-fn check(is_right: Bool, what: Str) {
-  if not is_right { panic("wrong: {what}") }
-}
 
 fn start_of(network: Network) -> List<Int> { network.resources.map(each => each.cap else 0) }
 
@@ -72,7 +69,7 @@ fn check_just_the_best() {
 }
 
 fn check_battery_range() {
-  choices = Choices.new([Counted { resource: "minutes" }, Counted { resource: "cents" }])
+  choices = Choices.new(time_and_money)
   town = grid(300, [minutes, cents, charge], spare: 2)
   (midway, goal) = (90_000, 90_001)
 

@@ -1,17 +1,17 @@
 // Times the parts of a search that no work limit counts. Each search is compared with one
 // of the same size that has little of that part to do, so the machine's speed doesn't matter.
 import random
-import routes { Counted, Finish, Network, Resource }
+import routes { Choices, Counted, Finish, Network, Resource }
+import /bench/grids { cents, minutes }
 
-const minutes = Resource { name: "minutes", better: :lower }
-const cents = Resource { name: "cents", better: :lower }
+// Unlike the grids' charge, this has no limit or cap.
 const charge = Resource { name: "charge", better: :higher }
 
 fn time_of(
   network: Network,
   to: Int,
   work_limit: Size?,
-  choices: routes.Choices = routes.Choices.new(),
+  choices: Choices = Choices.new(),
 ) -> Duration {
   began = Clock.monotonic()
   _ = network.search(0, to, network.resources.map(_ => 0), work_limit, choices)
@@ -67,19 +67,19 @@ fn count_slow_loop_checks() -> Size {
   slow
 }
 
-// Either way, each try makes a new trade-off.
-type Choices = laps | shuffled_roads
+// Where a search's trade-offs come from. Either way, each try makes a new one.
+type Source = laps | shuffled_roads
 
 const tries = 50_000
 
 // Returns how long the search took. With a refill, even out of reach, every resource can improve.
-fn time_trade_offs(choices: Choices, changes: [Int], has_refill: Bool = false) -> Duration {
+fn time_trade_offs(source: Source, changes: [Int], has_refill: Bool = false) -> Duration {
   var network = Network.new([minutes, cents, charge][..changes.size], 3), rng = random.new(1)
   if has_refill {
     for name in ["minutes", "cents"] { network.set_refill(2, name, cap: 0) }
   }
 
-  if choices is :laps {
+  if source is :laps {
     network.add_edge(0, 0, changes)
     return time_of(network, 0, tries)
   }
@@ -103,11 +103,11 @@ fn count_slow_comparisons() -> Size {
     ([1, -1, -1], false),
   ]
   var slow = 0
-  for choices in Choices.all {
+  for source in Source.all {
     for (changes, has_refill) in mixes {
       (time, usual) =
-        (time_trade_offs(choices, changes, has_refill), time_trade_offs(choices, [1, -1]))
-      if not keeps_pace("{choices} of {changes}", time, usual) { slow += 1 }
+        (time_trade_offs(source, changes, has_refill), time_trade_offs(source, [1, -1]))
+      if not keeps_pace("{source} of {changes}", time, usual) { slow += 1 }
     }
   }
 
@@ -129,7 +129,7 @@ fn count_slow_choices() -> Size {
   lists: List<List<Text>> = [["cents", "charge"], ["charge", "cents", "minutes"]]
   for names in lists {
     counting = names.map(resource => Counted { resource })
-    choices = routes.Choices.new(counting, [Finish { resource: "minutes", worst: tries }])
+    choices = Choices.new(counting, [Finish { resource: "minutes", worst: tries }])
     (time, usual) = (time_of(network, 1, tries, choices), time_of(network, 1, tries))
     if not keeps_pace("counting {names}", time, usual) { slow += 1 }
   }
@@ -165,7 +165,7 @@ fn count_slow_edge_limits() -> Size {
     for to in [6000, 2000 + rng.below(2000)] {
       usual = time_of(network, to, none)
       for edge_limit in [to, to + 1 + rng.below(to), 1_000_000_000] {
-        time = time_of(network, to, none, routes.Choices.new(edge_limit: edge_limit))
+        time = time_of(network, to, none, Choices.new(edge_limit: edge_limit))
         if not keeps_pace("node {to} in at most {edge_limit} edges", time, usual) { slow += 1 }
       }
     }
@@ -173,7 +173,7 @@ fn count_slow_edge_limits() -> Size {
 
   // Here no partial route has fewer edges than another, but there are many to compare.
   crowded = crowded_roads(2 * tries)
-  time = time_of(crowded, 1, none, routes.Choices.new(edge_limit: 2))
+  time = time_of(crowded, 1, none, Choices.new(edge_limit: 2))
   if not keeps_pace("roads of one edge", time, time_of(crowded, 1, none)) { slow += 1 }
   slow
 }

@@ -1,6 +1,6 @@
 // Checks what a caller can choose at the goal, by example.
 import routes { Choices, Counted, Finish, Network, Resource }
-import /bench/grids { cents, charge, minutes }
+import /bench/grids { cents, charge, minutes, time_and_money }
 import ./helpers { answer, network_of, with_ladder }
 
 fn direct_roads(roads: [List<Int>]) -> Network { network_of(roads.map(changes => (0, 1, changes))) }
@@ -21,8 +21,6 @@ fn at_worst(resource: Str, worst: Int) -> List<Finish> { [Finish { resource, wor
 fn counting(names: [Str], grain: Int = 1) -> List<Counted> {
   names.map(resource => Counted { resource, grain })
 }
-
-const time_and_money = counting(["minutes", "cents"])
 
 test "with no choices, every resource counts" {
   expect answer(four_roads(), Choices.new())

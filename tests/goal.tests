@@ -3,11 +3,10 @@ import routes { Network, Resource }
 import /bench/grids { cents, charge, minutes }
 import ./helpers { answer, network_of, search_within, with_ladder }
 
-const time_and_money: List<Resource> = [minutes, cents]
+const no_battery: List<Resource> = [minutes, cents]
 
 test "a dead end doesn't keep a search incomplete, even if it has a loop that pays" {
-  var network =
-    with_ladder(network_of([(0, 1, [1 << 50, 1 << 50]), (0, 2, [1, 1])], time_and_money))
+  var network = with_ladder(network_of([(0, 1, [1 << 50, 1 << 50]), (0, 2, [1, 1])], no_battery))
   expect answer(network, work_limit: 1000) == :complete([[1 << 50, 1 << 50]])
   network.add_edge(2, 2, [1, -1])
   expect answer(network, work_limit: 1000) == :complete([[1 << 50, 1 << 50]])
@@ -15,20 +14,18 @@ test "a dead end doesn't keep a search incomplete, even if it has a loop that pa
 }
 
 test "a step in a dead end isn't tried, so it can't be too large" {
-  network =
-    network_of([(0, 1, [5, 5]), (0, 2, [1, 1]), (2, 3, [Int.max_value(), 0])], time_and_money)
+  network = network_of([(0, 1, [5, 5]), (0, 2, [1, 1]), (2, 3, [Int.max_value(), 0])], no_battery)
   expect answer(network) == :complete([[5, 5]])
 }
 
 test "a partial route that's already worse than a route to the goal is set aside" {
-  network =
-    with_ladder(network_of([(0, 1, [5, 5]), (0, 2, [6, 6]), (42, 1, [0, 0])], time_and_money))
+  network = with_ladder(network_of([(0, 1, [5, 5]), (0, 2, [6, 6]), (42, 1, [0, 0])], no_battery))
   expect answer(network, work_limit: 1000) == :complete([[5, 5]])
 }
 
 test "a partial route that's worse for now goes on if a refund may follow" {
   network =
-    network_of([(0, 1, [5, 5]), (0, 2, [6, 6]), (2, 3, [1, 1]), (3, 1, [1, -7])], time_and_money)
+    network_of([(0, 1, [5, 5]), (0, 2, [6, 6]), (2, 3, [1, 1]), (3, 1, [1, -7])], no_battery)
   expect answer(network) == :complete([[5, 5], [8, 0]])
 }
 
@@ -41,7 +38,7 @@ test "a route goes on past the goal if a refill may follow" {
 
 test "a paying loop that takes no time doesn't leave a shortened search with nothing" {
   network =
-    network_of([(0, 0, [0, -1]), (0, 1, [1, 0]), (1, 2, [1, 0]), (2, 3, [1, 0])], time_and_money)
+    network_of([(0, 0, [0, -1]), (0, 1, [1, 0]), (1, 2, [1, 0]), (2, 3, [1, 0])], no_battery)
   expect answer(network, work_limit: 1000, to: 3) is :incomplete([[3, paid]]) and paid <= 0
   expect answer(network, work_limit: 2, to: 3) == :incomplete([])
 }
@@ -80,7 +77,7 @@ test "looking for a first route in vain leaves half of the work for the best one
 
 test "a partial route that's sure to be too late is set aside, even beside a loop that pays" {
   var network = with_ladder(
-    network_of([(0, 2, [0, 0]), (42, 1, [0, 0]), (0, 3, [1, 0]), (3, 3, [1, -1])], time_and_money)
+    network_of([(0, 2, [0, 0]), (42, 1, [0, 0]), (0, 3, [1, 0]), (3, 3, [1, -1])], no_battery)
   )
   network.set_window(1, "minutes", high: 0)
   expect search_within(network, 1, [0, 0], network.edges.size) is :complete([route])
@@ -88,6 +85,6 @@ test "a partial route that's sure to be too late is set aside, even beside a loo
 }
 
 test "a search that goes straight to the goal spends nothing more on a first route" {
-  network = network_of([(0, 2, [1, 1]), (2, 3, [1, 1]), (3, 1, [1, 1])], time_and_money)
+  network = network_of([(0, 2, [1, 1]), (2, 3, [1, 1]), (3, 1, [1, 1])], no_battery)
   expect answer(network, work_limit: 3) == :complete([[3, 3]])
 }

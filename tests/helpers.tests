@@ -1,6 +1,6 @@
 // What the tests share for calling the package: building a network, searching it, and reading the
 // answer.
-import routes { Choices, Network, Outcome, Resource, Route }
+import routes { Choices, Finish, Network, Outcome, Resource, Route }
 import /bench/grids { cents, charge, minutes }
 import ./worlds { Road, World }
 
@@ -46,6 +46,18 @@ pub fn network_for(world: World) -> Network {
   }
 
   network
+}
+
+// `worst` is indexed by resource.
+pub fn finish_for(world: World, worst: [Int?]) -> List<Finish> {
+  var finish = List<Finish>()
+  for at, resource in world.resources {
+    if worst[at] is some(total) {
+      finish.push(Finish { resource: resource.name, worst: total })
+    }
+  }
+
+  finish
 }
 
 // An Outcome, with just the totals of each route.

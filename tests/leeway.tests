@@ -2,21 +2,14 @@
 // limit, a window or the finish anywhere on the way ahead.
 import random
 import routes { Choices, Finish, Network, Resource }
-import ./helpers { network_for, network_of, search_within }
+import ./helpers { finish_for, network_for, network_of, search_within }
 import ./random_worlds { Use, between, random_kinds, random_world, sometimes, tied_world }
 import ./worlds { Road, Rule, World }
 
 // `finish` is indexed by resource.
 data Request { world: World, finish: List<Int?> }
 
-fn Request.choices(self) -> Choices {
-  var finish = List<Finish>()
-  for at, resource in @world.resources {
-    if @finish[at] is some(worst) { finish.push(Finish { resource: resource.name, worst }) }
-  }
-
-  Choices.new(finish: finish)
-}
+fn Request.choices(self) -> Choices { Choices.new(finish: finish_for(@world, @finish)) }
 
 // Whether only refills improve a resource, and too few for a search to lose track of them. Around a
 // loop, a small refill would be like many.

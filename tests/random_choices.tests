@@ -1,13 +1,13 @@
 // Compares searches that make random choices with a model, which picks from every total that a
 // route can reach the goal with.
 import random
-import routes { Choices, Counted, Finish, Resource }
-import ./helpers { expect_true_ledger, network_for }
+import routes { Choices, Counted, Resource }
+import ./helpers { expect_true_ledger, finish_for, network_for }
 import ./random_worlds { between, random_kinds, random_world, sometimes, tied_world }
 import ./worlds { Road, Rule, World }
 
 // `counted` has positions of resources, and the other lists are indexed by those.
-data Wishes {
+data ModelChoices {
   counted: List<Size>,
   grains: List<Int>,
   finish: List<Int?>,
@@ -15,7 +15,7 @@ data Wishes {
   edge_limit: Size? = none,
 }
 
-fn random_wishes(edit rng: random.Rng, world: World) -> Wishes {
+fn random_choices(edit rng: random.Rng, world: World) -> ModelChoices {
   var counted = List<Size>.filled_by(world.resources.size, at => at)
   is_listed = rng.below(5) > 0
   if is_listed {
@@ -25,15 +25,11 @@ fn random_wishes(edit rng: random.Rng, world: World) -> Wishes {
 
   grains = world.resources.map(_ => if is_listed { between(edit rng, 1, 4) } else { 1 })
   finish = world.resources.map(_ => sometimes(edit rng, 4, -4, 4))
-  Wishes { counted, grains, finish, is_listed }
+  ModelChoices { counted, grains, finish, is_listed }
 }
 
-fn Wishes.choices(self, world: World) -> Choices {
-  var finish = List<Finish>()
-  for at, resource in world.resources {
-    if @finish[at] is some(worst) { finish.push(Finish { resource: resource.name, worst }) }
-  }
-
+fn ModelChoices.real(self, world: World) -> Choices {
+  finish = finish_for(world, @finish)
   counting = @counted.map(at => Counted { resource: world.resources[at].name, grain: @grains[at] })
   if @is_listed {
     Choices.new(counting, finish, @edge_limit)
@@ -42,13 +38,13 @@ fn Wishes.choices(self, world: World) -> Choices {
   }
 }
 
-fn Wishes.are_met_by(self, world: World, totals: [Int]) -> Bool {
+fn ModelChoices.are_met_by(self, world: World, totals: [Int]) -> Bool {
   worst = world.costs(List.filled_by(totals.size, at => @finish[at] else totals[at]))
   every at, cost in world.costs(totals) { cost <= worst[at] }
 }
 
 // Worsens each counted cost a unit at a time, so that it shares no arithmetic with the package.
-fn Wishes.rounded(self, world: World, totals: [Int]) -> List<i128> {
+fn ModelChoices.rounded(self, world: World, totals: [Int]) -> List<i128> {
   @counted.map(at => {
     var cost = world.costs(totals)[at]
     while cost % @grains[at] != 0 { cost += 1 }
@@ -56,12 +52,12 @@ fn Wishes.rounded(self, world: World, totals: [Int]) -> List<i128> {
   })
 }
 
-fn Wishes.beats(self, world: World, a: [Int], b: [Int]) -> Bool {
+fn ModelChoices.beats(self, world: World, a: [Int], b: [Int]) -> Bool {
   (ours, theirs) = (@rounded(world, a), @rounded(world, b))
   ours != theirs and every i in 0..ours.size { ours[i] <= theirs[i] }
 }
 
-fn Wishes.pick(self, world: World, all: [List<Int>]) -> List<List<Int>> {
+fn ModelChoices.pick(self, world: World, all: [List<Int>]) -> List<List<Int>> {
   var order = copy @counted
   for at in 0..world.resources.size { order.push_unique(at) }
   met = all.filter(totals => @are_met_by(world, totals))
@@ -77,9 +73,8 @@ fn Wishes.pick(self, world: World, all: [List<Int>]) -> List<List<Int>> {
 }
 
 // Returns the routes' totals, and whether the search was complete.
-fn Wishes.search(self, world: World, work_limit: Size? = none) -> (List<List<Int>>, Bool) {
-  outcome =
-    network_for(world).search(world.from, world.to, world.start, work_limit, @choices(world))
+fn ModelChoices.search(self, world: World, work_limit: Size? = none) -> (List<List<Int>>, Bool) {
+  outcome = network_for(world).search(world.from, world.to, world.start, work_limit, @real(world))
   :complete(found) | :incomplete(found) = outcome
   for route in found {
     expect_true_ledger(world, route)
@@ -93,8 +88,8 @@ test "a search returns just what the model picks, with true ledgers" (seed: u64)
   var rng = random.new(seed)
   for _ in 0..10 {
     world = random_world(edit rng)
-    wishes = random_wishes(edit rng, world)
-    expect wishes.search(world) == (wishes.pick(world, world.reachable_totals()), true)
+    choices = random_choices(edit rng, world)
+    expect choices.search(world) == (choices.pick(world, world.reachable_totals()), true)
   }
 }
 
@@ -102,10 +97,10 @@ test "many of the random choices change the answer, and many leave several route
   var rng = random.new(1), changed = 0, with_choices = 0
   for _ in 0..2000 {
     world = random_world(edit rng)
-    wishes = random_wishes(edit rng, world)
+    choices = random_choices(edit rng, world)
     all = world.reachable_totals()
-    picked = wishes.pick(world, all)
-    expect wishes.search(world) == (picked, true)
+    picked = choices.pick(world, all)
+    expect choices.search(world) == (picked, true)
     if not picked.is_empty() and picked != world.unbeaten(all) { changed += 1 }
     if picked.size > 1 { with_choices += 1 }
   }
@@ -114,7 +109,7 @@ test "many of the random choices change the answer, and many leave several route
 }
 
 // So a higher limit is never worse, and a shortened search picks as a complete one does.
-fn Wishes.expect_one_route_at_a_time(self, world: World) {
+fn ModelChoices.expect_one_route_at_a_time(self, world: World) {
   var known = @pick(world, World { ..world, roads: [] }.reachable_totals())
   expect @search(world, 0).0 == known
   for work_limit in 1..=100 {
@@ -134,13 +129,13 @@ test "one more unit of work adds at most one route to pick from" (seed: u64) {
   var rng = random.new(seed)
   for _ in 0..4 {
     world = random_world(edit rng)
-    random_wishes(edit rng, world).expect_one_route_at_a_time(world)
+    random_choices(edit rng, world).expect_one_route_at_a_time(world)
   }
 }
 
 // An edge limit leaves the model only so many states, so some of these worlds have loops that gain
 // forever. Others have long ways to the goal, and many ties.
-fn world_with_edge_limit(edit rng: random.Rng) -> (World, Wishes) {
+fn world_with_edge_limit(edit rng: random.Rng) -> (World, ModelChoices) {
   is_tied = rng.below(2) == 0
   var world = if is_tied {
     tied_world(edit rng, random_kinds(edit rng))
@@ -153,28 +148,28 @@ fn world_with_edge_limit(edit rng: random.Rng) -> (World, Wishes) {
   }
 
   edge_limit = rng.below(if is_tied { 6 } else { 4 })
-  (world, Wishes { ..random_wishes(edit rng, world), edge_limit })
+  (world, ModelChoices { ..random_choices(edit rng, world), edge_limit })
 }
 
 test "with an edge limit, a search returns what the model picks of the short routes" (seed: u64) {
   var rng = random.new(seed)
   for _ in 0..10 {
-    (world, wishes) = world_with_edge_limit(edit rng)
-    expect wishes.search(world)
-      == (wishes.pick(world, world.reachable_totals(wishes.edge_limit)), true)
+    (world, choices) = world_with_edge_limit(edit rng)
+    expect choices.search(world)
+      == (choices.pick(world, world.reachable_totals(choices.edge_limit)), true)
   }
 }
 
 test "many of the random edge limits change the answer, and many end a gaining loop" {
   var rng = random.new(1), changed = 0, endless = 0
   for _ in 0..1000 {
-    (world, wishes) = world_with_edge_limit(edit rng)
-    picked = wishes.pick(world, world.reachable_totals(wishes.edge_limit))
-    expect wishes.search(world) == (picked, true)
+    (world, choices) = world_with_edge_limit(edit rng)
+    picked = choices.pick(world, world.reachable_totals(choices.edge_limit))
+    expect choices.search(world) == (picked, true)
     if picked.is_empty() { continue }
     if not world.endless_gains().is_empty() {
       endless += 1
-    } else if picked != Wishes { ..wishes, edge_limit: none }.search(world).0 {
+    } else if picked != ModelChoices { ..choices, edge_limit: none }.search(world).0 {
       changed += 1
     }
   }
@@ -185,8 +180,8 @@ test "many of the random edge limits change the answer, and many end a gaining l
 test "with an edge limit too, one more unit of work adds at most one route" (seed: u64) {
   var rng = random.new(seed)
   for _ in 0..4 {
-    (world, wishes) = world_with_edge_limit(edit rng)
-    wishes.expect_one_route_at_a_time(world)
+    (world, choices) = world_with_edge_limit(edit rng)
+    choices.expect_one_route_at_a_time(world)
   }
 }
 
@@ -194,13 +189,13 @@ test "an edge limit that's out of reach changes no answer" (seed: u64) {
   var rng = random.new(seed)
   for _ in 0..10 {
     world = random_world(edit rng)
-    wishes = Wishes { ..random_wishes(edit rng, world), edge_limit: 1 << 56 }
-    expect wishes.search(world) == (wishes.pick(world, world.reachable_totals()), true)
+    choices = ModelChoices { ..random_choices(edit rng, world), edge_limit: 1 << 56 }
+    expect choices.search(world) == (choices.pick(world, world.reachable_totals()), true)
   }
 }
 
 // Whether NOTES.md says that one of these routes sets a partial route aside.
-fn Wishes.set_aside(self, world: World, found: [List<Int>], amounts: [Int]) -> Bool {
+fn ModelChoices.set_aside(self, world: World, found: [List<Int>], amounts: [Int]) -> Bool {
   nothing_counted_improves = @counted.all(at => world.never_improves(at))
   found.any(
     totals => (not world.can_improve() and world.is_as_good(totals, amounts))
@@ -215,13 +210,13 @@ test "a search is complete once a route that it found sets aside all that's left
   var rng = random.new(seed)
   for _ in 0..10 {
     tied = tied_world(edit rng, random_kinds(edit rng))
-    wishes = random_wishes(edit rng, tied)
+    choices = random_choices(edit rng, tied)
     no_rules = tied.start.map(_ => Rule {})
     direct = tied.roads.first_items(4).map(road => Road { ..road, from: 0, to: 1 })
     var world = World { ..tied, rules: [no_rules, no_rules], roads: direct, to: 1 }
-    met = world.reachable_totals().filter(totals => wishes.are_met_by(world, totals))
+    met = world.reachable_totals().filter(totals => choices.are_met_by(world, totals))
     for road in tied.roads {
-      if not wishes.set_aside(tied, met, road.changes) { continue }
+      if not choices.set_aside(tied, met, road.changes) { continue }
       side = world.rules.size
       world.rules.push(no_rules)
       world.roads.push(Road { ..road, from: 0, to: side })
@@ -229,9 +224,9 @@ test "a search is complete once a route that it found sets aside all that's left
     }
 
     work = world.roads.count(road => road.from == 0)
-    picked = wishes.pick(world, world.reachable_totals())
-    expect wishes.search(world, work) == (picked, true)
-    expect Wishes { ..wishes, edge_limit: 2 }.search(world, work) == (picked, true)
+    picked = choices.pick(world, world.reachable_totals())
+    expect choices.search(world, work) == (picked, true)
+    expect ModelChoices { ..choices, edge_limit: 2 }.search(world, work) == (picked, true)
   }
 }
 
@@ -267,7 +262,7 @@ test "whether or not a trial's routes are short enough, the answer is the model'
   for _ in 0..3 {
     world = bypassed_world(edit rng)
     edge_limit = between(edit rng, world.to / 2, world.to + 2)
-    wishes = Wishes { ..random_wishes(edit rng, world), finish: [none, none], edge_limit }
-    expect wishes.search(world) == (wishes.pick(world, world.reachable_totals(edge_limit)), true)
+    choices = ModelChoices { ..random_choices(edit rng, world), finish: [none, none], edge_limit }
+    expect choices.search(world) == (choices.pick(world, world.reachable_totals(edge_limit)), true)
   }
 }

@@ -1,3 +1,7 @@
+// Checks how little work a near goal and a first route take on the benchmark's grids.
+import routes { Choices, Finish, Resource }
+import /bench/grids { cents, charge, grid, minutes, time_and_money }
+
 test "a goal one edge away takes little work, however large the grid is" {
   network = grid(100, [minutes, cents])
   expect network.search(0, 1, [0, 0], work_limit: 10_000) is :complete(found)
