@@ -51,6 +51,15 @@ test "a detour for what doesn't count is only taken if it's free" {
   expect answer(charger_past_the_goal([0, 0, 0]), choices) == :complete([[5, 0, 100]])
 }
 
+test "when one resource counts, the others settle its ties, even those that a wait makes" {
+  var network =
+    network_of([(0, 2, [5, 9, -1]), (0, 2, [8, 2, -9]), (0, 2, [8, 2, -4]), (2, 1, [1, 1, -1])])
+  expect answer(network, Choices.new(counting(["minutes"]))) == :complete([[6, 10, 98]])
+  expect answer(network, Choices.new(counting(["charge"], grain: 50))) == :complete([[6, 10, 98]])
+  network.set_window(2, "minutes", low: 8)
+  expect answer(network, Choices.new(counting(["minutes"]))) == :complete([[9, 3, 95]])
+}
+
 test "a grain hides small differences, but the finish and the totals stay exact" {
   network =
     direct_roads([[101, 5000, 0], [104, 2000, 0], [105, 1990, 0], [106, 1950, 0], [131, 1900, 0]])

@@ -134,3 +134,31 @@ test "a step that's too large doesn't fail a search if it takes too many edges t
   expect answer(network, at_most(40), to: 29) == :complete([[29, 0, 100]])
   expect answer(network, Choices.new(), to: 29) fails :too_large("cents")
 }
+
+// A road from node 0 to node 40, where skipping a node saves an edge and costs a minute.
+fn road_with_skips() -> Network {
+  var network = network_of([])
+  for node in 0..40 {
+    network.add_edge(node, node + 1, [1, 0, 0])
+    if node + 2 <= 40 { network.add_edge(node, node + 2, [3, 0, 0]) }
+  }
+
+  network.set_refill(0, "charge", cap: 100)
+  network
+}
+
+test "a route skips just as many nodes as the edge limit makes it" {
+  expect answer(road_with_skips(), at_most(40), to: 40) == :complete([[40, 0, 100]])
+  expect answer(road_with_skips(), at_most(39), to: 40) == :complete([[41, 0, 100]])
+  expect answer(road_with_skips(), at_most(20), to: 40) == :complete([[60, 0, 100]])
+  expect answer(road_with_skips(), at_most(19), to: 40) == :complete([])
+}
+
+test "a step that's too large fails a search that tries it, though a trial met it first" {
+  var network = road_with_skips()
+  network.add_edge(20, 41, [0, Int.max_value(), 0])
+  network.add_edge(41, 42, [0, 1, 0])
+  network.add_edge(42, 40, [0, 0, 0])
+  expect answer(network, at_most(1000), to: 40) fails :too_large("cents")
+  expect answer(network, at_most(11), to: 40) == :complete([])
+}

@@ -1,7 +1,7 @@
 // Checks a search that makes no choices, mostly by example.
-import routes { Network, Resource, Route }
+import routes { Entry, Network, Resource, Route }
 import /bench/grids { cents, charge, minutes }
-import ./helpers { network_of }
+import ./helpers { answer, network_of }
 
 const battery = Resource { ..charge, cap: 10 }
 
@@ -51,6 +51,34 @@ test "a wait wipes out the lead of a faster, dearer route" {
     network_of([(0, 1, [10, 9]), (0, 1, [30, 1]), (0, 1, [41, 0])], [minutes, cents], node_count: 2)
   network.set_window(1, "minutes", low: 35, high: 40)
   expect totals(best_routes(network, 0, 1, [0, 0])) == [[35, 1]]
+}
+
+test "a window with only a low end turns away a battery that's too flat, before the refill" {
+  var network =
+    network_of([(0, 2, [1, 0, -50]), (0, 2, [9, 0, -30]), (2, 3, [1, 0, -10]), (3, 1, [1, 0, -10])])
+  network.set_refill(3, "charge", cap: 100)
+  network.set_window(3, "charge", low: 40)
+  expect answer(network) == :complete([[3, 0, 90]])
+  network.set_window(3, "charge", low: 41)
+  expect answer(network) == :complete([[11, 0, 90]])
+  network.set_window(3, "charge", low: 61)
+  expect answer(network) == :complete([])
+}
+
+test "a new refill replaces the old one, and its amount too" {
+  var network = network_of([(0, 1, [1, 0, -50])])
+  network.set_refill(1, "charge", cap: 100, amount: 10)
+  expect answer(network) == :complete([[1, 0, 60]])
+  network.set_refill(1, "charge", cap: 80)
+  expect answer(network) == :complete([[1, 0, 80]])
+}
+
+test "a refund beyond the cap is spilled, as a negative number" {
+  network = network_of([(0, 1, [3, -10, -5])], [minutes, Resource { ..cents, cap: 0 }, charge])
+  expect network.search(0, 1, [0, 4, 100]) is :complete([route])
+    and route.totals == [3, 0, 95]
+    and route.ledger()[1].entries[1]
+      == Entry { before: 4, change: -10, spilled: -6, arrival: 0, waited: 0, refilled: 0, after: 0 }
 }
 
 test "a route is dropped even if the one that beats it is found later" {
