@@ -3,6 +3,7 @@
 part of routes
 
 // `edges_left` has the fewest edges that lead from each node to the goal, or none for a dead end.
+// `never_improved` lists the resources that no edge or refill improves, which may be all of them.
 // `uses_grades` says that nothing which counts can improve, and that grades can show a route to be
 // beaten where exact totals can't. Otherwise their index would only cost time.
 type Goal {
@@ -10,6 +11,7 @@ type Goal {
   criteria: Criteria,
   edges_left: List<Size?>,
   leeways: List<Leeway>,
+  never_improved: List<Size>,
   nothing_improves: Bool,
   uses_grades: Bool,
 }
@@ -22,13 +24,18 @@ fn Goal.new(network: Network, node: Size, take criteria: Criteria) -> Goal {
   proved require criteria.suits(network)
   claim result.node == node and identical(result.criteria, old criteria) and result.suits(network)
 
-  nothing_improves = every at in 0..network.resources.size { network.never_improves(at) }
+  var never_improved = List<Size>()
+  for at in 0..network.resources.size {
+    if network.never_improves(at) { never_improved.push(at) }
+  }
+
+  nothing_improves = every at in 0..network.resources.size { never_improved.has(at) }
   is_coarse = 0 < criteria.counted.size < network.resources.size
     or criteria.counted.any(measure => measure.grain > 1)
-  uses_grades = is_coarse and criteria.counted.all(measure => network.never_improves(measure.at))
+  uses_grades = is_coarse and criteria.counted.all(measure => never_improved.has(measure.at))
   edges_left = network.fewest_edges_to(node)
   leeways = network.leeways(node, criteria.finish)
-  Goal { node, criteria, edges_left, leeways, nothing_improves, uses_grades }
+  Goal { node, criteria, edges_left, leeways, never_improved, nothing_improves, uses_grades }
 }
 
 // Whether a label ends a route. One that misses the finish is just a partial route at the goal.
@@ -97,14 +104,13 @@ fn Network.fewest_edges_to(self, goal: Size) -> List<Size?> {
 // ends a route. The order makes a kept one as good in the lead as this one could be on getting
 // there, so their rows decide.
 fn Search.is_outdone(self, label: Label) -> Bool {
-  proved require @order.may_follow(@network, @kept, label)
-    and label.amounts.size == @network.resources.size
+  proved require @order.may_follow(@kept, label) and label.amounts.size == @network.resources.size
   claim if result { @is_futile(label.position(), none) }
 
   if @winner is some(id) and @is_outdone_by(label, @kept[id]) { return true }
   if @is_outdone_by(label, @leaders.rival_of(@goal.criteria.counted, label)) { return true }
   if not @goal.nothing_improves { return false }
-  row = @network.row(label.amounts, @order.lead)
+  row = @network.row(label.amounts, @order.lead?.at)
   front = if @goal.needs_finishers() { @finishers } else { @fronts[@goal.node] }
   id = front.find_rival(row) else return false
   proof rival_outdoes(self, @kept[id], label)
@@ -122,7 +128,7 @@ inline fn Search.is_outdone_by(self, label: Label, other: read Label?) -> Bool {
   found = other else return false
   if not @goal.is_met_by(found) { return false }
   if @goal.nothing_improves and @network.is_as_good(found.amounts, label.amounts) { return true }
-  if @order.outranks(@network, found, label) { return true }
+  if @order.outranks(found, label) { return true }
 
   // A tie in what counts isn't enough, since the label may yet win it by its exact totals.
   @goal.uses_grades and outgrades(@goal.criteria.counted, found.amounts, label.amounts)

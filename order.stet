@@ -2,39 +2,23 @@
 // shortened search has found, but not the totals that a complete one returns.
 part of routes
 
-// Labels go in order of the `lead`, a resource that nothing can improve. So a label that's already
-// kept at a node is always at least as good in that one, and the node's Front can leave it out.
-// With two resources, that shrinks each Front to a single row. It's the most important such
-// resource that counts, if there is one, so that the first routes found set many others aside.
-//
-// Each label's lead is counted together with the least that's left to the goal, as in A*, so that a
-// search reaches the goal early, and has something to show if it's cut short.
-//
-// If nothing counts but the lead, it `is_decisive`, and the first route to come up outranks all
-// that have a higher rank. A caller's ties are settled by the first of the other resources, so
-// that's the `runner_up`, and it's counted in the same way, along the ways that are best in the
-// lead.
-//
-// Other ties go by each of `never_improved` in turn, and then by how many steps in a row have spent
-// none of those. A resource that can improve only settles what's left, since taking its best first
-// can redo the same work exponentially often.
-//
-// If nothing improves, the goal is the `destination`. A label there goes ahead of others with the
-// same amounts, so that they can be set aside.
-//
-// With an edge limit, a label with fewer edges may go where a better one can't. So the search
-// `counts_edges`, and compares them at a node as it would one more resource. They then settle ties
-// in place of the steps in a row, so that a label comes before any that it beats.
 type Order {
-  lead: Size?,
-  destination: Size?,
-  counts_edges: Bool,
-  left_to_goal: List<Left> = [],
-  never_improved: List<Size> = [],
+  // Labels go by this first. It's the most important resource that never improves.
+  lead: Guide? = none,
+  // Whether nothing counts but the lead. The first route to come up is then the best in it.
   is_decisive: Bool = false,
-  runner_up: Size? = none,
-  runner_up_left: List<Left> = [],
+  // Settles ties in a decisive lead, as the first of the other resources settles a caller's.
+  runner_up: Guide? = none,
+  never_improved: List<Size>,
+  // The goal, if nothing improves.
+  destination: Size?,
+  // With an edge limit, a label with fewer edges may go where a better one can't.
+  counts_edges: Bool,
 }
+
+// A resource that never improves, and the least of it that's `left` to spend from each node to the
+// goal. Going by the sum of the two, as A* does, takes a search to the goal early.
+type Guide { at: Size, better: Better, left: List<Left> }
 
 // What's left from a node that has no way to the goal. It's more than any path's Ints can add up
 // to.
@@ -43,90 +27,97 @@ const out_of_reach: i128 = 1 << 126
 type Left = i128 where 0 <= it <= out_of_reach
 
 fn Order.new(network: Network, goal: Goal) -> Order {
+  proved require goal.suits(network)
   claim result.suits(network) and result.counts_edges == (goal.criteria.edge_limit is not none)
-  claim result.suits_counted(network, goal.criteria.counted)
+  claim result.suits_counted(goal.criteria.counted)
 
-  var never_improved = List<Size>()
-  for at in 0..network.resources.size {
-    if network.never_improves(at) { never_improved.push(at) }
+  var order = Order {
+    never_improved: goal.never_improved,
+    destination: if goal.nothing_improves { goal.node } else { none },
+    counts_edges: goal.criteria.edge_limit is not none,
   }
 
-  destination: Size? = if goal.nothing_improves { goal.node } else { none }
-  counts_edges = goal.criteria.edge_limit is not none
-  preferred = goal.criteria.counted.map(measure => measure.at) + never_improved
-  lead = preferred.first_where(at => never_improved.has(at))
-    else return Order { lead: none, destination, counts_edges }
-  left_to_goal = network.least_costs_to(goal.node, lead, network.edges.map(_ => true))
-  is_decisive = goal.criteria.counted is [only] and only.at == lead
-  var order = Order { lead, destination, counts_edges, left_to_goal, never_improved, is_decisive }
+  // With a lead that counts, the first routes found set many others aside.
+  preferred = goal.criteria.counted.map(measure => measure.at) + goal.never_improved
+  first = preferred.first_where(at => goal.never_improved.has(at)) else return order
+  lead = Guide.new(network, goal.node, first, network.edges.map(_ => true))
+  order.is_decisive = goal.criteria.counted is [only] and only.at == first
 
   // With two resources, labels that tie in the lead make no trade-offs, so they needn't be steered.
-  next = if lead == 0 { 1 } else { 0 }
-  if is_decisive and network.resources.size > 2 and order.never_improved.has(next) {
+  next = if first == 0 { 1 } else { 0 }
+  if order.is_decisive and network.resources.size > 2 and goal.never_improved.has(next) {
     is_best = network.edges.map(
-      edge => order.left_to_goal[edge.from]
-        == order.left_to_goal[edge.to] + i128(edge.changes[lead]).abs()
+      edge => lead.left[edge.from] == lead.left[edge.to] + i128(edge.changes[first]).abs()
     )
-    order.runner_up = next
-    order.runner_up_left = network.least_costs_to(goal.node, next, is_best)
+    order.runner_up = Guide.new(network, goal.node, next, is_best)
   }
 
+  order.lead = lead
   order
 }
 
-// Lower ranks go first. No step lowers the rank.
-fn Order.rank(self, network: Network, node: Size, amounts: [Int]) -> i128 {
-  claim result == @estimate(network, node, amounts)
+// What's left only counts the ways to the goal that keep to the open edges.
+fn Guide.new(network: Network, goal: Size, at: Size, is_open: [Bool]) -> Guide {
+  proved require network.only_worsens(at) and is_open.size == network.edges.size
+  claim result.at == at and result.suits(network)
+  claim every id in 0..network.edges.size {
+    if is_open[id] { network.is_no_shortcut(id, result.left, at) }
+  }
 
-  lead = @lead else return 0
-  @left_to_goal[node] + network.resources[lead].better.cost(amounts[lead])
+  left = network.least_costs_to(goal, at, is_open)
+  Guide { at, better: network.resources[at].better, left }
 }
 
-// Settles ties in the rank. No step lowers it, unless that step raises the rank.
-fn Order.second_rank(self, network: Network, node: Size, amounts: [Int]) -> i128 {
-  claim result == @second_estimate(network, node, amounts)
+// The least cost in a guide's resource that a label could reach the goal with. With no guide, all
+// labels tie. No step lowers the lead's estimate, or the runner-up's unless it raises the lead's.
+inline fn estimate(guide: Guide?, label: Label) -> i128 {
+  require can_estimate(guide, label)
+  claim never panics
+  claim result == estimate_at(guide, label.position())
 
-  at = @runner_up else return 0
-  @runner_up_left[node] + network.resources[at].better.cost(amounts[at])
+  some(known) = guide else return 0
+  known.left[label.node] + known.better.cost(label.amounts[known.at])
 }
 
-// Whether a route is a better choice than any that a label could lead to. This works their ranks
-// out afresh, since a scout's labels have other ones.
-fn Order.outranks(self, network: Network, found: Label, label: Label) -> Bool {
-  claim result == (@is_decisive and @ranks_before(network, found.position(), label.position()))
-
-  @is_decisive and @ranks(network, found) < @ranks(network, label)
+inline fn can_estimate(guide: Guide?, label: Label) -> Bool {
+  if guide is some(known) {
+    known.at < label.amounts.size and label.node < known.left.size
+  } else {
+    true
+  }
 }
 
-fn Order.ranks(self, network: Network, label: Label) -> (i128, i128) {
-  (@rank(network, label.node, label.amounts), @second_rank(network, label.node, label.amounts))
+// Whether a route is a better choice than any that a label could lead to.
+fn Order.outranks(self, found: Label, label: Label) -> Bool {
+  claim result == (@is_decisive and @ranks_before(found.position(), label.position()))
+
+  @is_decisive
+    and (estimate(@lead, found), estimate(@runner_up, found))
+      < (estimate(@lead, label), estimate(@runner_up, label))
 }
 
 fn Order.goes_first(self, network: Network, a: Label, b: Label) -> Bool {
   require a.amounts.size == network.resources.size, b.amounts.size == network.resources.size
-  require if @runner_up is some(at) {
-    at < network.resources.size and a.node < @runner_up_left.size and b.node < @runner_up_left.size
-  }
-
+  require can_estimate(@runner_up, a), can_estimate(@runner_up, b)
   claim never panics
   claim result == @is_ahead(network, a, b)
 
   if a.rank != b.rank { return a.rank < b.rank }
-  if @runner_up is not none {
-    ours = @second_rank(network, a.node, a.amounts)
-    theirs = @second_rank(network, b.node, b.amounts)
-    if ours != theirs { return ours < theirs }
-  }
-
+  (ours, theirs) = (estimate(@runner_up, a), estimate(@runner_up, b))
+  if ours != theirs { return ours < theirs }
   if @first_difference(a.amounts, b.amounts) is some(at) {
     return network.resources[at].better.beats(a.amounts[at], b.amounts[at])
   }
 
+  // A route goes ahead of others with the same amounts, so that they can be set aside.
   if (a.node == @destination) != (b.node == @destination) { return a.node == @destination }
   if @steps(a) != @steps(b) { return @steps(a) < @steps(b) }
+
+  // What can improve comes last, since taking its best first can redo work exponentially often.
   network.sorts_before(a.amounts, b.amounts)
 }
 
+// If edges count, going by them puts a label before any that it beats.
 fn Order.steps(self, label: Label) -> Size {
   if @counts_edges { label.edge_count } else { label.free_steps }
 }

@@ -47,15 +47,15 @@ type Search {
     }
   }
   // That's because labels come up in order, and so the fronts find every rival.
-  claim @order.suits(@network) and @order.is_followed(@network, @kept, @queue.items())
+  claim @order.suits(@network) and @order.is_followed(@kept, @queue.items())
   claim is_heap(@queue.items(), (a, b) => @order.is_ahead(@network, a, b))
   claim @network.are_fronts_of(@fronts, @kept, @order)
   claim @goal.suits(@network)
-  claim @network.is_front_at(@goal.node, @finishers, @kept, @order.lead)
+  claim @network.is_front_at(@goal.node, @finishers, @kept, @order.lead?.at)
   claim @leaders.front.has_width(@goal.criteria.counted.size)
   claim @order.covers_each(@network, @leaders.labels, @kept, @queue.items())
   claim @order.counts_edges == (@goal.criteria.edge_limit is not none)
-  claim @order.suits_counted(@network, @goal.criteria.counted)
+  claim @order.suits_counted(@goal.criteria.counted)
   claim if @winner is some(id) { id < @kept.size }
   claim @goal.allows_each(@kept, 0) and @goal.allows_each(@queue.items(), 0)
 
@@ -187,7 +187,7 @@ fn Search.new(network: Network, from: Size, start: [Int], goal: Goal, take order
   proved require from < network.nodes.size and start.size == network.resources.size
   proved require goal.suits(network)
     and order.suits(network)
-    and order.suits_counted(network, goal.criteria.counted)
+    and order.suits_counted(goal.criteria.counted)
   proved require order.counts_edges == (goal.criteria.edge_limit is not none)
   claim if fails problem {
     problem is :too_large(name) and network.overflows(name, from, start, network.zeros())
@@ -207,8 +207,9 @@ fn Search.new(network: Network, from: Size, start: [Int], goal: Goal, take order
   var search = Search { network, from, start, goal, order, fronts }
   entries = network.enter(from, start, network.no_changes()) else return search
   amounts = amounts_after(entries)
-  rank = search.order.rank(network, from, amounts)
-  search.offer(Label { node: from, amounts, via: none, edge_count: 0, free_steps: 0, rank })
+  var label = Label { node: from, amounts, via: none, edge_count: 0, free_steps: 0, rank: 0 }
+  label.rank = estimate(search.order.lead, label)
+  search.offer(label)
   search
 }
 
@@ -307,7 +308,6 @@ fn Search.extend(edit self, parent: Size, id: Size) {
   edge = @network.edges[id]
   entries = @network.enter(edge.to, @kept[parent].amounts, edge.changes) else return
   amounts = amounts_after(entries)
-  rank = @order.rank(@network, edge.to, amounts)
   edge_count = @kept[parent].edge_count + 1
   is_free = @order.first_difference(@kept[parent].amounts, amounts) is none
   free_steps = if is_free { @kept[parent].free_steps + 1 } else { 0 }
@@ -315,13 +315,15 @@ fn Search.extend(edit self, parent: Size, id: Size) {
   // The parent was kept last, so this label can't belong before any that's kept.
   proof estimate_never_falls(@network, @order, @kept[parent], id)
   via = Via { parent, edge: id }
-  @offer(Label { node: edge.to, amounts, via, edge_count, free_steps, rank })
+  var label = Label { node: edge.to, amounts, via, edge_count, free_steps, rank: 0 }
+  label.rank = estimate(@order.lead, label)
+  @offer(label)
 }
 
 // Queues a label, unless it's already beaten.
 fn Search.offer(edit self, take label: Label) {
   proved require @network.is_true(label, @kept, @from, @start)
-  proved require @order.may_follow(@network, @kept, label)
+  proved require @order.may_follow(@kept, label)
   proved require is_short_enough(label.edge_count, @goal.criteria.edge_limit)
   claim @is_same_search(old self) and identical(@kept, old @kept) and @covers_all_of(old self)
   claim @covers((old label).position())
@@ -377,7 +379,7 @@ fn Search.keep_next(edit self, counts_surplus: Bool) -> Size? {
     prove is_heap(@queue.items(), (a, b) => @order.goes_first(@network, a, b))
     prove is_strict_weak_order(@queue.items(), (a, b) => @order.goes_first(@network, a, b))
     label = try @queue.pop((a, b) => @order.goes_first(@network, a, b))
-    prove @order.may_follow(@network, @kept, label)
+    prove @order.may_follow(@kept, label)
     prove every other in @queue.items() { label.rank <= other.rank }
     proof rows_decide(@network, @order, @kept, label)
     row = @order.row(@network, label)
@@ -393,11 +395,11 @@ fn Search.keep_next(edit self, counts_surplus: Bool) -> Size? {
     proof fronts_keep_up(@network, earlier, @fronts, @kept, label, @order)
     spec finishers = @finishers
     if @goal.needs_finishers() and @goal.is_met_by(label) {
-      costs = @network.row(label.amounts, @order.lead)
+      costs = @network.row(label.amounts, @order.lead?.at)
       if @finishers.find_rival(costs) is none { @finishers.add(@kept.size, costs) }
     }
 
-    proof front_keeps_up(@network, @goal.node, finishers, @finishers, @kept, label, @order.lead)
+    proof front_keeps_up(@network, @goal.node, finishers, @finishers, @kept, label, @order.lead?.at)
     if @order.is_decisive and @winner is none and @goal.is_met_by(label) { @winner = @kept.size }
     @kept.push(label)
     return @kept.size - 1
@@ -433,7 +435,7 @@ fn Network.is_as_good(self, a: [Int], b: [Int]) -> Bool {
 fn Order.row(self, network: Network, label: Label) -> List<Int> {
   claim result == @row_of(network, label)
 
-  var row = network.row(label.amounts, @lead)
+  var row = network.row(label.amounts, @lead?.at)
   if @counts_edges { row.push(label.edge_count) }
   row
 }

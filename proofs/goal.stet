@@ -36,6 +36,7 @@ spec fn Goal.suits(self, network: Network) -> Bool {
   network.marks_every_way_to(@node, @edges_left)
     and @criteria.suits(network)
     and (every leeway in @leeways { leeway.suits(network, @node, @criteria.finish) })
+    and (every r in @never_improved { network.only_worsens(r) })
     and (if @nothing_improves {
       every r in 0..network.resources.size { network.only_worsens(r) }
     })
@@ -71,7 +72,7 @@ spec fn Search.outranks(self, found: Position, position: Position) -> Bool {
   @order.is_decisive
     and found.amounts.size == @network.resources.size
     and @goal.criteria.is_met(found.amounts)
-    and @order.ranks_before(@network, found, position)
+    and @order.ranks_before(found, position)
 }
 
 spec fn Search.outdoes_exactly(self, found: Position, position: Position) -> Bool {
@@ -111,12 +112,11 @@ spec fn Order.covers_each(
 
 // Whether `a` is at least as good as `b` in its estimate, and in every resource but the lead.
 spec fn Order.promises_as_much(self, network: Network, a: Position, b: Position) -> Bool {
-  @estimate(network, a.node, a.amounts) <= @estimate(network, b.node, b.amounts)
-    and every r in 0..network.resources.size {
-      r < a.amounts.size
-        and r < b.amounts.size
-        and (r == @lead or network.resources[r].is_no_worse(a.amounts[r], b.amounts[r]))
-    }
+  estimate_at(@lead, a) <= estimate_at(@lead, b) and every r in 0..network.resources.size {
+    r < a.amounts.size
+      and r < b.amounts.size
+      and (r == @lead?.at or network.resources[r].is_no_worse(a.amounts[r], b.amounts[r]))
+  }
 }
 
 // `scouted` is where the scout's route ends, if it has one.
@@ -144,11 +144,10 @@ proof fn front_keeps_up(
 
 proof fn rival_outdoes(search: Search, rival: Label, label: Label) {
   spec network = search.network
-  spec lead = search.order.lead
+  spec lead = search.order.lead?.at
 
   require search.goal.nothing_improves, search.kept.has(rival), rival.node == search.goal.node
-  require search.order.may_follow(network, search.kept, label),
-    label.amounts.size == network.resources.size
+  require search.order.may_follow(search.kept, label), label.amounts.size == network.resources.size
   require is_as_good(network.row_of(rival.amounts, lead), network.row_of(label.amounts, lead))
 
   claim search.outdoes(rival.position(), label.position())

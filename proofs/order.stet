@@ -5,31 +5,21 @@
 // rest.
 part of routes
 
-// The least cost in the lead that a label could reach the goal with.
-spec fn Order.estimate(self, network: Network, node: Size, amounts: [Int]) -> Int {
-  lead = @lead else return 0
-  (@left_to_goal.get(node) else 0) + network.cost_of(amounts, lead)
+spec fn estimate_at(guide: Guide?, position: Position) -> Int {
+  some(known) = guide else return 0
+  amount = position.amounts.get(known.at) else 0
+  (known.left.get(position.node) else 0) + if known.better is :lower { amount } else { -1 - amount }
 }
 
-spec fn Order.second_estimate(self, network: Network, node: Size, amounts: [Int]) -> Int {
-  at = @runner_up else return 0
-  (@runner_up_left.get(node) else 0) + network.cost_of(amounts, at)
-}
-
-// Whether `a` is better by its estimate, or else ties in that and is better by its second one.
-spec fn Order.ranks_before(self, network: Network, a: Position, b: Position) -> Bool {
-  (ours, theirs) = (@estimate(network, a.node, a.amounts), @estimate(network, b.node, b.amounts))
-  ours < theirs
-    or (ours == theirs
-      and @second_estimate(network, a.node, a.amounts)
-        < @second_estimate(network, b.node, b.amounts))
+// Whether `a` is better by the lead's estimate, or else ties in that and is better by the
+// runner-up's.
+spec fn Order.ranks_before(self, a: Position, b: Position) -> Bool {
+  (ours, theirs) = (estimate_at(@lead, a), estimate_at(@lead, b))
+  ours < theirs or (ours == theirs and estimate_at(@runner_up, a) < estimate_at(@runner_up, b))
 }
 
 spec fn Order.can_rank(self, network: Network, label: Label) -> Bool {
-  label.amounts.size == network.resources.size
-    and if @runner_up is some(at) {
-      at < network.resources.size and label.node < @runner_up_left.size
-    }
+  label.amounts.size == network.resources.size and can_estimate(@runner_up, label)
 }
 
 // Whether an edge is on a way to the goal that's best in a resource.
@@ -45,47 +35,47 @@ spec fn Network.is_no_shortcut(self, id: Int, left: [Left], r: Int) -> Bool {
     and left[edge.from] <= left[edge.to] + @loss(id, r)
 }
 
+spec fn Guide.suits(self, network: Network) -> Bool {
+  network.only_worsens(@at)
+    and @better == network.resources[@at].better
+    and @left.size == network.nodes.size
+}
+
 spec fn Order.suits(self, network: Network) -> Bool {
   opaque
-  if @lead is some(lead) {
-    network.only_worsens(lead)
-      and every id in 0..network.edges.size { network.is_no_shortcut(id, @left_to_goal, lead) }
-      and if @runner_up is some(next) {
-        network.only_worsens(next) and every id in 0..network.edges.size {
-          if network.is_on_best_way(id, @left_to_goal, lead) {
-            network.is_no_shortcut(id, @runner_up_left, next)
-          }
+  some(lead) = @lead else return @runner_up is none
+  lead.suits(network)
+    and (every id in 0..network.edges.size { network.is_no_shortcut(id, lead.left, lead.at) })
+    and if @runner_up is some(next) {
+      next.suits(network) and every id in 0..network.edges.size {
+        if network.is_on_best_way(id, lead.left, lead.at) {
+          network.is_no_shortcut(id, next.left, next.at)
         }
       }
-  }
+    }
 }
 
 // Whether a decisive lead is all that counts, and the runner-up is what settles a caller's ties.
-spec fn Order.suits_counted(self, network: Network, counted: [Measure]) -> Bool {
-  (if @is_decisive { counted.size == 1 and @lead == counted[0].at })
+spec fn Order.suits_counted(self, counted: [Measure]) -> Bool {
+  (if @is_decisive { counted.size == 1 and @lead?.at == counted[0].at })
     and if @runner_up is some(next) {
-      @lead is some(lead)
-        and next == (if lead == 0 { 1 } else { 0 })
-        and next < network.resources.size
-        and @runner_up_left.size == network.nodes.size
+      next.at == if @lead?.at == 0 { 1 } else { 0 }
     }
 }
 
 // Whether a label has its true rank, and its estimate is no lower than any of the earlier ones'.
-spec fn Order.may_follow(self, network: Network, earlier: [Label], label: Label) -> Bool {
-  estimate = @estimate(network, label.node, label.amounts)
-  (@lead is none or label.rank == estimate)
-    and every other in earlier { @estimate(network, other.node, other.amounts) <= estimate }
+spec fn Order.may_follow(self, earlier: [Label], label: Label) -> Bool {
+  ours = estimate_at(@lead, label.position())
+  label.rank == ours and every other in earlier { estimate_at(@lead, other.position()) <= ours }
 }
 
-spec fn Order.is_followed(self, network: Network, kept: [Label], queued: [Label]) -> Bool {
-  (if kept.last() is some(last) { @may_follow(network, kept, last) })
-    and every label in queued { @may_follow(network, kept, label) }
+spec fn Order.is_followed(self, kept: [Label], queued: [Label]) -> Bool {
+  (if kept.last() is some(last) { @may_follow(kept, last) })
+    and every label in queued { @may_follow(kept, label) }
 }
 
 spec fn Order.is_ahead(self, network: Network, a: Label, b: Label) -> Bool {
-  ours = @second_estimate(network, a.node, a.amounts)
-  theirs = @second_estimate(network, b.node, b.amounts)
+  (ours, theirs) = (estimate_at(@runner_up, a.position()), estimate_at(@runner_up, b.position()))
   a.rank < b.rank
     or (a.rank == b.rank and (ours < theirs or (ours == theirs and @wins_tie(network, a, b))))
 }
@@ -109,13 +99,13 @@ spec fn Network.spends_less(self, a: [Int], b: [Int], among: [Size]) -> Bool {
 }
 
 spec fn Order.row_width(self, network: Network) -> Int {
-  network.row_width(@lead) + if @counts_edges { 1 } else { 0 }
+  network.row_width(@lead?.at) + if @counts_edges { 1 } else { 0 }
 }
 
 spec fn Order.row_of(self, network: Network, label: Label) -> [Int] {
   claim result.size == @row_width(network)
 
-  costs = network.row_of(label.amounts, @lead)
+  costs = network.row_of(label.amounts, @lead?.at)
   if @counts_edges { costs + [label.edge_count] } else { costs }
 }
 
@@ -162,27 +152,26 @@ proof fn estimate_never_falls(network: Network, order: Order, label: Label, id: 
   require order.suits(network), label.amounts.size == network.resources.size
   require every r, resource in network.resources { resource.is_within_cap(label.amounts[r]) }
   claim if network.extended(label, id) is some(next) {
-    order.estimate(network, label.node, label.amounts)
-      <= order.estimate(network, next.node, next.amounts)
+    estimate_at(order.lead, label.position()) <= estimate_at(order.lead, next)
   }
 }
 
 proof fn ranks_never_fall(network: Network, order: Order, before: Position, id: Int) {
   spec edge = network.edges[id]
 
-  require order.suits(network), order.lead is not none or order.runner_up is none
+  require order.suits(network)
   require 0 <= id < network.edges.size, network.edges[id].from == before.node
   require before.amounts.size == network.resources.size
   require every r, resource in network.resources { resource.is_within_cap(before.amounts[r]) }
 
   claim if network.entered(edge.to, before.amounts, edge.changes, before.edge_count + 1)
       is some(next) {
-    not order.ranks_before(network, next, before)
+    not order.ranks_before(next, before)
   }
 }
 
 proof fn rows_decide(network: Network, order: Order, kept: [Label], label: Label) {
-  require order.may_follow(network, kept, label), label.amounts.size == network.resources.size
+  require order.may_follow(kept, label), label.amounts.size == network.resources.size
   require every other in kept { other.amounts.size == network.resources.size }
   claim every other in kept {
     if other.node == label.node {
@@ -190,7 +179,7 @@ proof fn rows_decide(network: Network, order: Order, kept: [Label], label: Label
         == order.stands_for(network, other, label.position())
     }
   } by {
-    rows_compare_as_amounts(network, other.amounts, label.amounts, order.lead)
+    rows_compare_as_amounts(network, other.amounts, label.amounts, order.lead?.at)
   }
 }
 
