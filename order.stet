@@ -96,15 +96,23 @@ fn Order.outranks(self, found: Label, label: Label) -> Bool {
       < (estimate(@lead, label), estimate(@runner_up, label))
 }
 
-fn Order.goes_first(self, network: Network, a: Label, b: Label) -> Bool {
-  require a.amounts.size == network.resources.size, b.amounts.size == network.resources.size
-  require can_estimate(@runner_up, a), can_estimate(@runner_up, b)
-  claim never panics
-  claim result == @is_ahead(network, a, b)
+// A label in a queue. Its `rank` is the lead's estimate, which settles most comparisons.
+type Ranked { rank: i128, label: Label }
 
-  if a.rank != b.rank { return a.rank < b.rank }
-  (ours, theirs) = (estimate(@runner_up, a), estimate(@runner_up, b))
-  if ours != theirs { return ours < theirs }
+fn Order.goes_first(self, network: Network, ours: Ranked, theirs: Ranked) -> Bool {
+  require ours.label.amounts.size == network.resources.size, can_estimate(@runner_up, ours.label)
+  require theirs.label.amounts.size == network.resources.size,
+    can_estimate(@runner_up, theirs.label)
+  claim never panics
+  claim result == @is_ahead(network, ours, theirs)
+
+  if ours.rank != theirs.rank { return ours.rank < theirs.rank }
+  a = ours.label
+  b = theirs.label
+  if estimate(@runner_up, a) != estimate(@runner_up, b) {
+    return estimate(@runner_up, a) < estimate(@runner_up, b)
+  }
+
   if @first_difference(a.amounts, b.amounts) is some(at) {
     return network.resources[at].better.beats(a.amounts[at], b.amounts[at])
   }

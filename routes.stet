@@ -13,16 +13,18 @@ part scout
 part trial
 part shortlist
 part order
+part queue
 part loops
 part meaning
 part refusals
 part proofs/ledger
-part proofs/rows
 part proofs/choices
 part proofs/goal
 part proofs/leeway
 part proofs/loops
 part proofs/order
+part proofs/queue
+part proofs/rows
 part proofs/scout
 part proofs/search
 part proofs/shortlist

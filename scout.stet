@@ -5,14 +5,12 @@
 // it takes turns with the search, and never decides what the search may drop as beaten.
 part of routes
 
-// A label's rank here is its count of edges to the goal, plus its node's count of visits. So no
-// loop holds the scout forever.
 type Scout {
   network: read Network,
   from: Size,
   start: [Int],
   goal: read Goal,
-  queue: Heap<Label> = Heap(),
+  queue: Heap<Prospect> = Heap(),
   kept: List<Label> = [],
   // How many exits have been tried from the label that was kept last.
   exits_tried: Size = 0,
@@ -20,12 +18,21 @@ type Scout {
   found: Label? = none,
 }
   claim @network.are_true(@kept, @from, @start)
-  claim every label in @queue.items() { @network.is_true(label, @kept, @from, @start) }
+  claim every waiting in @queue.items() {
+    @network.is_true(waiting.label, @kept, @from, @start)
+      and is_short_enough(waiting.label.edge_count + 1, @goal.criteria.edge_limit)
+  }
   claim if @found is some(label) {
     @network.is_true(label, @kept, @from, @start) and label.node == @goal.node
   }
-  claim @goal.allows_each(@kept, 1) and @goal.allows_each(@queue.items(), 1)
+  claim @goal.allows_each(@kept, 1)
   claim if @found is some(label) { is_short_enough(label.edge_count, @goal.criteria.edge_limit) }
+
+// A label in a scout's queue. Its `remoteness` is its count of edges to the goal, plus its node's
+// count of visits. So no loop holds the scout forever.
+type Prospect { remoteness: Size, label: Label }
+
+fn is_nearer(a: Prospect, b: Prospect) -> Bool { a.remoteness < b.remoteness }
 
 // How many labels a scout has kept at a node, and the best that any of them had of each resource.
 type Record { visits: Size = 0, best: List<Int>, fewest_edges: Size }
@@ -59,8 +66,8 @@ fn Scout.offer(edit self, take label: Label) {
   if @goal.is_met_by(label) {
     @found = label
   } else if @goal.distance_from(label) is some(edges_left) {
-    label.rank = edges_left + (@records.get(label.node)?.visits else 0)
-    @queue.push(label, (a, b) => a.rank < b.rank)
+    remoteness = edges_left + (@records.get(label.node)?.visits else 0)
+    @queue.push(Prospect { remoteness, label }, is_nearer)
   }
 }
 
@@ -79,7 +86,7 @@ fn Scout.next_try(edit self) -> Via? {
       return Via { parent: @kept.size - 1, edge }
     }
 
-    label = try @queue.pop((a, b) => a.rank < b.rank)
+    Prospect { label, .. } = try @queue.pop(is_nearer)
     edit record = @records.get_or_insert(label.node, Record {
       best: label.amounts,
       fewest_edges: label.edge_count,
@@ -109,7 +116,7 @@ fn Scout.extend(edit self, via: Via) {
   entries = @network.enter(edge.to, @kept[via.parent].amounts, edge.changes) else return
   amounts = amounts_after(entries)
   edge_count = @kept[via.parent].edge_count + 1
-  @offer(Label { node: edge.to, amounts, via, edge_count, free_steps: 0, rank: 0 })
+  @offer(Label { node: edge.to, amounts, via, edge_count, free_steps: 0 })
 }
 
 // Puts the scout's route among a search's, unless one of those is as good.

@@ -6,14 +6,7 @@ pub type Outcome = complete(List<Route>) | incomplete(List<Route>)
 
 // A partial route. It's a kept label and one more edge, unless it's the one at the start. Its last
 // `free_steps` steps only changed resources that can improve.
-type Label {
-  node: Size,
-  amounts: List<Int>,
-  via: Via?,
-  edge_count: Size,
-  free_steps: Size,
-  rank: i128,
-}
+type Label { node: Size, amounts: List<Int>, via: Via?, edge_count: Size, free_steps: Size }
 
 type Via { parent: Size, edge: Size }
 
@@ -24,7 +17,7 @@ type Search {
   start: [Int],
   goal: read Goal,
   order: Order,
-  queue: Heap<Label> = Heap(),
+  queue: Queue = Queue {},
   kept: List<Label> = [],
   // For each node, an index of the labels in `kept` that are there.
   fronts: List<Front>,
@@ -38,7 +31,7 @@ type Search {
   surplus: Size = 0,
 }
   claim @network.are_true(@kept, @from, @start)
-  claim every label in @queue.items() { @network.is_true(label, @kept, @from, @start) }
+  claim every label in @queue.labels() { @network.is_true(label, @kept, @from, @start) }
   claim every front in @fronts { front.has_width(@order.row_width(@network)) }
   // No label is kept if an earlier one stands for it. loops.stet says why that makes a search end.
   claim every j in 0..@kept.size {
@@ -47,17 +40,17 @@ type Search {
     }
   }
   // That's because labels come up in order, and so the fronts find every rival.
-  claim @order.suits(@network) and @order.is_followed(@kept, @queue.items())
-  claim is_heap(@queue.items(), (a, b) => @order.is_ahead(@network, a, b))
+  claim @order.suits(@network) and @order.is_followed(@kept, @queue.labels())
+  claim @queue.follows(@network, @order)
   claim @network.are_fronts_of(@fronts, @kept, @order)
   claim @goal.suits(@network)
   claim @network.is_front_at(@goal.node, @finishers, @kept, @order.lead?.at)
   claim @leaders.front.has_width(@goal.criteria.counted.size)
-  claim @order.covers_each(@network, @leaders.labels, @kept, @queue.items())
+  claim @order.covers_each(@network, @leaders.labels, @kept, @queue.labels())
   claim @order.counts_edges == (@goal.criteria.edge_limit is not none)
   claim @order.suits_counted(@goal.criteria.counted)
   claim if @winner is some(id) { id < @kept.size }
-  claim @goal.allows_each(@kept, 0) and @goal.allows_each(@queue.items(), 0)
+  claim @goal.allows_each(@kept, 0) and @goal.allows_each(@queue.labels(), 0)
 
 // Returns the routes that no other beats, given the starting amount of each resource. They're in
 // order of their totals, best first, and just one stands for all that have the same totals.
@@ -207,9 +200,7 @@ fn Search.new(network: Network, from: Size, start: [Int], goal: Goal, take order
   var search = Search { network, from, start, goal, order, fronts }
   entries = network.enter(from, start, network.no_changes()) else return search
   amounts = amounts_after(entries)
-  var label = Label { node: from, amounts, via: none, edge_count: 0, free_steps: 0, rank: 0 }
-  label.rank = estimate(search.order.lead, label)
-  search.offer(label)
+  search.offer(Label { node: from, amounts, via: none, edge_count: 0, free_steps: 0 })
   search
 }
 
@@ -240,7 +231,7 @@ fn Search.run(edit self, edit scout: Scout, work_limit: Size?) -> Bool {
   claim if work_limit is some(limit) { tries() <= limit }
   claim if succeeds and not result { work_limit is some(limit) and tries() == limit }
 
-  if work_limit is not none and @queue.peek() is some(first) { scout.offer(first) }
+  if work_limit is not none and @queue.first() is some(first) { scout.offer(first) }
   var work = 0, is_complete = true, nearest = @network.nodes.size
   loop {
     invariant @is_same_search(old self) and work == tries()
@@ -274,7 +265,7 @@ fn Search.run(edit self, edit scout: Scout, work_limit: Size?) -> Bool {
       }
 
       // An earlier exit may have reached the goal at no cost, which puts it first in the queue.
-      if @is_outdone_by(@kept[parent], @queue.peek()) { break }
+      if @is_outdone_by(@kept[parent], @queue.first()) { break }
       if @is_outdone_by(@kept[parent], scout.found) { break }
       if work == work_limit {
         is_complete = false
@@ -315,9 +306,7 @@ fn Search.extend(edit self, parent: Size, id: Size) {
   // The parent was kept last, so this label can't belong before any that's kept.
   proof estimate_never_falls(@network, @order, @kept[parent], id)
   via = Via { parent, edge: id }
-  var label = Label { node: edge.to, amounts, via, edge_count, free_steps, rank: 0 }
-  label.rank = estimate(@order.lead, label)
-  @offer(label)
+  @offer(Label { node: edge.to, amounts, via, edge_count, free_steps })
 }
 
 // Queues a label, unless it's already beaten.
@@ -339,20 +328,7 @@ fn Search.offer(edit self, take label: Label) {
     return
   }
 
-  proof ahead_is_an_order(@network, @order, @queue.items() + [label])
-  spec queued = @queue.items() + [label]
-  prove every a in queued { @order.can_rank(@network, a) }
-  prove every a in queued {
-    every b in queued {
-      @order.goes_first(@network, a, b) == @order.is_ahead(@network, a, b)
-    }
-  }
-
-  prove is_heap(@queue.items(), (a, b) => @order.goes_first(@network, a, b))
-  prove is_strict_weak_order(queued, (a, b) => @order.goes_first(@network, a, b))
-  @queue.push(label, (a, b) => @order.goes_first(@network, a, b))
-  prove is_heap(@queue.items(), (a, b) => @order.goes_first(@network, a, b))
-  prove every a in @queue.items() { queued.has(a) }
+  @queue.push(@network, @order, label)
 }
 
 // Keeps the next label that isn't beaten, and returns its position in `kept`.
@@ -362,25 +338,14 @@ fn Search.keep_next(edit self, counts_surplus: Bool) -> Size? {
   claim if result is some(id) {
     id == old @kept.size and @kept.size == id + 1 and identical(@kept[..id], old @kept)
   } else {
-    identical(@kept, old @kept) and @queue.size == 0
+    identical(@kept, old @kept) and @queue.labels().is_empty()
   }
 
   loop {
     invariant @is_same_search(old self) and identical(@kept, old @kept) and @covers_all_of(old self)
 
-    proof ahead_is_an_order(@network, @order, @queue.items())
-    prove every a in @queue.items() { @order.can_rank(@network, a) }
-    prove every a in @queue.items() {
-      every b in @queue.items() {
-        @order.goes_first(@network, a, b) == @order.is_ahead(@network, a, b)
-      }
-    }
-
-    prove is_heap(@queue.items(), (a, b) => @order.goes_first(@network, a, b))
-    prove is_strict_weak_order(@queue.items(), (a, b) => @order.goes_first(@network, a, b))
-    label = try @queue.pop((a, b) => @order.goes_first(@network, a, b))
-    prove @order.may_follow(@kept, label)
-    prove every other in @queue.items() { label.rank <= other.rank }
+    if @queue.first() is none { return none }
+    label = @queue.pop(@network, @order)
     proof rows_decide(@network, @order, @kept, label)
     row = @order.row(@network, label)
     if @fronts[label.node].find_rival(row) is some(id)

@@ -110,7 +110,7 @@ fn Search.advance(edit self) -> Bool {
       and @network.can_overflow(name, @from, @start, @goal.criteria.edge_limit)
   }
 
-  claim if succeeds { @is_up_to_date() and (result or @queue.size == 0) }
+  claim if succeeds { @is_up_to_date() and (result or @queue.labels().is_empty()) }
 
   parent = @keep_next(counts_surplus: @order.counts_edges) else return false
   if @goal.distance_from(@kept[parent]) is none or @is_outdone(@kept[parent]) { return true }
@@ -122,7 +122,7 @@ fn Search.advance(edit self) -> Bool {
       and @has_extended(parent, none)
     invariant every i in 0..at { @covers(@network.extended(@kept[parent], exits[i])) }
 
-    if @is_outdone_by(@kept[parent], @queue.peek()) { break }
+    if @is_outdone_by(@kept[parent], @queue.first()) { break }
     @extend(parent, id)
   }
 

@@ -19,7 +19,9 @@ spec fn Order.ranks_before(self, a: Position, b: Position) -> Bool {
 }
 
 spec fn Order.can_rank(self, network: Network, label: Label) -> Bool {
-  label.amounts.size == network.resources.size and can_estimate(@runner_up, label)
+  label.amounts.size == network.resources.size
+    and can_estimate(@lead, label)
+    and can_estimate(@runner_up, label)
 }
 
 // Whether an edge is on a way to the goal that's best in a resource.
@@ -63,10 +65,10 @@ spec fn Order.suits_counted(self, counted: [Measure]) -> Bool {
     }
 }
 
-// Whether a label has its true rank, and its estimate is no lower than any of the earlier ones'.
+// Whether a label's estimate is no lower than any of the earlier ones'.
 spec fn Order.may_follow(self, earlier: [Label], label: Label) -> Bool {
   ours = estimate_at(@lead, label.position())
-  label.rank == ours and every other in earlier { estimate_at(@lead, other.position()) <= ours }
+  every other in earlier { estimate_at(@lead, other.position()) <= ours }
 }
 
 spec fn Order.is_followed(self, kept: [Label], queued: [Label]) -> Bool {
@@ -74,10 +76,12 @@ spec fn Order.is_followed(self, kept: [Label], queued: [Label]) -> Bool {
     and every label in queued { @may_follow(kept, label) }
 }
 
-spec fn Order.is_ahead(self, network: Network, a: Label, b: Label) -> Bool {
-  (ours, theirs) = (estimate_at(@runner_up, a.position()), estimate_at(@runner_up, b.position()))
+spec fn Order.is_ahead(self, network: Network, a: Ranked, b: Ranked) -> Bool {
+  ours = estimate_at(@runner_up, a.label.position())
+  theirs = estimate_at(@runner_up, b.label.position())
   a.rank < b.rank
-    or (a.rank == b.rank and (ours < theirs or (ours == theirs and @wins_tie(network, a, b))))
+    or (a.rank == b.rank
+      and (ours < theirs or (ours == theirs and @wins_tie(network, a.label, b.label))))
 }
 
 spec fn Order.wins_tie(self, network: Network, a: Label, b: Label) -> Bool {
@@ -141,11 +145,6 @@ proof fn spending_is_weak(network: Network, a: [Int], b: [Int], c: [Int], among:
   claim if network.spends_less(a, c, among) {
     network.spends_less(a, b, among) or network.spends_less(b, c, among)
   }
-}
-
-proof fn ahead_is_an_order(network: Network, order: Order, labels: [Label]) {
-  require every label in labels { label.amounts.size == network.resources.size }
-  claim is_strict_weak_order(labels, (a, b) => order.is_ahead(network, a, b))
 }
 
 proof fn estimate_never_falls(network: Network, order: Order, label: Label, id: Int) {

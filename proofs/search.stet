@@ -91,7 +91,7 @@ spec fn Order.covers(self, network: Network, labels: [Label], position: Position
 }
 
 spec fn Search.covers(self, position: Position?) -> Bool {
-  @order.covers(@network, @kept, position) or @order.covers(@network, @queue.items(), position)
+  @order.covers(@network, @kept, position) or @order.covers(@network, @queue.labels(), position)
 }
 
 // Whether nothing has been lost since an earlier state of the search.
@@ -130,7 +130,7 @@ spec fn Search.is_up_to_date(self) -> Bool {
 }
 
 spec fn Search.is_closed(self, scouted: Position?) -> Bool {
-  @queue.size == 0
+  @queue.labels().is_empty()
     and @covers(@network.entered(@from, @start, @network.zeros(), 0))
     and @has_extended(@kept.size, scouted)
 }
