@@ -105,7 +105,7 @@ fn Network.fewest_edges_to(self, goal: Size) -> List<Size?> {
 // there, so their rows decide.
 fn Search.is_outdone(self, label: Label) -> Bool {
   proved require @order.may_follow(@kept, label) and label.amounts.size == @network.resources.size
-  claim if result { @is_futile(label.position(), none) }
+  claim if result { @is_futile(label.position()) }
 
   if @winner is some(id) and @is_outdone_by(label, @kept[id]) { return true }
   if @is_outdone_by(label, @leaders.rival_of(@goal.criteria.counted, label)) { return true }

@@ -152,6 +152,9 @@ spec fn Scout.tried(self, via: Via) -> Position? {
   @network.extended(try @kept.get(via.parent), via.edge)
 }
 
+// When the caller gave an edge limit, only a trial has none.
+spec fn Search.has_no_edge_limit(self) -> Bool { @goal.criteria.edge_limit is none }
+
 // How many edges have been tried, by a search and its scout together.
 spec fn tries() -> Int { Search.extend.calls.size + Scout.extend.calls.size }
 

@@ -27,8 +27,11 @@ type Search {
   has_found_route: Bool = false,
   // If the lead is decisive, the first of the labels in `kept` that end a route.
   winner: Size? = none,
-  // The work that was only due to comparing edges, in labels kept. trial.stet goes by this.
-  surplus: Size = 0,
+  work: Work,
+  // This only sets out if there's a work limit.
+  scout: Scout,
+  // The fewest edges to the goal from any label whose exits came up.
+  nearest: Size,
 }
   claim @network.are_true(@kept, @from, @start)
   claim every label in @queue.labels() { @network.is_true(label, @kept, @from, @start) }
@@ -51,6 +54,16 @@ type Search {
   claim @order.suits_counted(@goal.criteria.counted)
   claim if @winner is some(id) { id < @kept.size }
   claim @goal.allows_each(@kept, 0) and @goal.allows_each(@queue.labels(), 0)
+  claim @scout.serves(@network, @from, @start, @goal)
+
+// How many edges a search and its scout have tried. It `is_cut_short` if the limit left one
+// untried.
+type Work { limit: Size?, done: Size = 0, is_cut_short: Bool = false }
+  claim if @limit is some(limit) { @done <= limit }
+  claim if @is_cut_short { @done == @limit }
+
+// The label that's first in the queue and isn't beaten, by its node and its row in the Front there.
+type Candidate { node: Size, row: List<Int> }
 
 // Returns the routes that no other beats, given the starting amount of each resource. They're in
 // order of their totals, best first, and just one stands for all that have the same totals.
@@ -119,6 +132,16 @@ pub fn Network.search(
   claim if succeeds { @is_request(from, to, start) and @knows(choices) }
   claim if succeeds and not may_race { Network.enter never failed }
 
+  // With a trial too, the only step that can be too large and not fail it is the trial's. Each of
+  // these functions fails if a step that it takes does, and no other takes one.
+  claim never uses Network.enter except [Search.new, Search.extend, Scout.extend, Tree.last_step]
+  claim if succeeds {
+    Search.new never failed
+      and Scout.extend never failed
+      and Tree.last_step never failed
+      and every Search.extend(search, _, _) failed _ { may_race and search.has_no_edge_limit() }
+  }
+
   claim if succeeds and work_limit is none and choices.edge_limit is none {
     every r in 0..@resources.size { not @may_gain_forever(from, r) }
   }
@@ -146,16 +169,15 @@ pub fn Network.search(
   if work_limit is none and choices.edge_limit is none { @check_gains_are_bounded(from) }
 
   goal = Goal.new(self, to, criteria)
-  var search = Search.new(self, from, start, goal, Order.new(self, goal))
+  var search = Search.new(self, from, start, goal, Order.new(self, goal), work_limit)
   if work_limit is none and choices.edge_limit is not none and search.race_trial() is some(found) {
     return :complete(found)
   }
 
-  prove search.is_up_to_date()
-  var scout = Scout { network: self, from, start, goal }
-  is_complete = search.run(edit scout, work_limit)
+  search.run()
+  is_complete = not search.work.is_cut_short
   var trade_offs = search.best_routes(to)
-  scout.add_route_to(edit trade_offs)
+  search.scout.add_route_to(edit trade_offs)
   spec all = trade_offs
   routes = @pick(criteria, trade_offs)
 
@@ -169,14 +191,21 @@ pub fn Network.search(
       @answers_for(criteria, routes, to, @end_of(from, start, path))
     }
   } by {
-    closed_answers_all(search, scout.reached(), all, routes, path)
+    closed_answers_all(search, all, routes, path)
   }
 
   if is_complete { :complete(routes) } else { :incomplete(routes) }
 }
 
 // Returns a search whose start is queued, unless that breaks a limit.
-fn Search.new(network: Network, from: Size, start: [Int], goal: Goal, take order: Order) -> Search {
+fn Search.new(
+  network: Network,
+  from: Size,
+  start: [Int],
+  goal: Goal,
+  take order: Order,
+  work_limit: Size?,
+) -> Search {
   proved require from < network.nodes.size and start.size == network.resources.size
   proved require goal.suits(network)
     and order.suits(network)
@@ -193,91 +222,104 @@ fn Search.new(network: Network, from: Size, start: [Int], goal: Goal, take order
       and result.start == start
       and identical(result.goal, goal)
       and result.is_up_to_date()
-      and result.kept.is_empty()
+      and result.work == Work { limit: work_limit }
   }
 
   fronts = List.filled(network.nodes.size, Front.new())
-  var search = Search { network, from, start, goal, order, fronts }
+  scout = Scout { network, from, start, goal }
+  (work, nearest) = (Work { limit: work_limit }, network.nodes.size)
+  var search = Search { network, from, start, goal, order, fronts, work, scout, nearest }
   entries = network.enter(from, start, network.no_changes()) else return search
   amounts = amounts_after(entries)
-  search.offer(Label { node: from, amounts, via: none, edge_count: 0, free_steps: 0 })
+  first = Label { node: from, amounts, via: none, edge_count: 0, free_steps: 0 }
+  if work_limit is not none { search.scout.offer(first) }
+  search.offer(first)
   search
 }
 
-// Returns false if the work limit left an edge untried. Even then it empties the queue, which may
-// hold routes to the goal.
-//
-// A search that may be cut short takes turns with its scout, until either finds a route. The
-// scout misses its turn while the search is getting nearer to the goal by itself.
-fn Search.run(edit self, edit scout: Scout, work_limit: Size?) -> Bool {
-  proved require @is_up_to_date() and (work_limit is none or @kept.is_empty())
-  proved require scout.serves(self) and scout.found is none
-  claim @is_same_search(old self) and scout.serves(self)
-  claim if fails problem {
-    problem is :too_large(name)
-      and @network.can_overflow(name, @from, @start, @goal.criteria.edge_limit)
+// Empties the queue. It does so even once the work is spent, since routes may be waiting there.
+fn Search.run(edit self) {
+  proved require @is_up_to_date()
+  claim @is_same_search(old self) and @has_counted_tries(old self)
+  claim if fails problem { @is_overflow(problem) }
+  claim if succeeds { not has_failed_step() }
+  claim if succeeds { @is_finished() and @covers_all_tries() }
+
+  while @next_candidate() is some(next) {
+    invariant @is_same_search(old self) and @has_counted_tries(old self)
+    invariant @is_up_to_date() and @covers_all_tries() and not has_failed_step()
+
+    @advance(next)
   }
+}
 
-  claim if succeeds {
-    @network.covers(@kept, @network.entered(@from, @start, @network.zeros(), 0))
-      and every Search.extend(earlier, parent, id) returned _ {
-        @network.covers(@kept, earlier.tried(parent, id))
-      }
-  }
+// Drops labels from the head of the queue until one isn't beaten. Returns none if that empties it.
+fn Search.next_candidate(edit self) -> Candidate? {
+  claim identical(self, Search { ..old self, queue: @queue }) and @covers_all_of(old self)
+  claim if result is some(next) { @is_next(next) } else { @queue.labels().is_empty() }
 
-  claim if succeeds { Network.enter never failed }
-  claim if succeeds { scout.accounts_for_all_tries() }
-  claim if succeeds and result { @is_closed(scout.reached()) }
-  claim if work_limit is some(limit) { tries() <= limit }
-  claim if succeeds and not result { work_limit is some(limit) and tries() == limit }
-
-  if work_limit is not none and @queue.first() is some(first) { scout.offer(first) }
-  var work = 0, is_complete = true, nearest = @network.nodes.size
   loop {
-    invariant @is_same_search(old self) and work == tries()
-    invariant scout.serves(self) and scout.accounts_for_all_tries()
-    invariant @covers(@network.entered(@from, @start, @network.zeros(), 0)) and @covers_all_tries()
-    invariant if is_complete { @has_extended(@kept.size, scout.reached()) }
+    invariant identical(self, Search { ..old self, queue: @queue }) and @covers_all_of(old self)
 
-    parent = @keep_next(counts_surplus: false) else break
-    node = @kept[parent].node
-    edges_left = @goal.distance_from(@kept[parent]) else continue
-    if @is_outdone(@kept[parent]) { continue }
-    is_stalled = edges_left >= nearest
-    nearest = min(nearest, edges_left)
+    label = try @queue.first()
+    row = @order.row(@network, label)
+    if not @is_beaten(label, row) { return Candidate { node: label.node, row } }
+    _ = @queue.pop(@network, @order)
+  }
+}
 
-    exits = @network.nodes[node].exits
-    spec kept = @kept
-    for at, id in exits {
-      invariant @is_same_search(old self) and work == tries() and identical(@kept, kept)
-      invariant scout.serves(self) and scout.accounts_for_all_tries()
-      invariant if is_complete { @has_extended(parent, scout.reached()) }
-      invariant if is_complete {
-        every i in 0..at { @covers(@network.extended(@kept[parent], exits[i])) }
-      }
-
-      if is_stalled
-          and not @has_found_route
-          and work != work_limit
-          and scout.next_try() is some(via) {
-        work += 1
-        scout.extend(via)
-      }
-
-      // An earlier exit may have reached the goal at no cost, which puts it first in the queue.
-      if @is_outdone_by(@kept[parent], @queue.first()) { break }
-      if @is_outdone_by(@kept[parent], scout.found) { break }
-      if work == work_limit {
-        is_complete = false
-        break
-      }
-
-      work += 1
-      @extend(parent, id)
-    }
+// The search's step. It keeps the next label, and tries each exit from it unless it's set aside.
+fn Search.advance(edit self, next: Candidate) {
+  proved require @is_up_to_date() and @is_next(next)
+  claim @is_same_search(old self) and @has_counted_tries(old self)
+  claim if fails problem { @is_overflow(problem) }
+  claim if succeeds { not has_failed_step() }
+  claim if succeeds {
+    @is_up_to_date() and @covers_all_of(old self) and @covers_all_tries()
   }
 
-  is_complete
+  parent = @keep(next)
+  edges_left = @goal.distance_from(@kept[parent]) else return
+  if @is_outdone(@kept[parent]) { return }
+
+  // The scout misses its turns while the search is getting nearer to the goal by itself.
+  is_stalled = edges_left >= @nearest
+  @nearest = min(@nearest, edges_left)
+
+  exits = @network.nodes[next.node].exits
+  spec kept = @kept
+  for at, id in exits {
+    invariant @is_same_search(old self) and @has_counted_tries(old self) and identical(@kept, kept)
+    invariant @covers_all_of(old self) and @covers_all_tries() and not has_failed_step()
+    invariant @has_extended(parent)
+    invariant every i in 0..at { @covers(@network.extended(@kept[parent], exits[i])) }
+
+    if is_stalled and not @has_found_route { @let_scout_try() }
+
+    // An earlier exit may have reached the goal at no cost, which puts it first in the queue.
+    if @is_outdone_by(@kept[parent], @queue.first()) { return }
+    if @is_outdone_by(@kept[parent], @scout.found) { return }
+    if @work.done == @work.limit {
+      @work.is_cut_short = true
+      return
+    }
+
+    @work.done += 1
+    @extend(parent, id)
+  }
+}
+
+fn Search.let_scout_try(edit self) {
+  claim identical(self, Search { ..old self, scout: @scout, work: @work })
+  claim @is_same_search(old self) and @has_counted_tries(old self)
+  claim if fails problem { @is_overflow(problem) }
+  claim if succeeds { not has_failed_step() }
+  claim if succeeds { @covers_all_of(old self) and @covers_all_tries() }
+
+  if @work.done != @work.limit and @scout.next_try() is some(via) {
+    @work.done += 1
+    @scout.extend(via)
+  }
 }
 
 // Tries one edge from the label that was kept last. This is the unit of work.
@@ -287,11 +329,7 @@ fn Search.extend(edit self, parent: Size, id: Size) {
     and @network.edges[id].from == @kept[parent].node
   proved require is_short_enough(@kept[parent].edge_count + 1, @goal.criteria.edge_limit)
   claim @is_same_search(old self) and identical(@kept, old @kept) and @covers_all_of(old self)
-  claim if fails problem {
-    problem is :too_large(name)
-      and @network.can_overflow(name, @from, @start, @goal.criteria.edge_limit)
-  }
-
+  claim if fails problem { @is_overflow(problem) }
   claim if succeeds { Network.enter never failed }
   claim if succeeds { @covers(@network.extended(@kept[parent], id)) }
 
@@ -322,61 +360,49 @@ fn Search.offer(edit self, take label: Label) {
     if @goal.uses_grades { @leaders.offer(@goal.criteria.counted, label) }
   }
 
-  row = @order.row(@network, label)
-  if @fronts[label.node].find_rival(row) is some(id)
-      and @order.is_beaten(@network, label, @kept[id]) {
-    return
-  }
-
+  if @is_beaten(label, @order.row(@network, label)) { return }
   @queue.push(@network, @order, label)
 }
 
-// Keeps the next label that isn't beaten, and returns its position in `kept`.
-fn Search.keep_next(edit self, counts_surplus: Bool) -> Size? {
-  proved require if counts_surplus { @order.counts_edges }
+// Moves the next label from the queue to `kept`, and returns its position there.
+fn Search.keep(edit self, next: Candidate) -> Size {
+  proved require @is_next(next)
   claim @is_same_search(old self) and @covers_all_of(old self)
-  claim if result is some(id) {
-    id == old @kept.size and @kept.size == id + 1 and identical(@kept[..id], old @kept)
-  } else {
-    identical(@kept, old @kept) and @queue.labels().is_empty()
+  claim result == old @kept.size
+    and @kept.size == result + 1
+    and identical(@kept[..result], old @kept)
+  claim @kept[result].node == next.node
+
+  label = @queue.pop(@network, @order)
+  spec earlier = @fronts
+  @fronts[label.node].add(@kept.size, next.row)
+  proof fronts_keep_up(@network, earlier, @fronts, @kept, label, @order)
+  spec finishers = @finishers
+  if @goal.needs_finishers() and @goal.is_met_by(label) {
+    costs = @network.row(label.amounts, @order.lead?.at)
+    if @finishers.find_rival(costs) is none { @finishers.add(@kept.size, costs) }
   }
 
-  loop {
-    invariant @is_same_search(old self) and identical(@kept, old @kept) and @covers_all_of(old self)
-
-    if @queue.first() is none { return none }
-    label = @queue.pop(@network, @order)
-    proof rows_decide(@network, @order, @kept, label)
-    row = @order.row(@network, label)
-    if @fronts[label.node].find_rival(row) is some(id)
-        and @order.is_beaten(@network, label, @kept[id]) {
-      continue
-    }
-
-    prove every other in @kept { not @order.stands_for(@network, other, label.position()) }
-    if counts_surplus { @surplus += surplus_of(@fronts[label.node], row) }
-    spec earlier = @fronts
-    @fronts[label.node].add(@kept.size, row)
-    proof fronts_keep_up(@network, earlier, @fronts, @kept, label, @order)
-    spec finishers = @finishers
-    if @goal.needs_finishers() and @goal.is_met_by(label) {
-      costs = @network.row(label.amounts, @order.lead?.at)
-      if @finishers.find_rival(costs) is none { @finishers.add(@kept.size, costs) }
-    }
-
-    proof front_keeps_up(@network, @goal.node, finishers, @finishers, @kept, label, @order.lead?.at)
-    if @order.is_decisive and @winner is none and @goal.is_met_by(label) { @winner = @kept.size }
-    @kept.push(label)
-    return @kept.size - 1
-  }
+  proof front_keeps_up(@network, @goal.node, finishers, @finishers, @kept, label, @order.lead?.at)
+  if @order.is_decisive and @winner is none and @goal.is_met_by(label) { @winner = @kept.size }
+  @kept.push(label)
+  @kept.size - 1
 }
 
-// This is the only test by which a partial route is dropped. A Front just suggests the rival, since
-// its rows may leave a resource out.
-fn Order.is_beaten(self, network: Network, label: Label, rival: Label) -> Bool {
-  claim result == @stands_for(network, rival, label.position())
+// Whether a kept label at the same node is at least as good in every resource, and in edges if they
+// count. This is the only test by which a partial route is dropped. The Front just suggests the
+// rival, since its rows may leave a resource out.
+fn Search.is_beaten(self, label: Label, row: [Int]) -> Bool {
+  proved require row == @order.row_of(@network, label) and @order.may_follow(@kept, label)
+  proved require label.node < @fronts.size and label.amounts.size == @network.resources.size
+  claim result == @order.covers(@network, @kept, label.position())
+  claim result == @fronts[label.node].has_rival(row)
 
-  network.is_beaten(label, rival) and (not @counts_edges or rival.edge_count <= label.edge_count)
+  proof rows_decide(@network, @order, @kept, label)
+  rival = @kept[@fronts[label.node].find_rival(row) else return false]
+  rival.node == label.node
+    and @network.is_as_good(rival.amounts, label.amounts)
+    and (not @order.counts_edges or rival.edge_count <= label.edge_count)
 }
 
 // This leaves edges out of it, as they don't matter once a route has ended.

@@ -10,22 +10,48 @@
 // of its reach, and takes little from a search whose limit is tight.
 part of routes
 
-// What each such partial route earns, unless the trial has routes and they're all short enough.
-// Then the limit is unlikely to matter, and it earns one turn.
+// A trial redoes the search's work from the start, so it waits until the surplus is more than one
+// part in this many of that work. The figure is a matter of tuning, and no route depends on it.
+const surplus_parts = 8
+
+// What a partial route that's too long earns the search, unless the trial has routes and they're
+// all short enough. Then the limit is unlikely to matter, and it earns one turn.
 const turns_in_doubt = 8
+
+// What decides whose turn it is. Work is measured in labels kept.
+type Race {
+  // How much work the search has done only because it compares edges.
+  surplus: Size = 0,
+  has_met_limit: Bool = false,
+  earned: Size = 0,
+  // The most edges that any of the trial's routes has.
+  longest: Size? = none,
+}
+
+fn Race.needs_trial(self, search: Search) -> Bool { surplus_parts * @surplus > search.kept.size }
+
+// Once the trial has met the limit, it only goes on while the surplus outweighs the rest of the
+// search's work and the turns that the search has earned.
+fn Race.is_trials_turn(self, search: Search) -> Bool {
+  not @has_met_limit or @surplus > search.kept.size - @surplus + @earned
+}
 
 // Returns the trial's routes, if they're the answer. Otherwise the search has to be run to its end.
 fn Search.race_trial(edit self) -> List<Route>? {
+  proved require @order.counts_edges and @work.limit is none
   proved require @is_up_to_date()
     and @from < @network.nodes.size
     and @start.size == @network.resources.size
   claim @is_same_search(old self)
-  claim if fails problem {
-    problem is :too_large(name)
-      and @network.can_overflow(name, @from, @start, @goal.criteria.edge_limit)
+  claim if fails problem { @is_overflow(problem) }
+  claim if succeeds { @is_up_to_date() }
+  claim if succeeds {
+    Search.new never failed
+      and Scout.extend never failed
+      and Tree.last_step never failed
+      and every Search.extend(search, _, _) failed _ { search.has_no_edge_limit() }
   }
 
-  claim if succeeds { @is_up_to_date() }
   claim if succeeds and result is some(found) {
     @network.is_shortlist(@goal.criteria.counted, found) and every route in found {
       @network.is_route(route, @from, @goal.node, @start)
@@ -41,34 +67,36 @@ fn Search.race_trial(edit self) -> List<Route>? {
     }
   }
 
-  while not @is_bloated(0) {
-    invariant @is_same_search(old self) and @is_up_to_date()
+  var race = Race {}
+  while not race.needs_trial(self) {
+    invariant @is_same_search(old self) and @is_up_to_date() and not has_failed_step()
 
-    if not @advance() { return none }
+    if not @take_turn(edit race) { return none }
   }
 
   goal = Goal { ..@goal, criteria: Criteria { ..@goal.criteria, edge_limit: none } }
-  var trial = Search.new(@network, @from, @start, goal, Order { ..@order, counts_edges: false })
-  var earned = 0, longest: Size? = none
+  order = Order { ..@order, counts_edges: false }
+  var trial = Search.new(@network, @from, @start, goal, order, work_limit: none)
   spec first = trial
   loop {
-    invariant @is_same_search(old self) and @is_up_to_date()
+    invariant @is_same_search(old self) and @is_up_to_date() and not has_failed_step()
     invariant trial.is_same_search(first) and trial.is_up_to_date()
 
-    if not @is_bloated(earned) {
-      if not @advance() { return none }
+    if not race.is_trials_turn(self) {
+      if not @take_turn(edit race) { return none }
       continue
     }
 
+    next = trial.next_candidate() else break
+
     // The search may never have to take the step that's too large.
-    has_advanced = trial.advance() catch _ { return none }
-    if not has_advanced { break }
+    trial.advance(next) catch _ { return none }
     label = trial.kept[trial.kept.size - 1]
-    if goal.is_met_by(label) { longest = max(longest else 0, label.edge_count) }
-    if goal.distance_from(label) is not none and @goal.distance_from(label) is none {
-      is_promising = longest is some(count) and @goal.criteria.allows(count)
-      earned += if is_promising { 1 } else { turns_in_doubt }
-    }
+    race.score(
+      @goal,
+      label,
+      goal.distance_from(label) is not none and @goal.distance_from(label) is none,
+    )
   }
 
   trade_offs = trial.best_routes(goal.node)
@@ -77,16 +105,33 @@ fn Search.race_trial(edit self) -> List<Route>? {
   prove every path: List<Size> {
     @network.answers_for(goal.criteria, routes, goal.node, @network.end_of(@from, @start, path))
   } by {
-    closed_answers_all(trial, none, all, routes, path)
+    closed_answers_all(trial, all, routes, path)
   }
 
   if routes.all(route => @goal.criteria.allows(route.edges_taken)) { routes } else { none }
 }
 
-// Whether it's the trial's turn. Once it has met the edge limit, it only goes on while the surplus
-// is most of the search's work.
-fn Search.is_bloated(self, earned: Size) -> Bool {
-  if earned == 0 { 8 * @surplus > @kept.size } else { 2 * @surplus > @kept.size + earned }
+// Advances the search, and measures its surplus. Returns false if it has no label left.
+fn Search.take_turn(edit self, edit race: Race) -> Bool {
+  proved require @is_up_to_date() and @order.counts_edges
+  claim @is_same_search(old self)
+  claim if fails problem { @is_overflow(problem) }
+  claim if succeeds { @is_up_to_date() and not has_failed_step() }
+
+  next = @next_candidate() else return false
+  race.surplus += surplus_of(@fronts[next.node], next.row)
+  @advance(next)
+  true
+}
+
+// Judges a label that the trial has kept by the search's `goal`, which has the edge limit.
+fn Race.score(edit self, goal: Goal, label: Label, is_too_long: Bool) {
+  if goal.is_met_by(label) { @longest = max(@longest else 0, label.edge_count) }
+  if is_too_long {
+    is_promising = @longest is some(count) and goal.criteria.allows(count)
+    @earned += if is_promising { 1 } else { turns_in_doubt }
+    @has_met_limit = true
+  }
 }
 
 // Estimates how much of the work of keeping a label is only due to its edges, which are the last of
@@ -98,33 +143,4 @@ fn surplus_of(front: Front, row: [Int]) -> Size {
   scanning = front.scan_length() / 256
   if row.size == 3 and scanning > 0 { return scanning }
   if front.has_rival_but_for_last(row) { 1 } else { 0 }
-}
-
-// Keeps the next label, and tries each edge from it unless it's set aside. Returns false if there's
-// none left. This is `run`'s step, with no work limit or scout.
-fn Search.advance(edit self) -> Bool {
-  proved require @is_up_to_date()
-  claim @is_same_search(old self)
-  claim if fails problem {
-    problem is :too_large(name)
-      and @network.can_overflow(name, @from, @start, @goal.criteria.edge_limit)
-  }
-
-  claim if succeeds { @is_up_to_date() and (result or @queue.labels().is_empty()) }
-
-  parent = @keep_next(counts_surplus: @order.counts_edges) else return false
-  if @goal.distance_from(@kept[parent]) is none or @is_outdone(@kept[parent]) { return true }
-  exits = @network.nodes[@kept[parent].node].exits
-  spec kept = @kept
-  for at, id in exits {
-    invariant @is_same_search(old self) and identical(@kept, kept)
-    invariant @covers(@network.entered(@from, @start, @network.zeros(), 0))
-      and @has_extended(parent, none)
-    invariant every i in 0..at { @covers(@network.extended(@kept[parent], exits[i])) }
-
-    if @is_outdone_by(@kept[parent], @queue.first()) { break }
-    @extend(parent, id)
-  }
-
-  true
 }

@@ -119,10 +119,9 @@ spec fn Order.promises_as_much(self, network: Network, a: Position, b: Position)
   }
 }
 
-// `scouted` is where the scout's route ends, if it has one.
-spec fn Search.is_futile(self, position: Position, scouted: Position?) -> Bool {
+spec fn Search.is_futile(self, position: Position) -> Bool {
   @goal.is_out_of_reach(position) or @goal.is_hopeless(position) or any found: Position {
-    (@covers(found) or scouted == found) and @outdoes(found, position)
+    (@covers(found) or @scout.reached() == found) and @outdoes(found, position)
   }
 }
 

@@ -8,11 +8,8 @@ spec fn Scout.is_same_scout(self, earlier: Scout) -> Bool {
     and identical(@goal, earlier.goal)
 }
 
-spec fn Scout.serves(self, search: Search) -> Bool {
-  identical(@network, search.network)
-    and @from == search.from
-    and @start == search.start
-    and identical(@goal, search.goal)
+spec fn Scout.serves(self, network: Network, from: Size, start: [Int], goal: Goal) -> Bool {
+  identical(@network, network) and @from == from and @start == start and identical(@goal, goal)
 }
 
 spec fn Scout.can_try(self, via: Via) -> Bool {

@@ -98,11 +98,36 @@ spec fn Search.covers(self, position: Position?) -> Bool {
 spec fn Search.covers_all_of(self, earlier: Search) -> Bool {
   every position: Position {
     if earlier.covers(position) { @covers(position) }
-  }
+  } and if earlier.scout.found is not none { @scout.reached() == earlier.scout.reached() }
 }
 
 spec fn Search.covers_all_tries(self) -> Bool {
-  every Search.extend(earlier, parent, id) returned _ { @covers(earlier.tried(parent, id)) }
+  @scout.accounts_for_all_tries()
+    and every Search.extend(earlier, parent, id) returned _ { @covers(earlier.tried(parent, id)) }
+}
+
+// Whether the work that's been done since an earlier state is just the edges that were tried.
+spec fn Search.has_counted_tries(self, earlier: Search) -> Bool {
+  @work.done == earlier.work.done + tries() and if earlier.work.is_cut_short { @work.is_cut_short }
+}
+
+spec fn has_failed_step() -> Bool {
+  Network.enter failed _ or Search.extend failed _ or Scout.extend failed _
+}
+
+// Whether a problem is the true report of a step that's too large, within the search's edge limit.
+spec fn Search.is_overflow(self, problem: Problem) -> Bool {
+  problem is :too_large(name)
+    and @network.can_overflow(name, @from, @start, @goal.criteria.edge_limit)
+}
+
+spec fn Search.is_next(self, next: Candidate) -> Bool {
+  @queue.labels().first() is some(label)
+    and label.node == next.node
+    and next.row == @order.row_of(@network, label)
+    and next.node < @fronts.size
+    and not @fronts[next.node].has_rival(next.row)
+    and not @order.covers(@network, @kept, label.position())
 }
 
 spec fn Search.is_same_search(self, earlier: Search) -> Bool {
@@ -111,13 +136,14 @@ spec fn Search.is_same_search(self, earlier: Search) -> Bool {
     and @start == earlier.start
     and identical(@goal, earlier.goal)
     and identical(@order, earlier.order)
+    and @work.limit == earlier.work.limit
 }
 
 // Whether each of the first `count` labels that were kept is futile, has used all its edges, or has
-// had every edge tried.
-spec fn Search.has_extended(self, count: Int, scouted: Position?) -> Bool {
-  every at in 0..min(count, @kept.size) {
-    @is_futile(@kept[at].position(), scouted)
+// had every edge tried. A search that's been cut short doesn't promise that.
+spec fn Search.has_extended(self, count: Int) -> Bool {
+  @work.is_cut_short or every at in 0..min(count, @kept.size) {
+    @is_futile(@kept[at].position())
       or not is_short_enough(@kept[at].edge_count + 1, @goal.criteria.edge_limit)
       or every id in 0..@network.edges.size { @covers(@network.extended(@kept[at], id)) }
   }
@@ -126,24 +152,22 @@ spec fn Search.has_extended(self, count: Int, scouted: Position?) -> Bool {
 // Whether the search has begun, and has dealt with every label that it has kept.
 spec fn Search.is_up_to_date(self) -> Bool {
   opaque
-  @covers(@network.entered(@from, @start, @network.zeros(), 0)) and @has_extended(@kept.size, none)
+  @covers(@network.entered(@from, @start, @network.zeros(), 0)) and @has_extended(@kept.size)
 }
 
-spec fn Search.is_closed(self, scouted: Position?) -> Bool {
-  @queue.labels().is_empty()
-    and @covers(@network.entered(@from, @start, @network.zeros(), 0))
-    and @has_extended(@kept.size, scouted)
-}
+spec fn Search.is_finished(self) -> Bool { @is_up_to_date() and @queue.labels().is_empty() }
 
-proof fn closed_covers_all(search: Search, scouted: Position?, path: [Size]) {
-  require search.is_closed(scouted), is_short_enough(path.size, search.goal.criteria.edge_limit)
+spec fn Search.is_closed(self) -> Bool { @is_finished() and not @work.is_cut_short }
+
+proof fn closed_covers_all(search: Search, path: [Size]) {
+  require search.is_closed(), is_short_enough(path.size, search.goal.criteria.edge_limit)
   claim if search.network.end_of(search.from, search.start, path) is some(end) {
-    search.order.covers(search.network, search.kept, end) or search.is_futile(end, scouted)
+    search.order.covers(search.network, search.kept, end) or search.is_futile(end)
   }
 
   Search { network, from, start, order, kept, .. } = search
   if path.last() is some(id) and network.end_of(from, start, path) is some(end) {
-    closed_covers_all(search, scouted, path[..path.size - 1])
+    closed_covers_all(search, path[..path.size - 1])
     if network.end_of(from, start, path[..path.size - 1]) is some(before) {
       hopeless_stays_hopeless(network, search.goal, before, id)
       prove every found: Position {
@@ -166,27 +190,20 @@ proof fn closed_covers_all(search: Search, scouted: Position?, path: [Size]) {
           }
         }
 
-        prove search.is_futile(before, scouted)
-          or order.covers(network, kept, network.extended(label, id))
+        prove search.is_futile(before) or order.covers(network, kept, network.extended(label, id))
       }
     }
   }
 }
 
 // Routes that account for all that a closed search kept or scouted leave no path unanswered.
-proof fn closed_answers_all(
-  search: Search,
-  scouted: Position?,
-  all: [Route],
-  picked: [Route],
-  path: [Size],
-) {
+proof fn closed_answers_all(search: Search, all: [Route], picked: [Route], path: [Size]) {
   spec network = search.network
   spec goal = search.goal
 
-  require search.is_closed(scouted), network.stand_in_for(goal.criteria, picked, all)
+  require search.is_closed(), network.stand_in_for(goal.criteria, picked, all)
   require is_short_enough(path.size, goal.criteria.edge_limit)
-  require network.accounts_for(all, goal.node, scouted)
+  require network.accounts_for(all, goal.node, search.scout.reached())
   require every position: Position {
     if network.covers(search.kept, position) { network.accounts_for(all, goal.node, position) }
   }
@@ -198,7 +215,7 @@ proof fn closed_answers_all(
     network.end_of(search.from, search.start, path),
   )
 
-  closed_covers_all(search, scouted, path)
+  closed_covers_all(search, path)
   if network.end_of(search.from, search.start, path) is some(end)
       and end.node == goal.node
       and goal.criteria.is_met(end.amounts) {
