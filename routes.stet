@@ -8,6 +8,7 @@ part ledger
 part choices
 part search
 part goal
+part aside
 part leeway
 part scout
 part trial
@@ -20,6 +21,7 @@ part refusals
 part proofs/ledger
 part proofs/choices
 part proofs/goal
+part proofs/aside
 part proofs/leeway
 part proofs/loops
 part proofs/order

@@ -65,8 +65,8 @@ fn Scout.offer(edit self, take label: Label) {
 
   if @goal.is_met_by(label) {
     @found = label
-  } else if @goal.distance_from(label) is some(edges_left) {
-    remoteness = edges_left + (@records.get(label.node)?.visits else 0)
+  } else if @goal.obstacle_to(label) is none {
+    remoteness = @goal.distance_from(label.node) + (@records.get(label.node)?.visits else 0)
     @queue.push(Prospect { remoteness, label }, is_nearer)
   }
 }

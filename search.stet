@@ -21,12 +21,7 @@ type Search {
   kept: List<Label> = [],
   // For each node, an index of the labels in `kept` that are there.
   fronts: List<Front>,
-  // If the goal `needs_finishers`, an index of the labels in `kept` that end a route.
-  finishers: Front = Front.new(),
-  leaders: Leaders = Leaders {},
-  has_found_route: Bool = false,
-  // If the lead is decisive, the first of the labels in `kept` that end a route.
-  winner: Size? = none,
+  finds: Finds = Finds {},
   work: Work,
   // This only sets out if there's a work limit.
   scout: Scout,
@@ -47,12 +42,11 @@ type Search {
   claim @queue.follows(@network, @order)
   claim @network.are_fronts_of(@fronts, @kept, @order)
   claim @goal.suits(@network)
-  claim @network.is_front_at(@goal.node, @finishers, @kept, @order.lead?.at)
-  claim @leaders.front.has_width(@goal.criteria.counted.size)
-  claim @order.covers_each(@network, @leaders.labels, @kept, @queue.labels())
+  claim @finds.point_into(@network, @goal, @order, @kept)
+  claim @finds.leaders.front.has_width(@goal.criteria.counted.size)
+  claim @order.covers_each(@network, @finds.leaders.labels, @kept, @queue.labels())
   claim @order.counts_edges == (@goal.criteria.edge_limit is not none)
   claim @order.suits_counted(@goal.criteria.counted)
-  claim if @winner is some(id) { id < @kept.size }
   claim @goal.allows_each(@kept, 0) and @goal.allows_each(@queue.labels(), 0)
   claim @scout.serves(@network, @from, @start, @goal)
 
@@ -279,10 +273,10 @@ fn Search.advance(edit self, next: Candidate) {
   }
 
   parent = @keep(next)
-  edges_left = @goal.distance_from(@kept[parent]) else return
-  if @is_outdone(@kept[parent]) { return }
+  if @sets_aside(@kept[parent]) { return }
 
   // The scout misses its turns while the search is getting nearer to the goal by itself.
+  edges_left = @goal.distance_from(next.node)
   is_stalled = edges_left >= @nearest
   @nearest = min(@nearest, edges_left)
 
@@ -294,11 +288,8 @@ fn Search.advance(edit self, next: Candidate) {
     invariant @has_extended(parent)
     invariant every i in 0..at { @covers(@network.extended(@kept[parent], exits[i])) }
 
-    if is_stalled and not @has_found_route { @let_scout_try() }
-
-    // An earlier exit may have reached the goal at no cost, which puts it first in the queue.
-    if @is_outdone_by(@kept[parent], @queue.first()) { return }
-    if @is_outdone_by(@kept[parent], @scout.found) { return }
+    if is_stalled and not @finds.has_any { @let_scout_try() }
+    if @is_newly_outdone(@kept[parent]) { return }
     if @work.done == @work.limit {
       @work.is_cut_short = true
       return
@@ -355,11 +346,7 @@ fn Search.offer(edit self, take label: Label) {
   claim @is_same_search(old self) and identical(@kept, old @kept) and @covers_all_of(old self)
   claim @covers((old label).position())
 
-  if @goal.is_met_by(label) {
-    @has_found_route = true
-    if @goal.uses_grades { @leaders.offer(@goal.criteria.counted, label) }
-  }
-
+  @finds.note_made(@goal, label)
   if @is_beaten(label, @order.row(@network, label)) { return }
   @queue.push(@network, @order, label)
 }
@@ -377,14 +364,7 @@ fn Search.keep(edit self, next: Candidate) -> Size {
   spec earlier = @fronts
   @fronts[label.node].add(@kept.size, next.row)
   proof fronts_keep_up(@network, earlier, @fronts, @kept, label, @order)
-  spec finishers = @finishers
-  if @goal.needs_finishers() and @goal.is_met_by(label) {
-    costs = @network.row(label.amounts, @order.lead?.at)
-    if @finishers.find_rival(costs) is none { @finishers.add(@kept.size, costs) }
-  }
-
-  proof front_keeps_up(@network, @goal.node, finishers, @finishers, @kept, label, @order.lead?.at)
-  if @order.is_decisive and @winner is none and @goal.is_met_by(label) { @winner = @kept.size }
+  @finds.note_kept(@network, @goal, @order, @kept, label)
   @kept.push(label)
   @kept.size - 1
 }

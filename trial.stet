@@ -91,12 +91,7 @@ fn Search.race_trial(edit self) -> List<Route>? {
 
     // The search may never have to take the step that's too large.
     trial.advance(next) catch _ { return none }
-    label = trial.kept[trial.kept.size - 1]
-    race.score(
-      @goal,
-      label,
-      goal.distance_from(label) is not none and @goal.distance_from(label) is none,
-    )
+    race.score(@goal, trial.kept[trial.kept.size - 1])
   }
 
   trade_offs = trial.best_routes(goal.node)
@@ -125,9 +120,9 @@ fn Search.take_turn(edit self, edit race: Race) -> Bool {
 }
 
 // Judges a label that the trial has kept by the search's `goal`, which has the edge limit.
-fn Race.score(edit self, goal: Goal, label: Label, is_too_long: Bool) {
+fn Race.score(edit self, goal: Goal, label: Label) {
   if goal.is_met_by(label) { @longest = max(@longest else 0, label.edge_count) }
-  if is_too_long {
+  if goal.obstacle_to(label) is :too_long {
     is_promising = @longest is some(count) and goal.criteria.allows(count)
     @earned += if is_promising { 1 } else { turns_in_doubt }
     @has_met_limit = true
