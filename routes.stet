@@ -13,6 +13,7 @@ part leeway
 part scout
 part trial
 part shortlist
+part rows
 part order
 part queue
 part loops

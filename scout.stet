@@ -119,47 +119,17 @@ fn Scout.extend(edit self, via: Via) {
   @offer(Label { node: edge.to, amounts, via, edge_count, free_steps: 0 })
 }
 
-// Puts the scout's route among a search's, unless one of those is as good.
-fn Scout.add_route_to(self, edit routes: List<Route>) {
-  proved require @network.are_trade_offs_in_order(routes)
-    and every route in routes { @network.is_route(route, @from, @goal.node, @start) }
-  proved require every route in routes {
-    is_short_enough(route.edge_count(), @goal.criteria.edge_limit)
-  }
-
+fn Scout.route(self) -> Route {
+  proved require @found is not none
   claim succeeds and Network.enter never failed
-  claim @network.are_trade_offs_in_order(routes)
-  claim every route in routes { @network.is_route(route, @from, @goal.node, @start) }
-  claim every route in routes {
-    is_short_enough(route.edge_count(), @goal.criteria.edge_limit)
+  claim if succeeds {
+    @network.is_route(result, @from, @goal.node, @start)
+      and result.totals == @found?.amounts
+      and is_short_enough(result.edge_count(), @goal.criteria.edge_limit)
   }
 
-  claim @network.accounts_for(routes, @goal.node, @reached())
-  claim every earlier in old routes {
-    any route in routes { @network.is_no_worse(route.totals, earlier.totals) }
-  }
-
-  found = @found else return
+  found = @found else panic("it has a route")
   kept = @kept + [found]
   tree = Tree { network: @network, from: @from, start: @start, kept }
-  @network.add_trade_off(edit routes, tree.routes([@kept.size])[0])
-}
-
-fn Network.add_trade_off(self, edit routes: List<Route>, take added: Route) {
-  proved require @are_trade_offs_in_order(routes)
-    and added.totals.size == @resources.size
-    and every route in routes { route.totals.size == @resources.size }
-  claim @are_trade_offs_in_order(routes)
-  claim every route in routes {
-    identical(route, old added) or any earlier in old routes { identical(route, earlier) }
-  }
-
-  claim every earlier in old routes + [old added] {
-    any route in routes { @is_no_worse(route.totals, earlier.totals) }
-  }
-
-  if routes.any(route => @is_as_good(route.totals, added.totals)) { return }
-  routes.retain(route => not @is_as_good(added.totals, route.totals))
-  at = routes.find_where(route => @sorts_before(added.totals, route.totals)) else routes.size
-  routes.insert(at, added)
+  tree.routes([@kept.size])[0]
 }

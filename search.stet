@@ -44,7 +44,7 @@ type Search {
   claim @goal.suits(@network)
   claim @finds.point_into(@network, @goal, @order, @kept)
   claim @finds.leaders.front.has_width(@goal.criteria.counted.size)
-  claim @order.covers_each(@network, @finds.leaders.labels, @kept, @queue.labels())
+  claim @order.has_stand_ins(@network, @finds.leaders.labels, @kept, @queue.labels())
   claim @order.counts_edges == (@goal.criteria.edge_limit is not none)
   claim @order.suits_counted(@goal.criteria.counted)
   claim @goal.allows_each(@kept, 0) and @goal.allows_each(@queue.labels(), 0)
@@ -169,26 +169,7 @@ pub fn Network.search(
   }
 
   search.run()
-  is_complete = not search.work.is_cut_short
-  var trade_offs = search.best_routes(to)
-  search.scout.add_route_to(edit trade_offs)
-  spec all = trade_offs
-  routes = @pick(criteria, trade_offs)
-
-  proof picked_answer(self, criteria, routes, all, to)
-  prove every position: Position {
-    if @covers(search.kept, position) { @answers_for(criteria, routes, to, position) }
-  }
-
-  prove every path: List<Size> {
-    if is_complete and is_short_enough(path.size, criteria.edge_limit) {
-      @answers_for(criteria, routes, to, @end_of(from, start, path))
-    }
-  } by {
-    closed_answers_all(search, all, routes, path)
-  }
-
-  if is_complete { :complete(routes) } else { :incomplete(routes) }
+  if search.work.is_cut_short { :incomplete(search.answer()) } else { :complete(search.answer()) }
 }
 
 // Returns a search whose start is queued, unless that breaks a limit.
@@ -375,7 +356,7 @@ fn Search.keep(edit self, next: Candidate) -> Size {
 fn Search.is_beaten(self, label: Label, row: [Int]) -> Bool {
   proved require row == @order.row_of(@network, label) and @order.may_follow(@kept, label)
   proved require label.node < @fronts.size and label.amounts.size == @network.resources.size
-  claim result == @order.covers(@network, @kept, label.position())
+  claim result == @order.has_stand_in(@network, @kept, label.position())
   claim result == @fronts[label.node].has_rival(row)
 
   proof rows_decide(@network, @order, @kept, label)
@@ -383,13 +364,6 @@ fn Search.is_beaten(self, label: Label, row: [Int]) -> Bool {
   rival.node == label.node
     and @network.is_as_good(rival.amounts, label.amounts)
     and (not @order.counts_edges or rival.edge_count <= label.edge_count)
-}
-
-// This leaves edges out of it, as they don't matter once a route has ended.
-fn Network.is_beaten(self, label: Label, rival: Label) -> Bool {
-  claim result == @stands_for(rival, label.position())
-
-  rival.node == label.node and @is_as_good(rival.amounts, label.amounts)
 }
 
 fn Network.is_as_good(self, a: [Int], b: [Int]) -> Bool {
@@ -400,116 +374,4 @@ fn Network.is_as_good(self, a: [Int], b: [Int]) -> Bool {
   }
 
   true
-}
-
-// Returns a label's row in its node's Front.
-fn Order.row(self, network: Network, label: Label) -> List<Int> {
-  claim result == @row_of(network, label)
-
-  var row = network.row(label.amounts, @lead?.at)
-  if @counts_edges { row.push(label.edge_count) }
-  row
-}
-
-// Returns amounts as a row of costs, for a Front.
-fn Network.row(self, amounts: [Int], left_out: Size?) -> List<Int> {
-  claim result == @row_of(amounts, left_out)
-
-  var row = List<Int>()
-  for at, resource in @resources {
-    invariant row == @row_of(amounts, left_out)[..columns_before(at, left_out)]
-
-    if at != left_out { row.push(resource.better.cost(amounts[at])) }
-  }
-
-  row
-}
-
-fn Search.best_routes(self, to: Size) -> List<Route> {
-  claim succeeds and Network.enter never failed
-  claim if succeeds {
-    every route in result { @network.is_route(route, @from, to, @start) }
-  }
-
-  claim if succeeds {
-    every route in result {
-      is_short_enough(route.edge_count(), @goal.criteria.edge_limit)
-    }
-  }
-
-  claim if succeeds { @network.are_trade_offs_in_order(result) }
-  claim if succeeds {
-    every position: Position {
-      if @network.covers(@kept, position) { @network.accounts_for(result, to, position) }
-    }
-  }
-
-  tree = Tree { network: @network, from: @from, start: @start, kept: @kept }
-  tree.routes(@network.best_at(to, @kept))
-}
-
-// Returns the labels at a node that no other beats, in order. A label can be beaten by one that was
-// kept after it, so being kept isn't enough.
-fn Network.best_at(self, node: Size, labels: [Label]) -> List<Size> {
-  proved require every label in labels { label.amounts.size == @resources.size }
-  claim every id in result { id < labels.size and labels[id].node == node }
-  claim every label in labels {
-    if label.node == node {
-      any id in result { @stands_for(labels[id], label.position()) }
-    }
-  }
-
-  claim @are_in_order(labels, result)
-
-  var ids = List<Size>()
-  for id, label in labels {
-    invariant every i in ids { i < labels.size and labels[i].node == node }
-    invariant every i in 0..id {
-      if labels[i].node == node { ids.has(i) }
-    }
-
-    if label.node == node { ids.push(id) }
-  }
-
-  // In this order, a label can only be beaten by an earlier one, and the first resource is settled.
-  ids.sort_with((a, b) => @sorts_before(labels[a].amounts, labels[b].amounts))
-
-  var best = List<Size>(), front = Front.new()
-  for at, id in ids {
-    invariant every i in 0..at {
-      any b in best { @stands_for(labels[b], labels[ids[i]].position()) }
-    }
-
-    invariant every b in best { ids[..at].has(b) }
-    invariant @is_index_of(front, labels, best) and @are_in_order(labels, best)
-
-    prove every b in best { not @comes_before(labels[id].amounts, labels[b].amounts) }
-    prove every b in best {
-      is_as_good(@row_of(labels[b].amounts, 0), @row_of(labels[id].amounts, 0))
-        == @is_no_worse(labels[b].amounts, labels[id].amounts)
-    } by {
-      rows_compare_as_amounts(self, labels[b].amounts, labels[id].amounts, 0)
-    }
-
-    row = @row(labels[id].amounts, 0)
-    if front.find_rival(row) is some(place) and @is_beaten(labels[id], labels[best[place]]) {
-      continue
-    }
-
-    prove every b in best { not @is_no_worse(labels[b].amounts, labels[id].amounts) }
-    prove every b in best {
-      @is_trade_off(labels[b].amounts, labels[id].amounts)
-        and @comes_before(labels[b].amounts, labels[id].amounts)
-    }
-
-    spec earlier = front
-    front.add(best.size, row)
-    prove every b in best { front.has_rival(@row_of(labels[b].amounts, 0)) } by {
-      rivals_remain(earlier, front, row, @row_of(labels[b].amounts, 0))
-    }
-
-    best.push(id)
-  }
-
-  best
 }

@@ -1,9 +1,84 @@
-// Picks the routes to return, by a caller's choices.
-//
-// A search has already dropped each route that another is as good as in every exact total. That
-// other one meets any finish that it does, and would be picked ahead of it.
+// Turns a finished search into the routes to return.
 part of routes
 
+fn Search.answer(self) -> List<Route> {
+  spec criteria = @goal.criteria
+
+  proved require @is_finished()
+  claim succeeds and Network.enter never failed and Tree.last_step never failed
+  claim if succeeds {
+    @network.is_shortlist(criteria.counted, result)
+      and every route in result { @is_answer(route) and criteria.is_met(route.totals) }
+  }
+
+  // It holds back no route that it or its scout reached.
+  claim if succeeds {
+    every position: Position {
+      if @covers(position) or @scout.reached() == position {
+        @network.answers_for(criteria, result, @goal.node, position)
+      }
+    }
+  }
+
+  // Unless it was cut short, it misses nothing.
+  claim if succeeds and not @work.is_cut_short {
+    every path: List<Size> {
+      if is_short_enough(path.size, criteria.edge_limit) {
+        @network.answers_for(criteria, result, @goal.node, @network.end_of(@from, @start, path))
+      }
+    }
+  }
+
+  trade_offs = @trade_offs()
+  spec all = trade_offs
+  routes = @network.pick(@goal.criteria, trade_offs)
+
+  proof picked_answer(@network, criteria, routes, all, @goal.node)
+  prove every path: List<Size> {
+    if not @work.is_cut_short and is_short_enough(path.size, criteria.edge_limit) {
+      @network.answers_for(criteria, routes, @goal.node, @network.end_of(@from, @start, path))
+    }
+  } by {
+    closed_answers_all(self, all, routes, path)
+  }
+
+  routes
+}
+
+// Returns the routes to the goal that no other beats in every exact total, in order. A label can be
+// beaten by one that was kept after it, so being kept isn't enough.
+fn Search.trade_offs(self) -> List<Route> {
+  claim succeeds and Network.enter never failed and Tree.last_step never failed
+  claim if succeeds {
+    @network.are_trade_offs_in_order(result) and every route in result { @is_answer(route) }
+  }
+
+  claim if succeeds { @network.accounts_for(result, @goal.node, @scout.reached()) }
+  claim if succeeds {
+    every label in @kept { @network.accounts_for(result, @goal.node, label.position()) }
+  }
+
+  var ends = List<Size>(), rows = List<List<Int>>()
+  for id, label in @kept {
+    if label.node != @goal.node { continue }
+    ends.push(id)
+    rows.push(@network.row(label.amounts, none))
+  }
+
+  // The scout's route comes last, so it loses a tie. Its ledger is in a tree of its own.
+  if @scout.found is some(label) { rows.push(@network.row(label.amounts, none)) }
+  var best = unbeaten(rows)
+  scouts_place = best.find(ends.size)
+  if scouts_place is some(at) { _ = best.remove(at) }
+
+  tree = Tree { network: @network, from: @from, start: @start, kept: @kept }
+  var routes = tree.routes(best.map(place => ends[place]))
+  if scouts_place is some(at) { routes.insert(at, @scout.route()) }
+  routes
+}
+
+// Applies a caller's choices. Nothing was lost by dropping a route that another is as good as in
+// every exact total, since that other meets any finish that it does, and would be picked first.
 fn Network.pick(self, criteria: Criteria, take routes: List<Route>) -> List<Route> {
   proved require criteria.suits(self)
     and @are_trade_offs_in_order(routes)
@@ -32,7 +107,7 @@ fn Network.shortlist(self, counted: [Measure], routes: [Route]) -> List<Route> {
 
   order = sorted_positions(routes.map(route => @sort_key(counted, route.totals)))
   rows = order.map(id => grades(counted, routes[id].totals))
-  places = unbeaten(rows)
+  places = unbeaten(rows).sorted()
   picked = places.map(place => routes[order[place]])
 
   spec sorted = order.map(id => routes[id])
@@ -46,59 +121,4 @@ fn Network.sort_key(self, counted: [Measure], totals: [Int]) -> List<Int> {
   claim result == @ranking(counted, totals)
 
   counted.map(measure => measure.better.cost(totals[measure.at])) + @row(totals, none)
-}
-
-// Returns the positions of the rows of costs that no other beats, in order. Of several that are the
-// same, it returns the first.
-fn unbeaten(rows: [List<Int>]) -> List<Size> {
-  proved require every row in rows { row.size > 0 and row.size == rows[0].size }
-  claim are_trade_offs(rows, result) and result.is_sorted()
-  claim every id in 0..rows.size {
-    any best in result { displaces(rows, best, id) }
-  }
-
-  // In this order, a row can only be beaten by an earlier one, and the first column is settled.
-  ids = sorted_positions(rows)
-  var best = List<Size>(), front = Front.new()
-  for at, id in ids {
-    invariant every b in best { ids[..at].has(b) }
-    invariant are_trade_offs(rows, best) and is_index_of_rest(front, rows, best)
-    invariant every i in 0..at {
-      any b in best { displaces(rows, b, ids[i]) }
-    }
-
-    prove every b in best { goes_no_later(rows, b, id) }
-    prove every b in best {
-      if is_as_good(rows[b][1..], rows[id][1..]) {
-        displaces(rows, b, id)
-      } else {
-        is_trade_off(rows[b], rows[id])
-      }
-    }
-
-    rest = rows[id][1..]
-    if front.find_rival(rest) is not none { continue }
-    spec earlier = front
-    front.add(id, rest)
-    prove every b in best { front.has_rival(rows[b][1..]) } by {
-      rivals_remain(earlier, front, rest, rows[b][1..])
-    }
-
-    best.push(id)
-  }
-
-  best.sort()
-  best
-}
-
-fn sorted_positions(rows: [List<Int>]) -> List<Size> {
-  claim result.size == rows.size and every id in result { id < rows.size }
-  claim every id in 0..rows.size { result.has(id) }
-  claim every j in 0..result.size {
-    every i in 0..j { goes_no_later(rows, result[i], result[j]) }
-  }
-
-  var ids = List<Size>.filled_by(rows.size, id => id)
-  ids.sort_with((a, b) => rows[a] < rows[b] or (rows[a] == rows[b] and a < b))
-  ids
 }

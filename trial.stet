@@ -94,15 +94,7 @@ fn Search.race_trial(edit self) -> List<Route>? {
     race.score(@goal, trial.kept[trial.kept.size - 1])
   }
 
-  trade_offs = trial.best_routes(goal.node)
-  spec all = trade_offs
-  routes = @network.pick(goal.criteria, trade_offs)
-  prove every path: List<Size> {
-    @network.answers_for(goal.criteria, routes, goal.node, @network.end_of(@from, @start, path))
-  } by {
-    closed_answers_all(trial, all, routes, path)
-  }
-
+  routes = trial.answer()
   if routes.all(route => @goal.criteria.allows(route.edges_taken)) { routes } else { none }
 }
 

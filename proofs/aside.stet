@@ -38,7 +38,7 @@ spec fn Finds.point_into(self, network: Network, goal: Goal, order: Order, kept:
   }
 }
 
-spec fn Order.covers_each(
+spec fn Order.has_stand_ins(
   self,
   network: Network,
   leaders: [Label],
@@ -48,7 +48,8 @@ spec fn Order.covers_each(
   opaque
   every leader in leaders {
     leader.amounts.size == network.resources.size
-      and (@covers(network, kept, leader.position()) or @covers(network, queued, leader.position()))
+      and (@has_stand_in(network, kept, leader.position())
+        or @has_stand_in(network, queued, leader.position()))
   }
 }
 

@@ -46,7 +46,8 @@ spec fn Goal.is_hopeless(self, position: Position) -> Bool {
 }
 
 proof fn worse_is_hopeless(network: Network, goal: Goal, label: Label, position: Position) {
-  require goal.suits(network), network.stands_for(label, position)
+  require goal.suits(network), label.node == position.node
+  require network.is_no_worse(label.amounts, position.amounts)
   claim if goal.is_hopeless(label.position()) { goal.is_hopeless(position) }
 }
 

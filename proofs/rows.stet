@@ -1,7 +1,7 @@
-// Why the routes that are returned are in order, and none is as good as another.
+// What a row means, and why rows compare as their amounts do.
 //
-// Once the labels are sorted, an earlier one is at least as good in the first resource. So a Front
-// that leaves that resource out finds a rival exactly when there is one.
+// Once rows are sorted, an earlier one is at least as good in the first column. So a Front that
+// leaves that column out finds a rival exactly when there is one.
 part of routes
 
 spec fn columns_before(resource: Int, left_out: Size?) -> Int {
@@ -31,22 +31,37 @@ spec fn Network.row_of(self, amounts: [Int], left_out: Size?) -> [Int] {
     .map(column => @cost_of(amounts, resource_in(column, left_out)))
 }
 
-// Whether each of the front's rows is that of one of `best`, and each of those has a rival in it.
-spec fn Network.is_index_of(self, front: Front, labels: [Label], best: [Size]) -> Bool {
-  (every id in best {
-    id < labels.size and front.has_rival(@row_of(labels[id].amounts, 0))
-  })
-    and every row in front.rows {
-      row.id < best.size and row.costs == @row_of(labels[best[row.id]].amounts, 0)
-    }
+spec fn is_trade_off(a: [Int], b: [Int]) -> Bool { not is_as_good(a, b) and not is_as_good(b, a) }
+
+spec fn are_trade_offs(rows: [List<Int>], ids: [Size]) -> Bool {
+  (every id in ids { id < rows.size }) and every j in 0..ids.size {
+    every i in 0..j { is_trade_off(rows[ids[i]], rows[ids[j]]) }
+  }
 }
 
-spec fn Network.are_in_order(self, labels: [Label], ids: [Size]) -> Bool {
-  (every id in ids { id < labels.size }) and every j in 0..ids.size {
-    every i in 0..j {
-      @is_trade_off(labels[ids[i]].amounts, labels[ids[j]].amounts)
-        and @comes_before(labels[ids[i]].amounts, labels[ids[j]].amounts)
-    }
+// Whether row `a` beats row `b`, or is the first of two that are the same.
+spec fn displaces(rows: [List<Int>], a: Size, b: Size) -> Bool {
+  a < rows.size
+    and b < rows.size
+    and is_as_good(rows[a], rows[b])
+    and (a <= b or not is_as_good(rows[b], rows[a]))
+}
+
+spec fn goes_no_later(rows: [List<Int>], a: Size, b: Size) -> Bool {
+  a < rows.size and b < rows.size and (rows[a] < rows[b] or (rows[a] == rows[b] and a <= b))
+}
+
+// Whether the front's rows are those of `best` without their first costs, and each has a rival in
+// it.
+spec fn is_index_of_rest(front: Front, rows: [List<Int>], best: [Size]) -> Bool {
+  (every id in best {
+    id < rows.size and rows[id].size > 0 and front.has_rival(rows[id][1..])
+  }) and every row in front.rows { best.has(row.id) and row.costs == rows[row.id][1..] }
+}
+
+spec fn are_rising(rows: [List<Int>], ids: [Size]) -> Bool {
+  every j in 0..ids.size {
+    every i in 0..j { goes_no_later(rows, ids[i], ids[j]) }
   }
 }
 

@@ -67,31 +67,25 @@ spec fn Network.extended(self, label: Label, id: Int) -> Position? {
   @entered(@edges[id].to, label.amounts, @edges[id].changes, label.edge_count + 1)
 }
 
-spec fn Network.stands_for(self, label: Label, position: Position) -> Bool {
-  label.node == position.node and @is_no_worse(label.amounts, position.amounts)
-}
-
-// A step that breaks a limit has no position, and needs no label.
-spec fn Network.covers(self, labels: [Label], position: Position?) -> Bool {
-  if position is some(reached) {
-    any label in labels { @stands_for(label, reached) }
-  }
-}
-
-// A network's terms suit a route that has ended. These count edges too, for one that may go on.
+// Whether a label is at a position's node and at least as good in every resource, and, if edges
+// count, has no more of them.
 spec fn Order.stands_for(self, network: Network, label: Label, position: Position) -> Bool {
-  network.stands_for(label, position)
+  label.node == position.node
+    and network.is_no_worse(label.amounts, position.amounts)
     and if @counts_edges { label.edge_count <= position.edge_count }
 }
 
-spec fn Order.covers(self, network: Network, labels: [Label], position: Position?) -> Bool {
+// A step that breaks a limit has no position, and needs no label.
+spec fn Order.has_stand_in(self, network: Network, labels: [Label], position: Position?) -> Bool {
   if position is some(reached) {
     any label in labels { @stands_for(network, label, reached) }
   }
 }
 
+// Whether a kept or queued label stands for a position, in edges too if they count.
 spec fn Search.covers(self, position: Position?) -> Bool {
-  @order.covers(@network, @kept, position) or @order.covers(@network, @queue.labels(), position)
+  @order.has_stand_in(@network, @kept, position)
+    or @order.has_stand_in(@network, @queue.labels(), position)
 }
 
 // Whether nothing has been lost since an earlier state of the search.
@@ -127,7 +121,7 @@ spec fn Search.is_next(self, next: Candidate) -> Bool {
     and next.row == @order.row_of(@network, label)
     and next.node < @fronts.size
     and not @fronts[next.node].has_rival(next.row)
-    and not @order.covers(@network, @kept, label.position())
+    and not @order.has_stand_in(@network, @kept, label.position())
 }
 
 spec fn Search.is_same_search(self, earlier: Search) -> Bool {
@@ -162,7 +156,7 @@ spec fn Search.is_closed(self) -> Bool { @is_finished() and not @work.is_cut_sho
 proof fn closed_covers_all(search: Search, path: [Size]) {
   require search.is_closed(), is_short_enough(path.size, search.goal.criteria.edge_limit)
   claim if search.network.end_of(search.from, search.start, path) is some(end) {
-    search.order.covers(search.network, search.kept, end) or search.is_futile(end)
+    search.order.has_stand_in(search.network, search.kept, end) or search.is_futile(end)
   }
 
   Search { network, from, start, order, kept, .. } = search
@@ -190,7 +184,8 @@ proof fn closed_covers_all(search: Search, path: [Size]) {
           }
         }
 
-        prove search.is_futile(before) or order.covers(network, kept, network.extended(label, id))
+        prove search.is_futile(before)
+          or order.has_stand_in(network, kept, network.extended(label, id))
       }
     }
   }
@@ -204,9 +199,7 @@ proof fn closed_answers_all(search: Search, all: [Route], picked: [Route], path:
   require search.is_closed(), network.stand_in_for(goal.criteria, picked, all)
   require is_short_enough(path.size, goal.criteria.edge_limit)
   require network.accounts_for(all, goal.node, search.scout.reached())
-  require every position: Position {
-    if network.covers(search.kept, position) { network.accounts_for(all, goal.node, position) }
-  }
+  require every label in search.kept { network.accounts_for(all, goal.node, label.position()) }
 
   claim network.answers_for(
     goal.criteria,

@@ -1,32 +1,9 @@
 // Why the rows of grades that no other beats are those of the routes that a caller should get.
 part of routes
 
-spec fn is_trade_off(a: [Int], b: [Int]) -> Bool { not is_as_good(a, b) and not is_as_good(b, a) }
-
-spec fn are_trade_offs(rows: [List<Int>], ids: [Size]) -> Bool {
-  (every id in ids { id < rows.size }) and every j in 0..ids.size {
-    every i in 0..j { is_trade_off(rows[ids[i]], rows[ids[j]]) }
-  }
-}
-
-// Whether row `a` beats row `b`, or is the first of two that are the same.
-spec fn displaces(rows: [List<Int>], a: Size, b: Size) -> Bool {
-  a < rows.size
-    and b < rows.size
-    and is_as_good(rows[a], rows[b])
-    and (a <= b or not is_as_good(rows[b], rows[a]))
-}
-
-spec fn goes_no_later(rows: [List<Int>], a: Size, b: Size) -> Bool {
-  a < rows.size and b < rows.size and (rows[a] < rows[b] or (rows[a] == rows[b] and a <= b))
-}
-
-// Whether the front's rows are those of `best` without their first costs, and each has a rival in
-// it.
-spec fn is_index_of_rest(front: Front, rows: [List<Int>], best: [Size]) -> Bool {
-  (every id in best {
-    id < rows.size and rows[id].size > 0 and front.has_rival(rows[id][1..])
-  }) and every row in front.rows { best.has(row.id) and row.costs == rows[row.id][1..] }
+spec fn Search.is_answer(self, route: Route) -> Bool {
+  @network.is_route(route, @from, @goal.node, @start)
+    and is_short_enough(route.edge_count(), @goal.criteria.edge_limit)
 }
 
 proof fn unbeaten_are_shortlist(
