@@ -146,6 +146,16 @@ fn Order.first_difference(self, a: [Int], b: [Int]) -> Size? {
   none
 }
 
+fn Network.is_as_good(self, a: [Int], b: [Int]) -> Bool {
+  claim result == @is_no_worse(a, b)
+
+  for at, resource in @resources {
+    if resource.better.beats(b[at], a[at]) { return false }
+  }
+
+  true
+}
+
 // Whether `a` is better in the first resource in which they differ.
 fn Network.sorts_before(self, a: [Int], b: [Int]) -> Bool {
   require a.size == @resources.size, b.size == @resources.size

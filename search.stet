@@ -1,8 +1,5 @@
+// How a search runs. Its step is `advance`, and routes.stet has the call that starts one.
 part of routes
-
-// Either way the routes keep to every limit, and none of them beats another. If the work limit cut
-// the search short, they're the best that it had found, and it may have missed better ones.
-pub type Outcome = complete(List<Route>) | incomplete(List<Route>)
 
 // A partial route. It's a kept label and one more edge, unless it's the one at the start. Its last
 // `free_steps` steps only changed resources that can improve.
@@ -58,119 +55,6 @@ type Work { limit: Size?, done: Size = 0, is_cut_short: Bool = false }
 
 // The label that's first in the queue and isn't beaten, by its node and its row in the Front there.
 type Candidate { node: Size, row: List<Int> }
-
-// Returns the routes that no other beats, given the starting amount of each resource. They're in
-// order of their totals, best first, and just one stands for all that have the same totals.
-// `choices` can say which totals count for that, how coarsely, the worst that will do, and how many
-// edges a route may have.
-//
-// `work_limit` is the most times that the search may try an edge from a partial route. It's
-// needed if a loop could improve a resource forever, unless there's an edge limit.
-pub fn Network.search(
-  self,
-  from: Int,
-  to: Int,
-  start: [Int],
-  work_limit: Size? = none,
-  choices: Choices = Choices {},
-) -> Outcome fails Problem {
-  // Then a trial may run too, whose tries are thrown away unless its routes are the answer.
-  spec may_race = work_limit is none and choices.edge_limit is not none
-
-  // Every route keeps to the limits, and has a true ledger.
-  claim if succeeds and result is :complete(found) | :incomplete(found) {
-    @has_node(from) and @has_node(to) and every route in found { @is_route(route, from, to, start) }
-  }
-
-  // No route has more edges than the caller allowed.
-  claim if succeeds and result is :complete(found) | :incomplete(found) {
-    every route in found { is_short_enough(route.edge_count(), choices.edge_limit) }
-  }
-
-  // Every route meets the finish. None beats or ties another, and they come best first.
-  claim if succeeds
-      and result is :complete(found) | :incomplete(found)
-      and @criteria(choices) returns asked {
-    @is_shortlist(asked.counted, found) and every route in found { asked.is_met(route.totals) }
-  }
-
-  // A complete search has a route that's as welcome as any path within the limits and the finish.
-  claim if succeeds and result is :complete(found) and @criteria(choices) returns asked {
-    every path: List<Size> {
-      if is_short_enough(path.size, choices.edge_limit) {
-        @answers_for(asked, found, to, @end_of(from, start, path))
-      }
-    }
-  }
-
-  // Even a shortened search has a route that's as welcome as each way to the goal that it tried,
-  // and as staying put if it starts there.
-  claim if succeeds
-      and not may_race
-      and result is :complete(found) | :incomplete(found)
-      and @criteria(choices) returns asked {
-    @answers_for(asked, found, to, @end_of(from, start, []))
-      and every Search.extend(earlier, parent, id) returned _ {
-        @answers_for(asked, found, to, earlier.tried(parent, id))
-      }
-      and every Scout.extend(earlier, via) returned _ {
-        @answers_for(asked, found, to, earlier.tried(via))
-      }
-  }
-
-  // The work limit is never passed, and a search is only cut short once it has been reached.
-  claim if work_limit is some(limit) { tries() <= limit }
-  claim if succeeds and result is :incomplete(_) { work_limit is some(limit) and tries() == limit }
-
-  // It refuses a bad request, a step that's too large, and a gaining loop that no limit ends.
-  claim if succeeds { @is_request(from, to, start) and @knows(choices) }
-  claim if succeeds and not may_race { Network.enter never failed }
-
-  // With a trial too, the only step that can be too large and not fail it is the trial's. Each of
-  // these functions fails if a step that it takes does, and no other takes one.
-  claim never uses Network.enter except [Search.new, Search.extend, Scout.extend, Tree.last_step]
-  claim if succeeds {
-    Search.new never failed
-      and Scout.extend never failed
-      and Tree.last_step never failed
-      and every Search.extend(search, _, _) failed _ { may_race and search.has_no_edge_limit() }
-  }
-
-  claim if succeeds and work_limit is none and choices.edge_limit is none {
-    every r in 0..@resources.size { not @may_gain_forever(from, r) }
-  }
-
-  // It fails for nothing else, and what its Problem says is true.
-  claim if fails problem {
-    match problem {
-      :too_large(name) =>
-        @is_request(from, to, start) and @can_overflow(name, from, start, choices.edge_limit)
-      :needs_work_limit(name) => @is_request(from, to, start)
-        and work_limit is none
-        and choices.edge_limit is none
-        and any r, resource in @resources { resource.name == name and @may_gain_forever(from, r) }
-      else => @is_bad_node(problem, from)
-        or @is_bad_node(problem, to)
-        or @is_bad_count(problem, start)
-        or @is_bad_start(problem, start)
-        or @is_bad_choice(problem, choices)
-    }
-  }
-
-  @check_start(from, start)
-  @check_node(to)
-  criteria = @criteria(choices)
-  if work_limit is none and choices.edge_limit is none { @check_gains_are_bounded(from) }
-
-  goal = Goal.new(self, to, criteria)
-  var search = Search.new(self, from, start, goal, Order.new(self, goal), work_limit)
-  if work_limit is none and choices.edge_limit is not none and search.race_trial() is some(found) {
-    return :complete(found)
-  }
-
-  search.run()
-  if search.work.is_cut_short { :incomplete(search.answer()) } else { :complete(search.answer()) }
-}
 
 // Returns a search whose start is queued, unless that breaks a limit.
 fn Search.new(
@@ -364,14 +248,4 @@ fn Search.is_beaten(self, label: Label, row: [Int]) -> Bool {
   rival.node == label.node
     and @network.is_as_good(rival.amounts, label.amounts)
     and (not @order.counts_edges or rival.edge_count <= label.edge_count)
-}
-
-fn Network.is_as_good(self, a: [Int], b: [Int]) -> Bool {
-  claim result == @is_no_worse(a, b)
-
-  for at, resource in @resources {
-    if resource.better.beats(b[at], a[at]) { return false }
-  }
-
-  true
 }
