@@ -170,6 +170,7 @@ fn Network.enter(self, node: Size, before: [Int], changes: [Int]) -> List<Entry>
   }
 
   var entries = List<Entry>(), too_large: Size? = none
+  entries.reserve(@resources.size)
   for at, resource in @resources {
     invariant if too_large is some(r) {
       r < at and @resources[r].overflows(before[r], changes[r], @stop(node, r))

@@ -109,7 +109,7 @@ fn Order.goes_first(self, network: Network, ours: Ranked, theirs: Ranked) -> Boo
   if ours.rank != theirs.rank { return ours.rank < theirs.rank }
   a = ours.label
   b = theirs.label
-  if estimate(@runner_up, a) != estimate(@runner_up, b) {
+  if @runner_up is not none and estimate(@runner_up, a) != estimate(@runner_up, b) {
     return estimate(@runner_up, a) < estimate(@runner_up, b)
   }
 

@@ -16,7 +16,7 @@ fn Queue.push(edit self, network: Network, order: Order, take label: Label) {
 }
 
 // Removes the label that goes first.
-fn Queue.pop(edit self, network: Network, order: Order) -> Label {
+inline fn Queue.pop(edit self, network: Network, order: Order) -> Label {
   proved require @follows(network, order) and @labels().size > 0
   claim @follows(network, order) and result == (old self).labels()[0]
   claim every other in (old self).labels() { other == result or @labels().has(other) }

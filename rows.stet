@@ -16,6 +16,7 @@ fn Network.row(self, amounts: [Int], left_out: Size?) -> List<Int> {
   claim result == @row_of(amounts, left_out)
 
   var row = List<Int>()
+  row.reserve(@resources.size)
   for at, resource in @resources {
     invariant row == @row_of(amounts, left_out)[..columns_before(at, left_out)]
 
@@ -80,6 +81,6 @@ fn sorted_positions(rows: [List<Int>]) -> List<Size> {
   }
 
   var ids = List<Size>.filled_by(rows.size, id => id)
-  ids.sort_with((a, b) => rows[a] < rows[b] or (rows[a] == rows[b] and a < b))
+  ids.sort_with((a, b) => if a < b { rows[a] <= rows[b] } else { rows[a] < rows[b] })
   ids
 }

@@ -217,7 +217,7 @@ fn Search.offer(edit self, take label: Label) {
 }
 
 // Moves the next label from the queue to `kept`, and returns its position there.
-fn Search.keep(edit self, next: Candidate) -> Size {
+inline fn Search.keep(edit self, next: Candidate) -> Size {
   proved require @is_next(next)
   claim @is_same_search(old self) and @covers_all_of(old self)
   claim result == old @kept.size
@@ -235,17 +235,14 @@ fn Search.keep(edit self, next: Candidate) -> Size {
 }
 
 // Whether a kept label at the same node is at least as good in every resource, and in edges if they
-// count. This is the only test by which a partial route is dropped. The Front just suggests the
-// rival, since its rows may leave a resource out.
-fn Search.is_beaten(self, label: Label, row: [Int]) -> Bool {
+// count. This is the only test by which a partial route is dropped.
+inline fn Search.is_beaten(self, label: Label, row: [Int]) -> Bool {
   proved require row == @order.row_of(@network, label) and @order.may_follow(@kept, label)
   proved require label.node < @fronts.size and label.amounts.size == @network.resources.size
   claim result == @order.has_stand_in(@network, @kept, label.position())
   claim result == @fronts[label.node].has_rival(row)
 
+  // Rows leave out the lead, in which a label that was kept earlier is always at least as good.
   proof rows_decide(@network, @order, @kept, label)
-  rival = @kept[@fronts[label.node].find_rival(row) else return false]
-  rival.node == label.node
-    and @network.is_as_good(rival.amounts, label.amounts)
-    and (not @order.counts_edges or rival.edge_count <= label.edge_count)
+  @fronts[label.node].find_rival(row) is not none
 }
