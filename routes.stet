@@ -145,14 +145,12 @@ pub fn Network.search(
   claim if succeeds { @is_request(from, to, start) and @knows(choices) }
   claim if succeeds and not may_race { Network.enter never failed }
 
-  // With a trial too, the only step that can be too large and not fail it is the trial's. Each of
-  // these functions fails if a step that it takes does, and no other takes one.
-  claim never uses Network.enter except [Search.new, Search.extend, Scout.extend, Tree.last_step]
+  // With a trial too, it fails if any step but the trial's is too large. Just these functions take
+  // steps, and each claims that it only succeeds if they all fit.
+  claim never uses Network.enter except [Search.new, Search.advance, Search.answer]
+  claim if succeeds { Search.new never failed and Search.answer never failed }
   claim if succeeds {
-    Search.new never failed
-      and Scout.extend never failed
-      and Tree.last_step never failed
-      and every Search.extend(search, _, _) failed _ { may_race and search.has_no_edge_limit() }
+    every Search.advance(search, _) failed _ { may_race and search.has_no_edge_limit() }
   }
 
   claim if succeeds and work_limit is none and choices.edge_limit is none {

@@ -27,6 +27,7 @@ type Search {
 }
   claim @network.are_true(@kept, @from, @start)
   claim every label in @queue.labels() { @network.is_true(label, @kept, @from, @start) }
+  claim @fronts.size == @network.nodes.size
   claim every front in @fronts { front.has_width(@order.row_width(@network)) }
   // No label is kept if an earlier one stands for it. loops.stet says why that makes a search end.
   claim every j in 0..@kept.size {
@@ -81,6 +82,7 @@ fn Search.new(
       and result.start == start
       and identical(result.goal, goal)
       and result.is_up_to_date()
+      and result.kept.is_empty()
       and result.work == Work { limit: work_limit }
   }
 
@@ -101,12 +103,13 @@ fn Search.run(edit self) {
   proved require @is_up_to_date()
   claim @is_same_search(old self) and @has_counted_tries(old self)
   claim if fails problem { @is_overflow(problem) }
-  claim if succeeds { not has_failed_step() }
+  claim if succeeds { Network.enter never failed and Search.advance never failed }
   claim if succeeds { @is_finished() and @covers_all_tries() }
 
   while @next_candidate() is some(next) {
     invariant @is_same_search(old self) and @has_counted_tries(old self)
-    invariant @is_up_to_date() and @covers_all_tries() and not has_failed_step()
+    invariant @is_up_to_date() and @covers_all_tries()
+    invariant Network.enter never failed and Search.advance never failed
 
     @advance(next)
   }
@@ -116,6 +119,9 @@ fn Search.run(edit self) {
 fn Search.next_candidate(edit self) -> Candidate? {
   claim identical(self, Search { ..old self, queue: @queue }) and @covers_all_of(old self)
   claim if result is some(next) { @is_next(next) } else { @queue.labels().is_empty() }
+  claim if (old self).is_up_to_date() { @is_up_to_date() } by {
+    extended_stays_extended(old self, self, @kept.size)
+  }
 
   loop {
     invariant identical(self, Search { ..old self, queue: @queue }) and @covers_all_of(old self)
@@ -132,25 +138,37 @@ fn Search.advance(edit self, next: Candidate) {
   proved require @is_up_to_date() and @is_next(next)
   claim @is_same_search(old self) and @has_counted_tries(old self)
   claim if fails problem { @is_overflow(problem) }
-  claim if succeeds { not has_failed_step() }
+  claim if succeeds { Network.enter never failed }
   claim if succeeds {
     @is_up_to_date() and @covers_all_of(old self) and @covers_all_tries()
   }
 
   parent = @keep(next)
-  if @sets_aside(@kept[parent]) { return }
+  if not @sets_aside(@kept[parent]) { @try_exits(parent) }
+  proof extended_stays_extended(old self, self, parent)
+}
+
+// Tries each edge from the label that was kept last, taking turns with the scout until either has
+// found a route.
+inline fn Search.try_exits(edit self, parent: Size) {
+  proved require parent == @kept.size - 1
+  proved require is_short_enough(@kept[parent].edge_count + 1, @goal.criteria.edge_limit)
+  claim @is_same_search(old self) and @has_counted_tries(old self) and identical(@kept, old @kept)
+  claim if fails problem { @is_overflow(problem) }
+  claim if succeeds { Network.enter never failed }
+  claim if succeeds { @covers_all_of(old self) and @covers_all_tries() }
+  claim if succeeds { @work.is_cut_short or @is_done_with(@kept[parent]) }
 
   // The scout misses its turns while the search is getting nearer to the goal by itself.
-  edges_left = @goal.distance_from(next.node)
-  is_stalled = edges_left >= @nearest
-  @nearest = min(@nearest, edges_left)
+  node = @kept[parent].node
+  is_stalled = @goal.distance_from(node) >= @nearest
+  if not is_stalled { @nearest = @goal.distance_from(node) }
 
-  exits = @network.nodes[next.node].exits
-  spec kept = @kept
+  exits = @network.nodes[node].exits
   for at, id in exits {
-    invariant @is_same_search(old self) and @has_counted_tries(old self) and identical(@kept, kept)
-    invariant @covers_all_of(old self) and @covers_all_tries() and not has_failed_step()
-    invariant @has_extended(parent)
+    invariant @is_same_search(old self) and @has_counted_tries(old self)
+    invariant identical(@kept, old @kept) and @covers_all_of(old self)
+    invariant @covers_all_tries() and Network.enter never failed
     invariant every i in 0..at { @covers(@network.extended(@kept[parent], exits[i])) }
 
     if is_stalled and not @finds.has_any { @let_scout_try() }
@@ -169,7 +187,7 @@ fn Search.let_scout_try(edit self) {
   claim identical(self, Search { ..old self, scout: @scout, work: @work })
   claim @is_same_search(old self) and @has_counted_tries(old self)
   claim if fails problem { @is_overflow(problem) }
-  claim if succeeds { not has_failed_step() }
+  claim if succeeds { Network.enter never failed }
   claim if succeeds { @covers_all_of(old self) and @covers_all_tries() }
 
   if @work.done != @work.limit and @scout.next_try() is some(via) {
@@ -211,9 +229,9 @@ fn Search.offer(edit self, take label: Label) {
   claim @is_same_search(old self) and identical(@kept, old @kept) and @covers_all_of(old self)
   claim @covers((old label).position())
 
+  is_beaten = @is_beaten(label, @order.row(@network, label))
   @finds.note_made(@goal, label)
-  if @is_beaten(label, @order.row(@network, label)) { return }
-  @queue.push(@network, @order, label)
+  if not is_beaten { @queue.push(@network, @order, label) }
 }
 
 // Moves the next label from the queue to `kept`, and returns its position there.

@@ -5,7 +5,7 @@ fn Search.answer(self) -> List<Route> {
   spec criteria = @goal.criteria
 
   proved require @is_finished()
-  claim succeeds and Network.enter never failed and Tree.last_step never failed
+  claim succeeds and Network.enter never failed
   claim if succeeds {
     @network.is_shortlist(criteria.counted, result)
       and every route in result { @is_answer(route) and criteria.is_met(route.totals) }
@@ -48,7 +48,7 @@ fn Search.answer(self) -> List<Route> {
 // Returns the routes to the goal that no other beats in every exact total, in order. A label can be
 // beaten by one that was kept after it, so being kept isn't enough.
 fn Search.trade_offs(self) -> List<Route> {
-  claim succeeds and Network.enter never failed and Tree.last_step never failed
+  claim succeeds and Network.enter never failed
   claim if succeeds {
     @network.are_trade_offs_in_order(result) and every route in result { @is_answer(route) }
   }
@@ -60,6 +60,8 @@ fn Search.trade_offs(self) -> List<Route> {
 
   var ends = List<Size>(), rows = List<List<Int>>()
   for id, label in @kept {
+    invariant @are_ends(ends, rows, id)
+
     if label.node != @goal.node { continue }
     ends.push(id)
     rows.push(@network.row(label.amounts, none))
@@ -68,12 +70,18 @@ fn Search.trade_offs(self) -> List<Route> {
   // The scout's route comes last, so it loses a tie. Its ledger is in a tree of its own.
   if @scout.found is some(label) { rows.push(@network.row(label.amounts, none)) }
   var best = unbeaten(rows)
+  spec places = best
   scouts_place = best.find(ends.size)
   if scouts_place is some(at) { _ = best.remove(at) }
 
   tree = Tree { network: @network, from: @from, start: @start, kept: @kept }
   var routes = tree.routes(best.map(place => ends[place]))
   if scouts_place is some(at) { routes.insert(at, @scout.route()) }
+  prove routes.size == places.size and every i, route in routes {
+    @is_answer(route) and @network.row_of(route.totals, none) == rows[places[i]]
+  }
+
+  proof unbeaten_are_trade_offs(@network, rows, places, routes)
   routes
 }
 

@@ -45,11 +45,9 @@ fn Search.race_trial(edit self) -> List<Route>? {
   claim @is_same_search(old self)
   claim if fails problem { @is_overflow(problem) }
   claim if succeeds { @is_up_to_date() }
+  claim if succeeds { Search.new never failed and Search.answer never failed }
   claim if succeeds {
-    Search.new never failed
-      and Scout.extend never failed
-      and Tree.last_step never failed
-      and every Search.extend(search, _, _) failed _ { search.has_no_edge_limit() }
+    every Search.advance(search, _) failed _ { search.has_no_edge_limit() }
   }
 
   claim if succeeds and result is some(found) {
@@ -69,7 +67,7 @@ fn Search.race_trial(edit self) -> List<Route>? {
 
   var race = Race {}
   while not race.needs_trial(self) {
-    invariant @is_same_search(old self) and @is_up_to_date() and not has_failed_step()
+    invariant @is_same_search(old self) and @is_up_to_date() and Search.advance never failed
 
     if not @take_turn(edit race) { return none }
   }
@@ -79,7 +77,7 @@ fn Search.race_trial(edit self) -> List<Route>? {
   var trial = Search.new(@network, @from, @start, goal, order, work_limit: none)
   spec first = trial
   loop {
-    invariant @is_same_search(old self) and @is_up_to_date() and not has_failed_step()
+    invariant @is_same_search(old self) and @is_up_to_date() and Search.advance never failed
     invariant trial.is_same_search(first) and trial.is_up_to_date()
 
     if not race.is_trials_turn(self) {
@@ -103,7 +101,7 @@ fn Search.take_turn(edit self, edit race: Race) -> Bool {
   proved require @is_up_to_date() and @order.counts_edges
   claim @is_same_search(old self)
   claim if fails problem { @is_overflow(problem) }
-  claim if succeeds { @is_up_to_date() and not has_failed_step() }
+  claim if succeeds { @is_up_to_date() and Search.advance never failed }
 
   next = @next_candidate() else return false
   race.surplus += surplus_of(@fronts[next.node], next.row)

@@ -170,7 +170,9 @@ proof fn ranks_never_fall(network: Network, order: Order, before: Position, id: 
 }
 
 proof fn rows_decide(network: Network, order: Order, kept: [Label], label: Label) {
-  require order.may_follow(kept, label), label.amounts.size == network.resources.size
+  require order.suits(network),
+    order.may_follow(kept, label),
+    label.amounts.size == network.resources.size
   require every other in kept { other.amounts.size == network.resources.size }
   claim every other in kept {
     if other.node == label.node {

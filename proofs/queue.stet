@@ -19,7 +19,7 @@ spec fn Order.are_ranked(self, network: Network, items: [Ranked]) -> Bool {
 spec fn Queue.follows(self, network: Network, order: Order) -> Bool {
   opaque
   order.are_ranked(network, @heap.items())
-    and is_heap(@heap.items(), (a, b) => order.is_ahead(network, a, b))
+    and is_heap(@heap.items(), (a, b) => order.goes_first(network, a, b))
 }
 
 // The code's comparison is the spec's, and that's an order, which is all that a heap needs.
@@ -31,5 +31,7 @@ proof fn heap_can_be_kept(network: Network, order: Order, items: [Ranked]) {
     }
   }
 
-  claim is_strict_weak_order(items, (a, b) => order.is_ahead(network, a, b))
+  claim is_strict_weak_order(items, (a, b) => order.goes_first(network, a, b))
+
+  prove is_strict_weak_order(items, (a, b) => order.is_ahead(network, a, b))
 }

@@ -96,3 +96,8 @@ proof fn rows_compare_as_amounts(network: Network, a: [Int], b: [Int], left_out:
     }
   }
 }
+
+proof fn rows_sort_as_amounts(network: Network, a: [Int], b: [Int]) {
+  require a.size == network.resources.size, b.size == a.size
+  claim if network.row_of(a, none) < network.row_of(b, none) { network.comes_before(a, b) }
+}

@@ -105,10 +105,6 @@ spec fn Search.has_counted_tries(self, earlier: Search) -> Bool {
   @work.done == earlier.work.done + tries() and if earlier.work.is_cut_short { @work.is_cut_short }
 }
 
-spec fn has_failed_step() -> Bool {
-  Network.enter failed _ or Search.extend failed _ or Scout.extend failed _
-}
-
 // Whether a problem is the true report of a step that's too large, within the search's edge limit.
 spec fn Search.is_overflow(self, problem: Problem) -> Bool {
   problem is :too_large(name)
@@ -133,13 +129,29 @@ spec fn Search.is_same_search(self, earlier: Search) -> Bool {
     and @work.limit == earlier.work.limit
 }
 
-// Whether each of the first `count` labels that were kept is futile, has used all its edges, or has
-// had every edge tried. A search that's been cut short doesn't promise that.
+// Whether a label is futile, has used all its edges, or has had every edge tried.
+spec fn Search.is_done_with(self, label: Label) -> Bool {
+  @is_futile(label.position())
+    or not is_short_enough(label.edge_count + 1, @goal.criteria.edge_limit)
+    or every id in 0..@network.edges.size { @covers(@network.extended(label, id)) }
+}
+
+// Whether it's done with each of the first `count` labels that it kept, unless it was cut short.
 spec fn Search.has_extended(self, count: Int) -> Bool {
-  @work.is_cut_short or every at in 0..min(count, @kept.size) {
-    @is_futile(@kept[at].position())
-      or not is_short_enough(@kept[at].edge_count + 1, @goal.criteria.edge_limit)
-      or every id in 0..@network.edges.size { @covers(@network.extended(@kept[at], id)) }
+  opaque
+  @work.is_cut_short or every at in 0..min(count, @kept.size) { @is_done_with(@kept[at]) }
+}
+
+// What a search has dealt with stays dealt with.
+proof fn extended_stays_extended(earlier: Search, later: Search, count: Int) {
+  require later.is_same_search(earlier), later.covers_all_of(earlier)
+  require 0 <= count <= min(earlier.kept.size, later.kept.size)
+  require identical(later.kept[..count], earlier.kept[..count])
+  require if earlier.work.is_cut_short { later.work.is_cut_short }
+  claim if earlier.has_extended(count) { later.has_extended(count) }
+
+  prove every position: Position {
+    if earlier.is_futile(position) { later.is_futile(position) }
   }
 }
 
