@@ -68,6 +68,8 @@ proof fn hopeless_stays_hopeless(network: Network, goal: Goal, before: Position,
       if leeway.rules_out(before) { leeway.rules_out(next) }
     } by {
       prove network.passes_back(edge, leeway.worst, leeway.at)
+
+      // This is the fact about one step.
       outside_stays_outside(
         network.resources[leeway.at],
         before.amounts[leeway.at],

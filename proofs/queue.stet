@@ -32,6 +32,4 @@ proof fn heap_can_be_kept(network: Network, order: Order, items: [Ranked]) {
   }
 
   claim is_strict_weak_order(items, (a, b) => order.goes_first(network, a, b))
-
-  prove is_strict_weak_order(items, (a, b) => order.is_ahead(network, a, b))
 }

@@ -56,8 +56,6 @@ proof fn unbeaten_are_trade_offs(
         and network.comes_before(routes[i].totals, routes[j].totals)
     }
   } by {
-    rows_compare_as_amounts(network, routes[i].totals, routes[j].totals, none)
-    rows_compare_as_amounts(network, routes[j].totals, routes[i].totals, none)
     rows_sort_as_amounts(network, routes[i].totals, routes[j].totals)
   }
 }
