@@ -11,7 +11,8 @@
 part of routes
 
 // A trial redoes the search's work from the start, so it waits until the surplus is more than one
-// part in this many of that work. The figure is a matter of tuning, and no route depends on it.
+// part in this many of that work. On the benchmark's grids, waiting for half lets the surplus get
+// out of hand, and beginning sooner than this gains almost nothing.
 const surplus_parts = 8
 
 // What a partial route that's too long earns the search, unless the trial has routes and they're
